@@ -58,6 +58,25 @@ pub proof fn positives_add(a: Int, b: Int, c: Int, d: Int) {
   }
 }
 
+// However small a positive number is, some multiple of it exceeds limit + limit_phis·φ.
+pub spec fn times_to_exceed(whole: Int, phis: Int, limit: Int, limit_phis: Int) -> Int {
+  opaque
+
+  claim result >= 0
+  claim if is_above_zero(whole, phis) {
+    is_above_zero(result * whole - limit, result * phis - limit_phis)
+  }
+
+  decreases (steps_left(whole, phis), if phis == 0 { 2 } else if whole == 0 { 1 } else { 0 })
+
+  if whole <= 0 and phis <= 0 { return 0 }
+  if whole > 0 and phis > 0 { return max(0, max(limit, limit_phis)) + 1 }
+  times = times_to_exceed(phis, whole + phis, limit_phis, limit + limit_phis)
+  proof times_phi_keeps_sign(whole, phis)
+  proof times_phi_keeps_sign(times * whole - limit, times * phis - limit_phis)
+  times
+}
+
 // A limit on the multiplications that it takes for the two parts to agree in sign.
 spec fn steps_left(whole: Int, phis: Int) -> Int {
   if min(whole, phis) < 0 < max(whole, phis) { max(whole - phis, phis - whole) } else { 0 }

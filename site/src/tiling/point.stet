@@ -28,7 +28,9 @@ pub fn Point.plus(self, other: Point) -> Point {
   Point { a: @a + other.a, b: @b + other.b, c: @c + other.c, d: @d + other.d, e: @e + other.e }
 }
 
-pub fn Point.negated(self) -> Point { Point { a: -@a, b: -@b, c: -@c, d: -@d, e: -@e } }
+pub fn Point.times(self, n: Int) -> Point {
+  Point { a: @a * n, b: @b * n, c: @c * n, d: @d * n, e: @e * n }
+}
 
 pub fn Point.stepped(self, direction: Direction, count: Int) -> Point {
   match direction {

@@ -1,0 +1,97 @@
+// The floor is a Penrose tiling, laid by de Bruijn's method. Picture five sets of evenly spaced
+// lines, one set across each direction. Every crossing of two lines stands for one tile, whose
+// corner is found by counting the lines of each set up to that crossing.
+import ./golden { is_above_zero, is_positive }
+import ./point { Point }
+import ./tile { Shape, Side, Tile }
+
+part edge_proofs
+part repeat_proofs
+
+const spacing = 100
+
+// How far each set is slid along. These add up to 0, which makes the tiling Penrose's. None is a
+// multiple of the spacing, so three lines never meet. They all differ, so the floor has no center.
+const offsets = Point { a: 13, b: -37, c: 29, d: 41, e: -46 }
+
+// There are no gaps and no overlaps: along any line of grout, either each bank has exactly one
+// tile, or there's no such line and neither bank has any.
+pub proof fn tiles_meet_edge_to_edge(side: Side) {
+  require side.start.is_in_reach()
+  claim laid_along(side) <= 1
+  claim laid_along(side) == laid_along(side.across())
+
+  h = heights(side.start).seen_from(side.direction)
+  banks_agree(h.a, h.b, h.c, h.d, h.e)
+}
+
+// The floor never repeats: move any tile again and again by any one stride, and it comes to a place
+// where no such tile is laid.
+pub proof fn never_repeats(tile: Tile, stride: Point) {
+  require tile.corner.is_in_reach() and stride.is_in_reach() and stride != Point {}
+  claim any strides: Strides {
+    strides.count >= 0 and not is_laid_after(tile, stride, strides.count)
+  }
+
+  drifts_off(
+    tile.shape,
+    heights(tile.corner).seen_from(tile.first),
+    stride.times(spacing).seen_from(tile.first),
+  )
+}
+
+spec data Strides { count: Int }
+
+// This is `is_laid` of the moved tile, even if that's too far away for an Int.
+spec fn is_laid_after(tile: Tile, stride: Point, count: Int) -> Bool {
+  fits(
+    tile.shape,
+    heights(tile.corner).seen_from(tile.first),
+    stride.times(spacing).seen_from(tile.first),
+    count,
+  )
+}
+
+pub proof fn striding_moves_the_tile(tile: Tile, stride: Point, count: Int) {
+  claim is_laid_after(tile, stride, count)
+    == is_laid(Tile { ..tile, corner: tile.corner.plus(stride.times(count)) })
+}
+
+spec fn laid_along(side: Side) -> Int {
+  tiles = side.diamonds()
+  one_if(is_laid(tiles[0]))
+    + one_if(is_laid(tiles[1]))
+    + one_if(is_laid(tiles[2]))
+    + one_if(is_laid(tiles[3]))
+}
+
+spec fn one_if(condition: Bool) -> Int {
+  if condition { 1 } else { 0 }
+}
+
+// A tile is laid if its two lines cross just short of the three other lines that its corner names.
+pub fn is_laid(tile: Tile) -> Bool {
+  Point { a, b, c, d, e } = heights(tile.corner).seen_from(tile.first)
+  match tile.shape {
+    :fat =>
+      is_next_line(a + b + c, -b) and is_next_line(d - a - b, a + b) and is_next_line(a + b + e, -a)
+    :thin => is_next_line(b, -a - c) and is_next_line(c + d, a) and is_next_line(a + e, c)
+  }
+}
+
+// How far along its own direction each of the five lines that a corner names is.
+fn heights(corner: Point) -> Point { offsets.plus(corner.times(spacing)) }
+
+// Whether a line that's whole + phis·φ beyond a crossing is the first of its set after it.
+fn is_next_line(whole: Int, phis: Int) -> Bool {
+  is_positive(whole, phis) and is_positive(spacing - whole, -phis)
+}
+
+// The tile on the other bank of a laid tile's side.
+pub fn tile_across(side: Side) -> Tile {
+  claim is_laid(result)
+
+  side.across().diamonds().first_where(is_laid) else panic("tiles meet edge to edge")
+}
+
+pub fn neighbors(tile: Tile) -> List<Tile> { tile.sides().map(tile_across) }
