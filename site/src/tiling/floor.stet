@@ -2,7 +2,7 @@
 // lines, one set across each direction. Every crossing of two lines stands for one tile, whose
 // corner is found by counting the lines of each set up to that crossing.
 import ./golden { is_above_zero, is_positive }
-import ./point { Point }
+import ./point { Direction, Point }
 import ./tile { Shape, Side, Tile }
 
 part edge_proofs
@@ -81,6 +81,11 @@ pub fn is_laid(tile: Tile) -> Bool {
 
 // How far along its own direction each of the five lines that a corner names is.
 fn heights(corner: Point) -> Point { offsets.plus(corner.times(spacing)) }
+
+// How far a set of lines is slid along, as a share of the spacing.
+pub fn line_offset(direction: Direction) -> F64 {
+  F64(offsets.seen_from(direction).a) / F64(spacing)
+}
 
 // Whether a line that's whole + phis·φ beyond a crossing is the first of its set after it.
 fn is_next_line(whole: Int, phis: Int) -> Bool {
