@@ -46,7 +46,8 @@ pub fn Stuff.is_alight(self) -> Bool { @flame > 0 or @fixture is :candle or @bur
 // Oil floats, so it burns even on water. Paper only burns while it's dry.
 pub fn Stuff.has_fuel(self) -> Bool { @oil >= least_fuel or @fixture is :paper(0) }
 
-spec fn all_water(stuff: Stuff) -> Int {
+// This counts the water that paper has soaked up, and what a tap has yet to run.
+pub spec fn all_water(stuff: Stuff) -> Int {
   match stuff.fixture {
     :paper(held) | :tap(held) => stuff.water + held
     else => stuff.water

@@ -1,0 +1,156 @@
+// What crosses a tile's four sides in a frame. The rule sees only the shapes and the contents of
+// the tile and its neighbors. It isn't told where they are, or which way they face.
+import ../tiling/tile { Shape }
+import ./stuff { Amount, Stuff, all_water }
+
+// A smaller flow than this is held back by surface tension, so every puddle comes to rest.
+const least_trickle = 10
+
+// A duck lets go of its tile after this much tugging, and a frame adds `hardest_tug` at most.
+const duck_grip = 150
+const hardest_tug = 50
+
+pub data Spot { shape: Shape, stuff: Stuff }
+
+pub data Flow {
+  water: Amount = 0,
+  oil: Amount = 0,
+  foam: Amount = 0,
+  sparks: Amount = 0,
+  ducks: Amount = 0,
+  burning_ducks: Amount = 0,
+}
+
+pub fn Flow.is_empty(self) -> Bool { self == Flow {} }
+
+pub fn Flow.plus(self, other: Flow) -> Flow {
+  Flow {
+    water: @water + other.water,
+    oil: @oil + other.oil,
+    foam: @foam + other.foam,
+    sparks: @sparks + other.sparks,
+    ducks: @ducks + other.ducks,
+    burning_ducks: @burning_ducks + other.burning_ducks,
+  }
+}
+
+// What a tile sends over each side, and what it has left.
+pub data Outflow { sent: [Flow; 4], kept: Stuff }
+
+pub fn outflow(here: Spot, around: [Spot; 4]) -> Outflow {
+  spec sent_in_all = result.sent[0].plus(result.sent[1]).plus(result.sent[2]).plus(result.sent[3])
+
+  // Every drop and every duck either stays or goes to a neighbor.
+  claim here.stuff.water == result.kept.water + sent_in_all.water
+  claim here.stuff.oil == result.kept.oil + sent_in_all.oil
+  claim here.stuff.ducks == result.kept.ducks + sent_in_all.ducks
+  claim here.stuff.burning_ducks == result.kept.burning_ducks + sent_in_all.burning_ducks
+  claim here.stuff.fixture == result.kept.fixture
+
+  // Nothing gets into a dam.
+  claim every side in 0..4 {
+    if around[side].stuff.fixture is :toothpaste { result.sent[side].is_empty() }
+  }
+
+  var sent = [
+    seep(here, around[0]),
+    seep(here, around[1]),
+    seep(here, around[2]),
+    seep(here, around[3]),
+  ]
+  var left = here.stuff
+  left.water -= sent[0].water + sent[1].water + sent[2].water + sent[3].water
+  left.oil -= sent[0].oil + sent[1].oil + sent[2].oil + sent[3].oil
+  left.foam -= sent[0].foam + sent[1].foam + sent[2].foam + sent[3].foam
+  if left.all_ducks() > 0 and left.can_float_a_duck() { drift(edit left, edit sent, around) }
+  Outflow { sent, kept: left }
+}
+
+// Turning a tile's surroundings turns what it sends, and changes nothing else.
+pub proof fn turning_changes_nothing(here: Spot, a: Spot, b: Spot, c: Spot, d: Spot) {
+  spec plain = outflow(here, [a, b, c, d])
+  spec turned = outflow(here, [b, c, d, a])
+  claim turned.kept == plain.kept
+  claim every side in 0..4 { turned.sent[side] == plain.sent[(side + 1) % 4] }
+}
+
+// A clean tile's shape makes no difference to its neighbor until something crosses onto it.
+pub proof fn untouched_tiles_change_nothing(here: Spot, b: Spot, c: Spot, d: Spot) {
+  spec by_fat = outflow(here, [Spot { shape: :fat, stuff: Stuff {} }, b, c, d])
+  spec by_thin = outflow(here, [Spot { shape: :thin, stuff: Stuff {} }, b, c, d])
+  claim if by_fat.sent[0].is_empty() and by_thin.sent[0].is_empty() { by_fat == by_thin }
+}
+
+pub proof fn water_is_quickest_across_thin_tiles(here: Spot, stuff: Stuff) {
+  spec to_fat = seep(here, Spot { shape: :fat, stuff }).water
+  spec to_thin = seep(here, Spot { shape: :thin, stuff }).water
+  claim to_thin > to_fat or to_thin == to_fat == 0
+}
+
+table slipperiness(shape: Shape) -> Int {
+  :fat  => 1
+  :thin => 3
+}
+
+fn seep(from: Spot, to: Spot) -> Flow {
+  (here, there) = (from.stuff, to.stuff)
+  if there.fixture is :toothpaste { return Flow {} }
+
+  // Oil creeps over dry clay, and slides over water.
+  is_afloat = here.water > 0 and there.water > 0
+  oil_gap = here.oil - there.oil
+  Flow {
+    water: trickle(
+      (here.water - there.water) * (slipperiness(from.shape) + slipperiness(to.shape)) / 30
+    ),
+    oil: trickle(if is_afloat { oil_gap / 10 } else { oil_gap / 36 }),
+    foam: trickle((here.foam - there.foam) / 7),
+    sparks: if here.is_alight() and there.has_fuel() { 1 } else { 0 },
+  }
+}
+
+fn trickle(drops: Int) -> Amount {
+  if drops < least_trickle { 0 } else { drops }
+}
+
+// Ducks follow the strongest current, once it has pulled at them for long enough.
+fn drift(edit stuff: Stuff, edit sent: [Flow; 4], around: [Spot; 4]) {
+  side = strongest(
+    pull(sent[0], around[0]),
+    pull(sent[1], around[1]),
+    pull(sent[2], around[2]),
+    pull(sent[3], around[3]),
+  ) else return
+  stuff.tug += min(sent[side].water, hardest_tug)
+  if stuff.tug < duck_grip { return }
+  (sent[side].ducks, sent[side].burning_ducks) = (stuff.ducks, stuff.burning_ducks)
+  (stuff.ducks, stuff.burning_ducks, stuff.tug) = (0, 0, 0)
+}
+
+// A duck swims over paper, but not through anything that stands up.
+fn pull(flow: Flow, to: Spot) -> Int {
+  if to.stuff.fixture is :bare | :paper(_) { flow.water } else { 0 }
+}
+
+// In a tie there's none, since any way of breaking it would favor a direction.
+fn strongest(a: Int, b: Int, c: Int, d: Int) -> Int? {
+  if a > max(b, max(c, d)) { return 0 }
+  if b > max(c, max(d, a)) { return 1 }
+  if c > max(d, max(a, b)) { return 2 }
+  if d > max(a, max(b, c)) { return 3 }
+  none
+}
+
+// Ends a tile's frame, given the sum of what its neighbors sent it.
+pub fn receive(edit stuff: Stuff, inflow: Flow) {
+  claim all_water(stuff) == all_water(old stuff) + inflow.water
+  claim stuff.ducks + stuff.burning_ducks
+    == old stuff.ducks + old stuff.burning_ducks + inflow.ducks + inflow.burning_ducks
+
+  stuff.water += inflow.water
+  stuff.oil += inflow.oil
+  stuff.foam += inflow.foam
+  stuff.ducks += inflow.ducks
+  stuff.burning_ducks += inflow.burning_ducks
+  stuff.react(inflow.sparks > 0)
+}
