@@ -1,0 +1,73 @@
+// A mess is what someone has poured, and where, before any of it has begun to move.
+import ../tiling/tile { Tile }
+import ./stuff { Fixture, Stuff }
+
+// This keeps a replay quick to work out, and a link short enough to send.
+pub const max_pours = 250
+
+const splash_of_water = 12_000
+const glug_of_oil = 5000
+const tapful = 120_000
+const fizzes = 14
+
+pub table Item | label: Str   | is_liquid: Bool {
+  water        | "Water"      | true
+  toothpaste   | "Toothpaste" | false
+  paper        | "Paper"      | false
+  oil          | "Bath oil"   | true
+  candle       | "Candle"     | false
+  duck         | "Duck"       | false
+  tap          | "Tap"        | false
+  bath_bomb    | "Bath bomb"  | false
+}
+
+pub data Pour { tile: Tile, item: Item }
+
+// A liquid adds to what's there, unless that's toothpaste. A solid takes another solid's place.
+pub fn with_item(stuff: Stuff, item: Item) -> Stuff {
+  if item.is_liquid and stuff.fixture is :toothpaste { return stuff }
+  match item {
+    :water => Stuff { ..stuff, water: stuff.water + splash_of_water }
+    :oil => Stuff { ..stuff, oil: stuff.oil + glug_of_oil }
+    :toothpaste => Stuff { fixture: :toothpaste }
+    :paper => with_fixture(stuff, :paper(0))
+    :candle => with_fixture(stuff, :candle)
+    :tap => with_fixture(stuff, :tap(tapful))
+    :bath_bomb => with_fixture(stuff, :bath_bomb(fizzes))
+    :duck => Stuff { ..with_fixture(stuff, :bare), ducks: 1 }
+  }
+}
+
+fn with_fixture(stuff: Stuff, fixture: Fixture) -> Stuff {
+  Stuff { ..stuff, fixture, ducks: 0, burning_ducks: 0, tug: 0 }
+}
+
+pub type Mess { pub readonly pours: List<Pour> }
+  claim @pours.size <= max_pours
+
+pub fn Mess.new() -> Mess { Mess { pours: [] } }
+
+pub fn Mess.is_empty(self) -> Bool { @pours.is_empty() }
+
+// Returns false if the mess is already as big as it can be.
+pub fn Mess.add(edit self, pour: Pour) -> ignorable Bool {
+  claim result == (old @pours.size < max_pours)
+  claim if not result { identical(self, old self) }
+
+  if @pours.size == max_pours { return false }
+  if pour.item.is_liquid and @pours.has(Pour { ..pour, item: :toothpaste }) { return true }
+  @pours.retain(earlier => not replaces(pour, earlier))
+  @pours.push(pour)
+  true
+}
+
+fn replaces(later: Pour, earlier: Pour) -> Bool {
+  are_solid = not later.item.is_liquid and not earlier.item.is_liquid
+  later.tile == earlier.tile and (are_solid or later.item == :toothpaste)
+}
+
+pub fn Mess.wipe(edit self, tiles: [Tile]) {
+  claim @pours == (old @pours).filter(pour => not tiles.has(pour.tile))
+
+  @pours.retain(pour => not tiles.has(pour.tile))
+}
