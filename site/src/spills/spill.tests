@@ -1,0 +1,50 @@
+import ../tiling/survey { tile_at, tiles_within }
+import ./film { Film }
+import ./mess { Item }
+
+fn scattered(items: [(u8, Item)]) -> List<Pour> {
+  tiles = tiles_within(Vector { x: 40.0, y: -7.0 }, 2.0)
+  items.first_items(12).map(((n, item)) => Pour { tile: tiles[n % tiles.size], item })
+}
+
+fn water_in(stuff: Stuff) -> Int {
+  match stuff.fixture {
+    :paper(held) | :tap(held) => stuff.water + held
+    else => stuff.water
+  }
+}
+
+test "no water and no duck is made or lost" (items: List<(u8, Item)>) {
+  var spill = Spill(scattered(items))
+  water = spill.contents.sum(water_in)
+  ducks = spill.contents.sum(stuff => stuff.all_ducks())
+  for _ in 0..30 { spill.advance() }
+  expect spill.contents.sum(water_in) == water
+  expect spill.contents.sum(stuff => stuff.all_ducks()) == ducks
+}
+
+test "a ring of toothpaste holds a whole tapful" {
+  wall = tiles_within(Vector {}, 3.5).filter(tile => tile.center().length() > 2.4)
+  tap = Pour { tile: tile_at(Vector {}), item: :tap }
+  dammed = Film(wall.map(tile => Pour { tile, item: :toothpaste }) + [tap], 500)
+  expect dammed.has_settled
+  flooded = Set.of(dammed.arrivals.map(arrival => arrival.onto))
+  expect flooded.size == tiles_within(Vector {}, 2.4).size - 1
+  expect Film([tap], 100).arrivals.any(arrival => arrival.onto.center().length() > 5.0)
+}
+
+test "oil creeps to a candle, and then fire races back through it to the duck" {
+  trail =
+    List.filled_by(16, i => Pour { tile: tile_at(Vector { x: F64(i) * 0.4, y: 0.3 }), item: :oil })
+  duck = Pour { tile: trail[15].tile, item: :duck }
+  candle = Pour { tile: tile_at(Vector { x: -2.8, y: 0.3 }), item: :candle }
+  var spill = Spill(trail + [duck, candle])
+  while spill.frame < 99 and not spill.contents.any(stuff => stuff.flame > 0) { spill.advance() }
+  expect 3 < spill.frame < 99
+  for _ in 0..12 { spill.advance() }
+  expect spill.contents.sum(stuff => stuff.burning_ducks) == 1
+}
+
+test "a mess comes to rest in the end" (items: List<(u8, Item)>) {
+  expect Film(scattered(items.first_items(4)), 2000).has_settled
+}
