@@ -1,0 +1,45 @@
+// The hair elastic is a circle. It holds the tiles whose centers are inside it.
+import ../spills/mess { Mess, Pour }
+import ../tiling/survey
+import ../tiling/tile { Tile }
+import ../vector { Vector }
+
+// Its measurements are in tenths of a tile's side, so that a link can give them exactly.
+const farthest = 100_000
+const tightest = 15
+const widest = 120
+const notch = 15
+
+pub type Coordinate = Int where -farthest <= it <= farthest
+pub type Stretch = Int where tightest <= it <= widest
+
+pub data Elastic { x: Coordinate, y: Coordinate, stretch: Stretch }
+
+// Snaps round some points, as far as it can stretch. It's none if there aren't any.
+pub fn Elastic.around(points: [Vector], slack: F64 = 0.0) -> Elastic? {
+  (xs, ys) = (points.map(point => point.x), points.map(point => point.y))
+  middle = Vector { x: (try xs.min()) + (try xs.max()), y: (try ys.min()) + (try ys.max()) } / 2.0
+  placed = Elastic { x: in_tenths(middle.x), y: in_tenths(middle.y), stretch: tightest }
+  radius = (try points.map(point => point.distance_to(placed.center())).max()) + slack
+  Elastic { ..placed, stretch: (radius * 10.0).ceil().to_int_clamped(tightest, widest) }
+}
+
+fn in_tenths(length: F64) -> Coordinate {
+  (length * 10.0).round().to_int_clamped(-farthest, farthest)
+}
+
+pub fn Elastic.center(self) -> Vector { Vector { x: F64(@x), y: F64(@y) } / 10.0 }
+pub fn Elastic.radius(self) -> F64 { F64(@stretch) / 10.0 }
+pub fn Elastic.tiles(self) -> List<Tile> { survey.tiles_within(@center(), @radius()) }
+
+pub fn Elastic.held_part(self, mess: Mess) -> List<Pour> {
+  mess.pours.filter(pour => pour.tile.center().distance_to(@center()) <= @radius())
+}
+
+pub fn Elastic.widened(self) -> Elastic {
+  Elastic { ..self, stretch: min(@stretch + notch, widest) }
+}
+
+pub fn Elastic.tightened(self) -> Elastic {
+  Elastic { ..self, stretch: max(@stretch - notch, tightest) }
+}

@@ -1,0 +1,71 @@
+// Finds the nearest places that have exactly the arrangement of tiles that's inside the elastic.
+import ../tiling/survey { tile_at, tiles_within }
+import ../tiling/tile { Tile }
+import ../vector { Vector }
+import ./elastic { Elastic }
+import ./motion { Motion }
+
+pub const twin_count = 3
+
+// Every patch of a Penrose tiling comes round again within a few times its own width. So a search
+// shouldn't get this far, but it mustn't hang the page if it does.
+const farthest_search = 500.0
+
+// The motions that take the loop to its twins, nearest first. None of the loops overlap.
+pub fn find_twins(elastic: Elastic) -> List<Motion> {
+  claim every motion in result {
+    every tile in elastic.tiles() { motion.matches(tile) }
+  }
+
+  patch = elastic.tiles()
+  var reach = elastic.radius() * 4.0
+  loop {
+    twins = nearest_apart(copies_within(patch, elastic.center(), reach), elastic)
+    if twins.size == twin_count or reach > farthest_search { return twins }
+    reach *= 1.5
+  }
+}
+
+pub fn distance_to_twin(elastic: Elastic, motion: Motion) -> F64 {
+  motion.move(elastic.center()).distance_to(elastic.center())
+}
+
+// Tries laying the patch's middle tile on each tile of the same shape, both ways round.
+fn copies_within(patch: [Tile], center: Vector, reach: F64) -> List<Motion> {
+  claim every motion in result {
+    every tile in patch { motion.matches(tile) }
+  }
+
+  middle = tile_at(center)
+  var copies = List<Motion>()
+  for other in tiles_within(center, reach + 1.0) {
+    if other.shape != middle.shape { continue }
+    for tenths in 0..10 {
+      if (Motion { tenths }).move_direction(middle.first) != other.first { continue }
+      motion = Motion.taking(middle, other, tenths)
+      if patch.all(tile => motion.matches(tile))
+          and motion.move(center).distance_to(center) <= reach {
+        copies.push(motion)
+      }
+    }
+  }
+
+  copies
+}
+
+fn nearest_apart(copies: [Motion], elastic: Elastic) -> List<Motion> {
+  claim every motion in result { copies.has(motion) }
+
+  var twins = List<Motion>()
+  var taken: List<Vector> = [elastic.center()]
+  for motion in copies.sorted_by(motion => distance_to_twin(elastic, motion)) {
+    center = motion.move(elastic.center())
+    is_apart = taken.all(other => other.distance_to(center) >= 2.0 * elastic.radius())
+    if is_apart and twins.size < twin_count {
+      twins.push(motion)
+      taken.push(center)
+    }
+  }
+
+  twins
+}

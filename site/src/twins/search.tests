@@ -1,0 +1,54 @@
+import ../tiling/point { Point }
+import ./elastic { Coordinate }
+import ./motion { Tenths }
+
+type SmallStretch = Int where 15 <= it <= 40
+
+test "a motion moves a tile just as it moves the plane, and can be undone" (
+  tenths: Tenths,
+  x: i8,
+  y: i8,
+) {
+  motion = Motion { tenths, slide: Point { a: 4, c: -9, e: 2 } }
+  tile = tile_at(Vector { x: F64(x), y: F64(y) })
+  moved = motion.move_tile(tile)
+  for corner in tile.outline() {
+    expect moved.outline().any(other => other.distance_to(motion.move(corner)) < 1e-9)
+  }
+
+  expect motion.reversed().move_tile(moved) == tile
+}
+
+test "a twin's loop holds the same tiles, by measurement" (
+  x: Coordinate,
+  y: Coordinate,
+  stretch: SmallStretch,
+) {
+  elastic = Elastic { x, y, stretch }
+  twins = find_twins(elastic)
+  expect twins.size == 3
+  for motion in twins {
+    expect distance_to_twin(elastic, motion) >= 2.0 * elastic.radius()
+    for tile in elastic.tiles() {
+      there = tile_at(motion.move(tile.center())).outline()
+      expect tile.outline()
+        .all(corner => there.any(other => other.distance_to(motion.move(corner)) < 1e-6))
+    }
+  }
+}
+
+test "a wider loop's nearest twin is never nearer" (
+  x: Coordinate,
+  y: Coordinate,
+  stretch: SmallStretch,
+) {
+  tight = Elastic { x, y, stretch }
+  wide = tight.widened()
+  expect distance_to_twin(wide, find_twins(wide)[0])
+    >= distance_to_twin(tight, find_twins(tight)[0])
+}
+
+test "the widest loop has its three twins too" {
+  i = each(0..20)
+  expect find_twins(Elastic { x: i * 977, y: i * -613, stretch: 120 }).size == 3
+}
