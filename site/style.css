@@ -1,5 +1,47 @@
 @import "stet/look";
 
-@palette { color: #c8356f; gray: warm }
+@palette { color: #cf2f6c; gray: warm }
 
-canvas.floor { display: block; width: 100%; height: 100dvh; touch-action: none }
+:root {
+  --wall: #226166;
+  --cream: #fbf1de;
+  --ink: #3a2622;
+  --clay-edge: inset 2px 2px 2px rgb(255 255 255 / 0.55), inset -2px -4px 5px rgb(90 40 20 / 0.22), 1px 3px 5px rgb(0 0 0 / 0.25);
+  --radius: 0.8rem;
+  --font-sans: ui-rounded, "Nunito", "Trebuchet MS", "Liberation Sans", sans-serif;
+  --font-heading: var(--font-sans);
+}
+
+body { background: var(--wall) }
+
+.bathroom {
+  display: grid;
+  grid-template:
+    "header header" auto
+    "shelf stage" minmax(0, 1fr)
+    "shelf advice" auto
+    / auto minmax(0, 1fr);
+  gap: 0.6rem 0.8rem;
+  height: 100dvh;
+  min-height: 32rem;
+  padding: 0.6rem 0.8rem;
+  background: var(--wall);
+  color: var(--ink);
+}
+
+.bathroom > header { grid-area: header; display: flex; flex-wrap: wrap; align-items: center; gap: 0.5rem }
+
+h1 {
+  margin: 0 auto 0 0;
+  color: var(--cream);
+  font-size: 1.6rem;
+  font-weight: 800;
+  text-shadow: 1px 3px 0 rgb(0 0 0 / 0.25);
+}
+
+h1 em { color: #ffc4a3; font-style: normal }
+
+.stage { grid-area: stage; position: relative; display: grid; grid-template: minmax(0, 1fr) / minmax(0, 1fr); gap: 0.5rem }
+.advice { grid-area: advice; margin: 0; color: var(--cream) }
+
+canvas.floor { display: block; width: 100%; height: 100%; touch-action: none }

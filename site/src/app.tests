@@ -15,3 +15,10 @@ test "fat tiles are drawn in cream and thin ones in terracotta, where the floor 
     expect (tab.color_at(css("canvas.floor"), pixel.x, pixel.y).g > 190) == (tile.shape == :fat)
   }
 }
+
+test "picking something off the shelf says what it does" {
+  tab = open_tab("/")
+  tab.click("Toothpaste")
+  expect tab.texts(css(".shelf [aria-pressed=true]")) == ["Toothpaste"]
+  expect tab.has_text(css(".advice"), "squeeze out a dam")
+}

@@ -88,8 +88,8 @@ fn round_off(piece: Pen, mold: Pen) {
   // The mold itself is drawn out of sight, and only its shadow is brought back.
   piece.global_composite_operation = :source_atop
   for (color, offset, blur) in [
-    ("rgb(70 20 30 / 0.38)", -3.0, 8.0),
-    ("rgb(255 255 240 / 0.6)", 2.2, 5.0),
+    ("rgb(70 20 30 / 0.36)", -4.0, 11.0),
+    ("rgb(255 255 240 / 0.55)", 2.8, 7.0),
   ] {
     cast_shadow(piece, color, offset, blur)
     piece.shadow_offset_x += baked_size
