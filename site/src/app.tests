@@ -22,3 +22,18 @@ test "picking something off the shelf says what it does" {
   expect tab.texts(css(".shelf [aria-pressed=true]")) == ["Toothpaste"]
   expect tab.has_text(css(".advice"), "squeeze out a dam")
 }
+
+fn click_at(tab: BrowserTab, x: F64, y: F64) {
+  tab.point_at(css("canvas.floor"), x, y)
+  tab.pointer_down()
+  tab.pointer_up()
+}
+
+test "water spreads from where it's poured" {
+  tab = open_tab("/")
+  tab.set_frame_rate(5)
+  click_at(tab, 300.0, 300.0)
+  wait(3s)
+  expect tab.color_at(css("canvas.floor"), 370.0, 300.0).r < 130
+  expect tab.color_at(css("canvas.floor"), 800.0, 300.0).r > 130
+}

@@ -1,0 +1,20 @@
+import ./live_floor
+
+const frames_a_second = 9.0
+
+// This drives what flickers and bobs, which stays still for anyone who asks for less motion.
+pub var seconds = 0.0
+
+task tick {
+  var last_time = await Window.next_frame()
+  is_calm = Window.matches_media("(prefers-reduced-motion: reduce)")
+  loop {
+    time = await Window.next_frame()
+
+    // A hidden tab gets no frames, so a long gap counts as a short one.
+    passed = min(time - last_time, 250.0) / 1000.0
+    last_time = time
+    if not is_calm { @seconds += passed }
+    live_floor.pass_time(passed * frames_a_second)
+  }
+}
