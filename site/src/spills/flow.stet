@@ -87,9 +87,10 @@ pub proof fn water_is_quickest_across_thin_tiles(here: Spot, stuff: Stuff) {
   claim to_thin > to_fat or to_thin == to_fat == 0
 }
 
+// Two tiles add theirs up, to give the fiftieths of their difference in depth that flow in a frame.
 table slipperiness(shape: Shape) -> Int {
-  :fat  => 1
-  :thin => 3
+  :fat  => 3
+  :thin => 6
 }
 
 fn seep(from: Spot, to: Spot) -> Flow {
@@ -101,7 +102,7 @@ fn seep(from: Spot, to: Spot) -> Flow {
   oil_gap = here.oil - there.oil
   Flow {
     water: trickle(
-      (here.water - there.water) * (slipperiness(from.shape) + slipperiness(to.shape)) / 30
+      (here.water - there.water) * (slipperiness(from.shape) + slipperiness(to.shape)) / 50
     ),
     oil: trickle(if is_afloat { oil_gap / 10 } else { oil_gap / 36 }),
     foam: trickle((here.foam - there.foam) / 7),

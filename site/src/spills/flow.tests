@@ -1,11 +1,11 @@
 fn fat(stuff: Stuff = Stuff {}) -> Spot { Spot { shape: :fat, stuff } }
 fn thin(stuff: Stuff = Stuff {}) -> Spot { Spot { shape: :thin, stuff } }
 
-test "water runs downhill, twice as fast onto a thin tile, and not into toothpaste" {
+test "water runs downhill, half as fast again onto a thin tile, and not into toothpaste" {
   around = [fat(), thin(), fat(Stuff { fixture: :toothpaste }), thin(Stuff { water: 5000 })]
   out = outflow(fat(Stuff { water: 3000 }), around)
-  expect out.sent.map(flow => flow.water) == [200, 400, 0, 0]
-  expect out.kept.water == 2400
+  expect out.sent.map(flow => flow.water) == [360, 540, 0, 0]
+  expect out.kept.water == 2100
 }
 
 test "oil creeps over dry tiles of either shape, and slides over water" {

@@ -1,6 +1,6 @@
 import ./live_floor
 
-const frames_a_second = 9.0
+const frames_a_second = 10.0
 
 // This drives what flickers and bobs, which stays still for anyone who asks for less motion.
 pub var seconds = 0.0
