@@ -19,7 +19,7 @@ body { background: var(--wall) }
   grid-template:
     "header header" auto
     "shelf stage" minmax(0, 1fr)
-    "shelf advice" auto
+    "shelf footer" auto
     / auto minmax(0, 1fr);
   gap: 0.6rem 0.8rem;
   height: 100dvh;
@@ -42,6 +42,22 @@ h1 {
 h1 em { color: #ffc4a3; font-style: normal }
 
 .stage { grid-area: stage; position: relative; display: grid; grid-template: minmax(0, 1fr) / minmax(0, 1fr); gap: 0.5rem }
-.advice { grid-area: advice; margin: 0; color: var(--cream) }
+.bathroom > footer { grid-area: footer; display: flex; align-items: center; gap: 0.5rem; min-height: 2.8rem }
+.advice { flex: 1; margin: 0 0.3rem; color: var(--cream); font-size: 0.95rem; line-height: 1.25 }
+
+.clay {
+  flex: none;
+  min-width: 2.4rem;
+  height: 2.4rem;
+  border: none;
+  border-radius: 1.1rem 0.9rem 1.15rem 0.95rem;
+  background: var(--cream);
+  box-shadow: var(--clay-edge);
+  color: var(--ink);
+  font-weight: 700;
+}
+
+.clay:hover:enabled { filter: brightness(1.06) }
+.clay:active:enabled { scale: 1.03 0.94 }
 
 canvas.floor { display: block; width: 100%; height: 100%; touch-action: none }

@@ -1,15 +1,30 @@
+import widgets/toasts
+import widgets/tooltips
+import ./state/commands
 import ./state/hand
 import ./tool
+import ./views/buttons { IconButton, TextButton }
 import ./views/pane { Pane }
 import ./views/shelf { Shelf }
 
 view Page() {
-  <main class="bathroom light">
-    <header><h1>"Same Spill, " <em>"Different Floor"</em></h1></header>
+  <main class="bathroom light" on.keydown={commands.hear(event)}>
+    <header>
+      <h1>"Same Spill, " <em>"Different Floor"</em></h1>
+      <IconButton command={:undo}/>
+      <IconButton command={:redo}/>
+      <TextButton command={:mop_up}/>
+    </header>
     <Shelf/>
     <div class="stage">
       <Pane/>
     </div>
-    <p class="advice"><b>"{hand.held.label()}. "</b>{tool.advice(hand.held)}</p>
+    <footer>
+      <IconButton command={if commands.is_playing { :pause } else { :play }}/>
+      <IconButton command={:restart}/>
+      <p class="advice"><b>"{hand.held.label()}. "</b>{tool.advice(hand.held)}</p>
+    </footer>
+    <toasts.ToastList/>
+    <tooltips.Tooltips/>
   </main>
 }

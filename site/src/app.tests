@@ -1,39 +1,107 @@
-import test_tabs { BrowserTab, css, open_tab, wait }
-import ./camera { Camera, Viewport }
+import test_tabs { css, wait }
 import ./tiling/survey
+import ./trying { Sight, clean_floor, tile_near }
 import ./vector { Vector }
 
 with test_tabs
 
-test "fat tiles are drawn in cream and thin ones in terracotta, where the floor has them" {
-  tab = open_tab("/")
-  wait(100ms)
-  box = tab.bounding_box(css("canvas.floor"))
-  view = Viewport { camera: Camera {}, width: box.width, height: box.height }
-  for tile in survey.tiles_within(Vector { x: 5.0, y: 3.0 }, 2.5) {
-    pixel = (view.place(tile.center()) + view.corner()) * view.scale()
-    expect (tab.color_at(css("canvas.floor"), pixel.x, pixel.y).g > 190) == (tile.shape == :fat)
+const left = tile_near(-6.0, 0.3)
+const right = tile_near(6.0, 0.3)
+
+test "fat and thin tiles are drawn where the floor has them, before and after it's dragged" {
+  floor = clean_floor()
+  shift = each(Vector {}, Vector { x: 3.0, y: -2.0 })
+  floor.use("Move", [Vector {}, shift])
+  wait(200ms)
+  for tile in survey.tiles_within(Vector { x: 3.0, y: 3.0 }, 2.5) {
+    expect floor.sees_now(tile.center() + shift).name == tile.shape.name
   }
 }
 
 test "picking something off the shelf says what it does" {
-  tab = open_tab("/")
+  tab = clean_floor().tab
   tab.click("Toothpaste")
   expect tab.texts(css(".shelf [aria-pressed=true]")) == ["Toothpaste"]
   expect tab.has_text(css(".advice"), "squeeze out a dam")
 }
 
-fn click_at(tab: BrowserTab, x: F64, y: F64) {
-  tab.point_at(css("canvas.floor"), x, y)
-  tab.pointer_down()
-  tab.pointer_up()
+test "water spreads from where it's poured, but not while the floor is paused" {
+  floor = clean_floor()
+  nearby = tile_near(-4.2, 0.3)
+  floor.tab.click("Pause")
+  floor.use("Water", [left])
+  wait(2s)
+  expect floor.sees(left) == :water and floor.is_bare(nearby)
+  floor.tab.click("Play")
+  wait(2s)
+  expect floor.sees(nearby) == :water and floor.is_bare(right)
 }
 
-test "water spreads from where it's poured" {
-  tab = open_tab("/")
-  tab.set_frame_rate(5)
-  click_at(tab, 300.0, 300.0)
-  wait(3s)
-  expect tab.color_at(css("canvas.floor"), 370.0, 300.0).r < 130
-  expect tab.color_at(css("canvas.floor"), 800.0, 300.0).r > 130
+test "one quick drag lays an unbroken dam, which is one step to undo and redo" {
+  floor = clean_floor()
+  floor.use("Toothpaste", [left, right])
+  middle = survey.tile_at(left.part_way_to(right, 0.5)).center()
+  expect [left, middle, right].all(position => floor.sees(position) == :toothpaste)
+  floor.tab.press("ctrl+z")
+  expect floor.is_bare(middle) and floor.tab.is_disabled("Mop up")
+  floor.tab.click("Redo")
+  expect floor.sees(middle) == :toothpaste
+}
+
+test "dragging a duck puts down only one" {
+  floor = clean_floor()
+  floor.use("Duck", [left, right])
+  expect floor.sees(left) == :duck and floor.is_bare(right)
+}
+
+test "the sponge winds the mess back, and wipes only what it touches" {
+  floor = clean_floor()
+  floor.use("Water", [left])
+  floor.use("Bath oil", [right])
+  wait(2s)
+  floor.use("Sponge", [left])
+  expect floor.is_bare(left) and floor.is_bare(tile_near(-4.2, 0.3))
+  expect floor.sees(right) == :oil
+}
+
+test "mopping up can be undone" {
+  floor = clean_floor()
+  floor.use("Bath oil", [right])
+  floor.tab.click("Mop up")
+  expect floor.is_bare(right)
+  floor.tab.click("Undo")
+  expect floor.sees(right) == :oil
+}
+
+test "Escape or Undo in the middle of a stroke takes back just that stroke" {
+  floor = clean_floor()
+  floor.use("Duck", [tile_near(0.2, 4.0)])
+  floor.tab.click("Water")
+  floor.begin_drag([left, tile_near(-3.0, 0.3)])
+  floor.tab.press(each("escape", "ctrl+z"))
+  floor.tab.pointer_up()
+  expect floor.is_bare(left) and floor.sees(tile_near(0.2, 4.0)) == :duck
+}
+
+test "a touch that's interrupted, or becomes a pinch, spills nothing" {
+  floor = clean_floor()
+  pixel = floor.pixel(left)
+  floor.tab.finger_down(floor.target, pixel.x, pixel.y)
+  expect floor.sees(left) == :water
+  if each(true, false) {
+    floor.tab.cancel_touch()
+  } else {
+    floor.tab.finger_down(floor.target, 600.0, 300.0, finger: 2)
+    floor.tab.finger_up()
+    floor.tab.finger_up(finger: 2)
+  }
+
+  expect floor.is_bare(left) and floor.tab.is_disabled("Mop up")
+}
+
+test "a mess that has reached its limit says so, once" {
+  floor = clean_floor()
+  zigzag = List.filled_by(20, i => Vector { x: F64(i % 2) * 20.0 - 10.0, y: F64(i) * 0.6 - 5.0 })
+  floor.use("Paper", zigzag)
+  expect floor.tab.count(css(".toast"), showing: "A mess can have 250 dollops.") == 1
 }

@@ -28,3 +28,11 @@ pub table advice(tool: Tool) -> Str {
   :hand              => "Drag to wander. The pattern never repeats."
   :elastic           => "Draw a loop round your mess, or click to snap one on."
 }
+
+// The others are put down one at a time.
+pub fn Tool.leaves_a_trail(self) -> Bool {
+  self is :sponge | :pour(:water | :oil | :toothpaste | :paper)
+}
+
+// These work on the mess as it was poured, so it's wound back and kept still while they're held.
+pub fn Tool.stops_time(self) -> Bool { self is :sponge | :elastic }

@@ -1,3 +1,4 @@
+import ./hand
 import ./live_floor
 
 const frames_a_second = 10.0
@@ -15,6 +16,6 @@ task tick {
     passed = min(time - last_time, 250.0) / 1000.0
     last_time = time
     if not is_calm { @seconds += passed }
-    live_floor.pass_time(passed * frames_a_second)
+    if not hand.held.stops_time() { live_floor.pass_time(passed * frames_a_second) }
   }
 }

@@ -7,17 +7,28 @@ pub var running = Spill([])
 
 // The picture is `blend` of the way from this frame to the current one.
 pub var previous: List<Stuff> = []
-pub var blend = 1.0
+pub var blend = 0.0
+pub var is_paused = false
 
-pub fn start_over(mess: Mess) {
-  @running = Spill(mess.pours)
+pub fn start_over(mess: Mess) { go_on_from(Spill(mess.pours)) }
+
+pub fn go_on_from(spill: Spill) {
+  @running = spill
   @previous = @running.contents
   @blend = 0.0
 }
 
-pub fn add(pour: Pour) { @running.pour(pour) }
+pub fn add(pour: Pour) {
+  @running.pour(pour)
+
+  // There's no next frame to ease it into the picture.
+  if @is_paused { @previous = @running.contents }
+}
+
+pub fn set_paused(paused: Bool) { @is_paused = paused }
 
 pub fn pass_time(frames: F64) {
+  if @is_paused { return }
   @blend += frames
   while @blend >= 1.0 {
     @blend -= 1.0

@@ -1,6 +1,6 @@
 // Finds the tiles in a part of the floor. Floating point proposes each one, and `is_laid` decides.
 import ../vector { Vector }
-import ./floor { is_laid, line_offset }
+import ./floor { is_laid, line_offset, neighbors }
 import ./point { Direction, Point, unit_step }
 import ./tile { Shape, Tile }
 
@@ -74,6 +74,16 @@ fn lines_near(center: Vector, radius: F64, direction: Direction) -> List<Int> {
 pub fn tile_at(position: Vector) -> Tile {
   nearby = tiles_within(position, 1.0)
   nearby.max_by(tile => depth_inside(tile, position)) else panic("the floor has no gaps")
+}
+
+// A path of tiles along a line, each of which shares a side with the next, so that a trail of paper
+// burns from end to end. Only a line that runs right through a corner can break it.
+pub fn tiles_along(from: Vector, to: Vector) -> List<Tile> {
+  (first, last) = (tile_at(from), tile_at(to))
+  if first == last { return [first] }
+  if neighbors(first).has(last) or from.distance_to(to) < 1e-6 { return [first, last] }
+  middle = from.part_way_to(to, 0.5)
+  tiles_along(from, middle) + tiles_along(middle, to)[1..]
 }
 
 // The distance to the tile's nearest side, which is negative for a position outside it.

@@ -48,3 +48,15 @@ test "the farthest lines still cross at laid tiles" (
   tile = tile_on_lines(first, shape, a, b)
   expect tile.corner.seen_from(first).a == a and tile.corner.seen_from(tile.second()).a == b
 }
+
+test "the tiles along a line join side to side, from one end to the other" (
+  x: i16,
+  y: i16,
+  turn: u8,
+) {
+  from = somewhere(x, y)
+  to = from + Vector.toward(F64(turn)) * 6.0
+  path = tiles_along(from, to)
+  expect path.first() == tile_at(from) and path.last() == tile_at(to)
+  for i in 1..path.size { expect neighbors(path[i - 1]).has(path[i]) }
+}

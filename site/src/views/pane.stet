@@ -6,37 +6,60 @@ import ../paint/easel
 import ../paint/props
 import ../paint/shot
 import ../paint/tiles
-import ../state/bathroom
 import ../state/clock
 import ../state/hand
 import ../state/live_floor
 import ../state/lookout
+import ../vector { Vector }
 
 pub view Pane() {
   var pointers = gestures.Pointers()
+
+  fn under(event: PointerEvent) -> Vector {
+    Viewport { camera: lookout.home_camera, width: event.width, height: event.height }.under(
+      event.x, event.y,
+    )
+  }
+
+  // A second finger means a pinch, so it takes back whatever the first one has poured.
+  fn press(event: PointerEvent) {
+    @pointers.press(event)
+    hand.cancel()
+    if @pointers.count() == 1 and event.button == 0 and not event.shift {
+      hand.press(event.id, under(event))
+    }
+  }
+
+  fn move(event: PointerEvent) {
+    motion = @pointers.move(event) else return
+    if hand.is_using(event.id) {
+      hand.drag(under(event))
+    } else {
+      lookout.follow(motion, event.width, event.height)
+    }
+  }
 
   <canvas
     class="floor"
     aria-label="Your floor"
     on.mount={await keep_painting(element)}
-    on.pointerdown={@pointers.press(event)}
-    on.pointermove={
-      if @pointers.move(event) is some(motion) { lookout.follow(motion, event.width, event.height) }
+    on.pointerdown={press(event)}
+    on.pointermove={move(event)}
+    on.pointerup={
+      @pointers.lift(event)
+      if hand.is_using(event.id) { hand.release() }
     }
-    on.pointerup={if @pointers.lift(event) { pour_at(event) }}
-    on.pointercancel={@pointers.cancel(event)}
+    on.pointercancel={
+      @pointers.cancel(event)
+      hand.cancel()
+    }
+    on.contextmenu={event.prevent_default()}
     on.wheel.prevent={lookout.follow(
       gestures.wheel(event, always_zooms: true),
       event.width,
       event.height,
     )}
   ></canvas>
-}
-
-fn pour_at(event: PointerEvent) {
-  :pour(item) = hand.held else return
-  view = Viewport { camera: lookout.home_camera, width: event.width, height: event.height }
-  bathroom.pour(item, view.under(event.x, event.y))
 }
 
 // The tiles are kept on a backdrop, which is only painted again when the view of them changes.

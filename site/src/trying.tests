@@ -1,0 +1,76 @@
+// Helpers for the page tests, which name places by their positions on the floor.
+import test_tabs { BrowserTab, TestColor, css, open_tab, wait }
+import ./camera { Camera }
+import ./tiling/survey
+import ./vector { Vector }
+
+// A canvas, and the camera that the test expects it to have.
+pub data Screen { tab: BrowserTab, target: Text, camera: Camera }
+
+pub fn open_slowly(address: Str) -> BrowserTab {
+  tab = open_tab(address)
+  tab.set_frame_rate(5)
+  tab
+}
+
+pub fn clean_floor() -> Screen {
+  tab = open_slowly("/")
+  Screen { tab, target: css("canvas.floor"), camera: Camera {} }
+}
+
+// The middle of the tile that covers a position.
+pub fn tile_near(x: F64, y: F64) -> Vector { survey.tile_at(Vector { x, y }).center() }
+
+pub fn Screen.pixel(self, position: Vector) -> Vector {
+  box = @tab.bounding_box(@target)
+  scale = min(box.width, box.height) / 2.0 / @camera.reach
+  (position - @camera.center).rotated(-@camera.angle) * scale
+    + Vector { x: box.width, y: box.height } / 2.0
+}
+
+pub fn Screen.point_at(self, position: Vector) {
+  pixel = @pixel(position)
+  @tab.point_at(@target, pixel.x, pixel.y)
+}
+
+// This leaves the button down.
+pub fn Screen.begin_drag(self, path: [Vector]) {
+  @point_at(path[0])
+  @tab.pointer_down()
+  for position in path[1..] { @point_at(position) }
+}
+
+pub fn Screen.use(self, tool: Str, path: [Vector]) {
+  @tab.click(tool)
+  @begin_drag(path)
+  @tab.pointer_up()
+}
+
+pub type Sight = fat | thin | faded | water | oil | toothpaste | duck | pin | elastic | other
+
+// Waits for a frame, and tells what's drawn at a position by its color.
+pub fn Screen.sees(self, position: Vector) -> Sight {
+  wait(200ms)
+  @sees_now(position)
+}
+
+pub fn Screen.sees_now(self, position: Vector) -> Sight {
+  pixel = @pixel(position)
+  TestColor { r, g, b, .. } = @tab.color_at(@target, pixel.x, pixel.y)
+  sight_of(r, g, b)
+}
+
+table sight_of(red: Int, green: Int, blue: Int) -> Sight {
+  0..=140   | 120..=215 | 200..=255 => :water
+  100..=180 | 50..=125  | 170..=225 => :oil
+  40..=150  | 190..=235 | 150..=210 => :toothpaste
+  235..=255 | 175..=225 | 0..=90    => :duck
+  200..=235 | 20..=60   | 35..=75   => :pin
+  200..=255 | 55..=130  | 120..=175 => :elastic
+  220..=255 | 200..=240 | 165..=215 => :fat
+  205..=235 | 135..=180 | 110..=155 => :thin
+  95..=175  | 120..=185 | 110..=180 => :faded
+  _         | _         | _         => :other
+}
+
+pub fn Screen.is_bare(self, position: Vector) -> Bool { @sees(position) is :fat | :thin }
