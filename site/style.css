@@ -41,7 +41,6 @@ h1 {
 
 h1 em { color: #ffc4a3; font-style: normal }
 
-.stage { grid-area: stage; position: relative; display: grid; grid-template: minmax(0, 1fr) / minmax(0, 1fr); gap: 0.5rem }
 .bathroom > footer { grid-area: footer; display: flex; align-items: center; gap: 0.5rem; min-height: 2.8rem }
 .advice { flex: 1; margin: 0 0.3rem; color: var(--cream); font-size: 0.95rem; line-height: 1.25 }
 
@@ -57,7 +56,6 @@ h1 em { color: #ffc4a3; font-style: normal }
   font-weight: 700;
 }
 
+.clay.main { padding-inline: 1.2rem; background: #d42d6e; color: white; font-size: 1.05rem }
 .clay:hover:enabled { filter: brightness(1.06) }
 .clay:active:enabled { scale: 1.03 0.94 }
-
-canvas.floor { display: block; width: 100%; height: 100%; touch-action: none }

@@ -4,8 +4,8 @@ import ./state/commands
 import ./state/hand
 import ./tool
 import ./views/buttons { IconButton, TextButton }
-import ./views/pane { Pane }
 import ./views/shelf { Shelf }
+import ./views/stage { Stage }
 
 view Page() {
   <main class="bathroom light" on.keydown={commands.hear(event)}>
@@ -16,13 +16,15 @@ view Page() {
       <TextButton command={:mop_up}/>
     </header>
     <Shelf/>
-    <div class="stage">
-      <Pane/>
-    </div>
+    <Stage/>
     <footer>
       <IconButton command={if commands.is_playing { :pause } else { :play }}/>
       <IconButton command={:restart}/>
       <p class="advice"><b>"{hand.held.label()}. "</b>{tool.advice(hand.held)}</p>
+      <TextButton
+        command={if commands.is_looped { :take_off } else { :find_twins }}
+        is_main={not commands.is_looped}
+      />
     </footer>
     <toasts.ToastList/>
     <tooltips.Tooltips/>

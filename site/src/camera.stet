@@ -1,3 +1,4 @@
+import ./twins/motion { Motion }
 import ./vector { Vector }
 
 pub const nearest = 3.5
@@ -39,6 +40,10 @@ pub fn Viewport.dragged(self, from: Vector, to: Vector, zoom: F64) -> Camera {
   zoomed = Viewport { ..self, camera: @camera.zoomed(zoom) }
   Vector { x, y } = @camera.center + @under(from.x, from.y) - zoomed.under(to.x, to.y)
   Camera { ..zoomed.camera, center: Vector { x: x.clamp(-edge, edge), y: y.clamp(-edge, edge) } }
+}
+
+pub fn Camera.moved(self, motion: Motion) -> Camera {
+  Camera { ..self, center: motion.move(@center), angle: @angle + motion.angle() }
 }
 
 pub fn Camera.zoomed(self, zoom: F64) -> Camera {

@@ -15,7 +15,7 @@ pub fn open_slowly(address: Str) -> BrowserTab {
 
 pub fn clean_floor() -> Screen {
   tab = open_slowly("/")
-  Screen { tab, target: css("canvas.floor"), camera: Camera {} }
+  Screen { tab, target: css("[aria-label='Your spot']"), camera: Camera {} }
 }
 
 // The middle of the tile that covers a position.

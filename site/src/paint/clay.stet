@@ -116,3 +116,13 @@ pub fn stroke(pen: Pen, path: Path2D, color: Str, width: F64) {
   pen.line_join = :round
   pen.stroke(path)
 }
+
+// A quick sausage, for things that change shape. Each layer has a color, a width and a distance
+// away from the light.
+pub fn stroke_layers(pen: Pen, path: Path2D, layers: [(Str, F64, F64)]) {
+  for (color, width, offset) in layers {
+    pen.translate(offset * 0.6, offset)
+    stroke(pen, path, color, width)
+    pen.translate(-offset * 0.6, -offset)
+  }
+}

@@ -20,6 +20,7 @@ pub type Model =
   | wet_paper
   | curl
   | bubbles
+  | bobbles
   | pin
 
 const blue = "#3fa7e6"
@@ -64,6 +65,7 @@ fn lumps_of(model: Model) -> List<Lump> {
     :wet_paper => paper("#b9cfdb")
     :curl => curl()
     :bubbles => bubbles()
+    :bobbles => [ball(yellow, -20.0, 0.0, 22.0), ball(mint, 20.0, 0.0, 22.0)]
     :pin => pin()
   }
 }

@@ -7,18 +7,25 @@ import ./models { Model }
 import ./puddles
 import ./shot { Cell, Shot }
 
-pub fn paint_spill(pen: Pen, shot: Shot) {
-  // These are painted from the back to the front.
-  seen = shot.cells.filter(cell => cell.is_seen).sorted_by(cell => cell.at.y)
+pub fn paint_flat_things(pen: Pen, shot: Shot) {
   puddles.paint_water(pen, shot)
   puddles.paint_soot(pen, shot)
   puddles.paint_oil(pen, shot)
-  for cell in seen { paint_paper(pen, cell) }
+  for cell in shot.cells {
+    if cell.is_seen { paint_paper(pen, cell) }
+  }
+
   puddles.paint_toothpaste(pen, shot)
-  for cell in seen { paint_foam(pen, shot, cell) }
-  for cell in seen { paint_flame(pen, shot, cell) }
-  for cell in seen { paint_fixture(pen, shot, cell) }
-  for cell in seen { paint_ducks(pen, shot, cell) }
+  for cell in shot.cells {
+    if cell.is_seen { paint_foam(pen, shot, cell) }
+  }
+}
+
+pub fn paint_standing_things(pen: Pen, shot: Shot) {
+  back_to_front = shot.cells.filter(cell => cell.is_seen).sorted_by(cell => cell.at.y)
+  for cell in back_to_front { paint_flame(pen, shot, cell) }
+  for cell in back_to_front { paint_fixture(pen, shot, cell) }
+  for cell in back_to_front { paint_ducks(pen, shot, cell) }
 }
 
 // Puts a model down, leaning by `tilt` radians.

@@ -125,11 +125,7 @@ pub fn paint_toothpaste(pen: Pen, shot: Shot) {
     ("#3f6f66", 0.64, 0.08), ("#bfe3d8", 0.64, 0.02), ("#fbfffd", 0.52, -0.03),
     ("#37c2a0", 0.24, -0.03), ("#8fe6cf", 0.07, -0.07),
   ]
-  for (color, width, lift) in stripes {
-    pen.translate(lift * 0.6, lift)
-    clay.stroke(pen, squeeze, color, width)
-    pen.translate(-lift * 0.6, -lift)
-  }
+  clay.stroke_layers(pen, squeeze, stripes)
 }
 
 fn add_line(path: Path2D, from: Vector, to: Vector) {

@@ -1,35 +1,78 @@
-// The mess that the person is making, and its history. A stroke is one step of that.
+// The scene that the person is making, and its history. A stroke is one step of that.
 import extra/undo
 import widgets/toasts
-import ../spills/mess { Item, Mess, Pour, max_pours }
+import ../scene { Scene }
+import ../spills/mess { Item, Pour, max_pours }
 import ../spills/spill { Spill }
 import ../tiling/tile { Tile }
+import ../twins/elastic { Elastic }
+import ../twins/replay { Replay }
 import ./live_floor
+import ./lookout
+import ./projector
 
 // It remembers how things stood when it began, so that it can be taken back.
 data Stroke {
-  mess_before: Mess,
+  scene_before: Scene,
   spill_before: Spill,
   visited: Set<Tile> = Set(),
   has_complained: Bool = false,
 }
 
-pub var made = Mess()
-pub var history = undo.History<Mess>.new(100)
+pub var made = Scene {}
+pub var history = undo.History<Scene>.new(100)
 var stroke: Stroke? = none
 
+pub fn change_to(next: Scene) {
+  if next != @made { @history.record(@made) }
+  @made = next
+  stage()
+}
+
+pub fn set_elastic(placed: Elastic?) { change_to(Scene { ..@made, elastic: placed }) }
+
+pub fn undo_step() {
+  if @history.undo(edit @made) { stage() }
+}
+
+pub fn redo_step() {
+  if @history.redo(edit @made) { stage() }
+}
+
+pub fn wind_back() {
+  live_floor.start_over(@made.mess)
+  projector.stop_at(0)
+}
+
+// Plays the scene from the top. Twins are only searched for when the elastic has changed.
+fn stage(last_frame: Int = replay.max_frames) {
+  live_floor.start_over(@made.mess)
+  placed = @made.elastic else return projector.load(none)
+  if projector.showing is some(shown) and shown.elastic == placed {
+    projector.load(shown.with_mess(@made.mess, last_frame))
+  } else {
+    projector.load(Replay(@made.mess, placed, last_frame))
+    lookout.look_at(placed)
+  }
+}
+
 pub fn begin_stroke() {
-  @stroke = Stroke { mess_before: @made, spill_before: live_floor.running }
+  @stroke = Stroke { scene_before: @made, spill_before: live_floor.running }
 }
 
 // A stroke pours on each tile once, however often it passes over.
 pub fn pour(item: Item, tile: Tile) {
   edit current = @stroke else return
   if not current.visited.add(tile) { return }
-  if @made.add(Pour { tile, item }) {
+  if @made.elastic is some(placed) and not placed.holds(tile) {
+    complain("Pour inside the elastic, where all the floors match.")
+  } else if not @made.mess.add(Pour { tile, item }) {
+    complain("A mess can have {max_pours} dollops. Sponge some up to pour more.")
+  } else if @made.elastic is none {
     live_floor.add(Pour { tile, item })
   } else {
-    complain("A mess can have {max_pours} dollops. Sponge some up to pour more.")
+    // Filming takes a moment, so that waits for the stroke to end.
+    stage(last_frame: 0)
   }
 }
 
@@ -41,32 +84,26 @@ fn complain(message: Str) {
 }
 
 pub fn wipe(tiles: [Tile]) {
-  @made.wipe(tiles)
-  start_over()
+  // What's outside the elastic isn't shown, so it mustn't be wiped by accident.
+  seen = tiles.filter(tile => @made.elastic?.holds(tile) else true)
+  if not @made.mess.pours.any(poured => seen.has(poured.tile)) { return }
+  @made.mess.wipe(seen)
+  stage(last_frame: 0)
 }
 
 pub fn end_stroke() {
   ended = @stroke.take() else return
-  if ended.mess_before != @made { @history.record(ended.mess_before) }
+  if ended.scene_before != @made { @history.record(ended.scene_before) }
+  finish_filming()
 }
 
 pub fn cancel_stroke() {
   canceled = @stroke.take() else return
-  @made = canceled.mess_before
+  @made = canceled.scene_before
   live_floor.go_on_from(canceled.spill_before)
+  finish_filming()
 }
 
-pub fn mop_up() {
-  @history.change(edit @made, it => it = Mess())
-  start_over()
+fn finish_filming() {
+  if @made.elastic is not none and projector.last_frame == 0 { stage() }
 }
-
-pub fn undo_step() {
-  if @history.undo(edit @made) { start_over() }
-}
-
-pub fn redo_step() {
-  if @history.redo(edit @made) { start_over() }
-}
-
-pub fn start_over() { live_floor.start_over(@made) }

@@ -1,5 +1,6 @@
 import ./hand
 import ./live_floor
+import ./projector
 
 const frames_a_second = 10.0
 
@@ -16,6 +17,10 @@ task tick {
     passed = min(time - last_time, 250.0) / 1000.0
     last_time = time
     if not is_calm { @seconds += passed }
-    if not hand.held.stops_time() { live_floor.pass_time(passed * frames_a_second) }
+    if projector.showing is not none {
+      projector.pass_time(passed * frames_a_second)
+    } else if not hand.held.stops_time() {
+      live_floor.pass_time(passed * frames_a_second)
+    }
   }
 }

@@ -1,30 +1,44 @@
 // Everything that a button or a key can ask for. Both go through here, so they can't disagree.
 import icons
 import widgets/shortcuts
+import ../scene { Scene }
 import ./bathroom
 import ./hand
 import ./live_floor
+import ./lookout
+import ./projector
 
-pub table Command | label: Str     | keys: Str     | icon: icons.Drawing {
-  play            | "Play"         | "p"           | icons.play
-  pause           | "Pause"        | "p"           | icons.pause
-  restart         | "From the top" | "r"           | icons.rotate_ccw
-  undo            | "Undo"         | "mod+z"       | icons.undo_2
-  redo            | "Redo"         | "mod+shift+z" | icons.redo_2
-  mop_up          | "Mop up"       | ""            | icons.brush_cleaning
+pub table Command | label: Str             | keys: Str     | icon: icons.Drawing {
+  play            | "Play"                 | "p"           | icons.play
+  pause           | "Pause"                | "p"           | icons.pause
+  restart         | "From the top"         | "r"           | icons.rotate_ccw
+  undo            | "Undo"                 | "mod+z"       | icons.undo_2
+  redo            | "Redo"                 | "mod+shift+z" | icons.redo_2
+  mop_up          | "Mop up"               | ""            | icons.brush_cleaning
+  find_twins      | "Find its twins"       | "f"           | icons.lasso
+  take_off        | "Take the elastic off" | "f"           | icons.arrow_left
 }
 
-pub live is_playing = not live_floor.is_paused and not hand.held.stops_time()
+pub live is_looped = bathroom.made.elastic is not none
+
+pub live is_playing = if @is_looped {
+  projector.is_playing
+} else {
+  not live_floor.is_paused and not hand.held.stops_time()
+}
 
 var listener = shortcuts.Listener()
 
 pub fn is_possible(command: Command) -> Bool {
+  has_mess = not bathroom.made.mess.is_empty()
   match command {
-    :play => not @is_playing
+    :play => not @is_playing and not (@is_looped and projector.last_frame == 0)
     :pause => @is_playing
     :undo => bathroom.history.can_undo()
     :redo => bathroom.history.can_redo()
-    :restart | :mop_up => not bathroom.made.is_empty()
+    :restart | :mop_up => has_mess
+    :find_twins => has_mess and not @is_looped
+    :take_off => @is_looped
   }
 }
 
@@ -33,20 +47,34 @@ pub fn run(command: Command) {
   hand.release()
   match command {
     :play => play()
-    :pause => live_floor.set_paused(true)
+    :pause => if @is_looped {
+      projector.stop_at(projector.frame)
+    } else {
+      live_floor.set_paused(true)
+    }
     :restart => {
-      bathroom.start_over()
+      bathroom.wind_back()
       play()
     }
     :undo => bathroom.undo_step()
     :redo => bathroom.redo_step()
-    :mop_up => bathroom.mop_up()
+    :mop_up => mop_up()
+    :find_twins => hand.throw_elastic([lookout.home_camera.center])
+    :take_off => bathroom.set_elastic(none)
   }
+
+  // There's only one elastic, and Undo may have put it back on the floor.
+  if @is_looped and hand.held is :elastic { hand.pick_up(:hand) }
 }
 
 fn play() {
-  if hand.held.stops_time() { hand.pick_up(:hand) }
-  live_floor.set_paused(false)
+  hand.let_time_pass()
+  if @is_looped { projector.play() } else { live_floor.set_paused(false) }
+}
+
+fn mop_up() {
+  bathroom.change_to(Scene {})
+  if hand.held is not :pour(_) { hand.pick_up(:pour(:water)) }
 }
 
 pub fn as_shortcuts(commands: [Command]) -> List<shortcuts.Command<Command>> {

@@ -1,43 +1,75 @@
 // What the person is holding, and what they're doing with it. Positions are on their own floor.
+import widgets/toasts
 import ../tiling/survey
 import ../tool { Tool }
+import ../twins/elastic { Elastic }
 import ../vector { Vector }
 import ./bathroom
 
-data Gesture { pointer: Int, last: Vector }
+// A lasso that stays this close to where it began counts as a click.
+const click_slack = 0.6
+
+data Gesture { pointer: Int, path: List<Vector> }
 
 pub var held = Tool.pour(:water)
 var gesture: Gesture? = none
 
+pub live lasso: List<Vector> = if @held is :elastic { @gesture?.path else [] } else { [] }
+
 pub fn pick_up(chosen: Tool) {
   cancel()
   @held = chosen
-  if chosen.stops_time() { bathroom.start_over() }
+  if chosen is :elastic { bathroom.set_elastic(none) }
+  if chosen.stops_time() { bathroom.wind_back() }
+}
+
+// Puts down anything that would keep the mess from playing.
+pub fn let_time_pass() {
+  if @held.stops_time() { @held = :hand }
 }
 
 pub fn is_using(pointer: Int) -> Bool { @gesture?.pointer == pointer }
 
 pub fn press(pointer: Int, position: Vector) {
   if @held is :hand { return }
-  @gesture = Gesture { pointer, last: position }
+  @gesture = Gesture { pointer, path: [position] }
   bathroom.begin_stroke()
   sweep(position, position)
 }
 
 pub fn drag(position: Vector) {
   edit current = @gesture else return
-  from = replace(edit current.last, position)
+  from = current.path[current.path.size - 1]
+  current.path.push(position)
   if @held.leaves_a_trail() { sweep(from, position) }
 }
 
 pub fn release() {
-  @gesture = none
+  ended = @gesture.take() else return
   bathroom.end_stroke()
+  if @held is :sponge { bathroom.wind_back() }
+  if @held is :elastic { throw_elastic(ended.path) }
 }
 
 pub fn cancel() {
   @gesture = none
   bathroom.cancel_stroke()
+}
+
+pub fn throw_elastic(path: [Vector]) {
+  mess = bathroom.made.mess
+  if mess.is_empty() {
+    return toasts.show("Spill something first, and then loop it.")
+  }
+
+  is_click = path.all(position => position.distance_to(path[0]) < click_slack)
+  thrown = if is_click { Elastic.fitting(mess, path[0]) } else { Elastic.around(path) }
+  if thrown is some(placed) and not placed.held_part(mess).is_empty() {
+    @held = :hand
+    bathroom.set_elastic(placed)
+  } else {
+    toasts.show("That loop missed your mess. Draw it round what you poured.")
+  }
 }
 
 fn sweep(from: Vector, to: Vector) {

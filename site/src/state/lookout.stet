@@ -1,12 +1,26 @@
-// Where the panes are looking.
+// Where the panes are looking. There's one camera, and each twin's pane follows it.
 import extra/gestures
 import ../camera { Camera, Viewport }
+import ../twins/elastic { Elastic }
 import ../vector { Vector }
+import ./projector
 
 pub var home_camera = Camera {}
 
-pub fn follow(motion: gestures.Motion, width: F64, height: F64) {
-  to = Vector { x: motion.x, y: motion.y }
-  from = to - Vector { x: motion.dx, y: motion.dy }
-  @home_camera = Viewport { camera: @home_camera, width, height }.dragged(from, to, motion.scale)
+pub fn camera_for(twin: Int?) -> Camera { @home_camera.moved(projector.motion_to(twin)) }
+
+// What's under a pixel of this is the position at home that matches what the pane shows there.
+pub fn view_from_home(twin: Int?, width: F64, height: F64) -> Viewport {
+  Viewport { camera: camera_for(twin).moved(projector.motion_to(twin).reversed()), width, height }
+}
+
+pub fn follow(gesture: gestures.Motion, view: Viewport) {
+  to = Vector { x: gesture.x, y: gesture.y }
+  from = to - Vector { x: gesture.dx, y: gesture.dy }
+  @home_camera = Camera { ..view.dragged(from, to, gesture.scale), angle: 0.0 }
+}
+
+// Leaves room round the elastic for the mess to spread into.
+pub fn look_at(placed: Elastic) {
+  @home_camera = Camera { center: placed.center(), reach: max(placed.radius() + 2.0, 6.0) }
 }

@@ -24,6 +24,15 @@ pub fn Elastic.around(points: [Vector], slack: F64 = 0.0) -> Elastic? {
   Elastic { ..placed, stretch: (radius * 10.0).ceil().to_int_clamped(tightest, widest) }
 }
 
+// Snaps round the whole of a mess. If that's too wide, it takes the part that's nearest to `spot`.
+pub fn Elastic.fitting(mess: Mess, spot: Vector) -> Elastic? {
+  centers = mess.pours.map(pour => pour.tile.center())
+  whole = try Elastic.around(centers, slack: 0.3)
+  if mess.pours.all(pour => whole.holds(pour.tile)) { return whole }
+  nearest = try centers.min_by(center => center.distance_to(spot))
+  Elastic.around(centers.filter(center => center.distance_to(nearest) < 8.0), slack: 0.3)
+}
+
 fn in_tenths(length: F64) -> Coordinate {
   (length * 10.0).round().to_int_clamped(-farthest, farthest)
 }
@@ -32,8 +41,10 @@ pub fn Elastic.center(self) -> Vector { Vector { x: F64(@x), y: F64(@y) } / 10.0
 pub fn Elastic.radius(self) -> F64 { F64(@stretch) / 10.0 }
 pub fn Elastic.tiles(self) -> List<Tile> { survey.tiles_within(@center(), @radius()) }
 
+pub fn Elastic.holds(self, tile: Tile) -> Bool { tile.center().distance_to(@center()) <= @radius() }
+
 pub fn Elastic.held_part(self, mess: Mess) -> List<Pour> {
-  mess.pours.filter(pour => pour.tile.center().distance_to(@center()) <= @radius())
+  mess.pours.filter(pour => @holds(pour.tile))
 }
 
 pub fn Elastic.widened(self) -> Elastic {

@@ -43,6 +43,13 @@ pub fn Replay.with_mess(self, mess: Mess, last_frame: Int = max_frames) -> Repla
   filmed(mess, @elastic, @twins.map(twin => twin.motion), last_frame)
 }
 
+// Wherever a twin's number is optional, none stands for home.
+pub fn Replay.twin(self, number: Int?) -> read Twin? { @twins.get(try number) }
+
+pub fn Replay.film_of(self, number: Int?) -> read Film {
+  if @twin(number) is some(twin) { twin.film } else { @home }
+}
+
 pub fn Replay.last_frame(self) -> Int {
   max(@home.last_frame(), @twins.map(twin => twin.film.last_frame()).max() else 0)
 }

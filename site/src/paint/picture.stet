@@ -1,0 +1,62 @@
+// Keeps a pane's canvas painted. A pane shows home, or else the twin that has the given number.
+import browser
+import ../camera { Viewport }
+import ../state/clock
+import ../state/hand
+import ../state/live_floor
+import ../state/lookout
+import ../state/projector
+import ../twins/motion { Motion }
+import ../twins/replay { Replay }
+import ./clay { Pen }
+import ./easel
+import ./marks
+import ./props
+import ./shot { Shot, lay_out }
+import ./tiles
+
+// The tiles are kept on a backdrop, which is only painted again when the view of them changes.
+pub fn keep_painting(canvas: HTMLCanvasElement, twin: Int?) {
+  (pen, backdrop) = (clay.pen_of(canvas), clay.pen_of(document.create_element("canvas")))
+  var painted: (Viewport, Motion)? = none
+  loop {
+    _ = await Window.next_frame()
+    view = easel.viewport_of(canvas, lookout.camera_for(twin))
+    to_home = projector.motion_to(twin).reversed()
+    if painted != (view, to_home) {
+      painted = (view, to_home)
+      easel.set_up(backdrop, view)
+      tiles.paint_floor(backdrop, view, tile => not to_home.matches(tile))
+    }
+
+    easel.set_up(pen, view)
+    easel.cover(pen, view, backdrop)
+    if projector.showing is some(shown) {
+      paint_replay(pen, view, shown, twin)
+    } else {
+      paint_live(pen, view)
+    }
+  }
+}
+
+fn paint_live(pen: Pen, view: Viewport) {
+  spill = live_floor.running
+  cells = lay_out(view, spill.places, live_floor.previous, spill.contents)
+  moment = Shot { cells, blend: live_floor.blend, seconds: clock.seconds }
+  props.paint_flat_things(pen, moment)
+  props.paint_standing_things(pen, moment)
+  marks.paint_lasso(pen, view, hand.lasso)
+}
+
+fn paint_replay(pen: Pen, view: Viewport, shown: Replay, twin: Int?) {
+  film = shown.film_of(twin)
+  frame = projector.frame
+  cells = lay_out(view, film.places, film.contents_at(frame - 1), film.contents_at(frame))
+  moment = Shot { cells, blend: projector.blend(), seconds: clock.seconds }
+
+  // The elastic and the pins are placed at home, so they're drawn as a camera there would see them.
+  home_view = Viewport { ..view, camera: view.camera.moved(projector.motion_to(twin).reversed()) }
+  props.paint_flat_things(pen, moment)
+  marks.paint_elastic(pen, home_view, shown.elastic)
+  props.paint_standing_things(pen, moment)
+}

@@ -1,0 +1,96 @@
+import test_tabs { css, wait }
+import ../camera { Camera }
+import ../spills/mess { Mess, Pour }
+import ../tiling/survey { tile_at, tiles_within }
+import ../trying { Screen, clean_floor, tile_near }
+import ../twins/elastic { Elastic }
+import ../twins/replay { Replay }
+import ../vector { Vector }
+
+with test_tabs
+
+const tap = tile_near(-1.0, 0.3)
+const duck = tile_near(1.5, 0.3)
+
+fn tap_and_duck() -> Screen {
+  floor = clean_floor()
+  floor.use("Tap", [tap])
+  floor.use("Duck", [duck])
+  floor
+}
+
+// What the rules make of that mess, with no page involved.
+fn expected() -> Replay {
+  var made = Mess()
+  made.add(Pour { tile: tile_at(tap), item: :tap })
+  made.add(Pour { tile: tile_at(duck), item: :duck })
+  Replay(made, Elastic.fitting(made, tap) else panic("there's a mess"))
+}
+
+// Home's screen, and then each twin's.
+fn looped() -> List<Screen> {
+  floor = tap_and_duck()
+  floor.tab.click("Find its twins")
+  shown = expected()
+  home = Screen { ..floor, camera: Camera { center: shown.elastic.center(), reach: 6.0 } }
+  [home] + List.filled_by(3, i => Screen {
+    tab: floor.tab,
+    target: css("[aria-label='Twin {i + 1}']"),
+    camera: home.camera.moved(shown.twins[i].motion),
+  })
+}
+
+test "a click or a loop round the mess opens three twins, and picking up the elastic closes them" {
+  floor = tap_and_duck()
+  lasso = List.filled_by(7, i => Vector.toward(F64(i)) * 4.0)
+  floor.use("Hair elastic", lasso[..each(1, 7)])
+  expect floor.tab.count(css("canvas.floor")) == 4
+  floor.tab.click("Hair elastic")
+  expect floor.tab.count(css("canvas.floor")) == 1
+  floor.tab.click("Undo")
+  expect floor.tab.count(css("canvas.floor")) == 4
+  expect floor.tab.texts(css(".shelf [aria-pressed=true]")) == ["Move"]
+}
+
+test "a loop round nothing says what to do" {
+  floor = clean_floor()
+  floor.use("Hair elastic", [tap])
+  expect floor.tab.has_text(css(".toast"), "Spill something first")
+  floor.use("Duck", [duck])
+  floor.use("Hair elastic", [Vector { x: -8.0 }, Vector { x: -5.0, y: 2.0 }])
+  expect floor.tab.has_text(css(".toast"), "That loop missed your mess.")
+  expect floor.tab.count(css("canvas.floor")) == 1
+}
+
+test "a twin's pane has the mess, the elastic and its own tiles, faded where they differ" {
+  number = each(0..3)
+  (screen, shown) = (looped()[number + 1], expected())
+  motion = shown.twins[number].motion
+  screen.tab.click("Pause")
+  expect screen.sees(motion.move(duck)) == :duck
+  expect screen.sees(motion.move(shown.elastic.center() + Vector { y: shown.elastic.radius() }))
+    == :elastic
+  var faded = 0
+  for tile in tiles_within(screen.camera.center, 5.5) {
+    if tile.shape == :thin or tile.center().distance_to(screen.camera.center) < 4.0 { continue }
+    at_home = tile_at(motion.reversed().move(tile.center()))
+    differs = motion.move_tile(at_home) != tile
+    expect screen.sees_now(tile.center()) == if differs { :faded } else { :fat }
+    if differs { faded += 1 }
+  }
+
+  expect faded > 0
+}
+
+test "pouring in a twin's pane pours in them all, but only inside the elastic" {
+  (screens, shown) = (looped(), expected())
+  spot = tile_near(0.3, 1.3)
+  screens[2].use("Bath oil", [shown.twins[1].motion.move(spot)])
+  expect screens[0].sees(spot) == :oil
+  expect screens[3].sees(shown.twins[2].motion.move(spot)) == :oil
+  screens[0].use("Toothpaste", [tile_near(0.3, 4.5)])
+  expect screens[0].is_bare(tile_near(0.3, 4.5))
+  expect screens[0].tab.has_text(css(".toast"), "Pour inside the elastic")
+  wait(8s)
+  expect screens[0].sees(tile_near(-1.0, -3.0)) == :water
+}
