@@ -2,10 +2,13 @@
 import browser
 import math { tau }
 import ../camera { Viewport }
+import ../tiling/tile { Tile }
 import ../twins/elastic { Elastic }
 import ../vector { Vector }
 import ./clay { Pen }
 import ./props
+
+const ripple_frames = 8.0
 
 pub fn paint_elastic(pen: Pen, view: Viewport, placed: Elastic) {
   center = view.place(placed.center())
@@ -23,13 +26,17 @@ pub fn paint_elastic(pen: Pen, view: Viewport, placed: Elastic) {
 
 // The elastic lies slack along the pointer's path until it's let go.
 pub fn paint_lasso(pen: Pen, view: Viewport, path: [Vector]) {
+  paint_band(pen, path_through(view, path))
+}
+
+pub fn path_through(view: Viewport, positions: [Vector]) -> Path2D {
   line = Path2D()
-  for position in path {
+  for position in positions {
     at = view.place(position)
     line.line_to(at.x, at.y)
   }
 
-  paint_band(pen, line)
+  line
 }
 
 fn paint_band(pen: Pen, path: Path2D) {
@@ -41,4 +48,44 @@ fn paint_band(pen: Pen, path: Path2D) {
   pen.set_line_dash([0.08, 0.2])
   clay.stroke_layers(pen, path, [("#f77faa", 0.06, -0.04)])
   pen.set_line_dash(List<F64>())
+}
+
+// Outlines the tile that a parting is traced to. The other floor's tile is a dotted ghost over it.
+pub fn paint_culprit(pen: Pen, view: Viewport, tile: Tile, ghost: Tile) {
+  clay.stroke_layers(pen, outline_of(view, tile), [("white", 0.17, 0.0), ("#e11d2e", 0.1, 0.0)])
+  pen.set_line_dash([0.0, 0.125])
+  clay.stroke(pen, outline_of(view, ghost), "#2d2024", 0.07)
+  pen.set_line_dash(List<F64>())
+}
+
+fn outline_of(view: Viewport, tile: Tile) -> Path2D {
+  outline = path_through(view, tile.outline())
+  outline.close_path()
+  outline
+}
+
+// Each twin's pin leans its own way, so that all three can be read when they share a tile.
+// `age` is in frames, and a ripple spreads from a pin that has just gone in.
+pub fn paint_pin(pen: Pen, at: Vector, number: Int, age: F64, size: F64) {
+  if 0.0 < age < ripple_frames {
+    ripple = Path2D()
+    ripple.arc(at.x, at.y, 0.4 + age * 0.25, 0, tau)
+    clay.stroke(pen, ripple, "rgb(225 29 46 / {1.0 - age / ripple_frames})", 0.18)
+  }
+
+  tilt = F64(number) * 0.85 - 1.2
+  props.put(pen, :pin, at, size, tilt)
+  write(pen, "{number + 1}", at + Vector { x: 0.12, y: -0.31 }.rotated(tilt) * size, size * 0.18)
+}
+
+// Browsers won't set type that's under a pixel tall, so this scales ordinary type down.
+pub fn write(pen: Pen, text: Str, at: Vector, height: F64) {
+  pen.save()
+  pen.translate(at.x, at.y)
+  pen.scale(height / 20.0, height / 20.0)
+  pen.font = "bold 20px sans-serif"
+  pen.text_align = :center
+  pen.fill_style = "white"
+  pen.fill_text(text, 0, 7)
+  pen.restore()
 }

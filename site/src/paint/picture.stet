@@ -15,6 +15,8 @@ import ./props
 import ./shot { Shot, lay_out }
 import ./tiles
 
+const pin_pixels = 76.0
+
 // The tiles are kept on a backdrop, which is only painted again when the view of them changes.
 pub fn keep_painting(canvas: HTMLCanvasElement, twin: Int?) {
   (pen, backdrop) = (clay.pen_of(canvas), clay.pen_of(document.create_element("canvas")))
@@ -59,4 +61,18 @@ fn paint_replay(pen: Pen, view: Viewport, shown: Replay, twin: Int?) {
   props.paint_flat_things(pen, moment)
   marks.paint_elastic(pen, home_view, shown.elastic)
   props.paint_standing_things(pen, moment)
+  paint_partings(pen, home_view, shown, twin)
+}
+
+// Home shows every twin's pin, and a twin shows its own.
+fn paint_partings(pen: Pen, home_view: Viewport, shown: Replay, only: Int?) {
+  for number, twin in shown.twins {
+    if only is not none and only != number { continue }
+    parting = twin.parting_by(projector.frame) else continue
+    (ours, theirs) = (parting.home_tile, twin.motion.reversed().move_tile(parting.twin_tile))
+    (real, ghost) = if only is none { (ours, theirs) } else { (theirs, ours) }
+    marks.paint_culprit(pen, home_view, real, ghost)
+    age = projector.playhead - F64(parting.frame)
+    marks.paint_pin(pen, home_view.place(parting.pin), number, age, pin_pixels / home_view.scale())
+  }
 }

@@ -2,6 +2,7 @@
 import icons
 import widgets/shortcuts
 import ../scene { Scene }
+import ../twins/replay { Parting }
 import ./bathroom
 import ./hand
 import ./live_floor
@@ -67,7 +68,18 @@ pub fn run(command: Command) {
   if @is_looped and hand.held is :elastic { hand.pick_up(:hand) }
 }
 
+pub fn go_to_frame(frame: Int) {
+  hand.release()
+  projector.stop_at(frame)
+}
+
+pub fn inspect(parting: Parting) {
+  go_to_frame(parting.frame)
+  lookout.lean_in(parting.pin)
+}
+
 fn play() {
+  lookout.lean_back()
   hand.let_time_pass()
   if @is_looped { projector.play() } else { live_floor.set_paused(false) }
 }

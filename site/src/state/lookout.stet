@@ -7,6 +7,9 @@ import ./projector
 
 pub var home_camera = Camera {}
 
+// Where the camera was before it leaned in to look at a pin.
+var resting: Camera? = none
+
 pub fn camera_for(twin: Int?) -> Camera { @home_camera.moved(projector.motion_to(twin)) }
 
 // What's under a pixel of this is the position at home that matches what the pane shows there.
@@ -22,5 +25,13 @@ pub fn follow(gesture: gestures.Motion, view: Viewport) {
 
 // Leaves room round the elastic for the mess to spread into.
 pub fn look_at(placed: Elastic) {
+  @resting = none
   @home_camera = Camera { center: placed.center(), reach: max(placed.radius() + 2.0, 6.0) }
 }
+
+pub fn lean_in(center: Vector) {
+  @resting = @resting else @home_camera
+  @home_camera = Camera { center, reach: camera.nearest }
+}
+
+pub fn lean_back() { @home_camera = @resting.take() else return }

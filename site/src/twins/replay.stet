@@ -27,6 +27,12 @@ pub data Parting {
 
 pub data Twin { motion: Motion, distance: F64, film: Film, parting: Parting? }
 
+// Its parting, if that has happened by this frame.
+pub fn Twin.parting_by(self, frame: Int) -> Parting? {
+  parting = try @parting
+  if parting.frame <= frame { parting } else { none }
+}
+
 pub type Replay {
   pub readonly elastic: Elastic,
   pub readonly home: Film,

@@ -1,13 +1,75 @@
+// The panes, with their captions.
+import ../captions { Fate }
+import ../spills/stuff { Stuff }
+import ../state/bathroom
+import ../state/commands
 import ../state/projector
+import ../twins/replay { Replay, Twin }
 import ./pane { Pane }
+import ./shelf { Figurine }
 
 pub view Stage() {
-  live twin_count = projector.showing?.twins.size else 0
+  <div class="stage" class.four={projector.showing is not none}>
+    <figure>
+      <Pane twin={none} label="Your spot"/>
+      if projector.showing is some(shown) {
+        <DuckNews contents={shown.home.contents_at(projector.frame)}/>
+        <HomeCaption shown={shown}/>
+      }
+    </figure>
+    if projector.showing is some(shown) {
+      for number, twin in shown.twins key number {
+        <figure>
+          <Pane twin={number} label="Twin {number + 1}"/>
+          <DuckNews contents={twin.film.contents_at(projector.frame)}/>
+          <TwinCaption number={number} twin={twin}/>
+        </figure>
+      }
+    }
+  </div>
+}
 
-  <div class="stage" class.four={@twin_count > 0}>
-    <figure><Pane twin={none} label="Your spot"/></figure>
-    for number in 0..@twin_count {
-      <figure><Pane twin={number} label="Twin {number + 1}"/></figure>
+view HomeCaption(shown: Replay) {
+  live left_out = bathroom.made.mess.pours.count(pour => not shown.elastic.holds(pour.tile))
+
+  <figcaption>
+    <h2>"Your spot"</h2>
+    <p class="note">
+      if @left_out > 0 {
+        "This leaves out {@left_out.with_noun("dollop", "dollops")} beyond the elastic."
+      } else {
+        "In the twins, gray tiles are the ones that differ from yours."
+      }
+    </p>
+  </figcaption>
+}
+
+view TwinCaption(number: Int, twin: Twin) {
+  <figcaption>
+    <h2>"Twin {number + 1} " <small>{captions.whereabouts(twin)}</small></h2>
+    if twin.parting_by(projector.frame) is some(parting) {
+      <button
+        class="plain verdict parted"
+        data-tip="Go to that frame, and look closer"
+        on.click={commands.inspect(parting)}
+      >
+        {captions.what_happened(parting)}
+      </button>
+    } else if projector.frame < projector.last_frame {
+      <p class="verdict">"In step with yours, drop for drop."</p>
+    } else {
+      <p class="verdict">"In step to the end. Nothing reached a tile that differs."</p>
+    }
+  </figcaption>
+}
+
+view DuckNews(contents: [Stuff]) {
+  <div class="duck-news">
+    for fate in Fate.all {
+      news = captions.duck_news(contents, fate) else continue
+      <p class="fate {fate.name}">
+        <Figurine model={if fate == :on_fire { :singed_duck } else { :duck }}/>{news}
+      </p>
     }
   </div>
 }

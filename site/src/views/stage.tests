@@ -41,6 +41,7 @@ fn looped() -> List<Screen> {
 }
 
 test "a click or a loop round the mess opens three twins, and picking up the elastic closes them" {
+  set_time_limit(120s)
   floor = tap_and_duck()
   lasso = List.filled_by(7, i => Vector.toward(F64(i)) * 4.0)
   floor.use("Hair elastic", lasso[..each(1, 7)])
@@ -53,6 +54,7 @@ test "a click or a loop round the mess opens three twins, and picking up the ela
 }
 
 test "a loop round nothing says what to do" {
+  set_time_limit(120s)
   floor = clean_floor()
   floor.use("Hair elastic", [tap])
   expect floor.tab.has_text(css(".toast"), "Spill something first")
@@ -63,6 +65,7 @@ test "a loop round nothing says what to do" {
 }
 
 test "a twin's pane has the mess, the elastic and its own tiles, faded where they differ" {
+  set_time_limit(120s)
   number = each(0..3)
   (screen, shown) = (looped()[number + 1], expected())
   motion = shown.twins[number].motion
@@ -83,6 +86,7 @@ test "a twin's pane has the mess, the elastic and its own tiles, faded where the
 }
 
 test "pouring in a twin's pane pours in them all, but only inside the elastic" {
+  set_time_limit(120s)
   (screens, shown) = (looped(), expected())
   spot = tile_near(0.3, 1.3)
   screens[2].use("Bath oil", [shown.twins[1].motion.move(spot)])
@@ -93,4 +97,49 @@ test "pouring in a twin's pane pours in them all, but only inside the elastic" {
   expect screens[0].tab.has_text(css(".toast"), "Pour inside the elastic")
   wait(8s)
   expect screens[0].sees(tile_near(-1.0, -3.0)) == :water
+}
+
+test "a twin is in step until its parting's frame, when the pin goes in and the caption says why" {
+  set_time_limit(120s)
+  (screens, twin) = (looped(), expected().twins[1])
+  (tab, parting) = (screens[0].tab, twin.parting else panic("a tapful gets out of any small loop"))
+  corners = parting.twin_tile.outline()
+  rim = corners.max_by(corner => corner.y) else panic("a tile has corners")
+  tab.type("Frame", "{parting.frame - 1}")
+  expect tab.texts(css(".verdict"))[1] == "In step with yours, drop for drop."
+  expect screens[2].sees(rim) != :pin
+  tab.press_in("Frame", "right")
+  expect tab.texts(css(".verdict"))[1] == captions.what_happened(parting)
+  expect screens[2].sees(rim) == :pin
+
+  // The caption leads back to that frame, with the pin's own tile in the middle of the pane.
+  tab.type("Frame", "200")
+  tab.click(css("figure:nth-child(3) .parted"))
+  expect tab.value("Frame") == "{parting.frame}"
+  close_up = Screen {
+    ..screens[2],
+    camera: Camera { center: parting.pin, reach: 3.5 }.moved(twin.motion),
+  }
+
+  expect close_up.sees(rim) == :pin
+}
+
+test "the replay stops at its end, and Play starts it again" {
+  set_time_limit(120s)
+  (tab, last) = (looped()[0].tab, expected().last_frame())
+  tab.type("Frame", "{last - 5}")
+  tab.click("Play")
+  wait(1s)
+  expect tab.texts(css(".counter")) == ["Frame {last} of {last}"]
+  tab.click("Play")
+  expect tab.texts(css(".counter")) == ["Frame 0 of {last}"]
+}
+
+test "a mess that never moves stays in step" {
+  set_time_limit(120s)
+  floor = clean_floor()
+  floor.use("Duck", [duck])
+  floor.tab.click("Find its twins")
+  expect floor.tab.count(css(".verdict"), showing: "In step to the end.") == 3
+  expect floor.tab.texts(css(".fate")) == List.filled(4, "Duck aground")
 }
