@@ -59,3 +59,5 @@ h1 em { color: #ffc4a3; font-style: normal }
 .clay.main { padding-inline: 1.2rem; background: #d42d6e; color: white; font-size: 1.05rem }
 .clay:hover:enabled { filter: brightness(1.06) }
 .clay:active:enabled { scale: 1.03 0.94 }
+
+.slab { border-radius: 1.1rem; background: var(--cream); box-shadow: var(--clay-edge) }

@@ -1,5 +1,10 @@
+import icons { Icon }
+import widgets/menus
 import widgets/toasts
 import widgets/tooltips
+import ./samples { Sample }
+import ./scene { Scene }
+import ./state/bathroom
 import ./state/commands
 import ./state/hand
 import ./state/projector
@@ -8,6 +13,15 @@ import ./views/buttons { IconButton, TextButton }
 import ./views/shelf { Shelf }
 import ./views/stage { Stage }
 import ./views/timeline { Timeline }
+import ./views/welcome { Welcome }
+
+const first_scene = Scene { mess: Sample.running_tap.poured() }
+
+live is_untouched = bathroom.made == first_scene
+  and not bathroom.history.can_undo()
+  and not bathroom.history.can_redo()
+
+task begin { bathroom.open(first_scene, is_first: true) }
 
 view Page() {
   <main class="bathroom light" on.keydown={commands.hear(event)}>
@@ -16,9 +30,18 @@ view Page() {
       <IconButton command={:undo}/>
       <IconButton command={:redo}/>
       <TextButton command={:mop_up}/>
+      <menus.Menu class="clay" aria-label="Ready-made messes">
+        view label() {
+          <Icon name={icons.sparkles}/><span>"Ready-made messes"</span>
+        }
+        for sample in Sample.all {
+          <menus.MenuItem on.click={commands.open_sample(sample)}>{sample.title}</menus.MenuItem>
+        }
+      </menus.Menu>
     </header>
     <Shelf/>
     <Stage/>
+    if @is_untouched { <Welcome/> }
     <footer>
       <IconButton command={if commands.is_playing { :pause } else { :play }}/>
       <IconButton command={:restart}/>

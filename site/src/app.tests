@@ -1,6 +1,7 @@
 import test_tabs { css, wait }
+import ./camera { Camera }
 import ./tiling/survey
-import ./trying { Sight, clean_floor, tile_near }
+import ./trying { Sight, clean_floor, open_slowly, tile_near }
 import ./vector { Vector }
 
 with test_tabs
@@ -101,7 +102,29 @@ test "a touch that's interrupted, or becomes a pinch, spills nothing" {
 
 test "a mess that has reached its limit says so, once" {
   floor = clean_floor()
-  zigzag = List.filled_by(20, i => Vector { x: F64(i % 2) * 20.0 - 10.0, y: F64(i) * 0.6 - 5.0 })
+  zigzag = List.filled_by(24, i => Vector { x: F64(i % 2) * 18.0 - 9.0, y: F64(i) * 0.48 - 5.5 })
   floor.use("Paper", zigzag)
   expect floor.tab.count(css(".toast"), showing: "A mess can have 250 dollops.") == 1
+}
+
+test "the welcome leads to twins whose ducks begin alike and end differently" {
+  tab = open_slowly("/")
+  expect tab.is_disabled("Undo")
+  tab.click("Loop this one")
+  expect tab.count(css(".welcome")) == 0
+  tab.type("Frame", "20")
+  expect tab.texts(css(".fate")) == List.filled(4, "Duck afloat")
+  tab.type("Frame", "70")
+  expect tab.texts(css(".fate")) == ["Duck afloat", "Duck on fire", "Duck afloat", "Duck on fire"]
+}
+
+test "opening a ready-made mess can be undone" {
+  floor = clean_floor()
+  floor.use("Bath oil", [right])
+  floor.tab.click("Ready-made messes")
+  floor.tab.click("The paper fuse")
+  expect floor.tab.count(css("canvas.floor")) == 4
+  floor.tab.click("Undo")
+  back = trying.Screen { ..floor, camera: Camera { center: right, reach: 6.0 } }
+  expect back.sees(right) == :oil
 }

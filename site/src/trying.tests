@@ -1,7 +1,9 @@
 // Helpers for the page tests, which name places by their positions on the floor.
 import test_tabs { BrowserTab, TestColor, css, open_tab, wait }
 import ./camera { Camera }
+import ./samples { Sample }
 import ./tiling/survey
+import ./twins/elastic { Elastic }
 import ./vector { Vector }
 
 // A canvas, and the camera that the test expects it to have.
@@ -13,9 +15,18 @@ pub fn open_slowly(address: Str) -> BrowserTab {
   tab
 }
 
+// The page opens on a sample. This mops that up, and drags the origin to the middle of the pane.
 pub fn clean_floor() -> Screen {
   tab = open_slowly("/")
-  Screen { tab, target: css("[aria-label='Your spot']"), camera: Camera {} }
+  tab.click("Make my own")
+  floor = Screen { tab, target: css("[aria-label='Your spot']"), camera: Camera { reach: 6.0 } }
+  start = Elastic.fitting(Sample.running_tap.poured(), Vector {}) else panic("it isn't empty")
+  for _ in 0..2 {
+    floor.use("Move", [start.center() / -4.0, start.center() / 4.0])
+  }
+
+  tab.click("Water")
+  floor
 }
 
 // The middle of the tile that covers a position.

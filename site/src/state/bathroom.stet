@@ -7,6 +7,7 @@ import ../spills/spill { Spill }
 import ../tiling/tile { Tile }
 import ../twins/elastic { Elastic }
 import ../twins/replay { Replay }
+import ../vector { Vector }
 import ./live_floor
 import ./lookout
 import ./projector
@@ -23,6 +24,14 @@ pub var made = Scene {}
 pub var history = undo.History<Scene>.new(100)
 var stroke: Stroke? = none
 
+// Shows a scene that comes from elsewhere. The page's first scene isn't a step to undo.
+pub fn open(opened: Scene, is_first: Bool = false) {
+  if is_first { @made = opened }
+  change_to(opened)
+  live_floor.set_paused(false)
+  look_at_mess()
+}
+
 pub fn change_to(next: Scene) {
   if next != @made { @history.record(@made) }
   @made = next
@@ -32,11 +41,22 @@ pub fn change_to(next: Scene) {
 pub fn set_elastic(placed: Elastic?) { change_to(Scene { ..@made, elastic: placed }) }
 
 pub fn undo_step() {
-  if @history.undo(edit @made) { stage() }
+  if @history.undo(edit @made) { bring_back() }
 }
 
 pub fn redo_step() {
-  if @history.redo(edit @made) { stage() }
+  if @history.redo(edit @made) { bring_back() }
+}
+
+// The scene may have been made somewhere else on the floor.
+fn bring_back() {
+  stage()
+  if @made.mess.pours.any(poured => lookout.is_near(poured.tile.center())) { return }
+  look_at_mess()
+}
+
+fn look_at_mess() {
+  lookout.look_at(@made.elastic else Elastic.fitting(@made.mess, Vector {}) else return)
 }
 
 pub fn wind_back() {

@@ -1,7 +1,9 @@
 // Everything that a button or a key can ask for. Both go through here, so they can't disagree.
 import icons
 import widgets/shortcuts
+import ../samples { Sample }
 import ../scene { Scene }
+import ../twins/elastic { Elastic }
 import ../twins/replay { Parting }
 import ./bathroom
 import ./hand
@@ -66,6 +68,15 @@ pub fn run(command: Command) {
 
   // There's only one elastic, and Undo may have put it back on the floor.
   if @is_looped and hand.held is :elastic { hand.pick_up(:hand) }
+}
+
+pub fn open_sample(sample: Sample) {
+  hand.pick_up(:hand)
+  poured = sample.poured()
+  bathroom.open(Scene {
+    mess: poured,
+    elastic: Elastic.fitting(poured, lookout.home_camera.center),
+  })
 }
 
 pub fn go_to_frame(frame: Int) {

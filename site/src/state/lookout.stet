@@ -17,6 +17,10 @@ pub fn view_from_home(twin: Int?, width: F64, height: F64) -> Viewport {
   Viewport { camera: camera_for(twin).moved(projector.motion_to(twin).reversed()), width, height }
 }
 
+pub fn is_near(position: Vector) -> Bool {
+  position.distance_to(@home_camera.center) < 2.0 * @home_camera.reach
+}
+
 pub fn follow(gesture: gestures.Motion, view: Viewport) {
   to = Vector { x: gesture.x, y: gesture.y }
   from = to - Vector { x: gesture.dx, y: gesture.dy }
