@@ -115,7 +115,7 @@ test "the welcome leads to twins whose ducks begin alike and end differently" {
   tab.type("Frame", "20")
   expect tab.texts(css(".fate")) == List.filled(4, "Duck afloat")
   tab.type("Frame", "70")
-  expect tab.texts(css(".fate")) == ["Duck afloat", "Duck on fire", "Duck afloat", "Duck on fire"]
+  expect tab.texts(css(".fate")) == ["Duck afloat", "Duck afloat", "Duck on fire", "Duck on fire"]
 }
 
 test "opening a ready-made mess can be undone" {

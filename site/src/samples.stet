@@ -14,26 +14,26 @@ pub fn Sample.poured(self) -> Mess {
   var made = Mess()
   match self {
     :running_tap => {
-      trail(edit made, :oil, [(-8.0, 17.8), (-10.3, 18.4)])
-      trail(edit made, :toothpaste, [(-12.1, 15.6), (-10.7, 14.5), (-8.8, 14.8)])
-      trail(edit made, :candle, [(-8.6, 14.7)])
-      trail(edit made, :tap, [(-10.4, 15.7)])
-      trail(edit made, :duck, [(-11.9, 16.2)])
+      trail(edit made, :oil, [(-26.8, 17.6), (-26.8, 18.3)])
+      trail(edit made, :toothpaste, [(-29.0, 20.3), (-30.4, 19.1), (-30.4, 17.2)])
+      trail(edit made, :candle, [(-31.0, 16.7)])
+      trail(edit made, :tap, [(-28.3, 18.1)])
+      trail(edit made, :duck, [(-28.8, 16.9)])
     }
     :paper_fuse => {
-      trail(edit made, :oil, [(-21.4, 3.3), (-22.8, 4.2)])
-      trail(edit made, :paper, [(-26.5, 3.9), (-26.3, 1.6), (-24.3, 0.3), (-22.1, 1.1)])
-      trail(edit made, :candle, [(-26.5, 3.9)])
-      trail(edit made, :tap, [(-23.5, 4.0)])
-      trail(edit made, :duck, [(-25.0, 4.3)])
+      trail(edit made, :oil, [(-30.5, -17.4), (-30.2, -19.0)])
+      trail(edit made, :paper, [(-28.2, -21.6), (-26.5, -20.0), (-26.7, -17.6), (-28.6, -16.3)])
+      trail(edit made, :candle, [(-28.2, -21.6)])
+      trail(edit made, :tap, [(-30.4, -19.3)])
+      trail(edit made, :duck, [(-27.9, -19.6)])
     }
     :foam_rescue => {
-      trail(edit made, :oil, [(15.6, -16.8), (14.1, -16.7)])
-      trail(edit made, :toothpaste, [(16.9, -20.4), (18.3, -19.2), (18.4, -17.3)])
-      trail(edit made, :bath_bomb, [(18.1, -19.6)])
-      trail(edit made, :candle, [(18.7, -18.4)])
-      trail(edit made, :tap, [(16.1, -18.1)])
-      trail(edit made, :duck, [(18.5, -17.8)])
+      trail(edit made, :oil, [(1.7, -23.3), (1.5, -21.8)])
+      trail(edit made, :toothpaste, [(-1.4, -21.9), (-2.5, -23.3), (-2.2, -25.2)])
+      trail(edit made, :bath_bomb, [(1.7, -21.9)])
+      trail(edit made, :candle, [(2.2, -26.5)])
+      trail(edit made, :tap, [(-1.1, -23.7)])
+      trail(edit made, :duck, [(1.1, -23.8)])
     }
   }
 

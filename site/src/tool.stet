@@ -21,8 +21,8 @@ pub table advice(tool: Tool) -> Str {
   :pour(:paper)      => "Paper soaks up water. While it's dry, it makes a fine fuse."
   :pour(:oil)        => "Bath oil creeps over clay, slides over water, and burns on both."
   :pour(:candle)     => "A candle lights oil or dry paper beside it. Deep water puts it out."
-  :pour(:duck)       => "A duck floats off with the strongest current. It isn't fireproof."
-  :pour(:tap)        => "A tap runs for 80 frames, which makes a good current for a duck."
+  :pour(:duck)       => "A duck paddles off downstream once it's afloat. It isn't fireproof."
+  :pour(:tap)        => "A tap runs for 80 frames, which makes a good pond for a duck."
   :pour(:bath_bomb)  => "Just add water. Its foam smothers any flame."
   :sponge            => "Your mess is back where you poured it. Rub out what you don't want."
   :hand              => "Drag to wander. The pattern never repeats."

@@ -21,8 +21,8 @@ pub fn clean_floor() -> Screen {
   tab.click("Make my own")
   floor = Screen { tab, target: css("[aria-label='Your spot']"), camera: Camera { reach: 6.0 } }
   start = Elastic.fitting(Sample.running_tap.poured(), Vector {}) else panic("it isn't empty")
-  for _ in 0..2 {
-    floor.use("Move", [start.center() / -4.0, start.center() / 4.0])
+  for _ in 0..4 {
+    floor.use("Move", [start.center() / -8.0, start.center() / 8.0])
   }
 
   tab.click("Water")

@@ -1,5 +1,7 @@
 // Paints a whole spill, from the floor up.
 import browser
+import math { tau }
+import ../spills/flow { crossing_takes, wake_lasts }
 import ../spills/stuff { Fixture, flame_lasts }
 import ../vector { Vector }
 import ./clay { Pen }
@@ -8,17 +10,14 @@ import ./puddles
 import ./shot { Cell, Shot }
 
 pub fn paint_flat_things(pen: Pen, shot: Shot) {
+  seen = shot.cells.filter(cell => cell.is_seen)
   puddles.paint_water(pen, shot)
   puddles.paint_soot(pen, shot)
   puddles.paint_oil(pen, shot)
-  for cell in shot.cells {
-    if cell.is_seen { paint_paper(pen, cell) }
-  }
-
+  for cell in seen { paint_wake(pen, cell) }
+  for cell in seen { paint_paper(pen, cell) }
   puddles.paint_toothpaste(pen, shot)
-  for cell in shot.cells {
-    if cell.is_seen { paint_foam(pen, shot, cell) }
-  }
+  for cell in seen { paint_foam(pen, shot, cell) }
 }
 
 pub fn paint_standing_things(pen: Pen, shot: Shot) {
@@ -83,26 +82,42 @@ const largest_huddle = 4
 
 fn paint_ducks(pen: Pen, shot: Shot, cell: Cell) {
   for i in 0..min(cell.now.all_ducks(), largest_huddle) {
-    from = if i < cell.before.all_ducks() { cell.at } else { swam_from(shot, cell) }
-    at = from.part_way_to(cell.at, shot.blend) + Vector { x: F64(i) * 0.3, y: F64(i) * 0.15 - 0.25 }
-    bob = if cell.now.can_float_a_duck() { (shot.seconds * 3.0 + F64(i)).sin() * 0.13 } else { 0.0 }
-    is_burning = i < cell.now.burning_ducks
-    if is_burning {
-      flicker(pen, at + Vector { x: -0.3, y: -0.25 }, 1.7, shot.seconds * 10.0)
+    (from, progress) = last_stroke(shot, cell)
+    at = from.part_way_to(cell.at, progress) + Vector { x: F64(i) * 0.3, y: F64(i) * 0.15 - 0.25 }
+    pen.save()
+    pen.translate(at.x, at.y)
+    if from.x > cell.at.x + 0.01 { pen.scale(-1, 1) }
+    bob = if cell.now.can_float_a_duck() { (shot.seconds * 4.0 + F64(i)).sin() * 0.13 } else { 0.0 }
+    if i < cell.now.burning_ducks {
+      paint_burning_duck(pen, shot.seconds, bob)
+    } else {
+      put(pen, :duck, Vector {}, 1.9, bob)
     }
 
-    put(pen, if is_burning { :singed_duck } else { :duck }, at, 1.8, bob)
-    if is_burning {
-      flicker(pen, at + Vector { x: 0.25, y: -0.72 }, 0.9, shot.seconds * 12.0)
-    }
+    pen.restore()
   }
 }
 
-fn swam_from(shot: Shot, cell: Cell) -> Vector {
-  for other in cell.neighbors {
-    next = shot.cells[other]
-    if next.now.all_ducks() < next.before.all_ducks() { return next.at }
-  }
+fn paint_burning_duck(pen: Pen, seconds: F64, bob: F64) {
+  flicker(pen, Vector { x: -0.45, y: -0.3 }, 2.1, seconds * 10.0)
+  flicker(pen, Vector { x: 0.3, y: -0.8 }, 1.4, seconds * 12.0)
+  put(pen, :singed_duck, Vector {}, 1.9, bob)
+}
 
-  cell.at
+// Where a duck has come from, and how far it has got. The freshest wake beside it tells both.
+fn last_stroke(shot: Shot, cell: Cell) -> (Vector, F64) {
+  behind = shot.cells[
+    cell.neighbors.max_by(other => shot.cells[other].now.wake) else return (cell.at, 1.0)
+  ]
+  frames_ago = wake_lasts - 1 - behind.now.wake
+  if behind.now.wake == 0 or frames_ago < cell.now.paddling { return (cell.at, 1.0) }
+  (behind.at, min((F64(frames_ago) + shot.blend) / F64(crossing_takes), 1.0))
+}
+
+fn paint_wake(pen: Pen, cell: Cell) {
+  if cell.now.wake == 0 or cell.now.water == 0 { return }
+  freshness = F64(cell.now.wake) / F64(wake_lasts)
+  ripple = Path2D()
+  ripple.arc(cell.at.x, cell.at.y, 0.36 - 0.2 * freshness, 0, tau)
+  clay.stroke(pen, ripple, "rgb(255 255 255 / {freshness})", 0.09)
 }

@@ -6,9 +6,9 @@ import ./stuff { Amount, Stuff, all_water }
 // A smaller flow than this is held back by surface tension, so every puddle comes to rest.
 const least_trickle = 10
 
-// A duck lets go of its tile after this much tugging, and a frame adds `hardest_tug` at most.
-const duck_grip = 150
-const hardest_tug = 50
+// A duck takes this many frames to cross a tile, and its wake lasts for this many.
+pub const crossing_takes = 4
+pub const wake_lasts = 50
 
 pub data Spot { shape: Shape, stuff: Stuff }
 
@@ -62,7 +62,7 @@ pub fn outflow(here: Spot, around: [Spot; 4]) -> Outflow {
   left.water -= sent[0].water + sent[1].water + sent[2].water + sent[3].water
   left.oil -= sent[0].oil + sent[1].oil + sent[2].oil + sent[3].oil
   left.foam -= sent[0].foam + sent[1].foam + sent[2].foam + sent[3].foam
-  if left.all_ducks() > 0 and left.can_float_a_duck() { drift(edit left, edit sent, around) }
+  if left.all_ducks() > 0 and left.can_float_a_duck() { paddle(edit left, edit sent, around) }
   Outflow { sent, kept: left }
 }
 
@@ -114,23 +114,25 @@ fn trickle(drops: Int) -> Amount {
   if drops < least_trickle { 0 } else { drops }
 }
 
-// Ducks follow the strongest current, once it has pulled at them for long enough.
-fn drift(edit stuff: Stuff, edit sent: [Flow; 4], around: [Spot; 4]) {
+fn paddle(edit stuff: Stuff, edit sent: [Flow; 4], around: [Spot; 4]) {
+  stuff.paddling = min(stuff.paddling + 1, crossing_takes)
+  if stuff.paddling < crossing_takes { return }
+  [a, b, c, d] = around
   side = strongest(
-    pull(sent[0], around[0]),
-    pull(sent[1], around[1]),
-    pull(sent[2], around[2]),
-    pull(sent[3], around[3]),
+    pull(stuff, a.stuff),
+    pull(stuff, b.stuff),
+    pull(stuff, c.stuff),
+    pull(stuff, d.stuff),
   ) else return
-  stuff.tug += min(sent[side].water, hardest_tug)
-  if stuff.tug < duck_grip { return }
   (sent[side].ducks, sent[side].burning_ducks) = (stuff.ducks, stuff.burning_ducks)
-  (stuff.ducks, stuff.burning_ducks, stuff.tug) = (0, 0, 0)
+  stuff = Stuff { ..stuff, ducks: 0, burning_ducks: 0, paddling: 0, wake: wake_lasts }
 }
 
-// A duck swims over paper, but not through anything that stands up.
-fn pull(flow: Flow, to: Spot) -> Int {
-  if to.stuff.fixture is :bare | :paper(_) { flow.water } else { 0 }
+// A duck is drawn downstream, and away from its own wake. It swims over paper, but not through
+// anything that stands up. A single drop can sway it, so ducks make small differences large.
+fn pull(here: Stuff, there: Stuff) -> Int {
+  if not there.can_float_a_duck() or there.fixture is not (:bare | :paper(_)) { return 0 }
+  max(here.water - there.water + 10 * (2 * wake_lasts - there.wake), 0)
 }
 
 // In a tie there's none, since any way of breaking it would favor a direction.

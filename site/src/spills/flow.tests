@@ -29,19 +29,20 @@ test "a candle lights oil and dry paper beside it" {
     == [1, 1, 0, 0]
 }
 
-test "a duck follows the strongest current, and stays put in a tie" {
-  here = fat(Stuff { water: 3000, ducks: 1, tug: 100 })
-  expect outflow(here, [fat(), fat(), thin(), fat()]).sent.map(flow => flow.ducks) == [0, 0, 1, 0]
-  expect outflow(here, [thin(), fat(), thin(), fat()]).kept.ducks == 1
+const swimmer = Spot { shape: :fat, stuff: Stuff { water: 300, ducks: 1, paddling: 3 } }
+
+fn pool(water: Amount, wake: Amount = 0) -> Spot { fat(Stuff { water, wake }) }
+
+fn way_out(around: [Spot; 4]) -> Int? {
+  outflow(swimmer, around).sent.find_where(flow => flow.ducks == 1)
 }
 
-test "a duck swims round a candle" {
-  here = fat(Stuff { water: 3000, ducks: 1, tug: 100 })
-  around = [
-    thin(Stuff { fixture: :candle }),
-    fat(),
-    fat(Stuff { water: 900 }),
-    fat(Stuff { water: 900 }),
-  ]
-  expect outflow(here, around).sent.map(flow => flow.ducks) == [0, 1, 0, 0]
+test "a duck swims downstream, and stays put in a tie" {
+  expect way_out([pool(300), pool(290), pool(289), pool(300)]) == 2
+  expect way_out([pool(300), pool(290), pool(290), pool(300)]) is none
+}
+
+test "a duck avoids its wake, the shallows and a candle" {
+  candle = fat(Stuff { fixture: :candle, water: 250 })
+  expect way_out([pool(250, wake: 40), pool(119), candle, pool(310)]) == 3
 }

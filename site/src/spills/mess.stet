@@ -39,7 +39,7 @@ pub fn with_item(stuff: Stuff, item: Item) -> Stuff {
 }
 
 fn with_fixture(stuff: Stuff, fixture: Fixture) -> Stuff {
-  Stuff { ..stuff, fixture, ducks: 0, burning_ducks: 0, tug: 0 }
+  Stuff { ..stuff, fixture, ducks: 0, burning_ducks: 0, paddling: 0 }
 }
 
 pub type Mess { pub readonly pours: List<Pour> }

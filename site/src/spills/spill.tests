@@ -45,6 +45,8 @@ test "oil creeps to a candle, and then fire races back through it to the duck" {
   expect spill.contents.sum(stuff => stuff.burning_ducks) == 1
 }
 
-test "a mess comes to rest in the end" (items: List<(u8, Item)>) {
-  expect Film(scattered(items.first_items(4)), 2000).has_settled
+test "a mess comes to rest in the end, unless it has a duck to paddle round it" (
+  items: List<(u8, Item)>,
+) {
+  expect Film(scattered(items.first_items(4)).filter(pour => pour.item != :duck), 2000).has_settled
 }

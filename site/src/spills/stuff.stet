@@ -8,7 +8,7 @@ pub const paper_holds = 3000
 const tap_runs = 1500
 const floats_a_duck = 120
 const drowns_a_candle = 400
-const least_fuel = 40
+const least_burned = 10
 const fizz_makes = 1600
 const foam_pops = 5
 const smothers = 30
@@ -34,8 +34,10 @@ pub data Stuff {
   is_sooty: Bool = false,
   ducks: Amount = 0,
   burning_ducks: Amount = 0,
-  // How long and hard the current has been pulling at the ducks.
-  tug: Amount = 0,
+  // How many frames the ducks have spent paddling across this tile.
+  paddling: Amount = 0,
+  // A duck leaves ripples behind it, which last for this many more frames.
+  wake: Amount = 0,
 }
 
 pub fn Stuff.is_clean(self) -> Bool { self == Stuff {} }
@@ -44,7 +46,7 @@ pub fn Stuff.can_float_a_duck(self) -> Bool { @water >= floats_a_duck }
 pub fn Stuff.is_alight(self) -> Bool { @flame > 0 or @fixture is :candle or @burning_ducks > 0 }
 
 // Oil floats, so it burns even on water. Paper only burns while it's dry.
-pub fn Stuff.has_fuel(self) -> Bool { @oil >= least_fuel or @fixture is :paper(0) }
+pub fn Stuff.has_fuel(self) -> Bool { @oil > 0 or @fixture is :paper(0) }
 
 // This counts the water that paper has soaked up, and what a tap has yet to run.
 pub spec fn all_water(stuff: Stuff) -> Int {
@@ -68,6 +70,7 @@ pub fn Stuff.react(edit self, is_sparked: Bool) {
   @work_fixture()
   if @foam >= smothers { @smother() } else { @burn(is_sparked or @is_alight()) }
   @foam = max(@foam - foam_pops, 0)
+  @wake = max(@wake - 1, 0)
 }
 
 fn Stuff.work_fixture(edit self) {
@@ -101,7 +104,7 @@ fn Stuff.smother(edit self) {
 fn Stuff.burn(edit self, is_lit: Bool) {
   if is_lit and @has_fuel() {
     @flame = flame_lasts
-    @oil = max(@oil - least_fuel - @oil / 12, 0)
+    @oil = max(@oil - least_burned - @oil / 12, 0)
     @is_sooty = true
     if @fixture is :paper(0) { @fixture = :bare }
   } else {

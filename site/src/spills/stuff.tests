@@ -16,7 +16,7 @@ test "dry paper burns away, and damp paper doesn't" {
 
 test "oil burns on top of water, and lights the duck that's in it" {
   burning = a_frame_after(Stuff { water: 900, oil: 240, ducks: 1 }, true)
-  expect burning == Stuff { water: 900, oil: 180, flame: 6, is_sooty: true, burning_ducks: 1 }
+  expect burning == Stuff { water: 900, oil: 210, flame: 6, is_sooty: true, burning_ducks: 1 }
 }
 
 test "deep water puts a candle out" {
