@@ -125,6 +125,6 @@ test "opening a ready-made mess can be undone" {
   floor.tab.click("The paper fuse")
   expect floor.tab.count(css("canvas.floor")) == 4
   floor.tab.click("Undo")
-  back = trying.Screen { ..floor, camera: Camera { center: right, reach: 6.0 } }
+  back = trying.Screen { ..floor, camera: Camera { center: right } }
   expect back.sees(right) == :oil
 }

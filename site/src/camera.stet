@@ -8,7 +8,7 @@ pub const farthest = 20.0
 const edge = 9000.0
 
 // Looks down on `center`, turned by `angle`. It shows at least `reach` tile sides each way.
-pub data Camera { center: Vector = Vector {}, reach: F64 = 7.5, angle: F64 = 0.0 }
+pub data Camera { center: Vector = Vector {}, reach: F64 = 9.0, angle: F64 = 0.0 }
 
 // A camera whose picture has a size, in CSS pixels.
 pub data Viewport { camera: Camera, width: F64, height: F64 }
@@ -42,6 +42,13 @@ pub fn Viewport.dragged(self, from: Vector, to: Vector, zoom: F64) -> Camera {
   Camera { ..zoomed.camera, center: Vector { x: x.clamp(-edge, edge), y: y.clamp(-edge, edge) } }
 }
 
+// Takes in all the positions, with a margin, as far as it can zoom out.
+pub fn Camera.framing(positions: [Vector]) -> Camera {
+  (low, high) = vector.bounds(positions) else return Camera {}
+  reach = max(high.x - low.x, high.y - low.y) / 2.0 + 0.5
+  Camera { center: low.part_way_to(high, 0.5), reach: reach.clamp(6.0, farthest) }
+}
+
 pub fn Camera.moved(self, motion: Motion) -> Camera {
   Camera { ..self, center: motion.move(@center), angle: @angle + motion.angle() }
 }
@@ -52,7 +59,7 @@ pub fn Camera.zoomed(self, zoom: F64) -> Camera {
 
 test "what's under a finger stays under it, through a drag and a pinch" {
   view = Viewport {
-    camera: Camera { center: Vector { x: 5.0, y: -2.0 }, angle: 1.0 },
+    camera: Camera { center: Vector { x: 5.0, y: -2.0 }, reach: 7.5, angle: 1.0 },
     width: 800.0,
     height: 600.0,
   }

@@ -19,7 +19,7 @@ pub fn open_slowly(address: Str) -> BrowserTab {
 pub fn clean_floor() -> Screen {
   tab = open_slowly("/")
   tab.click("Make my own")
-  floor = Screen { tab, target: css("[aria-label='Your spot']"), camera: Camera { reach: 6.0 } }
+  floor = Screen { tab, target: css("[aria-label='Your spot']"), camera: Camera {} }
   start = Elastic.fitting(Sample.running_tap.poured(), Vector {}) else panic("it isn't empty")
   for _ in 0..4 {
     floor.use("Move", [start.center() / -8.0, start.center() / 8.0])

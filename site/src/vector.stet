@@ -17,3 +17,9 @@ pub fn Vector.rotated(self, angle: F64) -> Vector {
   turn = Vector.toward(angle)
   Vector { x: @x * turn.x - @y * turn.y, y: @x * turn.y + @y * turn.x }
 }
+
+// The top left and bottom right corners of the box round some points, if there are any.
+pub fn bounds(points: [Vector]) -> (Vector, Vector)? {
+  (xs, ys) = (points.map(point => point.x), points.map(point => point.y))
+  (Vector { x: try xs.min(), y: try ys.min() }, Vector { x: try xs.max(), y: try ys.max() })
+}

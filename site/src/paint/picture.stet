@@ -12,10 +12,11 @@ import ./clay { Pen }
 import ./easel
 import ./marks
 import ./props
+import ./puddles
 import ./shot { Shot, lay_out }
 import ./tiles
 
-const pin_pixels = 76.0
+const pin_pixels = 66.0
 
 // The tiles are kept on a backdrop, which is only painted again when the view of them changes.
 pub fn keep_painting(canvas: HTMLCanvasElement, twin: Int?) {
@@ -44,7 +45,13 @@ pub fn keep_painting(canvas: HTMLCanvasElement, twin: Int?) {
 fn paint_live(pen: Pen, view: Viewport) {
   spill = live_floor.running
   cells = lay_out(view, spill.places, live_floor.previous, spill.contents)
-  moment = Shot { cells, blend: live_floor.blend, seconds: clock.seconds }
+  moment = Shot {
+    cells,
+    blend: live_floor.blend,
+    seconds: clock.seconds,
+    tile_pixels: view.scale(),
+  }
+
   props.paint_flat_things(pen, moment)
   props.paint_standing_things(pen, moment)
   marks.paint_lasso(pen, view, hand.lasso)
@@ -54,11 +61,18 @@ fn paint_replay(pen: Pen, view: Viewport, shown: Replay, twin: Int?) {
   film = shown.film_of(twin)
   frame = projector.frame
   cells = lay_out(view, film.places, film.contents_at(frame - 1), film.contents_at(frame))
-  moment = Shot { cells, blend: projector.blend(), seconds: clock.seconds }
+  moment = Shot {
+    cells,
+    blend: projector.blend(),
+    seconds: clock.seconds,
+    tile_pixels: view.scale(),
+  }
 
   // The elastic and the pins are placed at home, so they're drawn as a camera there would see them.
-  home_view = Viewport { ..view, camera: view.camera.moved(projector.motion_to(twin).reversed()) }
+  to_home = projector.motion_to(twin).reversed()
+  home_view = Viewport { ..view, camera: view.camera.moved(to_home) }
   props.paint_flat_things(pen, moment)
+  puddles.shade_differing(pen, moment, number => not to_home.matches(film.places[number].tile))
   marks.paint_elastic(pen, home_view, shown.elastic)
   props.paint_standing_things(pen, moment)
   paint_partings(pen, home_view, shown, twin)

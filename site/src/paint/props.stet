@@ -11,8 +11,8 @@ import ./shot { Cell, Shot }
 
 pub fn paint_flat_things(pen: Pen, shot: Shot) {
   seen = shot.cells.filter(cell => cell.is_seen)
-  puddles.paint_water(pen, shot)
   puddles.paint_soot(pen, shot)
+  puddles.paint_water(pen, shot)
   puddles.paint_oil(pen, shot)
   for cell in seen { paint_wake(pen, cell) }
   for cell in seen { paint_paper(pen, cell) }
@@ -86,7 +86,10 @@ fn paint_ducks(pen: Pen, shot: Shot, cell: Cell) {
     at = from.part_way_to(cell.at, progress) + Vector { x: F64(i) * 0.3, y: F64(i) * 0.15 - 0.25 }
     pen.save()
     pen.translate(at.x, at.y)
-    if from.x > cell.at.x + 0.01 { pen.scale(-1, 1) }
+
+    // A duck faces the way that it's going, and stays big enough to follow from far off.
+    growth = (22.0 / shot.tile_pixels).clamp(1.0, 1.8)
+    pen.scale(if from.x > cell.at.x + 0.01 { -growth } else { growth }, growth)
     bob = if cell.now.can_float_a_duck() { (shot.seconds * 4.0 + F64(i)).sin() * 0.13 } else { 0.0 }
     if i < cell.now.burning_ducks {
       paint_burning_duck(pen, shot.seconds, bob)

@@ -24,6 +24,9 @@ const oil = [
 // A blob of this size just reaches its tile's corners.
 const full_size = 1.36
 
+// Two blobs of this size run together without a neck.
+const merged_size = 1.15
+
 pub fn paint_water(pen: Pen, shot: Shot) {
   for sheet in water { paint_sheet(pen, shot, sheet, stuff => stuff.water) }
   press_down(pen, shot, stuff => stuff.water >= water[0].to / 4)
@@ -38,8 +41,7 @@ pub fn paint_soot(pen: Pen, shot: Shot) {
   pen.fill_style = "rgb(52 36 38 / 0.3)"
   for cell in shot.cells {
     if not cell.is_seen or not cell.now.is_sooty { continue }
-    fill_blob(pen, cell, cell.at, 1.0)
-    if cell.now.water == 0 { fill_blob(pen, cell, cell.at, 0.65) }
+    for size in [1.0, 0.65] { fill_blob(pen, cell, cell.at, size) }
   }
 }
 
@@ -50,15 +52,18 @@ fn paint_sheet(pen: Pen, shot: Shot, sheet: Sheet, amount: fn(Stuff) -> Int) {
   })
 
   // Drawing the sheet three times, a little apart, gives it a shaded edge and a lit one.
-  for (color, lift) in [(sheet.shade, 0.075), (sheet.light, -0.04), (sheet.color, 0.0)] {
+  for (color, offset) in [(sheet.shade, 0.075), (sheet.light, -0.04), (sheet.color, 0.0)] {
     pen.fill_style = color
     for number, cell in shot.cells {
       if sizes[number] == 0.0 or not cell.is_seen { continue }
-      at = cell.at + Vector { x: lift * 0.6, y: lift }
+      is_inland =
+        sizes[number] > merged_size and cell.neighbors.all(other => sizes[other] > merged_size)
+      if is_inland and offset != 0.0 { continue }
+      at = cell.at + Vector { x: offset * 0.6, y: offset }
       fill_blob(pen, cell, at, sizes[number])
       for other in cell.neighbors {
         smaller = min(sizes[number], sizes[other])
-        if other < number and 0.0 < smaller < full_size {
+        if other < number and 0.0 < smaller < merged_size {
           fill_neck(pen, at, shot.cells[other].at - cell.at, smaller * 0.28)
         }
       }
@@ -106,6 +111,16 @@ fn press_down(pen: Pen, shot: Shot, is_covered: fn(Stuff) -> Bool) {
     if not cell.is_seen or not is_covered(cell.before) { continue }
     pen.fill_style = if cell.is_thin { "rgb(20 40 150 / 0.14)" } else { "rgb(255 255 255 / 0.13)" }
     fill_blob(pen, cell, cell.at, 0.8)
+  }
+}
+
+// The gray of a tile that differs would otherwise be hidden as soon as it got wet.
+pub fn shade_differing(pen: Pen, shot: Shot, differs: fn(Int) -> Bool) {
+  pen.fill_style = "rgb(58 82 78 / 0.5)"
+  for number, cell in shot.cells {
+    if cell.is_seen and cell.now.water + cell.now.oil > 0 and differs(number) {
+      fill_blob(pen, cell, cell.at, 0.95)
+    }
   }
 }
 

@@ -19,7 +19,7 @@ pub data Cell {
 }
 
 // `blend` is how far things have got from `before` to `now`, and `seconds` drives the flickering.
-pub data Shot { cells: List<Cell>, blend: F64, seconds: F64 }
+pub data Shot { cells: List<Cell>, blend: F64, seconds: F64, tile_pixels: F64 }
 
 const clean = Stuff {}
 

@@ -1,6 +1,7 @@
 // The scene that the person is making, and its history. A stroke is one step of that.
 import extra/undo
 import widgets/toasts
+import ../camera { Camera }
 import ../scene { Scene }
 import ../spills/mess { Item, Pour, max_pours }
 import ../spills/spill { Spill }
@@ -56,7 +57,11 @@ fn bring_back() {
 }
 
 fn look_at_mess() {
-  lookout.look_at(@made.elastic else Elastic.fitting(@made.mess, Vector {}) else return)
+  if projector.showing is some(shown) {
+    lookout.look_through(Camera.framing(shown.sights()))
+  } else if Elastic.fitting(@made.mess, Vector {}) is some(fitted) {
+    lookout.look_through(Camera { center: fitted.center() })
+  }
 }
 
 pub fn wind_back() {
@@ -72,7 +77,7 @@ fn stage(last_frame: Int = replay.max_frames) {
     projector.load(shown.with_mess(@made.mess, last_frame))
   } else {
     projector.load(Replay(@made.mess, placed, last_frame))
-    lookout.look_at(placed)
+    look_at_mess()
   }
 }
 

@@ -1,7 +1,6 @@
 // Where the panes are looking. There's one camera, and each twin's pane follows it.
 import extra/gestures
 import ../camera { Camera, Viewport }
-import ../twins/elastic { Elastic }
 import ../vector { Vector }
 import ./projector
 
@@ -27,10 +26,9 @@ pub fn follow(gesture: gestures.Motion, view: Viewport) {
   @home_camera = Camera { ..view.dragged(from, to, gesture.scale), angle: 0.0 }
 }
 
-// Leaves room round the elastic for the mess to spread into.
-pub fn look_at(placed: Elastic) {
+pub fn look_through(chosen: Camera) {
   @resting = none
-  @home_camera = Camera { center: placed.center(), reach: max(placed.radius() + 2.0, 6.0) }
+  @home_camera = chosen
 }
 
 pub fn lean_in(center: Vector) {

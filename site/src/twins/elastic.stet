@@ -17,8 +17,8 @@ pub data Elastic { x: Coordinate, y: Coordinate, stretch: Stretch }
 
 // Snaps round some points, as far as it can stretch. It's none if there aren't any.
 pub fn Elastic.around(points: [Vector], slack: F64 = 0.0) -> Elastic? {
-  (xs, ys) = (points.map(point => point.x), points.map(point => point.y))
-  middle = Vector { x: (try xs.min()) + (try xs.max()), y: (try ys.min()) + (try ys.max()) } / 2.0
+  (low, high) = try vector.bounds(points)
+  middle = low.part_way_to(high, 0.5)
   placed = Elastic { x: in_tenths(middle.x), y: in_tenths(middle.y), stretch: tightest }
   radius = (try points.map(point => point.distance_to(placed.center())).max()) + slack
   Elastic { ..placed, stretch: (radius * 10.0).ceil().to_int_clamped(tightest, widest) }

@@ -1,5 +1,6 @@
 // Plays one mess in its own place and in each twin's, and finds where they stop agreeing.
 // Each copy really runs on its own part of the floor, and knows nothing of the others.
+import math
 import ../spills/film { Film }
 import ../spills/flow { Flow }
 import ../spills/mess { Mess, Pour }
@@ -54,6 +55,17 @@ pub fn Replay.twin(self, number: Int?) -> read Twin? { @twins.get(try number) }
 
 pub fn Replay.film_of(self, number: Int?) -> read Film {
   if @twin(number) is some(twin) { twin.film } else { @home }
+}
+
+// The positions at home that are worth keeping in view: the elastic, the spill and the pins.
+pub fn Replay.sights(self) -> List<Vector> {
+  band = List.filled_by(
+    12,
+    i => @elastic.center() + Vector.toward(F64(i) * math.tau / 12.0) * @elastic.radius(),
+  )
+  band
+    + @home.arrivals.map(arrival => arrival.onto.center())
+    + @twins.filter_map(twin => twin.parting?.pin)
 }
 
 pub fn Replay.last_frame(self) -> Int {

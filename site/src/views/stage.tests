@@ -32,7 +32,7 @@ fn looped() -> List<Screen> {
   floor = tap_and_duck()
   floor.tab.click("Find its twins")
   shown = expected()
-  home = Screen { ..floor, camera: Camera { center: shown.elastic.center(), reach: 6.0 } }
+  home = Screen { ..floor, camera: Camera.framing(shown.sights()) }
   [home] + List.filled_by(3, i => Screen {
     tab: floor.tab,
     target: css("[aria-label='Twin {i + 1}']"),
