@@ -17,11 +17,11 @@ body { background: var(--wall) }
 .bathroom {
   display: grid;
   grid-template:
-    "header header" auto
-    "shelf stage" minmax(0, 1fr)
-    "shelf footer" auto
-    / auto minmax(0, 1fr);
-  gap: 0.6rem 0.8rem;
+    "header header header" auto
+    "shelf stage sidebar" minmax(0, 1fr)
+    "shelf footer footer" auto
+    / auto minmax(0, 1fr) auto;
+  row-gap: 0.6rem;
   height: 100dvh;
   min-height: 32rem;
   padding: 0.6rem 0.8rem;

@@ -11,6 +11,7 @@ import ./state/projector
 import ./tool
 import ./views/buttons { IconButton, TextButton }
 import ./views/shelf { Shelf }
+import ./views/sidebar { Sidebar }
 import ./views/stage { Stage }
 import ./views/timeline { Timeline }
 import ./views/welcome { Welcome }
@@ -42,6 +43,7 @@ view Page() {
     <Shelf/>
     <Stage/>
     if @is_untouched { <Welcome/> }
+    if projector.showing is some(shown) { <Sidebar shown={shown}/> }
     <footer>
       <IconButton command={if commands.is_playing { :pause } else { :play }}/>
       <IconButton command={:restart}/>

@@ -53,7 +53,10 @@ fn paint_band(pen: Pen, path: Path2D) {
 // Outlines the tile that a parting is traced to. The other floor's tile is a dotted ghost over it.
 pub fn paint_culprit(pen: Pen, view: Viewport, tile: Tile, ghost: Tile) {
   width = max(0.1, 3.0 / view.scale())
-  clay.stroke_layers(pen, outline_of(view, tile), [("white", width * 1.6, 0.0), ("#e11d2e", width, 0.0)])
+  clay.stroke_layers(pen, outline_of(view, tile), [
+    ("white", width * 1.6, 0.0),
+    ("#e11d2e", width, 0.0),
+  ])
   pen.set_line_dash([0.0, 0.125])
   clay.stroke(pen, outline_of(view, ghost), "#2d2024", 0.07)
   pen.set_line_dash(List<F64>())

@@ -8,9 +8,11 @@ import ../spills/spill { Spill }
 import ../tiling/tile { Tile }
 import ../twins/elastic { Elastic }
 import ../twins/replay { Replay }
+import ../twins/stretching
 import ../vector { Vector }
 import ./live_floor
 import ./lookout
+import ./notebook
 import ./projector
 
 // It remembers how things stood when it began, so that it can be taken back.
@@ -79,6 +81,16 @@ fn stage(last_frame: Int = replay.max_frames) {
     projector.load(Replay(@made.mess, placed, last_frame))
     look_at_mess()
   }
+
+  if last_frame > 0 and projector.showing is some(shown) { notebook.note(@made.mess, shown) }
+}
+
+pub fn widen() {
+  if projector.showing is some(shown) { set_elastic(stretching.wider(shown, @made.mess)) }
+}
+
+pub fn tighten() {
+  if projector.showing is some(shown) { set_elastic(stretching.tighter(shown, @made.mess)) }
 }
 
 pub fn begin_stroke() {

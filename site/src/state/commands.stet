@@ -5,6 +5,7 @@ import ../samples { Sample }
 import ../scene { Scene }
 import ../twins/elastic { Elastic }
 import ../twins/replay { Parting }
+import ../twins/stretching
 import ./bathroom
 import ./hand
 import ./live_floor
@@ -20,6 +21,8 @@ pub table Command | label: Str             | keys: Str     | icon: icons.Drawing
   mop_up          | "Mop up"               | ""            | icons.brush_cleaning
   find_twins      | "Find its twins"       | "f"           | icons.lasso
   take_off        | "Take the elastic off" | "f"           | icons.arrow_left
+  widen           | "Widen"                | "w"           | icons.expand
+  tighten         | "Tighten"              | "t"           | icons.shrink
 }
 
 pub live is_looped = bathroom.made.elastic is not none
@@ -42,6 +45,9 @@ pub fn is_possible(command: Command) -> Bool {
     :restart | :mop_up => has_mess
     :find_twins => has_mess and not @is_looped
     :take_off => @is_looped
+    :widen => bathroom.made.elastic is some(placed) and stretching.can_widen(placed)
+    :tighten =>
+      bathroom.made.elastic is some(placed) and stretching.can_tighten(placed, bathroom.made.mess)
   }
 }
 
@@ -64,6 +70,8 @@ pub fn run(command: Command) {
     :mop_up => mop_up()
     :find_twins => hand.throw_elastic([lookout.home_camera.center])
     :take_off => bathroom.set_elastic(none)
+    :widen => bathroom.widen()
+    :tighten => bathroom.tighten()
   }
 
   // There's only one elastic, and Undo may have put it back on the floor.

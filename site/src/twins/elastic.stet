@@ -8,7 +8,7 @@ import ../vector { Vector }
 const farthest = 100_000
 const tightest = 15
 const widest = 120
-const notch = 15
+const notch = 10
 
 pub type Coordinate = Int where -farthest <= it <= farthest
 pub type Stretch = Int where tightest <= it <= widest

@@ -68,6 +68,8 @@ pub fn Replay.sights(self) -> List<Vector> {
     + @twins.filter_map(twin => twin.parting?.pin)
 }
 
+pub fn Replay.first_parting(self) -> Int? { @twins.filter_map(twin => twin.parting?.frame).min() }
+
 pub fn Replay.last_frame(self) -> Int {
   max(@home.last_frame(), @twins.map(twin => twin.film.last_frame()).max() else 0)
 }

@@ -4,6 +4,7 @@
   grid-template-columns: 4.7rem 4.7rem;
   grid-auto-rows: minmax(3.6rem, 1fr);
   overflow-y: auto;
+  margin-right: 0.7rem;
   padding: 0.3rem 0 0;
   border-radius: 1.1rem;
   background: #17474b;

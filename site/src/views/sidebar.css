@@ -1,0 +1,18 @@
+aside {
+  grid-area: sidebar;
+  display: grid;
+  grid-template-columns: minmax(0, 1fr);
+  grid-auto-rows: max-content;
+  gap: 0.55rem;
+  width: 16rem;
+  overflow-y: auto;
+  margin-left: 0.6rem;
+  padding: 0.8rem 0.9rem 1rem;
+}
+
+h2 { margin: 0; font-size: 1.05rem; font-weight: 800 }
+p { margin: -0.3rem 0 0; color: #6d574c; font-size: 0.84rem; line-height: 1.3 }
+.pair { display: grid; grid-template-columns: 1fr 1fr; gap: 0.5rem }
+
+.trials :global(:is(th, td)) { height: auto; padding: 0.3rem 0.4rem; font-size: 0.8rem; line-height: 1.2; white-space: normal }
+.trials :global(tr):has(.current) { --row-background: #ffe58a; font-weight: 700 }

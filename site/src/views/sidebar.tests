@@ -1,0 +1,20 @@
+import test_tabs { css }
+import ../trying { open_slowly }
+
+with test_tabs
+
+test "each width gets one row, and a new mess starts a new table" {
+  set_time_limit(120s)
+  tab = open_slowly("/")
+  tab.click("Loop this one")
+  expect tab.is_disabled("Tighten")
+
+  // One notch wider still parts at frame 29, so this takes two.
+  tab.click("Widen")
+  tab.click("Undo")
+  expect tab.texts(css(".trials tbody tr")) == ["56 8 tiles frame 29", "125 16 tiles frame 85"]
+  expect tab.texts(css(".current")) == ["56"]
+  tab.click("Ready-made messes")
+  tab.click("The paper fuse")
+  expect tab.count(css(".trials tbody tr")) == 1
+}
