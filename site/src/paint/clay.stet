@@ -1,6 +1,7 @@
 // Makes flat shapes look like plasticine, lit from the top left. Soft shadows are slow to draw, so
 // each model is baked into a small picture once.
 import browser
+import math { tau }
 import ../vector { Vector }
 
 pub type Pen = CanvasRenderingContext2D
@@ -102,6 +103,12 @@ fn cast_shadow(pen: Pen, color: Str, offset: F64, blur: F64) {
   pen.shadow_offset_x = offset * 0.7
   pen.shadow_offset_y = offset * 1.2
   pen.shadow_blur = blur
+}
+
+pub fn circle(center: Vector, radius: F64) -> Path2D {
+  path = Path2D()
+  path.arc(center.x, center.y, radius, 0, tau)
+  path
 }
 
 pub fn fill(pen: Pen, path: Path2D, color: Str) {

@@ -1,6 +1,5 @@
 // Paints the elastic, and the pins.
 import browser
-import math { tau }
 import ../camera { Viewport }
 import ../tiling/tile { Tile }
 import ../twins/elastic { Elastic }
@@ -10,18 +9,12 @@ import ./props
 
 const ripple_frames = 8.0
 
+// The bobbles sit at the same place on every copy of the elastic, and so show how it's turned.
+pub const to_bobbles = Vector.toward(-0.9)
+
 pub fn paint_elastic(pen: Pen, view: Viewport, placed: Elastic) {
-  center = view.place(placed.center())
-  ring = Path2D()
-  ring.arc(center.x, center.y, placed.radius(), 0, tau)
-  paint_band(pen, ring)
-  props.put(
-    pen,
-    :bobbles,
-    center + Vector.toward(-0.9 - view.camera.angle) * placed.radius(),
-    1.3,
-    0.6,
-  )
+  paint_band(pen, clay.circle(view.place(placed.center()), placed.radius()))
+  props.put(pen, :bobbles, view.place(placed.center() + to_bobbles * placed.radius()), 1.3, 0.6)
 }
 
 // The elastic lies slack along the pointer's path until it's let go.
@@ -72,8 +65,7 @@ fn outline_of(view: Viewport, tile: Tile) -> Path2D {
 // `age` is in frames, and a ripple spreads from a pin that has just gone in.
 pub fn paint_pin(pen: Pen, at: Vector, number: Int, age: F64, size: F64) {
   if 0.0 < age < ripple_frames {
-    ripple = Path2D()
-    ripple.arc(at.x, at.y, 0.4 + age * 0.25, 0, tau)
+    ripple = clay.circle(at, 0.4 + age * 0.25)
     clay.stroke(pen, ripple, "rgb(225 29 46 / {1.0 - age / ripple_frames})", 0.18)
   }
 

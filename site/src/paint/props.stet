@@ -1,6 +1,5 @@
 // Paints a whole spill, from the floor up.
 import browser
-import math { tau }
 import ../spills/flow { crossing_takes, wake_lasts }
 import ../spills/stuff { Fixture, flame_lasts }
 import ../vector { Vector }
@@ -120,7 +119,6 @@ fn last_stroke(shot: Shot, cell: Cell) -> (Vector, F64) {
 fn paint_wake(pen: Pen, cell: Cell) {
   if cell.now.wake == 0 or cell.now.water == 0 { return }
   freshness = F64(cell.now.wake) / F64(wake_lasts)
-  ripple = Path2D()
-  ripple.arc(cell.at.x, cell.at.y, 0.36 - 0.2 * freshness, 0, tau)
+  ripple = clay.circle(cell.at, 0.36 - 0.2 * freshness)
   clay.stroke(pen, ripple, "rgb(255 255 255 / {freshness})", 0.09)
 }

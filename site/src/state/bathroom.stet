@@ -79,6 +79,7 @@ fn stage(last_frame: Int = replay.max_frames) {
     projector.load(shown.with_mess(@made.mess, last_frame))
   } else {
     projector.load(Replay(@made.mess, placed, last_frame))
+    lookout.meet_twins()
     look_at_mess()
   }
 

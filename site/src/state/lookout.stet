@@ -1,4 +1,5 @@
 // Where the panes are looking. There's one camera, and each twin's pane follows it.
+import math { pi, tau }
 import extra/gestures
 import ../camera { Camera, Viewport }
 import ../vector { Vector }
@@ -9,7 +10,26 @@ pub var home_camera = Camera {}
 // Where the camera was before it leaned in to look at a pin.
 var resting: Camera? = none
 
-pub fn camera_for(twin: Int?) -> Camera { @home_camera.moved(projector.motion_to(twin)) }
+pub var is_aligning = true
+
+// At 0 the twins are shown as they lie on the floor, and at 1 they're turned to match home.
+var alignment = 1.0
+
+pub fn camera_for(twin: Int?) -> Camera {
+  there = @home_camera.moved(projector.motion_to(twin))
+  shorter_way = if there.angle > pi { there.angle - tau } else { there.angle }
+  eased = @alignment * @alignment * (3.0 - 2.0 * @alignment)
+  Camera { ..there, angle: shorter_way * eased }
+}
+
+pub fn set_aligning(is_on: Bool) { @is_aligning = is_on }
+
+// New twins are first seen as they lie, and then swing round.
+pub fn meet_twins() { @alignment = 0.0 }
+
+pub fn swivel(share: F64) {
+  @alignment = (@alignment + if @is_aligning { share } else { -share }).clamp(0.0, 1.0)
+}
 
 // What's under a pixel of this is the position at home that matches what the pane shows there.
 pub fn view_from_home(twin: Int?, width: F64, height: F64) -> Viewport {

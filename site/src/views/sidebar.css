@@ -16,3 +16,7 @@ p { margin: -0.3rem 0 0; color: #6d574c; font-size: 0.84rem; line-height: 1.3 }
 
 .trials :global(:is(th, td)) { height: auto; padding: 0.3rem 0.4rem; font-size: 0.8rem; line-height: 1.2; white-space: normal }
 .trials :global(tr):has(.current) { --row-background: #ffe58a; font-weight: 700 }
+
+.trials + h2 { margin-top: 0.4rem }
+canvas { width: 100%; aspect-ratio: 1; border-radius: 0.8rem }
+label { font-size: 0.84rem }

@@ -1,6 +1,12 @@
+import browser
 import extra/data_table
 import ../captions
+import ../paint/clay
+import ../paint/overview
+import ../state/lookout
 import ../state/notebook
+import ../twins/elastic { Elastic }
+import ../twins/motion { Motion }
 import ../twins/replay { Replay }
 import ./buttons { TextButton }
 
@@ -12,7 +18,27 @@ pub view Sidebar(shown: Replay) {
       <TextButton command={:tighten}/><TextButton command={:widen} is_main={true}/>
     </div>
     <Trials current={shown.elastic.stretch}/>
+    <h2>"Where they lie"</h2>
+    <Overview placed={shown.elastic} motions={shown.twins.map(twin => twin.motion)}/>
+    <label>
+      <input
+        type="checkbox"
+        role="switch"
+        checked={lookout.is_aligning}
+        on.change={lookout.set_aligning(checked)}
+      />
+      "Turn twins to face my way"
+    </label>
   </aside>
+}
+
+view Overview(placed: Elastic, motions: [Motion]) {
+  <canvas
+    key="{placed.x} {placed.y} {placed.stretch}"
+    role="img"
+    aria-label="A map of your spot and its twins"
+    on.mount={overview.paint_map(clay.pen_of(element), placed, motions)}
+  ></canvas>
 }
 
 view Trials(current: Int) {

@@ -1,5 +1,6 @@
 import test_tabs { css, wait }
 import ../camera { Camera }
+import ../paint/overview { map_camera }
 import ../spills/mess { Mess, Pour }
 import ../tiling/survey { tile_at, tiles_within }
 import ../trying { Screen, clean_floor, tile_near }
@@ -27,10 +28,12 @@ fn expected() -> Replay {
   Replay(made, Elastic.fitting(made, tap) else panic("there's a mess"))
 }
 
-// Home's screen, and then each twin's.
+// Home's screen, and then each twin's, at frame 0, once they've swung round.
 fn looped() -> List<Screen> {
   floor = tap_and_duck()
   floor.tab.click("Find its twins")
+  floor.tab.click("Pause")
+  wait(1s)
   shown = expected()
   home = Screen { ..floor, camera: Camera.framing(shown.sights()) }
   [home] + List.filled_by(3, i => Screen {
@@ -69,7 +72,6 @@ test "a twin's pane has the mess, the elastic and its own tiles, faded where the
   number = each(0..3)
   (screen, shown) = (looped()[number + 1], expected())
   motion = shown.twins[number].motion
-  screen.tab.click("Pause")
   expect screen.sees(motion.move(duck)) == :duck
   expect screen.sees(motion.move(shown.elastic.center() + Vector { y: shown.elastic.radius() }))
     == :elastic
@@ -142,4 +144,38 @@ test "a mess that never moves stays in step" {
   floor.tab.click("Find its twins")
   expect floor.tab.count(css(".verdict"), showing: "In step to the end.") == 3
   expect floor.tab.texts(css(".fate")) == List.filled(4, "Duck aground")
+}
+
+test "a twin that's shown as it lies still pours on the tile under the pointer" {
+  set_time_limit(120s)
+  (screens, to_twin) = (looped(), expected().twins[0].motion)
+  expect to_twin.tenths != 0
+  screens[0].tab.click("Turn twins to face my way")
+  wait(1s)
+  unturned = Screen { ..screens[1], camera: Camera { ..screens[1].camera, angle: 0.0 } }
+  expect unturned.sees(to_twin.move(duck)) == :duck
+  unturned.use("Bath oil", [to_twin.move(tile_near(0.3, 1.3))])
+  wait(200ms)
+  expect screens[0].sees(tile_near(0.3, 1.3)) == :oil
+}
+
+test "the map and the captions put each twin where it is" {
+  set_time_limit(120s)
+  (tab, shown) = (looped()[0].tab, expected())
+  map = Screen {
+    tab,
+    target: css("aside canvas"),
+    camera: map_camera(shown.elastic, shown.twins.map(twin => twin.motion)),
+  }
+
+  for number, twin in shown.twins {
+    center = twin.motion.move(shown.elastic.center())
+    pixel = map.pixel(center + Vector { y: 1.0 })
+    color = tab.color_at(map.target, pixel.x, pixel.y)
+    expect color.r > 190 and color.g < 100
+    (distance, degrees) =
+      (center.distance_to(shown.elastic.center()), twin.motion.angle().to_degrees())
+    expect tab.texts(css("figcaption small"))[number]
+      == "{distance.to_fixed(0)} tiles away, turned {degrees.to_fixed(0)}°"
+  }
 }
