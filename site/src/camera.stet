@@ -45,8 +45,14 @@ pub fn Viewport.dragged(self, from: Vector, to: Vector, zoom: F64) -> Camera {
 // Takes in all the positions, with a margin, as far as it can zoom out.
 pub fn Camera.framing(positions: [Vector]) -> Camera {
   (low, high) = vector.bounds(positions) else return Camera {}
-  reach = max(high.x - low.x, high.y - low.y) / 2.0 + 0.5
-  Camera { center: low.part_way_to(high, 0.5), reach: reach.clamp(6.0, farthest) }
+  reach = max(high.x - low.x, high.y - low.y) / 2.0 + 1.0
+  Camera { center: low.part_way_to(high, 0.5), reach: reach.clamp(5.5, farthest) }
+}
+
+// It snaps the last little way, since the floor has to be painted afresh for as long as it moves.
+pub fn Camera.part_way_to(self, goal: Camera, share: F64) -> Camera {
+  if share >= 1.0 or @center.distance_to(goal.center) + (@reach - goal.reach).abs() < 0.02 { return goal }
+  Camera { center: @center.part_way_to(goal.center, share), reach: @reach + (goal.reach - @reach) * share }
 }
 
 pub fn Camera.moved(self, motion: Motion) -> Camera {

@@ -7,7 +7,7 @@ test "in each sample the pins are in view, and one duck ends up afloat while its
   made = Sample.all[each(0..3)].poured()
   shown = Replay(made, Elastic.fitting(made, Vector {}) else panic("a sample isn't empty"))
   films = [shown.home] + shown.twins.map(twin => twin.film)
-  view = Viewport { camera: Camera.framing(shown.sights()), width: 300.0, height: 300.0 }
+  view = Viewport { camera: Camera.framing(shown.sights(240)), width: 300.0, height: 300.0 }
   for pin in shown.twins.filter_map(twin => twin.parting?.pin) {
     expect max(view.place(pin).x.abs(), view.place(pin).y.abs()) < view.corner().x
   }

@@ -21,6 +21,7 @@ pub fn set_up(pen: Pen, view: Viewport) {
     canvas.height = height
   }
 
+  pen.image_smoothing_quality = :medium
   scale = view.scale() * sharpness
   pen.set_transform(scale, 0, 0, scale, width / 2.0, height / 2.0)
 }

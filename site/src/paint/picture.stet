@@ -86,7 +86,7 @@ fn paint_partings(pen: Pen, home_view: Viewport, shown: Replay, only: Int?) {
     (ours, theirs) = (parting.home_tile, twin.motion.reversed().move_tile(parting.twin_tile))
     (real, ghost) = if only is none { (ours, theirs) } else { (theirs, ours) }
     marks.paint_culprit(pen, home_view, real, ghost)
-    age = projector.playhead - F64(parting.frame)
+    age = if projector.is_playing { projector.playhead - F64(parting.frame) } else { 0.0 }
     marks.paint_pin(pen, home_view.place(parting.pin), number, age, pin_pixels / home_view.scale())
   }
 }

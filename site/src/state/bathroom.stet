@@ -58,12 +58,9 @@ fn bring_back() {
   look_at_mess()
 }
 
+// A replay has a camera that finds the mess by itself.
 fn look_at_mess() {
-  if projector.showing is some(shown) {
-    lookout.look_through(Camera.framing(shown.sights()))
-  } else if Elastic.fitting(@made.mess, Vector {}) is some(fitted) {
-    lookout.look_through(Camera { center: fitted.center() })
-  }
+  if @made.elastic is none and Elastic.fitting(@made.mess, Vector {}) is some(fitted) { lookout.look_at(fitted.center()) }
 }
 
 pub fn wind_back() {
@@ -74,13 +71,16 @@ pub fn wind_back() {
 // Plays the scene from the top. Twins are only searched for when the elastic has changed.
 fn stage(last_frame: Int = replay.max_frames) {
   live_floor.start_over(@made.mess)
-  placed = @made.elastic else return projector.load(none)
+  placed = @made.elastic else {
+    if projector.showing is some(ending) { lookout.look_at(ending.elastic.center()) }
+    return projector.load(none)
+  }
+
   if projector.showing is some(shown) and shown.elastic == placed {
     projector.load(shown.with_mess(@made.mess, last_frame))
   } else {
     projector.load(Replay(@made.mess, placed, last_frame))
     lookout.meet_twins()
-    look_at_mess()
   }
 
   if last_frame > 0 and projector.showing is some(shown) { notebook.note(@made.mess, shown) }

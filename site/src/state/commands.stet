@@ -63,6 +63,7 @@ pub fn run(command: Command) {
     }
     :restart => {
       bathroom.wind_back()
+      lookout.watch(:spill)
       play()
     }
     :undo => bathroom.undo_step()
@@ -94,11 +95,11 @@ pub fn go_to_frame(frame: Int) {
 
 pub fn inspect(parting: Parting) {
   go_to_frame(parting.frame)
-  lookout.lean_in(parting.pin)
+  lookout.watch(:pin(parting.pin))
 }
 
 fn play() {
-  lookout.lean_back()
+  lookout.leave_pin()
   hand.let_time_pass()
   if @is_looped { projector.play() } else { live_floor.set_paused(false) }
 }

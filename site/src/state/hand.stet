@@ -28,6 +28,7 @@ pub fn let_time_pass() {
   if @held.stops_time() { @held = :hand }
 }
 
+pub fn is_busy() -> Bool { @gesture is not none }
 pub fn is_using(pointer: Int) -> Bool { @gesture?.pointer == pointer }
 
 pub fn press(pointer: Int, position: Vector) {

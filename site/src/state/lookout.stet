@@ -5,10 +5,14 @@ import ../camera { Camera, Viewport }
 import ../vector { Vector }
 import ./projector
 
+const frames_ahead = 8
+
 pub var home_camera = Camera {}
 
-// Where the camera was before it leaned in to look at a pin.
-var resting: Camera? = none
+// In a replay the camera draws back as the spill spreads, until someone points it elsewhere.
+pub type Subject = spill | pin(Vector) | anywhere
+
+var subject = Subject.spill
 
 pub var is_aligning = true
 
@@ -25,7 +29,11 @@ pub fn camera_for(twin: Int?) -> Camera {
 pub fn set_aligning(is_on: Bool) { @is_aligning = is_on }
 
 // New twins are first seen as they lie, and then swing round.
-pub fn meet_twins() { @alignment = 0.0 }
+pub fn meet_twins() {
+  @alignment = 0.0
+  @subject = :spill
+  glide(1.0)
+}
 
 pub fn swivel(share: F64) {
   @alignment = (@alignment + if @is_aligning { share } else { -share }).clamp(0.0, 1.0)
@@ -41,19 +49,26 @@ pub fn is_near(position: Vector) -> Bool {
 }
 
 pub fn follow(gesture: gestures.Motion, view: Viewport) {
+  @subject = :anywhere
   to = Vector { x: gesture.x, y: gesture.y }
   from = to - Vector { x: gesture.dx, y: gesture.dy }
   @home_camera = Camera { ..view.dragged(from, to, gesture.scale), angle: 0.0 }
 }
 
-pub fn look_through(chosen: Camera) {
-  @resting = none
-  @home_camera = chosen
-}
+pub fn look_at(center: Vector) { @home_camera = Camera { center } }
 
-pub fn lean_in(center: Vector) {
-  @resting = @resting else @home_camera
-  @home_camera = Camera { center, reach: camera.nearest }
-}
+pub fn watch(chosen: Subject) { @subject = chosen }
 
-pub fn lean_back() { @home_camera = @resting.take() else return }
+pub fn leave_pin() { if @subject is :pin(_) { @subject = :spill } }
+
+// Moves this share of the way to the subject.
+pub fn glide(share: F64) {
+  shown = projector.showing else return
+  goal = match @subject {
+    :spill => Camera.framing(shown.sights(projector.frame + frames_ahead))
+    :pin(center) => Camera { center, reach: camera.nearest }
+    :anywhere => return
+  }
+
+  @home_camera = @home_camera.part_way_to(goal, share)
+}

@@ -57,15 +57,12 @@ pub fn Replay.film_of(self, number: Int?) -> read Film {
   if @twin(number) is some(twin) { twin.film } else { @home }
 }
 
-// The positions at home that are worth keeping in view: the elastic, the spill and the pins.
-pub fn Replay.sights(self) -> List<Vector> {
-  band = List.filled_by(
-    12,
-    i => @elastic.center() + Vector.toward(F64(i) * math.tau / 12.0) * @elastic.radius(),
-  )
-  band
-    + @home.arrivals.map(arrival => arrival.onto.center())
-    + @twins.filter_map(twin => twin.parting?.pin)
+// The positions at home that are worth keeping in view by a frame: the elastic, the spill and the pins.
+pub fn Replay.sights(self, frame: Int) -> List<Vector> {
+  corner = Vector { x: 1.0, y: 1.0 } * @elastic.radius()
+  reached = @home.arrivals[..@home.arrivals.partition_point(arrival => arrival.frame <= frame)]
+  pins = @twins.filter_map(twin => twin.parting_by(frame)?.pin)
+  reached.map(arrival => arrival.onto.center()) + pins + [@elastic.center() - corner, @elastic.center() + corner]
 }
 
 pub fn Replay.first_parting(self) -> Int? { @twins.filter_map(twin => twin.parting?.frame).min() }

@@ -35,12 +35,21 @@ fn looped() -> List<Screen> {
   floor.tab.click("Pause")
   wait(1s)
   shown = expected()
-  home = Screen { ..floor, camera: Camera.framing(shown.sights()) }
+  home = Screen { ..floor, camera: Camera.framing(shown.sights(8)) }
   [home] + List.filled_by(3, i => Screen {
     tab: floor.tab,
     target: css("[aria-label='Twin {i + 1}']"),
     camera: home.camera.moved(shown.twins[i].motion),
   })
+}
+
+// The second twin's screen, once the camera has drawn back for a later frame.
+fn second_twin_at(screens: [Screen], frame: Int) -> Screen {
+  shown = expected()
+  Screen {
+    ..screens[2],
+    camera: Camera.framing(shown.sights(frame + 8)).moved(shown.twins[1].motion),
+  }
 }
 
 test "a click or a loop round the mess opens three twins, and picking up the elastic closes them" {
@@ -76,7 +85,7 @@ test "a twin's pane has the mess, the elastic and its own tiles, faded where the
   expect screen.sees(motion.move(shown.elastic.center() + Vector { y: shown.elastic.radius() }))
     == :elastic
   var faded = 0
-  for tile in tiles_within(screen.camera.center, 5.5) {
+  for tile in tiles_within(screen.camera.center, 5.3) {
     if tile.shape == :thin or tile.center().distance_to(screen.camera.center) < 4.0 { continue }
     at_home = tile_at(motion.reversed().move(tile.center()))
     differs = motion.move_tile(at_home) != tile
@@ -97,8 +106,8 @@ test "pouring in a twin's pane pours in them all, but only inside the elastic" {
   screens[0].use("Toothpaste", [tile_near(0.3, 4.5)])
   expect screens[0].is_bare(tile_near(0.3, 4.5))
   expect screens[0].tab.has_text(css(".toast"), "Pour inside the elastic")
-  wait(8s)
-  expect screens[0].sees(tile_near(-1.0, -3.0)) == :water
+  wait(2s)
+  expect screens[0].tab.texts(css(".fate")) == List.filled(4, "Duck afloat")
 }
 
 test "a twin is in step until its parting's frame, when the pin goes in and the caption says why" {
@@ -109,10 +118,10 @@ test "a twin is in step until its parting's frame, when the pin goes in and the 
   rim = corners.max_by(corner => corner.y) else panic("a tile has corners")
   tab.type("Frame", "{parting.frame - 1}")
   expect tab.texts(css(".verdict"))[1] == "In step with yours, drop for drop."
-  expect screens[2].sees(rim) != :pin
+  expect second_twin_at(screens, parting.frame - 1).sees(rim) != :pin
   tab.press_in("Frame", "right")
   expect tab.texts(css(".verdict"))[1] == captions.what_happened(parting)
-  expect screens[2].sees(rim) == :pin
+  expect second_twin_at(screens, parting.frame).sees(rim) == :pin
 
   // The caption leads back to that frame, with the pin's own tile in the middle of the pane.
   tab.type("Frame", "200")
