@@ -51,8 +51,14 @@ pub fn Camera.framing(positions: [Vector]) -> Camera {
 
 // It snaps the last little way, since the floor has to be painted afresh for as long as it moves.
 pub fn Camera.part_way_to(self, goal: Camera, share: F64) -> Camera {
-  if share >= 1.0 or @center.distance_to(goal.center) + (@reach - goal.reach).abs() < 0.02 { return goal }
-  Camera { center: @center.part_way_to(goal.center, share), reach: @reach + (goal.reach - @reach) * share }
+  if share >= 1.0 or @center.distance_to(goal.center) + (@reach - goal.reach).abs() < 0.02 {
+    return goal
+  }
+
+  Camera {
+    center: @center.part_way_to(goal.center, share),
+    reach: @reach + (goal.reach - @reach) * share,
+  }
 }
 
 pub fn Camera.moved(self, motion: Motion) -> Camera {

@@ -25,9 +25,3 @@ pub fn set_up(pen: Pen, view: Viewport) {
   scale = view.scale() * sharpness
   pen.set_transform(scale, 0, 0, scale, width / 2.0, height / 2.0)
 }
-
-// Covers the picture with another canvas that was set up for the same view.
-pub fn cover(pen: Pen, view: Viewport, backdrop: Pen) {
-  corner = view.corner()
-  pen.draw_image(backdrop.canvas, -corner.x, -corner.y, 2.0 * corner.x, 2.0 * corner.y)
-}

@@ -8,6 +8,7 @@ import ../state/lookout
 import ../state/projector
 import ../twins/motion { Motion }
 import ../twins/replay { Replay }
+import ./backdrop { Backdrop }
 import ./clay { Pen }
 import ./easel
 import ./marks
@@ -18,22 +19,14 @@ import ./tiles
 
 const pin_pixels = 66.0
 
-// The tiles are kept on a backdrop, which is only painted again when the view of them changes.
 pub fn keep_painting(canvas: HTMLCanvasElement, twin: Int?) {
-  (pen, backdrop) = (clay.pen_of(canvas), clay.pen_of(document.create_element("canvas")))
-  var painted: (Viewport, Motion)? = none
+  pen = clay.pen_of(canvas)
+  var floor = Backdrop()
   loop {
     _ = await Window.next_frame()
     view = easel.viewport_of(canvas, lookout.camera_for(twin))
-    to_home = projector.motion_to(twin).reversed()
-    if painted != (view, to_home) {
-      painted = (view, to_home)
-      easel.set_up(backdrop, view)
-      tiles.paint_floor(backdrop, view, tile => not to_home.matches(tile))
-    }
-
     easel.set_up(pen, view)
-    easel.cover(pen, view, backdrop)
+    floor.show(pen, view, projector.motion_to(twin).reversed())
     if projector.showing is some(shown) {
       paint_replay(pen, view, shown, twin)
     } else {

@@ -60,7 +60,9 @@ fn bring_back() {
 
 // A replay has a camera that finds the mess by itself.
 fn look_at_mess() {
-  if @made.elastic is none and Elastic.fitting(@made.mess, Vector {}) is some(fitted) { lookout.look_at(fitted.center()) }
+  if @made.elastic is none and Elastic.fitting(@made.mess, Vector {}) is some(fitted) {
+    lookout.look_at(fitted.center())
+  }
 }
 
 pub fn wind_back() {

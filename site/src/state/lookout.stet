@@ -59,7 +59,9 @@ pub fn look_at(center: Vector) { @home_camera = Camera { center } }
 
 pub fn watch(chosen: Subject) { @subject = chosen }
 
-pub fn leave_pin() { if @subject is :pin(_) { @subject = :spill } }
+pub fn leave_pin() {
+  if @subject is :pin(_) { @subject = :spill }
+}
 
 // Moves this share of the way to the subject.
 pub fn glide(share: F64) {

@@ -1,6 +1,5 @@
 // Plays one mess in its own place and in each twin's, and finds where they stop agreeing.
 // Each copy really runs on its own part of the floor, and knows nothing of the others.
-import math
 import ../spills/film { Film }
 import ../spills/flow { Flow }
 import ../spills/mess { Mess, Pour }
@@ -57,12 +56,15 @@ pub fn Replay.film_of(self, number: Int?) -> read Film {
   if @twin(number) is some(twin) { twin.film } else { @home }
 }
 
-// The positions at home that are worth keeping in view by a frame: the elastic, the spill and the pins.
+// The positions at home that are worth keeping in view by a frame: the elastic, the spill and the
+// pins.
 pub fn Replay.sights(self, frame: Int) -> List<Vector> {
   corner = Vector { x: 1.0, y: 1.0 } * @elastic.radius()
   reached = @home.arrivals[..@home.arrivals.partition_point(arrival => arrival.frame <= frame)]
   pins = @twins.filter_map(twin => twin.parting_by(frame)?.pin)
-  reached.map(arrival => arrival.onto.center()) + pins + [@elastic.center() - corner, @elastic.center() + corner]
+  reached.map(arrival => arrival.onto.center())
+    + pins
+    + [@elastic.center() - corner, @elastic.center() + corner]
 }
 
 pub fn Replay.first_parting(self) -> Int? { @twins.filter_map(twin => twin.parting?.frame).min() }
