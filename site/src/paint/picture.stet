@@ -52,8 +52,8 @@ fn paint_live(pen: Pen, view: Viewport) {
 
 fn paint_replay(pen: Pen, view: Viewport, shown: Replay, twin: Int?) {
   film = shown.film_of(twin)
-  frame = projector.frame
-  cells = lay_out(view, film.places, film.contents_at(frame - 1), film.contents_at(frame))
+  still = projector.stills[twin.map(number => number + 1) else 0]
+  cells = lay_out(view, film.places, still.before, still.now)
   moment = Shot {
     cells,
     blend: projector.blend(),

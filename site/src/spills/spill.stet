@@ -34,25 +34,32 @@ pub fn Spill.pour(edit self, pour: Pour) {
   @touch(number)
 }
 
-// Moves on by a frame. Every tile acts on how things stood at its start, so none goes first.
 pub fn Spill.advance(edit self) {
   @frame += 1
-  known_arrivals = @arrivals.size
-  var next = @contents, inflows = List.filled(@places.size, Flow {})
-  for number, place in @places {
-    if place.neighbors.is_empty() { continue }
-    [a, b, c, d] = place.neighbors else panic("a tile has four neighbors")
-    out = flow.outflow(@spot(number), [@spot(a), @spot(b), @spot(c), @spot(d)])
+  (next, new_arrivals) = next_frame(@places, @contents, @frame)
+  @contents = next
+  for arrival in new_arrivals { @touch(@number_of(arrival.onto)) }
+  @arrivals.append(new_arrivals)
+}
+
+// Every tile acts on how things stood at the start of the frame, so none goes first.
+pub fn next_frame(places: [Place], contents: [Stuff], frame: Int) -> (List<Stuff>, List<Arrival>) {
+  spots = List.filled_by(places.size, i => Spot { shape: places[i].tile.shape, stuff: contents[i] })
+  var next = contents.list(), inflows = List.filled(places.size, Flow {})
+  var arrivals = List<Arrival>()
+  for number, place in places {
+    [a, b, c, d] = place.neighbors else continue
+    out = flow.outflow(spots[number], [spots[a], spots[b], spots[c], spots[d]])
     next[number] = out.kept
-    for i, sent in out.sent {
+    for i, to in place.neighbors {
+      sent = out.sent[i]
       if sent.is_empty() { continue }
-      to = place.neighbors[i]
       inflows[to] = inflows[to].plus(sent)
-      if @places[to].neighbors.is_empty() {
-        @arrivals.push(Arrival {
-          frame: @frame,
+      if places[to].neighbors.is_empty() {
+        arrivals.push(Arrival {
+          frame,
           side: place.tile.sides()[i],
-          onto: @places[to].tile,
+          onto: places[to].tile,
           flow: sent,
         })
       }
@@ -60,12 +67,7 @@ pub fn Spill.advance(edit self) {
   }
 
   for number, inflow in inflows { flow.receive(edit next[number], inflow) }
-  @contents = next
-  for i in known_arrivals..@arrivals.size { @touch(@number_of(@arrivals[i].onto)) }
-}
-
-fn Spill.spot(self, number: Size) -> Spot {
-  Spot { shape: @places[number].tile.shape, stuff: @contents[number] }
+  (next, arrivals)
 }
 
 fn Spill.number_of(edit self, tile: Tile) -> Size {

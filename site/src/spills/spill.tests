@@ -27,7 +27,7 @@ test "a ring of toothpaste holds a whole tapful" {
   wall = tiles_within(Vector {}, 3.5).filter(tile => tile.center().length() > 2.4)
   tap = Pour { tile: tile_at(Vector {}), item: :tap }
   dammed = Film(wall.map(tile => Pour { tile, item: :toothpaste }) + [tap], 500)
-  expect dammed.has_settled
+  expect dammed.last_frame < 500
   flooded = Set.of(dammed.arrivals.map(arrival => arrival.onto))
   expect flooded.size == tiles_within(Vector {}, 2.4).size - 1
   expect Film([tap], 100).arrivals.any(arrival => arrival.onto.center().length() > 5.0)
@@ -48,5 +48,19 @@ test "oil creeps to a candle, and then fire races back through it to the duck" {
 test "a mess comes to rest in the end, unless it has a duck to paddle round it" (
   items: List<(u8, Item)>,
 ) {
-  expect Film(scattered(items.first_items(4)).filter(pour => pour.item != :duck), 2000).has_settled
+  expect Film(scattered(items.first_items(4)).filter(pour => pour.item != :duck), 2000).last_frame
+    < 2000
+}
+
+test "a film shows just what the spill did, on and between its key frames" (
+  items: List<(u8, Item)>,
+) {
+  var spill = Spill(scattered(items))
+  filmed = Film(scattered(items), 20)
+  for frame in 0..=20 {
+    shown = filmed.contents_at(frame)
+    expect shown.starts_with(spill.contents)
+    expect shown[spill.contents.size..].all(stuff => stuff.is_clean())
+    spill.advance()
+  }
 }

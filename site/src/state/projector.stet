@@ -1,4 +1,6 @@
 // Plays the mess and its twins side by side, while the elastic is on.
+import ../spills/film { Film }
+import ../spills/stuff { Stuff }
 import ../twins/motion { Motion }
 import ../twins/replay { Replay }
 
@@ -10,6 +12,20 @@ pub var is_playing = false
 
 pub live frame = @playhead.ceil().to_int_clamped(0, replay.max_frames)
 pub live last_frame = @showing?.last_frame() else 0
+
+// What's on each place in this frame and in the one before, at home and then at each twin.
+pub data Still { before: List<Stuff>, now: List<Stuff> }
+
+pub live stills = stills_at(@frame)
+
+fn stills_at(wanted: Int) -> List<Still> {
+  shown = @showing else return []
+  [still_of(shown.home, wanted)] + shown.twins.map(twin => still_of(twin.film, wanted))
+}
+
+fn still_of(filmed: Film, wanted: Int) -> Still {
+  Still { before: filmed.contents_at(wanted - 1), now: filmed.contents_at(wanted) }
+}
 
 // The first frame is held for this long, while the eye finds its way round the panes.
 const lead_in = 8.0

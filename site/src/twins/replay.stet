@@ -70,7 +70,7 @@ pub fn Replay.sights(self, frame: Int) -> List<Vector> {
 pub fn Replay.first_parting(self) -> Int? { @twins.filter_map(twin => twin.parting?.frame).min() }
 
 pub fn Replay.last_frame(self) -> Int {
-  max(@home.last_frame(), @twins.map(twin => twin.film.last_frame()).max() else 0)
+  max(@home.last_frame, @twins.map(twin => twin.film.last_frame).max() else 0)
 }
 
 fn filmed(mess: Mess, elastic: Elastic, motions: [Motion], last_frame: Int) -> Replay {

@@ -13,7 +13,7 @@ pub view Stage() {
     <figure>
       <Pane twin={none} label="Your spot"/>
       if projector.showing is some(shown) {
-        <DuckNews contents={shown.home.contents_at(projector.frame)}/>
+        <DuckNews contents={projector.stills[0].now}/>
         <HomeCaption shown={shown}/>
       }
     </figure>
@@ -21,7 +21,7 @@ pub view Stage() {
       for number, twin in shown.twins key number {
         <figure>
           <Pane twin={number} label="Twin {number + 1}"/>
-          <DuckNews contents={twin.film.contents_at(projector.frame)}/>
+          <DuckNews contents={projector.stills[number + 1].now}/>
           <TwinCaption number={number} twin={twin}/>
         </figure>
       }
