@@ -3,8 +3,7 @@ import widgets/menus
 import widgets/toasts
 import widgets/tooltips
 import ./samples { Sample }
-import ./scene { Scene }
-import ./state/bathroom
+import ./state/address
 import ./state/commands
 import ./state/hand
 import ./state/projector
@@ -15,14 +14,6 @@ import ./views/sidebar { Sidebar }
 import ./views/stage { Stage }
 import ./views/timeline { Timeline }
 import ./views/welcome { Welcome }
-
-const first_scene = Scene { mess: Sample.running_tap.poured() }
-
-live is_untouched = bathroom.made == first_scene
-  and not bathroom.history.can_undo()
-  and not bathroom.history.can_redo()
-
-task begin { bathroom.open(first_scene, is_first: true) }
 
 view Page() {
   <main class="bathroom light" on.keydown={commands.hear(event)}>
@@ -39,10 +30,11 @@ view Page() {
           <menus.MenuItem on.click={commands.open_sample(sample)}>{sample.title}</menus.MenuItem>
         }
       </menus.Menu>
+      <TextButton command={:share}/>
     </header>
     <Shelf/>
     <Stage/>
-    if @is_untouched { <Welcome/> }
+    if address.is_untouched { <Welcome/> }
     if projector.showing is some(shown) { <Sidebar shown={shown}/> }
     <footer>
       <IconButton command={if commands.is_playing { :pause } else { :play }}/>

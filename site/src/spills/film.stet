@@ -18,7 +18,7 @@ pub fn Film.new(pours: [Pour], max_frames: Int) -> Film {
   var spill = Spill(pours), last_frame = 0
   var key_frames: List<List<Stuff>> = [spill.contents]
   while last_frame < max_frames {
-    before = spill.contents
+    before = copy spill.contents
     spill.advance()
     if spill.contents == before { break }
     last_frame += 1

@@ -10,6 +10,7 @@ const glug_of_oil = 5000
 const tapful = 120_000
 const fizzes = 14
 
+// Links name these by their positions, so add new ones at the end.
 pub table Item | label: Str   | is_liquid: Bool {
   water        | "Water"      | true
   toothpaste   | "Toothpaste" | false

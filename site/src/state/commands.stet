@@ -6,6 +6,7 @@ import ../scene { Scene }
 import ../twins/elastic { Elastic }
 import ../twins/replay { Parting }
 import ../twins/stretching
+import ./address
 import ./bathroom
 import ./hand
 import ./live_floor
@@ -23,6 +24,7 @@ pub table Command | label: Str             | keys: Str     | icon: icons.Drawing
   take_off        | "Take the elastic off" | "f"           | icons.arrow_left
   widen           | "Widen"                | "w"           | icons.expand
   tighten         | "Tighten"              | "t"           | icons.shrink
+  share | "Copy link" | "" | icons.link
 }
 
 pub live is_looped = bathroom.made.elastic is not none
@@ -42,7 +44,8 @@ pub fn is_possible(command: Command) -> Bool {
     :pause => @is_playing
     :undo => bathroom.history.can_undo()
     :redo => bathroom.history.can_redo()
-    :restart | :mop_up => has_mess
+    :restart | :share => has_mess
+    :mop_up => has_mess or @is_looped
     :find_twins => has_mess and not @is_looped
     :take_off => @is_looped
     :widen => bathroom.made.elastic is some(placed) and stretching.can_widen(placed)
@@ -73,6 +76,7 @@ pub fn run(command: Command) {
     :take_off => bathroom.set_elastic(none)
     :widen => bathroom.widen()
     :tighten => bathroom.tighten()
+    :share => address.copy_link()
   }
 
   // There's only one elastic, and Undo may have put it back on the floor.

@@ -1,0 +1,56 @@
+// Keeps the scene in the address, so that it outlasts a reload and can be sent to someone.
+import browser
+import router
+import widgets/toasts
+import ../link
+import ../samples { Sample }
+import ../scene { Scene }
+import ./bathroom
+import ./hand
+
+const first_scene = Scene { mess: Sample.running_tap.poured() }
+
+pub live is_untouched = bathroom.made == first_scene
+  and not bathroom.history.can_undo()
+  and not bathroom.history.can_redo()
+
+// The fragment that was last read or written, which needn't be opened again.
+var known: Text? = none
+
+task follow_address {
+  restart on router.url
+
+  fragment = router.fragment()
+  if @known == fragment { return }
+  is_first = @known is none
+  @known = fragment
+  linked = link.parse(fragment)
+  if linked is none and not fragment.is_empty() {
+    toasts.show("That link is damaged, so here's another mess.", kind: :warning)
+  }
+
+  hand.pick_up(if linked?.elastic is none { :pour(:water) } else { :hand })
+  bathroom.open(linked else first_scene, is_first: is_first)
+}
+
+task keep_address {
+  restart on bathroom.made
+
+  // Browsers limit how often the address may change, so this waits for a lull.
+  await sleep(300ms)
+  if @is_untouched { return }
+  fragment = link.write(bathroom.made)
+  @known = fragment
+  router.replace("#{fragment}")
+}
+
+pub action copy_link() {
+  skip if running
+
+  page_address = window.location.origin + window.location.pathname
+  if await Clipboard.write("{page_address}#{link.write(bathroom.made)}") {
+    toasts.show("Copied a link to this mess.", kind: :success)
+  } else {
+    toasts.show("This browser wouldn't copy it, but the address bar has the same link.")
+  }
+}
