@@ -56,6 +56,7 @@ h1 em { color: #ffc4a3; font-style: normal }
   font-weight: 700;
 }
 
+.slab .clay:not(.main) { background: #f0d9b4 }
 .clay.main { padding-inline: 1.2rem; background: #d42d6e; color: white; font-size: 1.05rem }
 .clay:hover:enabled { filter: brightness(1.06) }
 .clay:active:enabled { scale: 1.03 0.94 }

@@ -9,6 +9,7 @@ import ./state/hand
 import ./state/projector
 import ./tool
 import ./views/buttons { IconButton, TextButton }
+import ./views/help { Help }
 import ./views/shelf { Shelf }
 import ./views/sidebar { Sidebar }
 import ./views/stage { Stage }
@@ -31,6 +32,7 @@ view Page() {
         }
       </menus.Menu>
       <TextButton command={:share}/>
+      <IconButton command={:help}/>
     </header>
     <Shelf/>
     <Stage/>
@@ -49,6 +51,7 @@ view Page() {
         is_main={not commands.is_looped}
       />
     </footer>
+    if commands.shows_help { <Help/> }
     <toasts.ToastList/>
     <tooltips.Tooltips/>
   </main>

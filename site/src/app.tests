@@ -128,3 +128,24 @@ test "opening a ready-made mess can be undone" {
   back = trying.Screen { ..floor, camera: Camera { center: right } }
   expect back.sees(right) == :oil
 }
+
+test "the arrows and Enter pour without a pointer, and the zoom button keeps the middle in place" {
+  floor = clean_floor()
+  floor.tab.click("Toothpaste")
+  for _ in 0..5 { floor.tab.press_in(floor.target, "right") }
+  floor.tab.press("enter")
+  floor.tab.click("Zoom in")
+  moved = trying.Screen { ..floor, camera: Camera { center: Vector { x: 2.0 }, reach: 4.5 } }
+  expect moved.sees(tile_near(2.0, 0.0)) == :toothpaste
+  for tile in survey.tiles_within(Vector { x: 5.0, y: 2.0 }, 1.5) {
+    expect moved.sees_now(tile.center()).name == tile.shape.name
+  }
+}
+
+test "the help opens by its key, and closes" {
+  tab = open_slowly("/")
+  tab.press("?")
+  expect tab.has_text(css("dialog"), "Penrose")
+  tab.click("Back to the mess")
+  expect tab.count(css("dialog")) == 0
+}

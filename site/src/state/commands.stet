@@ -25,6 +25,7 @@ pub table Command | label: Str             | keys: Str     | icon: icons.Drawing
   widen           | "Widen"                | "w"           | icons.expand
   tighten         | "Tighten"              | "t"           | icons.shrink
   share | "Copy link" | "" | icons.link
+  help | "How it works" | "?" | icons.circle_question_mark
 }
 
 pub live is_looped = bathroom.made.elastic is not none
@@ -35,7 +36,10 @@ pub live is_playing = if @is_looped {
   not live_floor.is_paused and not hand.held.stops_time()
 }
 
+pub var shows_help = false
 var listener = shortcuts.Listener()
+
+pub fn close_help() { @shows_help = false }
 
 pub fn is_possible(command: Command) -> Bool {
   has_mess = not bathroom.made.mess.is_empty()
@@ -48,6 +52,7 @@ pub fn is_possible(command: Command) -> Bool {
     :mop_up => has_mess or @is_looped
     :find_twins => has_mess and not @is_looped
     :take_off => @is_looped
+    :help => true
     :widen => bathroom.made.elastic is some(placed) and stretching.can_widen(placed)
     :tighten =>
       bathroom.made.elastic is some(placed) and stretching.can_tighten(placed, bathroom.made.mess)
@@ -77,6 +82,7 @@ pub fn run(command: Command) {
     :widen => bathroom.widen()
     :tighten => bathroom.tighten()
     :share => address.copy_link()
+    :help => @shows_help = true
   }
 
   // There's only one elastic, and Undo may have put it back on the floor.

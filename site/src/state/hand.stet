@@ -52,6 +52,12 @@ pub fn release() {
   if @held is :elastic { throw_elastic(ended.path) }
 }
 
+pub fn use_once(position: Vector) {
+  release()
+  press(0, position)
+  release()
+}
+
 pub fn cancel() {
   @gesture = none
   bathroom.cancel_stroke()

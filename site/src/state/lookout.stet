@@ -55,6 +55,13 @@ pub fn follow(gesture: gestures.Motion, view: Viewport) {
   @home_camera = Camera { ..view.dragged(from, to, gesture.scale), angle: 0.0 }
 }
 
+// Slides the floor by some tile sides, as a pane shows it, and zooms about the middle.
+pub fn nudge(slide: Vector, zoom: F64, twin: Int?) {
+  reach = @home_camera.reach
+  gesture = gestures.Motion { x: reach, y: reach, dx: slide.x, dy: slide.y, scale: zoom }
+  follow(gesture, view_from_home(twin, 2.0 * reach, 2.0 * reach))
+}
+
 pub fn look_at(center: Vector) { @home_camera = Camera { center } }
 
 pub fn watch(chosen: Subject) { @subject = chosen }

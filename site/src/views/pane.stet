@@ -1,10 +1,14 @@
 import browser
 import extra/gestures
+import extra/zoomable/buttons
 import ../camera { Viewport }
 import ../paint/picture
 import ../state/hand
 import ../state/lookout
 import ../vector { Vector }
+
+// An arrow key moves by a tenth of this many tile sides, which is too little to skip a thin tile.
+const key_span = 4.0
 
 // A window on the floor, at home or at a twin. What's done in any pane is done in them all.
 pub view Pane(twin: Int?, label: Str) {
@@ -34,22 +38,44 @@ pub view Pane(twin: Int?, label: Str) {
     }
   }
 
-  <canvas
-    class="floor"
-    class.movable={hand.held is :hand}
-    aria-label={label}
-    on.mount={await picture.keep_painting(element, twin)}
-    on.pointerdown={press(event)}
-    on.pointermove={move(event)}
-    on.pointerup={
-      @pointers.lift(event)
-      if hand.is_using(event.id) { hand.release() }
+  // The arrows slide the floor under a sight in the middle of the pane, and Enter pours there.
+  fn hear(key: KeyEvent) {
+    if key.key == "Enter" and not key.repeat {
+      hand.use_once(lookout.home_camera.center)
+    } else if gestures.key(key, key_span, key_span) is some(motion) {
+      key.prevent_default()
+      lookout.nudge(Vector { x: motion.dx, y: motion.dy }, motion.scale, twin)
     }
-    on.pointercancel={
-      @pointers.cancel(event)
-      hand.cancel()
+  }
+
+  <div class="pane">
+    <canvas
+      tabindex="0"
+      role="application"
+      class="floor"
+      class.movable={hand.held is :hand}
+      aria-label={label}
+      on.mount={await picture.keep_painting(element, twin)}
+      on.pointerdown={press(event)}
+      on.pointermove={move(event)}
+      on.pointerup={
+        @pointers.lift(event)
+        if hand.is_using(event.id) { hand.release() }
+      }
+      on.pointercancel={
+        @pointers.cancel(event)
+        hand.cancel()
+      }
+      on.contextmenu={event.prevent_default()}
+      on.wheel.prevent={lookout.follow(gestures.wheel(event, always_zooms: true), view_at(event))}
+      on.keydown={hear(event)}
+    ></canvas>
+    if twin is none {
+      <buttons.Buttons
+        can_zoom_in={lookout.home_camera.reach > camera.nearest}
+        can_zoom_out={lookout.home_camera.reach < camera.farthest}
+        on.zoom={lookout.nudge(Vector {}, value, none)}
+      />
     }
-    on.contextmenu={event.prevent_default()}
-    on.wheel.prevent={lookout.follow(gestures.wheel(event, always_zooms: true), view_at(event))}
-  ></canvas>
+  </div>
 }

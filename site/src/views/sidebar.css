@@ -20,3 +20,9 @@ p { margin: -0.3rem 0 0; color: #6d574c; font-size: 0.84rem; line-height: 1.3 }
 .trials + h2 { margin-top: 0.4rem }
 canvas { width: 100%; aspect-ratio: 1; border-radius: 0.8rem }
 label { font-size: 0.84rem }
+
+.legend { display: flex; align-items: center; gap: 0.4rem; margin: 0; font-size: 0.8rem }
+.legend :global(.figurine) { flex: none; width: 2rem; height: 2rem }
+
+/* A pin fills only the top right of its picture. */
+label + .legend :global(.figurine) { scale: 1.9; translate: -20% 45% }

@@ -9,6 +9,7 @@ import ../twins/elastic { Elastic }
 import ../twins/motion { Motion }
 import ../twins/replay { Replay }
 import ./buttons { TextButton }
+import ./shelf { Figurine }
 
 pub view Sidebar(shown: Replay) {
   <aside class="slab">
@@ -29,6 +30,11 @@ pub view Sidebar(shown: Replay) {
       />
       "Turn twins to face my way"
     </label>
+    <p class="legend">
+      <Figurine model={:pin}/>
+      "A pin's tile is outlined in red, with the other floor's tile dotted over it. Click its caption to look closer."
+    </p>
+    <p class="legend"><Figurine model={:tumbler}/>"Pour inside the elastic to add to all four."</p>
   </aside>
 }
 
