@@ -29,7 +29,13 @@ body { background: var(--wall) }
   color: var(--ink);
 }
 
-.bathroom > header { grid-area: header; display: flex; flex-wrap: wrap; align-items: center; gap: 0.5rem }
+.bathroom > header {
+  grid-area: header;
+  display: flex;
+  flex-wrap: wrap;
+  align-items: center;
+  gap: 0.5rem;
+}
 
 h1 {
   margin: 0 auto 0 0;
@@ -41,7 +47,14 @@ h1 {
 
 h1 em { color: #ffc4a3; font-style: normal }
 
-.bathroom > footer { grid-area: footer; display: flex; align-items: center; gap: 0.5rem; min-height: 2.8rem }
+.bathroom > footer {
+  grid-area: footer;
+  display: flex;
+  align-items: center;
+  gap: 0.5rem;
+  min-height: 2.8rem;
+}
+
 .advice { flex: 1; margin: 0 0.3rem; color: var(--cream); font-size: 0.95rem; line-height: 1.25 }
 
 .clay {
@@ -61,4 +74,41 @@ h1 em { color: #ffc4a3; font-style: normal }
 .clay:hover:enabled { filter: brightness(1.06) }
 .clay:active:enabled { scale: 1.03 0.94 }
 
+.toasts { --toasts-inset: 4rem 1.5rem auto auto }
 .slab { border-radius: 1.1rem; background: var(--cream); box-shadow: var(--clay-edge) }
+
+/* On a narrow screen the floor and its controls fill the window, and the sidebar is below them. */
+@media (max-width: 56rem) {
+  .bathroom {
+    grid-template:
+      "header" 2.4rem
+      "stage" max(100dvh - 14.4rem, 22rem)
+      "footer" 2.8rem
+      "shelf" auto
+      "sidebar" auto
+      / minmax(0, 1fr);
+    row-gap: 0.5rem;
+    height: auto;
+    padding: 0.5rem;
+  }
+
+  .bathroom:not(:has(aside)) {
+    grid-template-rows: 2.4rem max(100dvh - 15.4rem, 14rem) 5.4rem auto 0;
+  }
+
+  .bathroom > header { flex-wrap: nowrap; gap: 0.25rem }
+  .bathroom > footer { gap: 0.3rem }
+  .bathroom > footer:has(.advice) { flex-wrap: wrap }
+  .bathroom > footer .main { margin-left: auto }
+  .advice { order: 1; flex-basis: 100%; height: 2.3rem; font-size: 0.88rem }
+  h1 { font-size: clamp(0.8rem, 4.2vw, 1.1rem); line-height: 1.05; white-space: nowrap }
+  h1 em { display: block }
+
+  .bathroom > :is(header, footer) .clay:not(.main) {
+    flex: 0 1 2.4rem;
+    min-width: 1.9rem;
+    padding: 0;
+  }
+
+  .bathroom > :is(header, footer) .clay:not(.main) span { display: none }
+}

@@ -149,3 +149,12 @@ test "the help opens by its key, and closes" {
   tab.click("Back to the mess")
   expect tab.count(css("dialog")) == 0
 }
+
+test "the page fits a phone, with and without twins" {
+  set_time_limit(120s)
+  tab = open_slowly("/")
+  tab.resize(each(320, 390), 740)
+  expect not tab.overflows_horizontally(css("html"))
+  tab.click("Loop this one")
+  expect not tab.overflows_horizontally(css("html"))
+}

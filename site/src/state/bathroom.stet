@@ -9,7 +9,6 @@ import ../tiling/tile { Tile }
 import ../twins/elastic { Elastic }
 import ../twins/replay { Replay }
 import ../twins/stretching
-import ../vector { Vector }
 import ./live_floor
 import ./lookout
 import ./notebook
@@ -58,9 +57,10 @@ fn bring_back() {
   look_at_mess()
 }
 
-// A replay has a camera that finds the mess by itself.
-fn look_at_mess() {
-  if @made.elastic is none and Elastic.fitting(@made.mess, Vector {}) is some(fitted) {
+pub fn look_at_mess() {
+  if @made.elastic is not none {
+    lookout.watch(:spill)
+  } else if Elastic.fitting(@made.mess, lookout.home_camera.center) is some(fitted) {
     lookout.look_at(fitted.center())
   }
 }

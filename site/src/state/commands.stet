@@ -71,7 +71,7 @@ pub fn run(command: Command) {
     }
     :restart => {
       bathroom.wind_back()
-      lookout.watch(:spill)
+      bathroom.look_at_mess()
       play()
     }
     :undo => bathroom.undo_step()

@@ -14,3 +14,9 @@ canvas:focus-visible { outline-offset: -3px }
   box-shadow: 0 0 0 2px white;
   pointer-events: none;
 }
+
+.zoom :global(button) { background: var(--cream); box-shadow: var(--clay-edge) }
+
+@media (max-width: 40rem) {
+  .zoom { display: none }
+}

@@ -3,6 +3,7 @@ import extra/gestures
 import extra/zoomable/buttons
 import ../camera { Viewport }
 import ../paint/picture
+import ../state/bathroom
 import ../state/hand
 import ../state/lookout
 import ../vector { Vector }
@@ -71,11 +72,13 @@ pub view Pane(twin: Int?, label: Str) {
       on.keydown={hear(event)}
     ></canvas>
     if twin is none {
-      <buttons.Buttons
-        can_zoom_in={lookout.home_camera.reach > camera.nearest}
-        can_zoom_out={lookout.home_camera.reach < camera.farthest}
-        on.zoom={lookout.nudge(Vector {}, value, none)}
-      />
+      <div class="zoom">
+        <buttons.Buttons
+          can_zoom_in={lookout.home_camera.reach > camera.nearest}
+          can_zoom_out={true}
+          on.zoom={if value == 0.0 { bathroom.look_at_mess() } else { lookout.nudge(Vector {}, value, none) }}
+        />
+      </div>
     }
   </div>
 }

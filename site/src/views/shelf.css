@@ -35,7 +35,10 @@ button :global(.figurine) {
 
 button:hover :global(.figurine) { rotate: -5deg }
 button[aria-pressed="true"] :global(.figurine) { translate: 0 -6%; rotate: -12deg }
-button[aria-pressed="true"] { background: radial-gradient(closest-side, rgb(255 226 140 / 0.4), transparent) }
+
+button[aria-pressed="true"] {
+  background: radial-gradient(closest-side, rgb(255 226 140 / 0.4), transparent);
+}
 
 /* The labels join up to make the planks. */
 span {
@@ -52,6 +55,19 @@ span {
 button[aria-pressed="true"] span { background: #ffd226 }
 
 @media (max-width: 56rem) {
-  .shelf { grid-template: 4.6rem / none; grid-auto-flow: column; grid-auto-columns: minmax(4.9rem, 1fr); overflow: auto hidden }
-  button:last-child { grid-column: auto }
+  .shelf {
+    margin: 0;
+    grid-template: 4.6rem / none;
+    grid-auto-flow: column;
+    grid-auto-columns: minmax(4.9rem, 1fr);
+    overflow: auto hidden;
+  }
+
+  button:last-child {
+    grid-column: auto;
+    position: sticky;
+    right: 0;
+    background-color: #17474b;
+    box-shadow: -3px 0 6px rgb(0 0 0 / 0.35);
+  }
 }

@@ -14,7 +14,17 @@ h2 { margin: 0; font-size: 1.05rem; font-weight: 800 }
 p { margin: -0.3rem 0 0; color: #6d574c; font-size: 0.84rem; line-height: 1.3 }
 .pair { display: grid; grid-template-columns: 1fr 1fr; gap: 0.5rem }
 
-.trials :global(:is(th, td)) { height: auto; padding: 0.3rem 0.4rem; font-size: 0.8rem; line-height: 1.2; white-space: normal }
+.trials :global(tr) { --row-background: var(--cream) }
+.trials :global(th) { background: var(--cream) }
+
+.trials :global(:is(th, td)) {
+  height: auto;
+  padding: 0.3rem 0.4rem;
+  font-size: 0.8rem;
+  line-height: 1.2;
+  white-space: normal;
+}
+
 .trials :global(tr):has(.current) { --row-background: #ffe58a; font-weight: 700 }
 
 .trials + h2 { margin-top: 0.4rem }
@@ -26,3 +36,8 @@ label { font-size: 0.84rem }
 
 /* A pin fills only the top right of its picture. */
 label + .legend :global(.figurine) { scale: 1.9; translate: -20% 45% }
+
+@media (max-width: 56rem) {
+  aside { width: auto; margin: 0 }
+  aside > canvas { max-width: 20rem }
+}

@@ -20,15 +20,47 @@ figure {
 }
 
 /* A caption keeps its height whatever it says, so the picture above it never jumps. */
-figcaption { height: 3.1rem; overflow: hidden; margin: 0; padding: 0.3rem 0.7rem 0; color: var(--ink) }
+figcaption {
+  height: 3.1rem;
+  overflow: hidden;
+  margin: 0;
+  padding: 0.3rem 0.7rem 0;
+  color: var(--ink);
+}
+
 h2 { margin: 0; font-size: 0.95rem; font-weight: 800; letter-spacing: 0; line-height: 1.3 }
 h2 small { margin-left: 0.3rem; color: #6d574c; font-size: 0.8rem; font-weight: 400 }
 
-.note, .verdict { display: block; min-height: 0; margin: 0; padding: 0; font-size: 0.78rem; line-height: 1.25; text-align: left; white-space: normal }
-.verdict { color: #14674f }
-.parted { color: #b3141f; text-decoration: underline dotted; text-underline-offset: 0.2em; cursor: zoom-in }
+.note, .verdict {
+  display: block;
+  min-height: 0;
+  margin: 0;
+  padding: 0;
+  font-size: 0.78rem;
+  line-height: 1.25;
+  text-align: left;
+  white-space: normal;
+}
 
-.duck-news { position: absolute; top: 0.5rem; left: 0.5rem; display: grid; justify-items: start; gap: 0.25rem; pointer-events: none }
+.verdict { color: #14674f }
+
+.parted {
+  color: #b3141f;
+  text-decoration: underline dotted;
+  text-underline-offset: 0.2em;
+  cursor: zoom-in;
+}
+
+.duck-news {
+  position: absolute;
+  grid-area: 1 / 1 / 2 / 2;
+  bottom: 0.4rem;
+  left: 0.4rem;
+  display: grid;
+  justify-items: start;
+  gap: 0.25rem;
+  pointer-events: none;
+}
 
 .fate {
   display: flex;
@@ -49,4 +81,14 @@ h2 small { margin-left: 0.3rem; color: #6d574c; font-size: 0.8rem; font-weight: 
 
 @media (max-width: 78rem) {
   figcaption { height: 3.9rem }
+  .duck-news { bottom: 0.1rem; left: 0.1rem }
+  .fate { padding: 0 0.5rem 0.1rem 0.25rem; font-size: 0.7rem }
+  .fate :global(.figurine) { width: 1rem; height: 1rem }
+}
+
+@media (max-width: 40rem) {
+  figcaption { height: 4.7rem; padding: 0.2rem 0.5rem 0 }
+  h2 { font-size: 0.82rem; line-height: 1.15 }
+  h2 small { display: block; margin: 0; font-size: 0.7rem }
+  .note, .verdict { font-size: 0.7rem }
 }
