@@ -25,6 +25,11 @@ pub proof fn tiles_meet_edge_to_edge(side: Side) {
   banks_agree(h.a, h.b, h.c, h.d, h.e)
 }
 
+// The other rules would all be true of a floor that had no tiles.
+pub proof fn the_floor_has_a_tile() {
+  claim is_laid(Tile { corner: Point { b: 1, e: 1 }, first: 2, shape: :fat })
+}
+
 // The floor never repeats: move any tile again and again by any one stride, and it comes to a place
 // where no such tile is laid.
 pub proof fn never_repeats(tile: Tile, stride: Point) {
