@@ -158,3 +158,10 @@ test "the page fits a phone, with and without twins" {
   tab.click("Loop this one")
   expect not tab.overflows_horizontally(css("html"))
 }
+
+test "nothing panics when the controls are used at random" {
+  set_time_limit(300s)
+  tab = open_slowly("/")
+  tab.set_frame_rate(1)
+  tab.run_random_steps(40)
+}

@@ -24,8 +24,8 @@ pub table Command | label: Str             | keys: Str     | icon: icons.Drawing
   take_off        | "Take the elastic off" | "f"           | icons.arrow_left
   widen           | "Widen"                | "w"           | icons.expand
   tighten         | "Tighten"              | "t"           | icons.shrink
-  share | "Copy link" | "" | icons.link
-  help | "How it works" | "?" | icons.circle_question_mark
+  share           | "Copy link"            | ""            | icons.link
+  help            | "How it works"         | "?"           | icons.circle_question_mark
 }
 
 pub live is_looped = bathroom.made.elastic is not none

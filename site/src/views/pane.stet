@@ -76,7 +76,13 @@ pub view Pane(twin: Int?, label: Str) {
         <buttons.Buttons
           can_zoom_in={lookout.home_camera.reach > camera.nearest}
           can_zoom_out={true}
-          on.zoom={if value == 0.0 { bathroom.look_at_mess() } else { lookout.nudge(Vector {}, value, none) }}
+          on.zoom={
+            if value == 0.0 {
+              bathroom.look_at_mess()
+            } else {
+              lookout.nudge(Vector {}, value, none)
+            }
+          }
         />
       </div>
     }

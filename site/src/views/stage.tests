@@ -173,7 +173,7 @@ test "the map and the captions put each twin where it is" {
   (tab, shown) = (looped()[0].tab, expected())
   map = Screen {
     tab,
-    target: css("aside canvas"),
+    target: css("aside > canvas"),
     camera: map_camera(shown.elastic, shown.twins.map(twin => twin.motion)),
   }
 
@@ -187,4 +187,32 @@ test "the map and the captions put each twin where it is" {
     expect tab.texts(css("figcaption small"))[number]
       == "{distance.to_fixed(0)} tiles away, turned {degrees.to_fixed(0)}°"
   }
+}
+
+test "a stroke that's canceled among twins leaves the whole replay as it was" {
+  set_time_limit(120s)
+  home = looped()[0]
+  home.tab.click("Sponge")
+  home.begin_drag([duck])
+  expect home.tab.count(css(".fate")) == 0
+  home.tab.press("escape")
+  home.tab.pointer_up()
+  expect home.tab.count(css(".fate")) == 4
+  expect home.tab.texts(css(".counter")) == ["Frame 0 of {expected().last_frame()}"]
+}
+
+test "a loop round part of a mess says what it leaves out" {
+  set_time_limit(120s)
+  floor = tap_and_duck()
+  floor.use("Hair elastic", [duck - Vector { y: 1.0 }, duck + Vector { x: 1.0, y: 1.0 }])
+  expect floor.tab.texts(css(".note")) == ["This leaves out 1 dollop beyond the elastic."]
+}
+
+test "each lane of the timeline has its pin at that twin's frame" {
+  set_time_limit(120s)
+  tab = trying.open_slowly("/")
+  tab.click("Loop this one")
+  (lanes, pins) = (tab.bounding_boxes(css(".lane")), tab.bounding_boxes(css(".lane .parted")))
+  frames = pins.map(pin => ((pin.x - lanes[0].x) / lanes[0].width * 240.0).round())
+  expect frames == [89.0, 34.0, 29.0]
 }
