@@ -67,6 +67,7 @@ proof fn banks_agree(a: Int, b: Int, c: Int, d: Int, e: Int) {
     + one_if(fat_fits(e, a, b, c, d))
   claim right <= 1 and left == right
 
+  // Each of the eight diamonds is laid just if one end of one stretch is inside the other three.
   crosses_first(a, b, c, d, e)
   crosses_first(a, b - spacing, c, d, e)
   crosses_second(a, b, c, d, e)
@@ -87,67 +88,24 @@ proof fn crosses_first(a: Int, b: Int, c: Int, d: Int, e: Int) {
   spec crossing = first_stretch(b).to
   claim fat_fits(a, b, c, d, e)
     == is_in_all(crossing, second_stretch(a, c), third_stretch(a, d), fourth_stretch(a, e))
-
-  rescale_fat(a, b, c, d, e)
 }
 
 proof fn crosses_second(a: Int, b: Int, c: Int, d: Int, e: Int) {
   spec crossing = second_stretch(a, c).to
   claim thin_fits(a, b, c, d, e)
     == is_in_all(crossing, first_stretch(b), third_stretch(a, d), fourth_stretch(a, e))
-
-  rescale_thin(a, b, c, d, e)
 }
 
 proof fn crosses_third(a: Int, b: Int, c: Int, d: Int, e: Int) {
   spec crossing = third_stretch(a, d).from
   claim thin_fits(d, e, a, b, c)
     == is_in_all(crossing, first_stretch(b), second_stretch(a, c), fourth_stretch(a, e))
-
-  rescale_thin(d, e, a, b, c)
 }
 
 proof fn crosses_fourth(a: Int, b: Int, c: Int, d: Int, e: Int) {
   spec crossing = fourth_stretch(a, e).from
   claim fat_fits(e, a, b, c, d)
     == is_in_all(crossing, first_stretch(b), second_stretch(a, c), third_stretch(a, d))
-
-  rescale_fat(e, a, b, c, d)
-}
-
-proof fn rescale_fat(a: Int, b: Int, c: Int, d: Int, e: Int) {
-  claim rescales(a + b + c, -b) and rescales(d - a - b, a + b) and rescales(a + b + e, -a)
-
-  rescale(a + b + c, -b)
-  rescale(d - a - b, a + b)
-  rescale(a + b + e, -a)
-}
-
-proof fn rescale_thin(a: Int, b: Int, c: Int, d: Int, e: Int) {
-  claim rescales(b, -a - c) and rescales(c + d, a) and rescales(a + e, c)
-
-  rescale(b, -a - c)
-  rescale(c + d, a)
-  rescale(a + e, c)
-}
-
-// Distances along two lines differ by a factor of φ at most, which changes no comparison.
-spec fn rescales(whole: Int, phis: Int) -> Bool {
-  keeps_sign(whole, phis) and keeps_sign(spacing - whole, -phis)
-}
-
-spec fn keeps_sign(whole: Int, phis: Int) -> Bool {
-  is_above_zero(whole, phis) == is_above_zero(phis, whole + phis)
-    and is_above_zero(whole, phis) == is_above_zero(phis - whole, whole)
-}
-
-proof fn rescale(whole: Int, phis: Int) {
-  claim rescales(whole, phis)
-
-  golden.times_phi_keeps_sign(whole, phis)
-  golden.times_phi_keeps_sign(phis - whole, whole)
-  golden.times_phi_keeps_sign(spacing - whole, -phis)
-  golden.times_phi_keeps_sign(whole - phis - spacing, spacing - whole)
 }
 
 spec fn all_differ(p: Place, q: Place, r: Place, s: Place) -> Bool {

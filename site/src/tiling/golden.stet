@@ -20,6 +20,7 @@ pub fn is_positive(whole: Int, phis: Int) -> Bool {
 
   var a = whole, b = phis
   while (a > 0 and b < 0) or (a < 0 and b > 0) {
+    // Each pass multiplies the number by φ, which keeps its sign.
     invariant is_above_zero(a, b) == is_above_zero(whole, phis)
     decreases steps_left(a, b)
 
@@ -50,12 +51,7 @@ pub proof fn positives_add(a: Int, b: Int, c: Int, d: Int) {
   claim if is_above_zero(a, b) and is_above_zero(c, d) { is_above_zero(a + c, b + d) }
   decreases steps_left(a, b) + steps_left(c, d)
 
-  if steps_left(a, b) + steps_left(c, d) > 0 {
-    positives_add(b, a + b, d, c + d)
-    times_phi_keeps_sign(a, b)
-    times_phi_keeps_sign(c, d)
-    times_phi_keeps_sign(a + c, b + d)
-  }
+  if steps_left(a, b) + steps_left(c, d) > 0 { positives_add(b, a + b, d, c + d) }
 }
 
 // However small a positive number is, some multiple of it exceeds limit + limit_phis·φ.
