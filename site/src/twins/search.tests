@@ -52,3 +52,21 @@ test "the widest loop has its three twins too" {
   i = each(0..20)
   expect find_twins(Elastic { x: i * 977, y: i * -613, stretch: 120 }).size == 3
 }
+
+test "no place is nearer than the first twin, of all the ways to lay one tile on another" (
+  x: Coordinate,
+  y: Coordinate,
+  stretch: SmallStretch,
+) {
+  placed = Elastic { x, y, stretch }
+  patch = placed.tiles()
+  nearest = distance_to_twin(placed, find_twins(placed)[0])
+  for other in tiles_within(placed.center(), nearest + placed.radius()) {
+    for tenths in 0..10 {
+      tried = Motion.taking(patch[0], other, tenths)
+      if 2.0 * placed.radius() <= distance_to_twin(placed, tried) < nearest {
+        expect not patch.all(tile => tried.matches(tile))
+      }
+    }
+  }
+}
