@@ -1,6 +1,7 @@
 import test_tabs { css, wait }
 import ../camera { Camera }
 import ../paint/overview { map_camera }
+import ../spills/film { Film }
 import ../spills/mess { Mess, Pour }
 import ../tiling/survey { tile_at, tiles_within }
 import ../trying { Screen, clean_floor, tile_near }
@@ -215,4 +216,28 @@ test "each lane of the timeline has its pin at that twin's frame" {
   (lanes, pins) = (tab.bounding_boxes(css(".lane")), tab.bounding_boxes(css(".lane .parted")))
   frames = pins.map(pin => ((pin.x - lanes[0].x) / lanes[0].width * 240.0).round())
   expect frames == [89.0, 34.0, 29.0]
+}
+
+// Where the duck is, if it has just reached the middle of its tile.
+fn duck_at_rest(filmed: Film, frame: Int) -> Vector? {
+  number =
+    try filmed.contents_at(frame).find_where(stuff => stuff.ducks > 0 and stuff.paddling == 3)
+  filmed.places[number].center
+}
+
+test "once they've parted, a twin's duck is drawn where it swam, and not where yours did" {
+  set_time_limit(120s)
+  (screens, shown) = (looped(), expected())
+  twin = shown.twins[1]
+  for frame in 60..200 {
+    theirs = duck_at_rest(twin.film, frame) else continue
+    ours = twin.motion.move(duck_at_rest(shown.home, frame) else continue)
+    if ours.distance_to(theirs) < 4.0 { continue }
+    screens[0].tab.type("Frame", "{frame}")
+    screen = second_twin_at(screens, frame)
+    expect screen.sees(theirs) == :duck and screen.sees(ours) != :duck
+    return
+  }
+
+  panic("the ducks never went separate ways")
 }
