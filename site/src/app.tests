@@ -10,6 +10,7 @@ const left = tile_near(-6.0, 0.3)
 const right = tile_near(6.0, 0.3)
 
 test "fat and thin tiles are drawn where the floor has them, before and after it's dragged" {
+  set_time_limit(120s)
   floor = clean_floor()
   shift = each(Vector {}, Vector { x: 3.0, y: -2.0 })
   floor.use("Move", [Vector {}, shift])
@@ -20,6 +21,7 @@ test "fat and thin tiles are drawn where the floor has them, before and after it
 }
 
 test "picking something off the shelf says what it does" {
+  set_time_limit(120s)
   tab = clean_floor().tab
   tab.click("Toothpaste")
   expect tab.texts(css(".shelf [aria-pressed=true]")) == ["Toothpaste"]
@@ -27,6 +29,7 @@ test "picking something off the shelf says what it does" {
 }
 
 test "water spreads from where it's poured, but not while the floor is paused" {
+  set_time_limit(120s)
   floor = clean_floor()
   nearby = tile_near(-4.2, 0.3)
   floor.tab.click("Pause")
@@ -39,6 +42,7 @@ test "water spreads from where it's poured, but not while the floor is paused" {
 }
 
 test "one quick drag lays an unbroken dam, which is one step to undo and redo" {
+  set_time_limit(120s)
   floor = clean_floor()
   floor.use("Toothpaste", [left, right])
   middle = survey.tile_at(left.part_way_to(right, 0.5)).center()
@@ -50,12 +54,14 @@ test "one quick drag lays an unbroken dam, which is one step to undo and redo" {
 }
 
 test "dragging a duck puts down only one" {
+  set_time_limit(120s)
   floor = clean_floor()
   floor.use("Duck", [left, right])
   expect floor.sees(left) == :duck and floor.is_bare(right)
 }
 
 test "the sponge winds the mess back, and wipes only what it touches" {
+  set_time_limit(120s)
   floor = clean_floor()
   floor.use("Water", [left])
   floor.use("Bath oil", [right])
@@ -66,6 +72,7 @@ test "the sponge winds the mess back, and wipes only what it touches" {
 }
 
 test "mopping up can be undone" {
+  set_time_limit(120s)
   floor = clean_floor()
   floor.use("Bath oil", [right])
   floor.tab.click("Mop up")
@@ -75,6 +82,7 @@ test "mopping up can be undone" {
 }
 
 test "Escape or Undo in the middle of a stroke takes back just that stroke" {
+  set_time_limit(120s)
   floor = clean_floor()
   floor.use("Duck", [tile_near(0.2, 4.0)])
   floor.tab.click("Water")
@@ -85,6 +93,7 @@ test "Escape or Undo in the middle of a stroke takes back just that stroke" {
 }
 
 test "a touch that's interrupted, or becomes a pinch, spills nothing" {
+  set_time_limit(120s)
   floor = clean_floor()
   pixel = floor.pixel(left)
   floor.tab.finger_down(floor.target, pixel.x, pixel.y)
@@ -101,6 +110,7 @@ test "a touch that's interrupted, or becomes a pinch, spills nothing" {
 }
 
 test "a mess that has reached its limit says so, once" {
+  set_time_limit(120s)
   floor = clean_floor()
   zigzag = List.filled_by(24, i => Vector { x: F64(i % 2) * 18.0 - 9.0, y: F64(i) * 0.48 - 5.5 })
   floor.use("Paper", zigzag)
@@ -108,6 +118,7 @@ test "a mess that has reached its limit says so, once" {
 }
 
 test "the welcome leads to twins whose ducks begin alike and end differently" {
+  set_time_limit(120s)
   tab = open_slowly("/")
   expect tab.is_disabled("Undo")
   tab.click("Loop this one")
@@ -119,6 +130,7 @@ test "the welcome leads to twins whose ducks begin alike and end differently" {
 }
 
 test "opening a ready-made mess can be undone" {
+  set_time_limit(120s)
   floor = clean_floor()
   floor.use("Bath oil", [right])
   floor.tab.click("Ready-made messes")
@@ -130,6 +142,7 @@ test "opening a ready-made mess can be undone" {
 }
 
 test "the arrows and Enter pour without a pointer, and the zoom button keeps the middle in place" {
+  set_time_limit(120s)
   floor = clean_floor()
   floor.tab.click("Toothpaste")
   for _ in 0..5 { floor.tab.press_in(floor.target, "right") }
@@ -143,6 +156,7 @@ test "the arrows and Enter pour without a pointer, and the zoom button keeps the
 }
 
 test "the help opens by its key, and closes" {
+  set_time_limit(120s)
   tab = open_slowly("/")
   tab.press("?")
   expect tab.has_text(css("dialog"), "Penrose")

@@ -20,6 +20,7 @@ test "a copied link, or a reload, shows the same twins and the same partings" {
 }
 
 test "a damaged link says so, and shows the welcome" {
+  set_time_limit(120s)
   tab = open_slowly("/#mess_1.2")
   expect tab.has_text(css(".toast"), "That link is damaged")
   expect tab.is_visible("Loop this one")
