@@ -52,6 +52,10 @@ pub fn outflow(here: Spot, around: [Spot; 4]) -> Outflow {
     if around[side].stuff.fixture is :toothpaste { result.sent[side].is_empty() }
   }
 
+  // Nothing comes off a clean tile.
+  claim if here.stuff.is_clean() { result == Outflow { sent: [Flow {}; 4], kept: Stuff {} } }
+  claim never panics
+
   var sent = [
     seep(here, around[0]),
     seep(here, around[1]),
@@ -74,11 +78,21 @@ pub proof fn turning_changes_nothing(here: Spot, a: Spot, b: Spot, c: Spot, d: S
   claim every side in 0..4 { turned.sent[side] == plain.sent[(side + 1) % 4] }
 }
 
-// A clean tile's shape makes no difference to its neighbor until something crosses onto it.
-pub proof fn untouched_tiles_change_nothing(here: Spot, b: Spot, c: Spot, d: Spot) {
-  spec by_fat = outflow(here, [Spot { shape: :fat, stuff: Stuff {} }, b, c, d])
-  spec by_thin = outflow(here, [Spot { shape: :thin, stuff: Stuff {} }, b, c, d])
-  claim if by_fat.sent[0].is_empty() and by_thin.sent[0].is_empty() { by_fat == by_thin }
+// The shapes of clean tiles make no difference to their neighbor until something crosses onto one,
+// however many of them differ.
+pub proof fn untouched_tiles_change_nothing(here: Spot, ours: [Spot; 4], theirs: [Spot; 4]) {
+  spec by_ours = outflow(here, ours)
+  spec by_theirs = outflow(here, theirs)
+
+  require every side in 0..4 {
+    ours[side] == theirs[side]
+      or (ours[side].stuff.is_clean()
+        and by_ours.sent[side].is_empty()
+        and theirs[side].stuff.is_clean()
+        and by_theirs.sent[side].is_empty())
+  }
+
+  claim by_ours == by_theirs
 }
 
 pub proof fn water_is_quickest_across_thin_tiles(here: Spot, stuff: Stuff) {

@@ -1,8 +1,8 @@
 // What can be on one tile, and what happens there in a frame. flow.stet moves it between tiles.
 // It's all whole numbers, so the order in which a tile's neighbors are added up can't matter.
 
-// Amounts are in drops.
-pub type Amount = Int where it >= 0
+// Amounts are in drops. A Size leaves room for the sums that move them, which then can't overflow.
+pub type Amount = Size
 
 pub const paper_holds = 3000
 const tap_runs = 1500
