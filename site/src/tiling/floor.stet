@@ -3,9 +3,10 @@
 // corner is found by counting the lines of each set up to that crossing.
 import ./golden { is_above_zero, is_positive }
 import ./point { Direction, Point }
-import ./tile { Shape, Side, Tile }
+import ./tile { Shape, Side, SideNumber, Tile }
 
 part edge_proofs
+part neighbor_proofs
 part repeat_proofs
 
 const spacing = 100
@@ -76,6 +77,8 @@ spec fn one_if(condition: Bool) -> Int {
 
 // A tile is laid if its two lines cross just short of the three other lines that its corner names.
 pub fn is_laid(tile: Tile) -> Bool {
+  claim result == has_tile(tile)
+
   Point { a, b, c, d, e } = heights(tile.corner).seen_from(tile.first)
   match tile.shape {
     :fat =>
@@ -83,6 +86,16 @@ pub fn is_laid(tile: Tile) -> Bool {
     :thin => is_next_line(b, -a - c) and is_next_line(c + d, a) and is_next_line(a + e, c)
   }
 }
+
+// This is `is_laid`, for a tile that may be too far away for that to work out.
+pub spec fn has_tile(tile: Tile) -> Bool {
+  opaque
+
+  fits(tile.shape, offsets.seen_from(tile.first), tile.corner.seen_from(tile.first), spacing)
+}
+
+// A laid tile, in the part of the floor that the proofs cover.
+pub spec fn is_floor(tile: Tile) -> Bool { tile.corner.is_in_reach() and has_tile(tile) }
 
 // How far along its own direction each of the five lines that a corner names is.
 fn heights(corner: Point) -> Point { offsets.plus(corner.times(spacing)) }
@@ -99,9 +112,23 @@ fn is_next_line(whole: Int, phis: Int) -> Bool {
 
 // The tile on the other bank of a laid tile's side.
 pub fn tile_across(side: Side) -> Tile {
-  claim is_laid(result)
+  claim has_tile(result) and result.has_side(side.across())
 
   side.across().diamonds().first_where(is_laid) else panic("tiles meet edge to edge")
 }
 
-pub fn neighbors(tile: Tile) -> List<Tile> { tile.sides().map(tile_across) }
+pub fn neighbors(tile: Tile) -> List<Tile> {
+  claim result.size == 4
+  claim if is_floor(tile) {
+    every side in 0..4 { result[side] == beside(tile, side) }
+  }
+
+  found = tile.sides().map(tile_across)
+  prove every side in 0..4 {
+    if is_floor(tile) { found[side] == beside(tile, side) }
+  } by {
+    has_one_neighbor(tile, side, found[side])
+  }
+
+  found
+}

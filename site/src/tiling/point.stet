@@ -3,7 +3,7 @@
 import math { tau }
 import ../vector { Vector }
 
-const reach = 1_000_000_000_000_000
+pub const reach = 1_000_000_000_000_000
 
 pub type Direction = Int where 0 <= it < 5
 

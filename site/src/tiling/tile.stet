@@ -27,6 +27,8 @@ pub fn Tile.outline(self) -> [Vector; 4] {
 // One of the two banks of the line of grout that runs for a step from `start`.
 pub data Side { start: Point, direction: Direction, is_right: Bool }
 
+pub type SideNumber = Int where 0 <= it < 4
+
 // Side `i` runs between corners `i` and `i + 1` of the outline.
 pub fn Tile.sides(self) -> [Side; 4] {
   [
@@ -36,6 +38,8 @@ pub fn Tile.sides(self) -> [Side; 4] {
     Side { start: @corner, direction: @second(), is_right: false },
   ]
 }
+
+pub spec fn Tile.has_side(self, side: Side) -> Bool { @sides() returns _ and @sides().has(side) }
 
 pub fn Side.across(self) -> Side { Side { ..self, is_right: not @is_right } }
 
