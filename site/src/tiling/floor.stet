@@ -46,6 +46,24 @@ pub proof fn never_repeats(tile: Tile, stride: Point) {
   )
 }
 
+// A step in each of the five directions goes nowhere. But the steps to any corner add up to between
+// 1 and 4, so no corner has a second name that takes in such a round trip.
+pub proof fn corners_have_one_name(tile: Tile) {
+  require is_floor(tile)
+  claim 1 <= steps_to(tile.corner) and steps_to(tile.far_corner()) <= 4
+
+  (o, p) = (offsets.seen_from(tile.first), tile.corner.seen_from(tile.first))
+  (a, b, c) = (o.a + spacing * p.a, o.b + spacing * p.b, o.c + spacing * p.c)
+  (d, e) = (o.d + spacing * p.d, o.e + spacing * p.e)
+  if tile.shape == :fat {
+    three_gaps_add_up(a + b + c, -b, d - a - b, a + b, a + b + e)
+  } else {
+    three_gaps_add_up(b, -a - c, c + d, a, a + e)
+  }
+}
+
+spec fn steps_to(corner: Point) -> Int { corner.a + corner.b + corner.c + corner.d + corner.e }
+
 spec data Strides { count: Int }
 
 // This is `is_laid` of the moved tile, even if that's too far away for an Int.

@@ -1,4 +1,4 @@
-// The lemmas behind `never_repeats`. None of this runs.
+// The lemmas behind `never_repeats` and `corners_have_one_name`. None of this runs.
 part of floor
 
 spec fn fits(shape: Shape, h: Point, step: Point, count: Int) -> Bool {
@@ -69,4 +69,16 @@ spec fn strides_to_pass(whole: Int, phis: Int, w: Int, p: Int) -> Strides {
     proof golden.has_one_sign(whole + count * w, phis + count * p)
     Strides { count }
   }
+}
+
+// A crossing is less than a spacing short of each of three lines, and the φs in those gaps cancel.
+proof fn three_gaps_add_up(a: Int, a_phis: Int, b: Int, b_phis: Int, c: Int) {
+  require is_next(a, a_phis) and is_next(b, b_phis) and is_next(c, -a_phis - b_phis)
+  claim 0 < a + b + c < 3 * spacing
+
+  phis = a_phis + b_phis
+  golden.positives_add(a, a_phis, b, b_phis)
+  golden.positives_add(a + b, phis, c, -phis)
+  golden.positives_add(spacing - a, -a_phis, spacing - b, -b_phis)
+  golden.positives_add(2 * spacing - a - b, -phis, spacing - c, phis)
 }
