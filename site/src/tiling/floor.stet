@@ -22,8 +22,7 @@ pub proof fn tiles_meet_edge_to_edge(side: Side) {
   claim laid_along(side) <= 1
   claim laid_along(side) == laid_along(side.across())
 
-  h = heights(side.start).seen_from(side.direction)
-  banks_agree(h.a, h.b, h.c, h.d, h.e)
+  banks_match(side)
 }
 
 // The other rules would all be true of a floor that had no tiles.

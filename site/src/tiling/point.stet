@@ -19,7 +19,7 @@ pub fn unit_step(direction: Direction) -> Vector { unit_steps[direction] }
 pub data Point { a: Int = 0, b: Int = 0, c: Int = 0, d: Int = 0, e: Int = 0 }
 
 // The proofs cover a million billion steps each way. Far beyond that, the sums would overflow.
-pub spec fn Point.is_in_reach(self) -> Bool {
+pub fn Point.is_in_reach(self) -> Bool {
   -reach <= min(@a, min(@b, min(@c, min(@d, @e))))
     and max(@a, max(@b, max(@c, max(@d, @e)))) <= reach
 }
