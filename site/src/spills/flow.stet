@@ -23,6 +23,8 @@ pub data Flow {
 
 pub fn Flow.is_empty(self) -> Bool { self == Flow {} }
 
+pub spec fn Flow.leaves_a_mark(self) -> Bool { max(@water, max(@oil, @foam)) >= least_trickle }
+
 pub fn Flow.plus(self, other: Flow) -> Flow {
   Flow {
     water: @water + other.water,
@@ -52,7 +54,13 @@ pub fn outflow(here: Spot, around: [Spot; 4]) -> Outflow {
     if around[side].stuff.fixture is :toothpaste { result.sent[side].is_empty() }
   }
 
-  // Nothing comes off a clean tile.
+  // Only water, oil or foam can be the first onto a clean tile, and nothing comes off one.
+  claim every side in 0..4 {
+    if around[side].stuff.is_clean() {
+      result.sent[side].is_empty() or result.sent[side].leaves_a_mark()
+    }
+  }
+
   claim if here.stuff.is_clean() { result == Outflow { sent: [Flow {}; 4], kept: Stuff {} } }
   claim never panics
 
@@ -170,4 +178,10 @@ pub fn receive(edit stuff: Stuff, inflow: Flow) {
   stuff.ducks += inflow.ducks
   stuff.burning_ducks += inflow.burning_ducks
   stuff.react(inflow.sparks > 0)
+}
+
+// A claim can't call a function that edits, so it calls this one.
+pub fn received(take stuff: Stuff, inflow: Flow) -> Stuff {
+  receive(edit stuff, inflow)
+  stuff
 }

@@ -1,0 +1,168 @@
+// What a mess should do, said for every tile of the endless floor at once. It has no list of
+// places, no key frames and no order of work. A Spill and a Film are proved to show just this.
+// None of it runs.
+import ../tiling/floor { beside, facing, is_floor }
+import ../tiling/tile { SideNumber, Tile }
+import ./flow { Flow, Outflow, Spot }
+import ./mess { Item, Pour }
+import ./stuff { Amount, Stuff }
+
+// All that has happened on a floor, with the latest event outermost.
+pub spec type History = clean | poured(History, Pour) | a_frame_after(History)
+
+// What's on a tile at the end of a history.
+pub spec fn History.on(self, tile: Tile) -> Stuff {
+  opaque
+
+  claim result.is_clean() or is_floor(tile)
+  decreases (@length(), 0)
+
+  if not is_floor(tile) { return Stuff {} }
+  match self {
+    :clean => Stuff {}
+    :poured(before, pour) => if pour.tile == tile {
+      topped_up(before.on(tile), pour.item)
+    } else {
+      before.on(tile)
+    }
+    :a_frame_after(before) => settled(before.outflow_of(tile).kept, before.inflow_of(tile))
+  }
+}
+
+// What a tile will send and keep in the next frame.
+pub spec fn History.outflow_of(self, tile: Tile) -> Outflow {
+  opaque
+
+  decreases (@length(), 2)
+
+  flow.outflow(@spot(tile), [
+    @spot(beside(tile, 0)),
+    @spot(beside(tile, 1)),
+    @spot(beside(tile, 2)),
+    @spot(beside(tile, 3)),
+  ])
+}
+
+pub spec fn History.spot(self, tile: Tile) -> Spot {
+  decreases (@length(), 1)
+
+  Spot { shape: tile.shape, stuff: @on(tile) }
+}
+
+// What will cross onto a tile over one of its sides.
+pub spec fn History.flow_onto(self, tile: Tile, side: SideNumber) -> Flow {
+  opaque
+
+  decreases (@length(), 3)
+
+  @outflow_of(beside(tile, side)).sent[facing(tile, side)]
+}
+
+pub spec fn History.inflow_of(self, tile: Tile) -> Flow {
+  opaque
+
+  decreases (@length(), 4)
+
+  total(@flow_onto(tile, 0), @flow_onto(tile, 1), @flow_onto(tile, 2), @flow_onto(tile, 3))
+}
+
+spec fn History.length(self) -> Int {
+  claim result >= 0
+
+  match self {
+    :clean => 0
+    :poured(before, _) | :a_frame_after(before) => before.length() + 1
+  }
+}
+
+pub spec fn History.next(self) -> History { :a_frame_after(self) }
+
+// Everything is poured at once, and then some frames pass.
+pub spec fn played(pours: [Pour], frames: Int) -> History {
+  decreases (max(frames, 0), pours.size)
+
+  if frames > 0 { return played(pours, frames - 1).next() }
+  latest = pours.last() else return :clean
+  :poured(played(pours[..pours.size - 1], 0), latest)
+}
+
+// Nothing has got to the edge of the part of the floor that the proofs cover.
+pub spec fn History.is_in_reach(self) -> Bool {
+  opaque
+
+  every tile: Tile { @on(tile).is_clean() or is_surrounded(tile) }
+}
+
+pub spec fn is_surrounded(tile: Tile) -> Bool {
+  is_floor(beside(tile, 0))
+    and is_floor(beside(tile, 1))
+    and is_floor(beside(tile, 2))
+    and is_floor(beside(tile, 3))
+}
+
+// The program panics if an amount overflows, so it doesn't matter what these three give then.
+const overflowed = Stuff { is_sooty: true }
+
+pub spec fn topped_up(stuff: Stuff, item: Item) -> Stuff {
+  opaque
+
+  if mess.with_item(stuff, item) returns _ { mess.with_item(stuff, item) } else { overflowed }
+}
+
+pub spec fn settled(kept: Stuff, inflow: Flow) -> Stuff {
+  opaque
+
+  claim if kept.is_clean() and inflow.is_empty() { result.is_clean() }
+  claim if kept.is_clean() and inflow.leaves_a_mark() { not result.is_clean() }
+
+  if flow.received(kept, inflow) returns _ { flow.received(kept, inflow) } else { overflowed }
+}
+
+pub spec fn total(a: Flow, b: Flow, c: Flow, d: Flow) -> Flow {
+  Flow {
+    water: capped(a.water + b.water + c.water + d.water),
+    oil: capped(a.oil + b.oil + c.oil + d.oil),
+    foam: capped(a.foam + b.foam + c.foam + d.foam),
+    sparks: capped(a.sparks + b.sparks + c.sparks + d.sparks),
+    ducks: capped(a.ducks + b.ducks + c.ducks + d.ducks),
+    burning_ducks: capped(a.burning_ducks + b.burning_ducks + c.burning_ducks + d.burning_ducks),
+  }
+}
+
+spec fn capped(drops: Int) -> Amount { max(min(drops, 1 << 56), 0) }
+
+pub proof fn clean_tiles_send_nothing(history: History, tile: Tile) {
+  claim if history.on(tile).is_clean() {
+    history.outflow_of(tile) == Outflow { sent: [Flow {}; 4], kept: Stuff {} }
+  }
+
+  unfold history.outflow_of(tile)
+}
+
+// A clean tile stays clean just as long as nothing crosses onto it.
+pub proof fn only_a_crossing_marks_a_tile(history: History, tile: Tile) {
+  require is_floor(tile) and history.on(tile).is_clean()
+  claim history.next().on(tile).is_clean()
+    == every side in 0..4 { history.flow_onto(tile, side).is_empty() }
+
+  clean_tiles_send_nothing(history, tile)
+  first_crossing_is_liquid(history, tile, 0)
+  first_crossing_is_liquid(history, tile, 1)
+  first_crossing_is_liquid(history, tile, 2)
+  first_crossing_is_liquid(history, tile, 3)
+  unfold history.next().on(tile)
+  unfold history.inflow_of(tile)
+}
+
+proof fn first_crossing_is_liquid(history: History, tile: Tile, side: SideNumber) {
+  require is_floor(tile) and history.on(tile).is_clean()
+  claim history.flow_onto(tile, side).is_empty() or history.flow_onto(tile, side).leaves_a_mark()
+
+  other = beside(tile, side)
+  unfold history.flow_onto(tile, side)
+  clean_tiles_send_nothing(history, other)
+  if not history.on(other).is_clean() {
+    floor.neighbors_are_mutual(tile, side)
+    unfold history.outflow_of(other)
+  }
+}
