@@ -37,7 +37,7 @@ pub fn keep_painting(canvas: HTMLCanvasElement, twin: Int?) {
 
 fn paint_live(pen: Pen, view: Viewport) {
   spill = live_floor.running
-  cells = lay_out(view, spill.places, live_floor.previous, spill.contents)
+  cells = lay_out(view, spill.layout.places, live_floor.previous, spill.contents)
   moment = Shot {
     cells,
     blend: live_floor.blend,

@@ -1,6 +1,6 @@
 // One moment of a spill, laid out for the painters.
 import ../camera { Viewport }
-import ../spills/spill { Place }
+import ../spills/layout { Place }
 import ../spills/stuff { Stuff }
 import ../tiling/point { unit_step }
 import ../vector { Vector }

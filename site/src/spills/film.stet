@@ -1,6 +1,7 @@
 // A whole spill, to be played, paused and wound back.
 import ./mess { Pour }
-import ./spill { Arrival, Place, Spill, next_frame }
+import ./layout { Place }
+import ./spill { Arrival, Spill, next_frame }
 import ./stuff { Stuff }
 
 // Keeping every frame of a large mess would take too much memory, so the rest are worked out again.
@@ -25,7 +26,7 @@ pub fn Film.new(pours: [Pour], max_frames: Int) -> Film {
     if last_frame % key_frame_gap == 0 { key_frames.push(spill.contents) }
   }
 
-  Film { places: spill.places, arrivals: spill.arrivals, last_frame, key_frames }
+  Film { places: spill.layout.places, arrivals: spill.arrivals, last_frame, key_frames }
 }
 
 // What's on each place. The first and last frames are held.

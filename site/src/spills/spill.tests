@@ -1,4 +1,5 @@
 import ../tiling/survey { tile_at, tiles_within }
+import ../vector { Vector }
 import ./film { Film }
 import ./mess { Item }
 
