@@ -1,8 +1,15 @@
 // A whole spill, to be played, paused and wound back.
+import ../tiling/floor { is_floor }
+import ../tiling/tile { Tile }
+import ./history { History, played }
+import ./layout { Place, has_grown, is_touched, is_true_to_the_floor }
 import ./mess { Pour }
-import ./layout { Place }
-import ./spill { Arrival, Spill, next_frame }
+import ./spill {
+  Arrival, Spill, has_contents, is_reached, new_places_are_clean, next_frame, shows, takes_in,
+}
 import ./stuff { Stuff }
+
+part film_proofs
 
 // Keeping every frame of a large mess would take too much memory, so the rest are worked out again.
 const key_frame_gap = 8
@@ -12,31 +19,104 @@ pub type Film {
   pub readonly arrivals: List<Arrival>,
   pub readonly last_frame: Int,
   key_frames: List<List<Stuff>>,
+  // What was poured, and how many frames were asked for.
+  pub readonly pours: ProofOnly<List<Pour>>,
+  pub readonly length: ProofOnly<Int>,
+}
+  claim is_true_to_the_floor(@places)
+  claim every pour in @pours { is_floor(pour.tile) }
+  // It only ends early if nothing more would happen.
+  claim 0 <= @last_frame <= @length
+  claim @last_frame == @length or played(@pours, @last_frame).is_still()
+  claim @key_frames.size == @last_frame / key_frame_gap + 1
+  claim every i, kept in @key_frames {
+    is_key_frame(@places, kept, played(@pours, i * key_frame_gap))
+  }
+  claim every frame in 0..=@last_frame { takes_in(@places, played(@pours, frame)) }
+  // The arrivals are real and in order, and none is missing.
+  claim are_real(@arrivals, @pours, @length)
+  claim every frame in 0..=@last_frame { account_for(@arrivals, @pours, frame) }
+
+pub spec fn are_real(arrivals: [Arrival], pours: [Pour], length: Int) -> Bool {
+  (every arrival in arrivals {
+    1 <= arrival.frame <= length and arrival.follows(played(pours, arrival.frame - 1))
+  })
+    and every later in 0..arrivals.size {
+      every earlier in 0..later { arrivals[earlier].frame <= arrivals[later].frame }
+    }
+}
+
+// Whatever is on a tile in this frame was poured there, or else has arrived by now.
+pub spec fn account_for(arrivals: [Arrival], pours: [Pour], frame: Int) -> Bool {
+  opaque
+
+  every tile: Tile {
+    played(pours, frame).on(tile).is_clean()
+      or (any pour in pours { pour.tile == tile })
+      or any arrival in arrivals { arrival.onto == tile and arrival.frame <= frame }
+  }
 }
 
 // Pours everything at once, and films it until it's still, or for `max_frames`.
 pub fn Film.new(pours: [Pour], max_frames: Int) -> Film {
+  claim result.pours == pours and result.length == max(max_frames, 0)
+
   var spill = Spill(pours), last_frame = 0
   var key_frames: List<List<Stuff>> = [spill.contents]
+  proof first_frame_is_kept(spill, pours)
   while last_frame < max_frames {
+    invariant 0 <= last_frame <= max(max_frames, 0) and spill.frame == last_frame
+    invariant key_frames.size == last_frame / key_frame_gap + 1
+    invariant is_filming(spill, pours, key_frames)
+
+    spec earlier = spill
     before = copy spill.contents
     spill.advance()
-    if spill.contents == before { break }
+    proof filming_goes_on(earlier, spill, pours, key_frames)
+    if spill.contents == before {
+      proof same_contents_are_still(earlier, spill)
+      break
+    }
+
     last_frame += 1
-    if last_frame % key_frame_gap == 0 { key_frames.push(spill.contents) }
+    if last_frame % key_frame_gap == 0 {
+      proof key_frame_is_kept(spill)
+      key_frames.push(spill.contents)
+    }
   }
 
-  Film { places: spill.layout.places, arrivals: spill.arrivals, last_frame, key_frames }
+  Film {
+    places: spill.layout.places,
+    arrivals: spill.arrivals,
+    last_frame,
+    key_frames,
+    pours: proof_only(pours),
+    length: proof_only(max(max_frames, 0)),
+  }
 }
+
+// The history that a frame stands for.
+pub spec fn Film.at(self, frame: Int) -> History { played(@pours, max(min(frame, @length), 0)) }
 
 // What's on each place. The first and last frames are held.
 pub fn Film.contents_at(self, frame: Int) -> List<Stuff> {
+  claim shows(@places, result, @at(frame))
+
   wanted = frame.clamp(0, @last_frame)
   var contents = @key_frames[wanted / key_frame_gap]
   contents.grow_to(@places.size, Stuff {})
+  proof key_frame_is_restored(
+    @places,
+    @key_frames[wanted / key_frame_gap],
+    contents,
+    played(@pours, wanted / key_frame_gap * key_frame_gap),
+  )
   for reached in wanted - wanted % key_frame_gap..wanted {
-    contents = next_frame(@places, contents, reached + 1).0
+    invariant has_contents(@places, contents, played(@pours, reached))
+
+    contents = next_frame(@places, contents, reached + 1, proof_only(played(@pours, reached))).0
   }
 
+  proof last_frame_is_held(self, frame)
   contents
 }

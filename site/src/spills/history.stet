@@ -86,6 +86,12 @@ pub spec fn played(pours: [Pour], frames: Int) -> History {
   :poured(played(pours[..pours.size - 1], 0), latest)
 }
 
+pub spec fn History.looks_like(self, other: History) -> Bool {
+  every tile: Tile { @on(tile) == other.on(tile) }
+}
+
+pub spec fn History.is_still(self) -> Bool { @next().looks_like(self) }
+
 // Nothing has got to the edge of the part of the floor that the proofs cover.
 pub spec fn History.is_in_reach(self) -> Bool {
   opaque
@@ -131,6 +137,19 @@ pub spec fn total(a: Flow, b: Flow, c: Flow, d: Flow) -> Flow {
 
 spec fn capped(drops: Int) -> Amount { max(min(drops, 1 << 56), 0) }
 
+pub proof fn pouring_changes_one_tile(history: History, pour: Pour) {
+  spec after = History.poured(history, pour)
+
+  require is_floor(pour.tile)
+
+  claim every tile: Tile {
+    after.on(tile)
+      == if tile == pour.tile { topped_up(history.on(tile), pour.item) } else { history.on(tile) }
+  } by {
+    unfold after.on(tile)
+  }
+}
+
 pub proof fn clean_tiles_send_nothing(history: History, tile: Tile) {
   claim if history.on(tile).is_clean() {
     history.outflow_of(tile) == Outflow { sent: [Flow {}; 4], kept: Stuff {} }
@@ -164,5 +183,41 @@ proof fn first_crossing_is_liquid(history: History, tile: Tile, side: SideNumber
   if not history.on(other).is_clean() {
     floor.neighbors_are_mutual(tile, side)
     unfold history.outflow_of(other)
+  }
+}
+
+// Once a frame has changed nothing, no later frame does.
+pub proof fn stays_still(pours: [Pour], since: Int, frame: Int) {
+  require 0 <= since <= frame and played(pours, since).is_still()
+  claim played(pours, frame).looks_like(played(pours, since))
+  decreases frame
+
+  if frame > since {
+    stays_still(pours, since, frame - 1)
+    the_past_is_forgotten(played(pours, frame - 1), played(pours, since))
+  }
+}
+
+proof fn the_past_is_forgotten(a: History, b: History) {
+  require a.looks_like(b)
+  claim a.next().looks_like(b.next())
+
+  prove every tile: Tile { a.outflow_of(tile) == b.outflow_of(tile) } by {
+    unfold a.outflow_of(tile)
+    unfold b.outflow_of(tile)
+  }
+
+  prove every tile: Tile {
+    every side in 0..4 { a.flow_onto(tile, side) == b.flow_onto(tile, side) }
+  } by {
+    unfold a.flow_onto(tile, side)
+    unfold b.flow_onto(tile, side)
+  }
+
+  prove every tile: Tile { a.next().on(tile) == b.next().on(tile) } by {
+    unfold a.inflow_of(tile)
+    unfold b.inflow_of(tile)
+    unfold a.next().on(tile)
+    unfold b.next().on(tile)
   }
 }

@@ -46,10 +46,8 @@ pub spec fn has_grown(before: [Place], after: [Place]) -> Bool {
 pub fn Layout.touch(edit self, tile: Tile) -> ignorable Size {
   claim has_grown(old @places, @places)
   claim result < @places.size and @places[result].tile == tile
-  claim every number, place in @places {
-    place.neighbors.is_empty()
-      == (number != result
-        and (number >= old @places.size or (old @places)[number].neighbors.is_empty()))
+  claim every other: Tile {
+    is_touched(@places, other) == (other == tile or is_touched(old @places, other))
   }
 
   number = @number_of(tile)

@@ -1,9 +1,13 @@
 // A mess in motion. The floor has no edge, so a spill takes in tiles as it reaches them.
-import ../tiling/tile { Side, Tile }
+import ../tiling/floor { beside, facing, is_floor }
+import ../tiling/tile { Side, SideNumber, Tile }
 import ./flow { Flow, Spot }
-import ./layout { Layout, Place }
+import ./history { History, played, total }
+import ./layout { Layout, Place, has_grown, is_touched, is_true_to_the_floor }
 import ./mess { Pour }
 import ./stuff { Stuff }
+
+part frame_proofs
 
 // Something went over `side`, onto a tile that nothing had touched before.
 pub data Arrival { frame: Int, side: Side, onto: Tile, flow: Flow }
@@ -14,43 +18,176 @@ pub type Spill {
   pub readonly contents: List<Stuff> = [],
   pub readonly arrivals: List<Arrival> = [],
   pub readonly frame: Int = 0,
+  pub readonly past: ProofOnly<History> = proof_only(:clean),
+}
+  claim shows(@layout.places, @contents, @past)
+
+// Each place has just what the history leaves on its tile, and every untouched tile is clean.
+pub spec fn shows(places: [Place], contents: [Stuff], past: History) -> Bool {
+  has_contents(places, contents, past) and takes_in(places, past)
+}
+
+pub spec fn has_contents(places: [Place], contents: [Stuff], past: History) -> Bool {
+  contents.size == places.size
+    and every number, place in places { contents[number] == past.on(place.tile) }
+}
+
+pub spec fn takes_in(places: [Place], past: History) -> Bool {
+  every tile: Tile { past.on(tile).is_clean() or is_touched(places, tile) }
+}
+
+// In the frame after `past`, that very flow does go over that side, onto a clean tile.
+pub spec fn Arrival.follows(self, past: History) -> Bool {
+  opaque
+
+  is_floor(@onto) and past.on(@onto).is_clean() and not @flow.is_empty() and any side in 0..4 {
+    @onto.sides()[side] == @side.across() and past.flow_onto(@onto, side) == @flow
+  }
+}
+
+pub spec fn is_reached(arrivals: [Arrival], tile: Tile) -> Bool {
+  any arrival in arrivals { arrival.onto == tile }
 }
 
 pub fn Spill.new(pours: [Pour]) -> Spill {
+  claim result.past == played(pours, 0)
+  claim every pour in pours { is_floor(pour.tile) }
+  claim result.frame == 0 and result.arrivals.is_empty()
+  claim every tile: Tile {
+    if is_touched(result.layout.places, tile) {
+      any pour in pours { pour.tile == tile }
+    }
+  }
+
   var spill = Spill {}
-  for pour in pours { spill.pour(pour) }
+  for count, pour in pours {
+    invariant spill.past == played(pours[..count], 0)
+    invariant every i in 0..count { is_floor(pours[i].tile) }
+    invariant spill.frame == 0 and spill.arrivals.is_empty()
+    invariant every tile: Tile {
+      if is_touched(spill.layout.places, tile) {
+        any poured in pours { poured.tile == tile }
+      }
+    }
+
+    spill.pour(pour)
+  }
+
   spill
 }
 
 pub fn Spill.pour(edit self, pour: Pour) {
+  claim @past == History.poured(old @past, pour) and is_floor(pour.tile)
+  claim @frame == old @frame and @arrivals == old @arrivals
+  claim every tile: Tile {
+    if is_touched(@layout.places, tile) {
+      tile == pour.tile or is_touched(old @layout.places, tile)
+    }
+  }
+
   number = @layout.touch(pour.tile)
   @contents.grow_to(@layout.places.size, Stuff {})
+  proof new_places_are_clean(old @layout.places, @layout.places, @past)
+  prove shows(@layout.places, @contents, @past)
   @contents[number] = mess.with_item(@contents[number], pour.item)
+  @past = proof_only(:poured(@past, pour))
+  proof history.pouring_changes_one_tile(old @past, pour)
+}
+
+pub spec fn Spill.is_a_frame_after(self, earlier: Spill) -> Bool {
+  @past == earlier.past.next()
+    and @frame == earlier.frame + 1
+    and has_grown(earlier.layout.places, @layout.places)
+    and earlier.arrivals.is_prefix_of(@arrivals)
+    and (every i in earlier.arrivals.size..@arrivals.size {
+      @arrivals[i].frame == @frame and @arrivals[i].follows(earlier.past)
+    })
+    and every tile: Tile {
+      if is_touched(@layout.places, tile) {
+        is_touched(earlier.layout.places, tile) or is_reached(@arrivals, tile)
+      }
+    }
 }
 
 pub fn Spill.advance(edit self) {
+  claim @is_a_frame_after(old self)
+
+  spec before = @layout.places
   @frame += 1
-  (next, new_arrivals) = next_frame(@layout.places, @contents, @frame)
+  (next, new_arrivals) = next_frame(@layout.places, @contents, @frame, @past)
   @contents = next
-  for arrival in new_arrivals { @layout.touch(arrival.onto) }
+  @past = proof_only(@past.next())
+  touch_all(edit @layout, new_arrivals)
   @contents.grow_to(@layout.places.size, Stuff {})
+  proof new_places_are_clean(before, @layout.places, @past)
   @arrivals.append(new_arrivals)
 }
 
+fn touch_all(edit laid_out: Layout, arrivals: [Arrival]) {
+  claim has_grown(old laid_out.places, laid_out.places)
+  claim every tile: Tile {
+    is_touched(laid_out.places, tile)
+      == (is_touched(old laid_out.places, tile) or is_reached(arrivals, tile))
+  }
+
+  for count, arrival in arrivals {
+    invariant has_grown(old laid_out.places, laid_out.places)
+    invariant every tile: Tile {
+      is_touched(laid_out.places, tile)
+        == (is_touched(old laid_out.places, tile) or is_reached(arrivals[..count], tile))
+    }
+
+    laid_out.touch(arrival.onto)
+  }
+}
+
 // Every tile acts on how things stood at the start of the frame, so none goes first.
-pub fn next_frame(places: [Place], contents: [Stuff], frame: Int) -> (List<Stuff>, List<Arrival>) {
+pub fn next_frame(
+  places: [Place],
+  contents: [Stuff],
+  frame: Int,
+  past: ProofOnly<History>,
+) -> (List<Stuff>, List<Arrival>) {
+  proved require is_true_to_the_floor(places) and shows(places, contents, past)
+  claim has_contents(places, result.0, past.next())
+
+  // Each arrival is real, and none is missed.
+  claim every arrival in result.1 { arrival.frame == frame and arrival.follows(past) }
+  claim every tile: Tile {
+    past.next().on(tile).is_clean() or is_touched(places, tile) or is_reached(result.1, tile)
+  }
+
+  claim has_room_for(places, past.next())
+
   spots = List.filled_by(places.size, i => Spot { shape: places[i].tile.shape, stuff: contents[i] })
   var next = contents.list(), inflows = List.filled(places.size, Flow {})
   var arrivals = List<Arrival>()
+  spec round = Round { places, past }
+  proof nothing_is_gathered_at_first(round)
   for number, place in places {
+    invariant next.size == places.size and inflows.size == places.size
+    invariant every k in 0..number { next[k] == past.outflow_of(places[k].tile).kept }
+    invariant every k in number..places.size { next[k] == contents[k] }
+    invariant every k in 0..places.size { inflows[k] == round.gathered(k, 4 * number) }
+    invariant round.are_logged(inflows, arrivals, frame)
+
+    proof untouched_places_send_nothing(round, number)
     [a, b, c, d] = place.neighbors else continue
     out = flow.outflow(spots[number], [spots[a], spots[b], spots[c], spots[d]])
+    proof outflow_by_numbers(round, spots, number)
+    prove out == past.outflow_of(place.tile)
     next[number] = out.kept
     for i, to in place.neighbors {
+      invariant inflows.size == places.size
+      invariant every k in 0..places.size { inflows[k] == round.gathered(k, 4 * number + i) }
+      invariant round.are_logged(inflows, arrivals, frame)
+
+      proof one_more_is_gathered(round, number, i)
       sent = out.sent[i]
       if sent.is_empty() { continue }
       inflows[to] = inflows[to].plus(sent)
       if places[to].neighbors.is_empty() {
+        proof arrival_is_real(round, number, i, frame)
         arrivals.push(Arrival {
           frame,
           side: place.tile.sides()[i],
@@ -61,6 +198,18 @@ pub fn next_frame(places: [Place], contents: [Stuff], frame: Int) -> (List<Stuff
     }
   }
 
-  for number, inflow in inflows { flow.receive(edit next[number], inflow) }
+  proof all_is_gathered_at_last(round)
+  proof nothing_is_missed(round, inflows, arrivals, frame)
+  for number, inflow in inflows {
+    invariant next.size == places.size
+    invariant every k in 0..number { next[k] == past.next().on(places[k].tile) }
+    invariant every k in number..places.size { next[k] == past.outflow_of(places[k].tile).kept }
+
+    spec kept = next[number]
+    flow.receive(edit next[number], inflow)
+    prove next[number] == history.settled(kept, inflow)
+    proof unfold past.next().on(places[number].tile)
+  }
+
   (next, arrivals)
 }

@@ -1,0 +1,99 @@
+// The lemmas behind a Film's claims. None of this runs.
+part of film
+
+// A key frame leaves out the places that were added after it, which were clean then.
+spec fn is_key_frame(places: [Place], kept: [Stuff], past: History) -> Bool {
+  opaque
+
+  kept.size <= places.size
+    and takes_in(places, past)
+    and every number, place in places { past.on(place.tile) == (kept.get(number) else Stuff {}) }
+}
+
+// A Film's claims hold of the frames so far.
+spec fn is_filming(spill: Spill, pours: [Pour], key_frames: [List<Stuff>]) -> Bool {
+  places = spill.layout.places
+  spill.frame >= 0
+    and spill.past == played(pours, spill.frame)
+    and (every i, kept in key_frames {
+      is_key_frame(places, kept, played(pours, i * key_frame_gap))
+    })
+    and (every frame in 0..=spill.frame { takes_in(places, played(pours, frame)) })
+    and (every frame in 0..=spill.frame { account_for(spill.arrivals, pours, frame) })
+    and are_real(spill.arrivals, pours, spill.frame)
+    and touches_are_explained(spill, pours)
+}
+
+spec fn touches_are_explained(spill: Spill, pours: [Pour]) -> Bool {
+  every tile: Tile {
+    if is_touched(spill.layout.places, tile) {
+      (any pour in pours { pour.tile == tile }) or is_reached(spill.arrivals, tile)
+    }
+  }
+}
+
+proof fn first_frame_is_kept(spill: Spill, pours: [Pour]) {
+  require spill.past == played(pours, 0) and spill.frame == 0 and spill.arrivals.is_empty()
+  require touches_are_explained(spill, pours)
+  claim is_filming(spill, pours, [spill.contents])
+
+  unfold account_for(spill.arrivals, pours, 0)
+  unfold is_key_frame(spill.layout.places, spill.contents, spill.past)
+}
+
+proof fn key_frame_is_kept(spill: Spill) {
+  claim is_key_frame(spill.layout.places, spill.contents, spill.past)
+}
+
+proof fn key_frame_is_restored(places: [Place], kept: [Stuff], contents: [Stuff], past: History) {
+  require is_key_frame(places, kept, past) and contents.size == max(kept.size, places.size)
+  require every number, stuff in contents { stuff == (kept.get(number) else Stuff {}) }
+  claim has_contents(places, contents, past)
+}
+
+proof fn key_frames_last(before: [Place], after: [Place], kept: [Stuff], past: History) {
+  require has_grown(before, after) and is_true_to_the_floor(after)
+  require is_key_frame(before, kept, past)
+  claim is_key_frame(after, kept, past)
+
+  unfold is_key_frame(before, kept, past)
+  new_places_are_clean(before, after, past)
+}
+
+proof fn filming_goes_on(earlier: Spill, later: Spill, pours: [Pour], key_frames: [List<Stuff>]) {
+  require is_filming(earlier, pours, key_frames) and later.is_a_frame_after(earlier)
+  claim is_filming(later, pours, key_frames)
+
+  (before, after) = (earlier.layout.places, later.layout.places)
+  prove later.past == played(pours, later.frame)
+  prove every i, kept in key_frames {
+    is_key_frame(after, kept, played(pours, i * key_frame_gap))
+  } by {
+    key_frames_last(before, after, kept, played(pours, i * key_frame_gap))
+  }
+
+  prove touches_are_explained(later, pours)
+  prove are_real(later.arrivals, pours, later.frame)
+  prove every frame in 0..later.frame { account_for(later.arrivals, pours, frame) } by {
+    unfold account_for(earlier.arrivals, pours, frame)
+    unfold account_for(later.arrivals, pours, frame)
+  }
+
+  prove account_for(later.arrivals, pours, later.frame) by {
+    unfold account_for(later.arrivals, pours, later.frame)
+  }
+}
+
+proof fn same_contents_are_still(earlier: Spill, later: Spill) {
+  require later.is_a_frame_after(earlier) and later.contents == earlier.contents
+  claim earlier.past.is_still()
+}
+
+// A film that ends early would have looked the same in each later frame.
+proof fn last_frame_is_held(film: Film, frame: Int) {
+  claim film.at(frame).looks_like(played(film.pours, max(min(frame, film.last_frame), 0)))
+
+  if film.last_frame < min(frame, film.length) {
+    history.stays_still(film.pours, film.last_frame, min(frame, film.length))
+  }
+}
