@@ -33,14 +33,15 @@ pub spec fn History.on(self, tile: Tile) -> Stuff {
 pub spec fn History.outflow_of(self, tile: Tile) -> Outflow {
   opaque
 
+  decreases (@length(), 3)
+
+  flow.outflow(@spot(tile), @around(tile))
+}
+
+pub spec fn History.around(self, tile: Tile) -> [Spot; 4] {
   decreases (@length(), 2)
 
-  flow.outflow(@spot(tile), [
-    @spot(beside(tile, 0)),
-    @spot(beside(tile, 1)),
-    @spot(beside(tile, 2)),
-    @spot(beside(tile, 3)),
-  ])
+  [@spot(beside(tile, 0)), @spot(beside(tile, 1)), @spot(beside(tile, 2)), @spot(beside(tile, 3))]
 }
 
 pub spec fn History.spot(self, tile: Tile) -> Spot {
@@ -53,7 +54,7 @@ pub spec fn History.spot(self, tile: Tile) -> Spot {
 pub spec fn History.flow_onto(self, tile: Tile, side: SideNumber) -> Flow {
   opaque
 
-  decreases (@length(), 3)
+  decreases (@length(), 4)
 
   @outflow_of(beside(tile, side)).sent[facing(tile, side)]
 }
@@ -61,7 +62,7 @@ pub spec fn History.flow_onto(self, tile: Tile, side: SideNumber) -> Flow {
 pub spec fn History.inflow_of(self, tile: Tile) -> Flow {
   opaque
 
-  decreases (@length(), 4)
+  decreases (@length(), 5)
 
   total(@flow_onto(tile, 0), @flow_onto(tile, 1), @flow_onto(tile, 2), @flow_onto(tile, 3))
 }
