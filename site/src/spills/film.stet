@@ -120,3 +120,30 @@ pub fn Film.contents_at(self, frame: Int) -> List<Stuff> {
   proof last_frame_is_held(self, frame)
   contents
 }
+
+// What a frame has on any tile of the floor, read off the lists that the page paints from.
+pub spec fn Film.shown_on(self, tile: Tile, frame: Int) -> Stuff {
+  number = @places.find_where(place => place.tile == tile) else return Stuff {}
+  @contents_at(frame).get(number) else Stuff {}
+}
+
+pub proof fn shows_its_history(film: Film, tile: Tile, frame: Int) {
+  require film.contents_at(frame) returns _
+  claim film.shown_on(tile, frame) == film.at(frame).on(tile)
+}
+
+// What's claimed of the frames that were filmed is true of those after an early end too.
+pub proof fn covers_its_whole_length(film: Film, frame: Int) {
+  spec past = played(film.pours, frame)
+
+  require 0 <= frame <= film.length
+
+  claim past.is_in_reach() and account_for(film.arrivals, film.pours, frame)
+
+  held = min(frame, film.last_frame)
+  last_frame_is_held(film, frame)
+  prove takes_in(film.places, played(film.pours, held))
+  touched_tiles_are_surrounded(film.places, past)
+  unfold account_for(film.arrivals, film.pours, held)
+  unfold account_for(film.arrivals, film.pours, frame)
+}

@@ -97,3 +97,16 @@ proof fn last_frame_is_held(film: Film, frame: Int) {
     history.stays_still(film.pours, film.last_frame, min(frame, film.length))
   }
 }
+
+proof fn touched_tiles_are_surrounded(places: [Place], past: History) {
+  require is_true_to_the_floor(places) and takes_in(places, past)
+  claim past.is_in_reach()
+
+  prove every place in places {
+    place.neighbors.is_empty() or history.is_surrounded(place.tile)
+  } by {
+    prove every side in 0..4 { is_floor(places[place.neighbors[side]].tile) }
+  }
+
+  unfold past.is_in_reach()
+}

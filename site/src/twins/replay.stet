@@ -1,15 +1,20 @@
 // Plays one mess in its own place and in each twin's, and finds where they stop agreeing.
 // Each copy really runs on its own part of the floor, and knows nothing of the others.
-import ../spills/film { Film }
+import ../spills/film { Film, account_for, covers_its_whole_length, shows_its_history }
 import ../spills/flow { Flow }
+import ../spills/history { History, played }
 import ../spills/mess { Mess, Pour }
 import ../spills/spill { Arrival }
+import ../tiling/floor { has_tile, is_floor }
 import ../tiling/survey { tile_at }
 import ../tiling/tile { Tile }
 import ../vector { Vector }
+import ./agreement { is_copied, is_echoed, keeps_to_matches }
 import ./elastic { Elastic }
-import ./motion { Motion }
+import ./motion { Motion, image_is_moved_tile, moves_back }
 import ./search
+
+part replay_proofs
 
 pub const max_frames = 240
 
@@ -38,15 +43,91 @@ pub type Replay {
   pub readonly home: Film,
   pub readonly twins: List<Twin>,
 }
+  claim every twin in @twins { twin.is_twin_of(@home) }
+
+// Until its pin goes in, a twin shows on every tile just what home shows on the matching one.
+pub proof fn twins_agree_until_the_pin(replay: Replay, number: Int, frame: Int, tile: Tile) {
+  spec home = replay.home
+  spec twin = replay.twins[number]
+
+  require 0 <= number < replay.twins.size and tile.corner.is_in_reach()
+  require home.contents_at(frame) returns _ and twin.film.contents_at(frame) returns _
+  require twin.parting_by(frame) is none
+
+  claim home.shown_on(tile, frame) == twin.film.shown_on(twin.motion.move_tile(tile), frame)
+  claim twin.film.shown_on(tile, frame)
+    == home.shown_on(twin.motion.reversed().move_tile(tile), frame)
+
+  back = twin.motion.reversed()
+  histories_agree(home, twin, max(min(frame, home.length), 0))
+  image_is_moved_tile(twin.motion, tile)
+  image_is_moved_tile(back, tile)
+  shows_its_history(home, tile, frame)
+  shows_its_history(home, back.image(tile), frame)
+  shows_its_history(twin.film, tile, frame)
+  shows_its_history(twin.film, twin.motion.image(tile), frame)
+}
+
+// No pin goes in early. In its very frame, something comes onto the pinned tile, which the other
+// place hasn't got.
+pub proof fn twins_part_at_the_pin(replay: Replay, number: Int, frame: Int, parting: Parting) {
+  spec twin = replay.twins[number]
+  spec film = if parting.is_at_twin { twin.film } else { replay.home }
+  spec to_other = if parting.is_at_twin { twin.motion.reversed() } else { twin.motion }
+  spec tile = parting.crossed_tile()
+
+  require 0 <= number < replay.twins.size and twin.parting_by(frame) == parting
+
+  claim 1 <= parting.frame <= frame
+  claim has_tile(tile) and not has_tile(to_other.move_tile(tile))
+  claim not parting.flow.is_empty()
+  claim any side in 0..4 {
+    film.at(parting.frame - 1).flow_onto(tile, side) == parting.flow
+  }
+
+  claim every near in parting.frame - 1..=parting.frame {
+    if film.contents_at(near) returns _ {
+      film.shown_on(tile, near).is_clean() == (near < parting.frame)
+    }
+  } by {
+    shows_its_history(film, tile, near)
+  }
+
+  unfold twin.is_twin_of(replay.home)
+  prove parting.is_seen_in(film, to_other)
+  unfold strays_onto(film, to_other, tile, parting.frame, parting.flow)
+  image_is_moved_tile(to_other, tile)
+}
+
+pub spec fn Parting.crossed_tile(self) -> Tile {
+  if @is_at_twin { @twin_tile } else { @home_tile }
+}
 
 // Only what's inside the elastic is played, even at home.
 pub fn Replay.new(mess: Mess, elastic: Elastic, last_frame: Int = max_frames) -> Replay {
+  claim result.plays(mess, elastic, search.find_twins(elastic), last_frame)
+
   filmed(mess, elastic, search.find_twins(elastic), last_frame)
 }
 
 // Plays another mess in the same places.
 pub fn Replay.with_mess(self, mess: Mess, last_frame: Int = max_frames) -> Replay {
+  claim result.plays(mess, @elastic, @twins.map(twin => twin.motion), last_frame)
+
   filmed(mess, @elastic, @twins.map(twin => twin.motion), last_frame)
+}
+
+pub spec fn Replay.plays(
+  self,
+  mess: Mess,
+  elastic: Elastic,
+  motions: [Motion],
+  last_frame: Int,
+) -> Bool {
+  @elastic == elastic
+    and @twins.map(twin => twin.motion) == motions
+    and @home.pours == elastic.held_part(mess)
+    and @home.length == max(last_frame, 0)
 }
 
 // Wherever a twin's number is optional, none stands for home.
@@ -74,22 +155,42 @@ pub fn Replay.last_frame(self) -> Int {
 }
 
 fn filmed(mess: Mess, elastic: Elastic, motions: [Motion], last_frame: Int) -> Replay {
+  claim result.plays(mess, elastic, motions, last_frame)
+
   pours = elastic.held_part(mess)
   home = Film(pours, last_frame)
-  twins = motions.map(motion => {
-    film = Film(pours.map(pour => Pour { ..pour, tile: motion.move_tile(pour.tile) }), last_frame)
+  var twins = List<Twin>()
+  for count, motion in motions {
+    invariant twins.map(twin => twin.motion) == motions[..count]
+    invariant every twin in twins { twin.is_twin_of(home) }
+
+    film = Film(copied(pours, motion), last_frame)
     distance = search.distance_to_twin(elastic, motion)
     parting = find_parting(home, film, motion)
-    Twin { motion, distance, film, parting }
-  })
+    twins.push(Twin { motion, distance, film, parting })
+  }
 
   Replay { elastic, home, twins }
 }
 
+fn copied(pours: [Pour], motion: Motion) -> List<Pour> {
+  proved require every pour in pours { is_floor(pour.tile) }
+  claim result.size == pours.size
+  claim every i, pour in pours { result[i] == Pour { ..pour, tile: motion.image(pour.tile) } } by {
+    image_is_moved_tile(motion, pour.tile)
+  }
+
+  pours.map(pour => Pour { ..pour, tile: motion.move_tile(pour.tile) })
+}
+
 fn find_parting(home: Film, twin: Film, motion: Motion) -> Parting? {
+  proved require is_copied(home.pours, twin.pours, motion) and home.length == twin.length
+  claim is_the_parting(result, home, twin, motion)
+
   back = motion.reversed()
-  at_home = home.arrivals.first_where(arrival => not motion.matches(arrival.onto))
-  at_twin = twin.arrivals.first_where(arrival => not back.matches(arrival.onto))
+  proof pours_match(home.pours, twin.pours, motion)
+  at_home = first_stray(home, motion)
+  at_twin = first_stray(twin, back)
   is_at_twin = at_twin is some(there) and there.frame <= (at_home?.frame else there.frame)
   arrival = try if is_at_twin { at_twin } else { at_home }
   pin = if is_at_twin { back.move(doorstep(arrival)) } else { doorstep(arrival) }
@@ -98,9 +199,43 @@ fn find_parting(home: Film, twin: Film, motion: Motion) -> Parting? {
     flow: arrival.flow,
     is_at_twin,
     pin,
-    home_tile: tile_at(pin),
-    twin_tile: tile_at(motion.move(pin)),
+    home_tile: if is_at_twin { tile_at(pin) } else { arrival.onto },
+    twin_tile: if is_at_twin { arrival.onto } else { tile_at(motion.move(pin)) },
   }
+}
+
+// Both keep to matching tiles before its frame, or to the end if there's none. In a tie, it's said
+// to be at the twin.
+spec fn is_the_parting(parting: Parting?, home: Film, twin: Film, motion: Motion) -> Bool {
+  back = motion.reversed()
+  end = parting?.frame else home.length + 1
+  matches_before(home, motion, end) and matches_before(twin, back, end) and match parting {
+    none => true
+    some(found) if found.is_at_twin => found.is_seen_in(twin, back)
+    some(found) => found.is_seen_in(home, motion) and matches_before(twin, back, end + 1)
+  }
+}
+
+// The first arrival on a tile that the other place hasn't got.
+fn first_stray(film: Film, to_other: Motion) -> Arrival? {
+  proved require every pour in film.pours { has_tile(to_other.image(pour.tile)) }
+  claim matches_before(film, to_other, result?.frame else film.length + 1)
+  claim if result is some(stray) {
+    strays_onto(film, to_other, stray.onto, stray.frame, stray.flow)
+  }
+
+  for count, arrival in film.arrivals {
+    invariant every i in 0..count { has_tile(to_other.image(film.arrivals[i].onto)) }
+
+    proof arrival_may_stray(film, to_other, count)
+    if not to_other.matches(arrival.onto) {
+      proof matching_arrivals_are_enough(film, to_other, arrival.frame)
+      return arrival
+    }
+  }
+
+  proof matching_arrivals_are_enough(film, to_other, film.length + 1)
+  none
 }
 
 // This is so near the middle of the side that it's in every diamond that could lie there.
