@@ -12,6 +12,8 @@ pub data Motion { tenths: Tenths = 0, slide: Point = Point {} } where slide.is_i
 
 // The motion that makes this turn and takes one tile's corner to another's.
 pub fn Motion.taking(from: Tile, to: Tile, tenths: Tenths) -> Motion {
+  claim result.tenths == tenths and result.move_tile(from).corner == to.corner
+
   Motion { tenths, slide: to.corner.plus(Motion { tenths }.move_tile(from).corner.times(-1)) }
 }
 

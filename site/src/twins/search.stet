@@ -3,7 +3,9 @@ import ../tiling/survey { tile_at, tiles_within }
 import ../tiling/tile { Tile }
 import ../vector { Vector }
 import ./elastic { Elastic }
-import ./motion { Motion }
+import ./motion { Motion, Tenths }
+
+part search_terms
 
 pub const twin_count = 3
 
@@ -15,6 +17,14 @@ const farthest_search = 500.0
 pub fn find_twins(elastic: Elastic) -> List<Motion> {
   claim every motion in result {
     every tile in elastic.tiles() { motion.matches(tile) }
+  }
+
+  claim result.size <= twin_count and are_apart(result, elastic) and are_in_order(result, elastic)
+
+  // They're the best that a search found, and there are three unless that went to its limit.
+  claim any reach: F64 {
+    are_best_of(copies_within(elastic.tiles(), elastic.center(), reach), result, elastic)
+      and (result.size == twin_count or reach > farthest_search)
   }
 
   patch = elastic.tiles()
@@ -32,15 +42,24 @@ pub fn distance_to_twin(elastic: Elastic, motion: Motion) -> F64 {
 
 // Tries laying the patch's middle tile on each tile of the same shape, both ways round.
 fn copies_within(patch: [Tile], center: Vector, reach: F64) -> List<Motion> {
+  spec sweep = Sweep { patch, center, reach, middle: tile_at(center) }
   claim every motion in result {
     every tile in patch { motion.matches(tile) }
   }
 
+  claim sweep.has_tried(tiles_within(center, reach + 1.0), result)
+
   middle = tile_at(center)
+  nearby = tiles_within(center, reach + 1.0)
   var copies = List<Motion>()
-  for other in tiles_within(center, reach + 1.0) {
+  for count, other in nearby {
+    invariant sweep.has_tried(nearby[..count], copies)
+
     if other.shape != middle.shape { continue }
     for tenths in 0..10 {
+      invariant sweep.has_tried(nearby[..count], copies)
+      invariant every turn in 0..tenths { sweep.has_tried_turn(other, turn, copies) }
+
       if (Motion { tenths }).move_direction(middle.first) != other.first { continue }
       motion = Motion.taking(middle, other, tenths)
       if patch.all(tile => motion.matches(tile))
@@ -54,11 +73,25 @@ fn copies_within(patch: [Tile], center: Vector, reach: F64) -> List<Motion> {
 }
 
 fn nearest_apart(copies: [Motion], elastic: Elastic) -> List<Motion> {
-  claim every motion in result { copies.has(motion) }
+  claim result.size <= twin_count and are_apart(result, elastic) and are_in_order(result, elastic)
+  claim are_best_of(copies, result, elastic)
 
   var twins = List<Motion>()
   var taken: List<Vector> = [elastic.center()]
-  for motion in copies.sorted_by(motion => distance_to_twin(elastic, motion)) {
+  queue = copies.sorted_by(motion => distance_to_twin(elastic, motion))
+  for count, motion in queue {
+    invariant taken.size == twins.size + 1 and identical(taken[0], elastic.center())
+    invariant every i in 1..taken.size { identical(taken[i], twins[i - 1].move(elastic.center())) }
+    invariant every i, twin in twins { identical(taken[i + 1], twin.move(elastic.center())) }
+    invariant twins.size <= twin_count
+      and are_apart(twins, elastic)
+      and are_in_order(twins, elastic)
+    invariant every twin in twins { copies.has(twin) }
+    invariant every i in 0..count { is_fairly_treated(queue[i], twins, elastic) }
+    invariant every twin in twins {
+      every i in count..queue.size { not is_nearer(queue[i], twin, elastic) }
+    }
+
     center = motion.move(elastic.center())
     is_apart = taken.all(other => other.distance_to(center) >= 2.0 * elastic.radius())
     if is_apart and twins.size < twin_count {

@@ -1,3 +1,4 @@
+import ../tiling/floor { neighbors }
 import ../tiling/point { Point }
 import ./elastic { Coordinate }
 import ./motion { Tenths }
@@ -19,12 +20,8 @@ test "a motion moves a tile just as it moves the plane, and can be undone" (
   expect motion.reversed().move_tile(moved) == tile
 }
 
-test "a twin's loop holds the same tiles, by measurement" (
-  x: Coordinate,
-  y: Coordinate,
-  stretch: SmallStretch,
-) {
-  elastic = Elastic { x, y, stretch }
+test "a twin's loop holds the same tiles, by measurement" (elastic: Elastic) {
+  set_time_limit(120s)
   twins = find_twins(elastic)
   expect twins.size == 3
   for motion in twins {
@@ -37,12 +34,8 @@ test "a twin's loop holds the same tiles, by measurement" (
   }
 }
 
-test "a wider loop's nearest twin is never nearer" (
-  x: Coordinate,
-  y: Coordinate,
-  stretch: SmallStretch,
-) {
-  tight = Elastic { x, y, stretch }
+test "a wider loop's nearest twin is never nearer" (tight: Elastic) {
+  set_time_limit(120s)
   wide = tight.widened()
   expect distance_to_twin(wide, find_twins(wide)[0])
     >= distance_to_twin(tight, find_twins(tight)[0])
@@ -51,6 +44,34 @@ test "a wider loop's nearest twin is never nearer" (
 test "the widest loop has its three twins too" {
   i = each(0..20)
   expect find_twins(Elastic { x: i * 977, y: i * -613, stretch: 120 }).size == 3
+}
+
+test "a loop has three twins at the farthest corners that a link can name" {
+  placed = Elastic {
+    x: each(-100_000, 100_000),
+    y: each(-100_000, 100_000),
+    stretch: each(15, 120),
+  }
+
+  expect find_twins(placed).size == 3
+}
+
+test "a star matches itself at five turns, but isn't its own twin" {
+  corners = tiles_within(Vector {}, 8.0).map(tile => tile.corner.position())
+  star = corners
+      .filter_map(corner => Elastic.around([corner]))
+      .first_where(placed => copies_within(placed.tiles(), placed.center(), 0.5).size == 5)
+    else panic("stars are common")
+  twins = find_twins(star)
+  expect twins.size == 3 and twins.all(motion => distance_to_twin(star, motion) >= 3.0)
+}
+
+test "the tiles that are matched are all of those that the elastic holds" (placed: Elastic) {
+  matched = Set.of(placed.tiles())
+  expect matched.has(tile_at(placed.center()))
+  for tile in matched {
+    for next in neighbors(tile) { expect matched.has(next) == placed.holds(next) }
+  }
 }
 
 test "no place is nearer than the first twin, of all the ways to lay one tile on another" (
