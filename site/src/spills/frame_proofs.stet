@@ -56,6 +56,45 @@ spec fn Round.are_logged(self, inflows: [Flow], arrivals: [Arrival], frame: Int)
     }
 }
 
+// The water and the ducks that are on tiles or between them are all that there were at the start.
+spec fn adds_up(resting: [Stuff], moving: [Flow], at_start: [Stuff]) -> Bool {
+  water_on(resting) + moving.sum(sent => sent.water) == water_on(at_start)
+    and ducks_on(resting) + moving.sum(sent => sent.ducks + sent.burning_ducks)
+      == ducks_on(at_start)
+}
+
+// What a place has yet to send, when it gets to side `i`.
+spec fn unsent(sent: [Flow; 4], i: Int) -> [Flow] {
+  [a, b, c, d] = sent
+  match i {
+    0 => [a, b, c, d]
+    1 => [b, c, d]
+    2 => [c, d]
+    3 => [d]
+    else => []
+  }
+}
+
+proof fn sending_adds_up(
+  resting: [Stuff],
+  moving: [Flow],
+  at_start: [Stuff],
+  sent: [Flow; 4],
+  i: SideNumber,
+  to: Int,
+) {
+  spec after = moving.with_item_at(to, moving[to].plus(sent[i]))
+
+  require 0 <= to < moving.size and adds_up(resting, moving + unsent(sent, i), at_start)
+
+  claim if sent[i].is_empty() { adds_up(resting, moving + unsent(sent, i + 1), at_start) }
+  claim if moving[to].plus(sent[i]) returns _ {
+    adds_up(resting, after + unsent(sent, i + 1), at_start)
+  }
+
+  cases i
+}
+
 pub spec fn has_room_for(places: [Place], past: History) -> Bool {
   every tile: Tile {
     past.on(tile).is_clean() or any place in places { place.tile == tile }

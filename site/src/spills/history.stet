@@ -187,6 +187,30 @@ proof fn first_crossing_is_liquid(history: History, tile: Tile, side: SideNumber
   }
 }
 
+// Toothpaste stays just as it was squeezed out, and nothing gets onto a clean tile that has only
+// toothpaste and clean tiles beside it. So nothing ever gets past a closed dam.
+pub proof fn dams_hold(history: History, tile: Tile) {
+  require is_floor(tile) and is_clean_or_dam(history.on(tile))
+  require not history.on(tile).is_clean()
+    or every side in 0..4 { is_clean_or_dam(history.on(beside(tile, side))) }
+  claim history.next().on(tile) == history.on(tile)
+
+  prove every side in 0..4 { history.flow_onto(tile, side).is_empty() } by {
+    unfold history.flow_onto(tile, side)
+    unfold history.outflow_of(beside(tile, side))
+    if is_floor(beside(tile, side)) { floor.neighbors_are_mutual(tile, side) }
+  }
+
+  unfold history.inflow_of(tile)
+  unfold history.outflow_of(tile)
+  unfold history.next().on(tile)
+  unfold settled(history.on(tile), Flow {})
+}
+
+pub spec fn is_clean_or_dam(stuff: Stuff) -> Bool {
+  stuff.is_clean() or stuff == Stuff { fixture: :toothpaste }
+}
+
 // Once a frame has changed nothing, no later frame does.
 pub proof fn stays_still(pours: [Pour], since: Int, frame: Int) {
   require 0 <= since <= frame and played(pours, since).is_still()

@@ -5,7 +5,7 @@ import ./flow { Flow, Spot }
 import ./history { History, played, total }
 import ./layout { Layout, Place, has_grown, is_touched, is_true_to_the_floor }
 import ./mess { Pour }
-import ./stuff { Stuff }
+import ./stuff { Stuff, all_water }
 
 part frame_proofs
 
@@ -112,6 +112,10 @@ pub spec fn Spill.is_a_frame_after(self, earlier: Spill) -> Bool {
 pub fn Spill.advance(edit self) {
   claim @is_a_frame_after(old self)
 
+  // No water and no duck is made or lost.
+  claim water_on(@contents) == water_on(old @contents)
+  claim ducks_on(@contents) == ducks_on(old @contents)
+
   spec before = @layout.places
   @frame += 1
   (next, new_arrivals) = next_frame(@layout.places, @contents, @frame, @past)
@@ -122,6 +126,9 @@ pub fn Spill.advance(edit self) {
   proof new_places_are_clean(before, @layout.places, @past)
   @arrivals.append(new_arrivals)
 }
+
+spec fn water_on(contents: [Stuff]) -> Int { contents.sum(all_water) }
+spec fn ducks_on(contents: [Stuff]) -> Int { contents.sum(here => here.ducks + here.burning_ducks) }
 
 fn touch_all(edit laid_out: Layout, arrivals: [Arrival]) {
   claim has_grown(old laid_out.places, laid_out.places)
@@ -150,6 +157,7 @@ pub fn next_frame(
 ) -> (List<Stuff>, List<Arrival>) {
   proved require is_true_to_the_floor(places) and shows(places, contents, past)
   claim has_contents(places, result.0, past.next())
+  claim adds_up(result.0, [], contents)
 
   // Each arrival is real, and none is missed.
   claim every arrival in result.1 { arrival.frame == frame and arrival.follows(past) }
@@ -170,6 +178,7 @@ pub fn next_frame(
     invariant every k in number..places.size { next[k] == contents[k] }
     invariant every k in 0..places.size { inflows[k] == round.gathered(k, 4 * number) }
     invariant round.are_logged(inflows, arrivals, frame)
+    invariant adds_up(next, inflows, contents)
 
     proof untouched_places_send_nothing(round, number)
     [a, b, c, d] = place.neighbors else continue
@@ -181,8 +190,10 @@ pub fn next_frame(
       invariant inflows.size == places.size
       invariant every k in 0..places.size { inflows[k] == round.gathered(k, 4 * number + i) }
       invariant round.are_logged(inflows, arrivals, frame)
+      invariant adds_up(next, inflows + unsent(out.sent, i), contents)
 
       proof one_more_is_gathered(round, number, i)
+      proof sending_adds_up(next, inflows, contents, out.sent, i, to)
       sent = out.sent[i]
       if sent.is_empty() { continue }
       inflows[to] = inflows[to].plus(sent)
@@ -204,6 +215,7 @@ pub fn next_frame(
     invariant next.size == places.size
     invariant every k in 0..number { next[k] == past.next().on(places[k].tile) }
     invariant every k in number..places.size { next[k] == past.outflow_of(places[k].tile).kept }
+    invariant adds_up(next, inflows[number..], contents)
 
     spec kept = next[number]
     flow.receive(edit next[number], inflow)
