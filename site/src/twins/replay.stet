@@ -148,7 +148,15 @@ pub fn Replay.sights(self, frame: Int) -> List<Vector> {
     + [@elastic.center() - corner, @elastic.center() + corner]
 }
 
-pub fn Replay.first_parting(self) -> Int? { @twins.filter_map(twin => twin.parting?.frame).min() }
+pub fn Replay.first_parting(self) -> Int? {
+  claim every twin in @twins {
+    if twin.parting is some(parting) { result is some(first) and first <= parting.frame }
+  }
+
+  claim result is none or any twin in @twins { twin.parting?.frame == result }
+
+  @twins.filter_map(twin => twin.parting?.frame).min()
+}
 
 pub fn Replay.last_frame(self) -> Int {
   max(@home.last_frame, @twins.map(twin => twin.film.last_frame).max() else 0)

@@ -97,3 +97,28 @@ proof fn histories_agree(home: Film, twin: Twin, frame: Int) {
 
   agreement.copies_agree(home.pours, twin.film.pours, twin.motion, back, frame)
 }
+
+// If a short replay has no pin, a longer one of the same mess has none that early.
+pub proof fn short_replays_miss_no_pin(short: Replay, long: Replay) {
+  require short.home.pours == long.home.pours and short.first_parting() is none
+  require short.twins.map(twin => twin.motion) == long.twins.map(twin => twin.motion)
+  claim every number, twin in long.twins { twin.parting_by(short.home.length) is none } by {
+    other = short.twins[number]
+    prove other.motion == twin.motion and other.parting is none
+    unfold twin.is_twin_of(long.home)
+    unfold other.is_twin_of(short.home)
+    prove other.film.pours == twin.film.pours
+    if twin.parting is some(parting) {
+      strays_show(short.home, long.home, twin.motion, parting)
+      strays_show(other.film, twin.film, twin.motion.reversed(), parting)
+    }
+  }
+}
+
+proof fn strays_show(short: Film, long: Film, to_other: Motion, parting: Parting) {
+  require short.pours == long.pours and matches_before(short, to_other, short.length + 1)
+  claim if parting.is_seen_in(long, to_other) { parting.frame > short.length }
+
+  unfold strays_onto(long, to_other, parting.crossed_tile(), parting.frame, parting.flow)
+  unfold keeps_to_matches(played(short.pours, parting.frame), to_other)
+}

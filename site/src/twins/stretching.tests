@@ -13,6 +13,11 @@ test "each widening finds twins that are no nearer and agree for longer, until t
     expect (next.first_parting() else max_frames) > before
     expect next.twins[0].distance >= shown.twins[0].distance
     expect next.twins.sum(twin => twin.distance) > shown.twins.sum(twin => twin.distance)
+    for stretch in shown.elastic.stretch + 10..next.elastic.stretch by 10 {
+      skipped = Replay(made, Elastic { ..tight, stretch })
+      expect skipped.first_parting() is some(no_later) and no_later <= before
+    }
+
     back = Replay(made, tighter(next, made))
     expect back.first_parting() is some(sooner) and sooner <= before
     shown = next
