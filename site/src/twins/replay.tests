@@ -1,14 +1,12 @@
+import ../samples { Sample }
 import ../spills/mess { Item }
 import ../spills/stuff { Stuff }
+import ../tiling/floor { neighbors }
 
-type Offset = Int where -2000 <= it <= 2000
-type SmallStretch = Int where 15 <= it <= 35
-
-fn mess_in(elastic: Elastic, items: [(u8, Item)]) -> Mess {
+fn mess_in(elastic: Elastic, items: [(u16, Item)]) -> Mess {
   tiles = elastic.tiles()
   var mess = Mess()
-  mess.add(Pour { tile: tiles[0], item: :water })
-  for (n, item) in items.first_items(12) { mess.add(Pour { tile: tiles[n % tiles.size], item }) }
+  for (n, item) in items { mess.add(Pour { tile: tiles[n % tiles.size], item }) }
   mess
 }
 
@@ -22,36 +20,107 @@ fn picture(film: Film, frame: Int, motion: Motion = Motion {}) -> Map<Tile, Stuf
   tiles
 }
 
-test "twins agree drop for drop until the pin's frame, and then differ on the pinned tile" (
-  x: Offset,
-  y: Offset,
-  stretch: SmallStretch,
-  items: List<(u8, Item)>,
-) {
-  elastic = Elastic { x, y, stretch }
-  replay = Replay(mess_in(elastic, items), elastic, 40)
-  for twin in replay.twins {
-    for frame in 0..(twin.parting?.frame else 41) {
-      expect picture(replay.home, frame, twin.motion) == picture(twin.film, frame)
-    }
+// The twin agrees drop for drop until the pin's frame, and then differs on the pinned tile.
+fn check_twin(replay: Replay, twin: Twin) {
+  for frame in 0..(twin.parting?.frame else replay.last_frame() + 2) {
+    expect picture(replay.home, frame, twin.motion) == picture(twin.film, frame)
+  }
 
-    parting = twin.parting else continue
-    expect twin.motion.move_tile(parting.home_tile) != parting.twin_tile
-    expect not elastic.tiles().has(parting.home_tile)
-    expect picture(twin.film, parting.frame).has(parting.twin_tile) == parting.is_at_twin
-    expect parting.is_at_twin or picture(replay.home, parting.frame).has(parting.home_tile)
+  parting = twin.parting else return
+  expect picture(replay.home, parting.frame, twin.motion) != picture(twin.film, parting.frame)
+  expect twin.motion.move_tile(parting.home_tile) != parting.twin_tile
+  expect not replay.elastic.tiles().has(parting.home_tile)
+  expect picture(twin.film, parting.frame).has(parting.twin_tile) == parting.is_at_twin
+  expect parting.is_at_twin or picture(replay.home, parting.frame).has(parting.home_tile)
+
+  // The pin is in both tiles, and they lie across one side of a tile that the spill had reached.
+  expect tile_at(parting.pin) == parting.home_tile
+  expect tile_at(twin.motion.move(parting.pin)) == parting.twin_tile
+  ghost = twin.motion.reversed().move_tile(parting.twin_tile)
+  before = picture(replay.home, parting.frame - 1)
+  expect any i, side in parting.home_tile.sides() {
+    ghost.sides().has(side) and before.has(neighbors(parting.home_tile)[i])
   }
 }
 
-test "everything on the shelf plays alike at each of the ten turns" {
+test "twins agree drop for drop until the pin's frame, and then differ on the pinned tile" (
+  elastic: Elastic,
+  is_heaped: Bool,
+  items: List<(u16, Item)>,
+) {
+  set_time_limit(120s)
+
+  // Things that are scattered over a wide loop seldom meet.
+  poured_in = if is_heaped { Elastic { ..elastic, stretch: 15 } } else { elastic }
+  replay = Replay(mess_in(poured_in, items.first_items(13)), elastic)
+  for twin in replay.twins { check_twin(replay, twin) }
+}
+
+test "each sample's twins agree until their pins, as it opens and in the widest loop" {
+  set_time_limit(120s)
+  made = Sample.all[each(0..3)].poured()
+  fitted = Elastic.fitting(made, Vector {}) else panic("a sample isn't empty")
+  replay = Replay(made, each(fitted, Elastic { ..fitted, stretch: 120 }))
+  expect replay.twins.size == 3
+  for twin in replay.twins { check_twin(replay, twin) }
+}
+
+test "the largest mess's twins agree until their pins" {
+  set_time_limit(120s)
+  placed = Elastic { x: 99_000, y: -99_000, stretch: 120 }
+  items = List.filled_by(mess.max_pours, i => (u16(i), Item.all[i % Item.all.size]))
+  made = mess_in(Elastic { ..placed, stretch: 85 }, items)
+  expect made.pours.size == mess.max_pours
+  replay = Replay(made, placed)
+  for twin in replay.twins { check_twin(replay, twin) }
+}
+
+test "oil, or foam, can be the first to cross" {
+  placed = Elastic { x: 0, y: 0, stretch: 15 }
+  oily = Replay(mess_in(placed, [(0, :oil), (0, :oil), (1, :oil)]), placed)
+  expect oily.twins.any(
+    twin => twin.parting is some(parting) and parting.flow == Flow { oil: parting.flow.oil }
+  )
+  for twin in oily.twins { check_twin(oily, twin) }
+
+  wide = Elastic { ..placed, stretch: 50 }
+  bombs = List.filled_by(8, i => (u16(i), Item.bath_bomb))
+  foamy = Replay(mess_in(placed, bombs + [(0, :water)]), wide)
+  expect foamy.twins.any(
+    twin => twin.parting is some(parting) and parting.flow == Flow { foam: parting.flow.foam }
+  )
+  for twin in foamy.twins { check_twin(foamy, twin) }
+}
+
+test "everything on the shelf plays alike at each of the ten turns, for a whole replay" {
+  set_time_limit(120s)
   var turns_seen = Set<Int>()
-  items = List.filled_by(Item.all.size, i => (u8(i), Item.all[i]))
+  items = List.filled_by(Item.all.size, i => (u16(i), Item.all[i]))
   for i in 0..30 {
     tight = Elastic { x: i * 131, y: i * 57, stretch: 15 }
-    replay = Replay(mess_in(tight, items), Elastic { ..tight, stretch: 70 }, 15)
-    for twin in replay.twins {
-      expect picture(replay.home, 15, twin.motion) == picture(twin.film, 15)
-      turns_seen.add(twin.motion.tenths)
+    wide = Elastic { ..tight, stretch: 70 }
+    var made = mess_in(tight, items)
+    opening = Replay(made, wide, 15)
+    for twin in opening.twins {
+      expect picture(opening.home, 15, twin.motion) == picture(twin.film, 15)
+    }
+
+    if opening.twins.all(twin => turns_seen.has(twin.motion.tenths)) { continue }
+    free = opening.with_mess(made)
+
+    // A dam keeps it off the tiles that differ, while the duck swims on to the last frame.
+    for tile in wide.tiles() {
+      if 4.0 < tile.center().distance_to(wide.center()) < 5.1 {
+        made.add(Pour { tile, item: :toothpaste })
+      }
+    }
+
+    dammed = opening.with_mess(made)
+    expect dammed.first_parting() is none and dammed.last_frame() == max_frames
+    for number, twin in free.twins {
+      if not turns_seen.add(twin.motion.tenths) { continue }
+      check_twin(free, twin)
+      check_twin(dammed, dammed.twins[number])
     }
   }
 
@@ -64,7 +133,11 @@ test "twins of wider loops lie farther away and agree for longer, taken over man
     var distance = 0.0, frames = 0
     for i in 0..8 {
       tight = Elastic { x: i * 211, y: i * -89, stretch: 15 }
-      for twin in Replay(mess_in(tight, [(1, :tap)]), Elastic { ..tight, stretch }, 80).twins {
+      for twin in Replay(
+        mess_in(tight, [(0, :water), (1, :tap)]),
+        Elastic { ..tight, stretch },
+        80,
+      ).twins {
         distance += twin.distance
         frames += twin.parting?.frame else 80
       }
