@@ -90,7 +90,7 @@ proof fn same_contents_are_still(earlier: Spill, later: Spill) {
 }
 
 // A film that ends early would have looked the same in each later frame.
-proof fn last_frame_is_held(film: Film, frame: Int) {
+pub proof fn last_frame_is_held(film: Film, frame: Int) {
   claim film.at(frame).looks_like(played(film.pours, max(min(frame, film.last_frame), 0)))
 
   if film.last_frame < min(frame, film.length) {

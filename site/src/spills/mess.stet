@@ -55,6 +55,16 @@ pub fn Mess.add(edit self, pour: Pour) -> ignorable Bool {
   claim result == (old @pours.size < max_pours)
   claim if not result { identical(self, old self) }
 
+  // It changes no other tile, and it only comes to nothing if it's a liquid on toothpaste.
+  claim every other: Pour {
+    other.tile == pour.tile or @pours.count_of(other) == (old @pours).count_of(other)
+  }
+
+  claim if result
+      and not (pour.item.is_liquid and (old @pours).has(Pour { ..pour, item: :toothpaste })) {
+    @pours.last() == pour
+  }
+
   if @pours.size == max_pours { return false }
   if pour.item.is_liquid and @pours.has(Pour { ..pour, item: :toothpaste }) { return true }
   @pours.retain(earlier => not replaces(pour, earlier))

@@ -19,6 +19,15 @@ pub data Still { before: List<Stuff>, now: List<Stuff> }
 pub live stills = stills_at(@frame)
 
 fn stills_at(wanted: Int) -> List<Still> {
+  // Each pane gets its own film, and all get the same frame.
+  claim if @showing is some(loaded) {
+    result.size == loaded.twins.size + 1
+      and result[0].now == loaded.home.contents_at(wanted)
+      and every number, twin in loaded.twins {
+        result[number + 1].now == twin.film.contents_at(wanted)
+      }
+  }
+
   shown = @showing else return []
   [still_of(shown.home, wanted)] + shown.twins.map(twin => still_of(twin.film, wanted))
 }

@@ -1,6 +1,8 @@
 // Plays one mess in its own place and in each twin's, and finds where they stop agreeing.
 // Each copy really runs on its own part of the floor, and knows nothing of the others.
-import ../spills/film { Film, account_for, covers_its_whole_length, shows_its_history }
+import ../spills/film {
+  Film, account_for, covers_its_whole_length, last_frame_is_held, shows_its_history,
+}
 import ../spills/flow { Flow }
 import ../spills/history { History, played }
 import ../spills/mess { Mess, Pour }
@@ -78,7 +80,7 @@ pub proof fn twins_part_at_the_pin(replay: Replay, number: Int, frame: Int, part
 
   require 0 <= number < replay.twins.size and twin.parting_by(frame) == parting
 
-  claim 1 <= parting.frame <= frame
+  claim 1 <= parting.frame <= min(frame, film.last_frame)
   claim has_tile(tile) and not has_tile(to_other.move_tile(tile))
   claim not parting.flow.is_empty()
   claim any side in 0..4 {
@@ -97,6 +99,8 @@ pub proof fn twins_part_at_the_pin(replay: Replay, number: Int, frame: Int, part
   prove parting.is_seen_in(film, to_other)
   unfold strays_onto(film, to_other, tile, parting.frame, parting.flow)
   image_is_moved_tile(to_other, tile)
+  last_frame_is_held(film, parting.frame - 1)
+  last_frame_is_held(film, parting.frame)
 }
 
 pub spec fn Parting.crossed_tile(self) -> Tile {
@@ -159,6 +163,9 @@ pub fn Replay.first_parting(self) -> Int? {
 }
 
 pub fn Replay.last_frame(self) -> Int {
+  claim result >= @home.last_frame and every twin in @twins { result >= twin.film.last_frame }
+  claim result == @home.last_frame or any twin in @twins { result == twin.film.last_frame }
+
   max(@home.last_frame, @twins.map(twin => twin.film.last_frame).max() else 0)
 }
 
