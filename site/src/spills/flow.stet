@@ -45,9 +45,18 @@ pub fn outflow(here: Spot, around: [Spot; 4]) -> Outflow {
   // Every drop and every duck either stays or goes to a neighbor.
   claim here.stuff.water == result.kept.water + sent_in_all.water
   claim here.stuff.oil == result.kept.oil + sent_in_all.oil
+  claim here.stuff.foam == result.kept.foam + sent_in_all.foam
   claim here.stuff.ducks == result.kept.ducks + sent_in_all.ducks
   claim here.stuff.burning_ducks == result.kept.burning_ducks + sent_in_all.burning_ducks
   claim here.stuff.fixture == result.kept.fixture
+
+  // Sparks only leap from what's alight, and they reach all the fuel beside it.
+  claim every side, there in around {
+    (result.sent[side].sparks > 0)
+      == (here.stuff.is_alight()
+        and there.stuff.has_fuel()
+        and there.stuff.fixture is not :toothpaste)
+  }
 
   // Nothing gets into a dam.
   claim every side in 0..4 {
@@ -171,6 +180,14 @@ pub fn receive(edit stuff: Stuff, inflow: Flow) {
   claim all_water(stuff) == all_water(old stuff) + inflow.water
   claim stuff.ducks + stuff.burning_ducks
     == old stuff.ducks + old stuff.burning_ducks + inflow.ducks + inflow.burning_ducks
+
+  // Oil is only lost to fire, only a bath bomb makes foam, and fire comes by a spark or on a duck.
+  claim stuff.oil == old stuff.oil + inflow.oil
+    or (stuff.flame > 0 and stuff.oil < old stuff.oil + inflow.oil)
+  claim stuff.foam <= old stuff.foam + inflow.foam or old stuff.fixture is :bath_bomb(_)
+  claim if stuff.is_alight() {
+    inflow.sparks + inflow.burning_ducks > 0 or (old stuff).is_alight()
+  }
 
   stuff.water += inflow.water
   stuff.oil += inflow.oil

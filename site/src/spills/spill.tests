@@ -65,3 +65,9 @@ test "a film shows just what the spill did, on and between its key frames" (
     spill.advance()
   }
 }
+
+test "a tap runs for 80 frames, as the shelf says" {
+  var spill = Spill([Pour { tile: tile_at(Vector {}), item: :tap }])
+  while spill.frame < 99 and spill.contents[0].fixture != :tap(0) { spill.advance() }
+  expect spill.frame == 80
+}

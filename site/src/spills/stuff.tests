@@ -40,3 +40,18 @@ test "foam puts out oil, candles and ducks" {
   expect a_frame_after(blaze, true)
     == Stuff { fixture: :snuffed_candle, oil: 500, ducks: 2, foam: 95 }
 }
+
+test "oil that's alight burns to the last drop, and then its flame dies down" {
+  burned_out = a_frame_after(Stuff { oil: 7, flame: 1 })
+  expect burned_out == Stuff { flame: 6, is_sooty: true }
+  expect a_frame_after(burned_out) == Stuff { flame: 5, is_sooty: true }
+}
+
+test "a duck burns on, however deep the water, until there's enough foam" {
+  expect a_frame_after(Stuff { water: 9000, burning_ducks: 1, foam: 29 }).burning_ducks == 1
+  expect a_frame_after(Stuff { water: 9000, burning_ducks: 1, foam: 30 }).ducks == 1
+}
+
+test "a wake fades a frame at a time" {
+  expect a_frame_after(Stuff { wake: 50 }) == Stuff { wake: 49 }
+}
