@@ -63,7 +63,6 @@ pub fn Film.new(pours: [Pour], max_frames: Int) -> Film {
 
   var spill = Spill(pours), last_frame = 0
   var key_frames: List<List<Stuff>> = [spill.contents]
-  proof first_frame_is_kept(spill, pours)
   while last_frame < max_frames {
     invariant 0 <= last_frame <= max(max_frames, 0) and spill.frame == last_frame
     invariant key_frames.size == last_frame / key_frame_gap + 1
@@ -105,13 +104,8 @@ pub fn Film.contents_at(self, frame: Int) -> List<Stuff> {
   wanted = frame.clamp(0, @last_frame)
   var contents = @key_frames[wanted / key_frame_gap]
   contents.grow_to(@places.size, Stuff {})
-  proof key_frame_is_restored(
-    @places,
-    @key_frames[wanted / key_frame_gap],
-    contents,
-    played(@pours, wanted / key_frame_gap * key_frame_gap),
-  )
   for reached in wanted - wanted % key_frame_gap..wanted {
+    // Each pass takes the contents on by one frame of the history.
     invariant has_contents(@places, contents, played(@pours, reached))
 
     contents = next_frame(@places, contents, reached + 1, proof_only(played(@pours, reached))).0
@@ -142,8 +136,6 @@ pub proof fn covers_its_whole_length(film: Film, frame: Int) {
 
   held = min(frame, film.last_frame)
   last_frame_is_held(film, frame)
-  prove takes_in(film.places, played(film.pours, held))
   touched_tiles_are_surrounded(film.places, past)
   unfold account_for(film.arrivals, film.pours, held)
-  unfold account_for(film.arrivals, film.pours, frame)
 }

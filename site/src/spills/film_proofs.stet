@@ -32,32 +32,14 @@ spec fn touches_are_explained(spill: Spill, pours: [Pour]) -> Bool {
   }
 }
 
-proof fn first_frame_is_kept(spill: Spill, pours: [Pour]) {
-  require spill.past == played(pours, 0) and spill.frame == 0 and spill.arrivals.is_empty()
-  require touches_are_explained(spill, pours)
-  claim is_filming(spill, pours, [spill.contents])
-
-  unfold account_for(spill.arrivals, pours, 0)
-  unfold is_key_frame(spill.layout.places, spill.contents, spill.past)
-}
-
 proof fn key_frame_is_kept(spill: Spill) {
   claim is_key_frame(spill.layout.places, spill.contents, spill.past)
-}
-
-proof fn key_frame_is_restored(places: [Place], kept: [Stuff], contents: [Stuff], past: History) {
-  require is_key_frame(places, kept, past) and contents.size == max(kept.size, places.size)
-  require every number, stuff in contents { stuff == (kept.get(number) else Stuff {}) }
-  claim has_contents(places, contents, past)
 }
 
 proof fn key_frames_last(before: [Place], after: [Place], kept: [Stuff], past: History) {
   require has_grown(before, after) and is_true_to_the_floor(after)
   require is_key_frame(before, kept, past)
   claim is_key_frame(after, kept, past)
-
-  unfold is_key_frame(before, kept, past)
-  new_places_are_clean(before, after, past)
 }
 
 proof fn filming_goes_on(earlier: Spill, later: Spill, pours: [Pour], key_frames: [List<Stuff>]) {
@@ -65,7 +47,6 @@ proof fn filming_goes_on(earlier: Spill, later: Spill, pours: [Pour], key_frames
   claim is_filming(later, pours, key_frames)
 
   (before, after) = (earlier.layout.places, later.layout.places)
-  prove later.past == played(pours, later.frame)
   prove every i, kept in key_frames {
     is_key_frame(after, kept, played(pours, i * key_frame_gap))
   } by {
@@ -73,15 +54,9 @@ proof fn filming_goes_on(earlier: Spill, later: Spill, pours: [Pour], key_frames
   }
 
   prove touches_are_explained(later, pours)
-  prove are_real(later.arrivals, pours, later.frame)
-  prove every frame in 0..later.frame { account_for(later.arrivals, pours, frame) } by {
-    unfold account_for(earlier.arrivals, pours, frame)
-    unfold account_for(later.arrivals, pours, frame)
-  }
+  prove every frame in 0..later.frame { account_for(later.arrivals, pours, frame) }
 
-  prove account_for(later.arrivals, pours, later.frame) by {
-    unfold account_for(later.arrivals, pours, later.frame)
-  }
+  prove account_for(later.arrivals, pours, later.frame)
 }
 
 proof fn same_contents_are_still(earlier: Spill, later: Spill) {
@@ -101,12 +76,4 @@ pub proof fn last_frame_is_held(film: Film, frame: Int) {
 proof fn touched_tiles_are_surrounded(places: [Place], past: History) {
   require is_true_to_the_floor(places) and takes_in(places, past)
   claim past.is_in_reach()
-
-  prove every place in places {
-    place.neighbors.is_empty() or history.is_surrounded(place.tile)
-  } by {
-    prove every side in 0..4 { is_floor(places[place.neighbors[side]].tile) }
-  }
-
-  unfold past.is_in_reach()
 }

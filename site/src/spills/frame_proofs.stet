@@ -120,9 +120,6 @@ proof fn outflow_by_numbers(round: Round, spots: [Spot], number: Int) {
     spots[around[2]],
     spots[around[3]],
   ])
-
-  unfold round.is_sound()
-  unfold round.past.outflow_of(round.places[number].tile)
 }
 
 proof fn nothing_is_gathered_at_first(round: Round) {
@@ -146,15 +143,10 @@ proof fn untouched_places_send_nothing(round: Round, number: Int) {
 
   if place.neighbors.size == 4 { return }
   untouched_places_are_clean(round, number)
-  history.clean_tiles_send_nothing(round.past, place.tile)
   prove every tile: Tile {
     every side in 0..4 {
       round.share(tile, side, 4 * (number + 1)) == round.share(tile, side, 4 * number)
     }
-  } by {
-    unfold round.share(tile, side, 4 * (number + 1))
-    unfold round.share(tile, side, 4 * number)
-    unfold round.past.flow_onto(tile, side)
   }
 }
 
@@ -162,8 +154,6 @@ proof fn untouched_places_are_clean(round: Round, number: Int) {
   require round.is_sound() and 0 <= number < round.places.size
   require round.places[number].neighbors.size != 4
   claim round.past.on(round.places[number].tile).is_clean()
-
-  unfold round.is_sound()
 }
 
 // What a lemma needs to know about one side of a touched place.
@@ -178,16 +168,12 @@ proof fn look_across(round: Round, number: Int, i: SideNumber) {
   claim round.past.flow_onto(beside(place.tile, i), facing(place.tile, i))
     == round.past.outflow_of(place.tile).sent[i]
 
-  unfold round.is_sound()
   floor.neighbors_are_mutual(place.tile, i)
-  unfold round.past.flow_onto(beside(place.tile, i), facing(place.tile, i))
 }
 
 proof fn has_its_own_number(round: Round, number: Int) {
   require round.is_sound() and 0 <= number < round.places.size
   claim round.number_of(round.places[number].tile) == number and is_floor(round.places[number].tile)
-
-  unfold round.is_sound()
 }
 
 proof fn one_more_is_gathered(round: Round, number: Int, i: SideNumber) {
@@ -209,9 +195,6 @@ proof fn one_more_is_gathered(round: Round, number: Int, i: SideNumber) {
     one_share_changes(round, number, i, k, 1)
     one_share_changes(round, number, i, k, 2)
     one_share_changes(round, number, i, k, 3)
-    unfold round.gathered(k, turn)
-    unfold round.gathered(k, turn + 1)
-    cases facing(place.tile, i)
   }
 }
 
@@ -237,9 +220,6 @@ proof fn one_share_changes(round: Round, number: Int, i: SideNumber, k: Int, sid
   if beside(round.places[k].tile, side) == place.tile {
     floor.neighbors_are_mutual(round.places[k].tile, side)
   }
-
-  unfold round.share(round.places[k].tile, side, 4 * number + i)
-  unfold round.share(round.places[k].tile, side, 4 * number + i + 1)
 }
 
 proof fn arrival_is_real(round: Round, number: Int, i: SideNumber, frame: Int) {
@@ -269,20 +249,14 @@ proof fn all_is_gathered_at_last(round: Round) {
 
   claim every k, place in round.places {
     round.gathered(k, end) == round.past.inflow_of(place.tile)
-  } by {
-    unfold round.gathered(k, end)
-    unfold round.past.inflow_of(place.tile)
   }
 
-  unfold round.is_sound()
   prove every tile: Tile {
     every side in 0..4 {
       round.share(tile, side, end) == round.past.flow_onto(tile, side)
     }
   } by {
     history.clean_tiles_send_nothing(round.past, beside(tile, side))
-    unfold round.share(tile, side, end)
-    unfold round.past.flow_onto(tile, side)
   }
 }
 
@@ -293,8 +267,6 @@ proof fn nothing_is_missed(round: Round, inflows: [Flow], arrivals: [Arrival], f
     round.past.next().on(tile).is_clean()
       or is_touched(round.places, tile)
       or is_reached(arrivals, tile)
-  } by {
-    spreads_only_to_places(round, tile)
   }
 
   claim has_room_for(round.places, round.past.next())
@@ -316,13 +288,10 @@ proof fn spreads_only_to_places(round: Round, tile: Tile) {
   unfold round.is_sound()
   if round.past.next().on(tile).is_clean() or not round.past.on(tile).is_clean() { return }
   history.clean_tiles_send_nothing(round.past, tile)
-  history.only_a_crossing_marks_a_tile(round.past, tile)
-  unfold round.past.next().on(tile)
   prove every side in 0..4 {
     round.past.flow_onto(tile, side).is_empty() or round.number_of(tile) < round.places.size
   } by {
     from = beside(tile, side)
-    history.clean_tiles_send_nothing(round.past, from)
     unfold round.past.flow_onto(tile, side)
     prove is_touched(round.places, from)
     floor.neighbors_are_mutual(tile, side)

@@ -146,8 +146,6 @@ pub proof fn pouring_changes_one_tile(history: History, pour: Pour) {
   claim every tile: Tile {
     after.on(tile)
       == if tile == pour.tile { topped_up(history.on(tile), pour.item) } else { history.on(tile) }
-  } by {
-    unfold after.on(tile)
   }
 }
 
@@ -155,8 +153,6 @@ pub proof fn clean_tiles_send_nothing(history: History, tile: Tile) {
   claim if history.on(tile).is_clean() {
     history.outflow_of(tile) == Outflow { sent: [Flow {}; 4], kept: Stuff {} }
   }
-
-  unfold history.outflow_of(tile)
 }
 
 // A clean tile stays clean just as long as nothing crosses onto it.
@@ -170,7 +166,6 @@ pub proof fn only_a_crossing_marks_a_tile(history: History, tile: Tile) {
   first_crossing_is_liquid(history, tile, 1)
   first_crossing_is_liquid(history, tile, 2)
   first_crossing_is_liquid(history, tile, 3)
-  unfold history.next().on(tile)
   unfold history.inflow_of(tile)
 }
 
@@ -179,12 +174,7 @@ proof fn first_crossing_is_liquid(history: History, tile: Tile, side: SideNumber
   claim history.flow_onto(tile, side).is_empty() or history.flow_onto(tile, side).leaves_a_mark()
 
   other = beside(tile, side)
-  unfold history.flow_onto(tile, side)
-  clean_tiles_send_nothing(history, other)
-  if not history.on(other).is_clean() {
-    floor.neighbors_are_mutual(tile, side)
-    unfold history.outflow_of(other)
-  }
+  if not history.on(other).is_clean() { floor.neighbors_are_mutual(tile, side) }
 }
 
 // Toothpaste stays just as it was squeezed out, and nothing gets onto a clean tile that has only
@@ -197,14 +187,8 @@ pub proof fn dams_hold(history: History, tile: Tile) {
 
   prove every side in 0..4 { history.flow_onto(tile, side).is_empty() } by {
     unfold history.flow_onto(tile, side)
-    unfold history.outflow_of(beside(tile, side))
     if is_floor(beside(tile, side)) { floor.neighbors_are_mutual(tile, side) }
   }
-
-  unfold history.inflow_of(tile)
-  unfold history.outflow_of(tile)
-  unfold history.next().on(tile)
-  unfold settled(history.on(tile), Flow {})
 }
 
 pub spec fn is_clean_or_dam(stuff: Stuff) -> Bool {
@@ -227,22 +211,5 @@ proof fn the_past_is_forgotten(a: History, b: History) {
   require a.looks_like(b)
   claim a.next().looks_like(b.next())
 
-  prove every tile: Tile { a.outflow_of(tile) == b.outflow_of(tile) } by {
-    unfold a.outflow_of(tile)
-    unfold b.outflow_of(tile)
-  }
-
-  prove every tile: Tile {
-    every side in 0..4 { a.flow_onto(tile, side) == b.flow_onto(tile, side) }
-  } by {
-    unfold a.flow_onto(tile, side)
-    unfold b.flow_onto(tile, side)
-  }
-
-  prove every tile: Tile { a.next().on(tile) == b.next().on(tile) } by {
-    unfold a.inflow_of(tile)
-    unfold b.inflow_of(tile)
-    unfold a.next().on(tile)
-    unfold b.next().on(tile)
-  }
+  prove every tile: Tile { a.outflow_of(tile) == b.outflow_of(tile) }
 }

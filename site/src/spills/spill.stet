@@ -18,6 +18,7 @@ pub type Spill {
   pub readonly contents: List<Stuff> = [],
   pub readonly arrivals: List<Arrival> = [],
   pub readonly frame: Int = 0,
+  // All that has happened so far.
   pub readonly past: ProofOnly<History> = proof_only(:clean),
 }
   claim shows(@layout.places, @contents, @past)
@@ -60,19 +61,7 @@ pub fn Spill.new(pours: [Pour]) -> Spill {
   }
 
   var spill = Spill {}
-  for count, pour in pours {
-    invariant spill.past == played(pours[..count], 0)
-    invariant every i in 0..count { is_floor(pours[i].tile) }
-    invariant spill.frame == 0 and spill.arrivals.is_empty()
-    invariant every tile: Tile {
-      if is_touched(spill.layout.places, tile) {
-        any poured in pours { poured.tile == tile }
-      }
-    }
-
-    spill.pour(pour)
-  }
-
+  for pour in pours { spill.pour(pour) }
   spill
 }
 
@@ -94,6 +83,7 @@ pub fn Spill.pour(edit self, pour: Pour) {
   proof history.pouring_changes_one_tile(old @past, pour)
 }
 
+// One frame has passed, and each tile that it touched for the first time has a real arrival.
 pub spec fn Spill.is_a_frame_after(self, earlier: Spill) -> Bool {
   @past == earlier.past.next()
     and @frame == earlier.frame + 1
@@ -116,14 +106,12 @@ pub fn Spill.advance(edit self) {
   claim water_on(@contents) == water_on(old @contents)
   claim ducks_on(@contents) == ducks_on(old @contents)
 
-  spec before = @layout.places
   @frame += 1
   (next, new_arrivals) = next_frame(@layout.places, @contents, @frame, @past)
   @contents = next
   @past = proof_only(@past.next())
   touch_all(edit @layout, new_arrivals)
   @contents.grow_to(@layout.places.size, Stuff {})
-  proof new_places_are_clean(before, @layout.places, @past)
   @arrivals.append(new_arrivals)
 }
 
@@ -137,15 +125,7 @@ fn touch_all(edit laid_out: Layout, arrivals: [Arrival]) {
       == (is_touched(old laid_out.places, tile) or is_reached(arrivals, tile))
   }
 
-  for count, arrival in arrivals {
-    invariant has_grown(old laid_out.places, laid_out.places)
-    invariant every tile: Tile {
-      is_touched(laid_out.places, tile)
-        == (is_touched(old laid_out.places, tile) or is_reached(arrivals[..count], tile))
-    }
-
-    laid_out.touch(arrival.onto)
-  }
+  for arrival in arrivals { laid_out.touch(arrival.onto) }
 }
 
 // Every tile acts on how things stood at the start of the frame, so none goes first.

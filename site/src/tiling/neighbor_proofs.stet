@@ -51,7 +51,6 @@ pub proof fn neighbors_are_mutual(tile: Tile, side: SideNumber) {
   claim beside(other, back) == tile and facing(other, back) == side
 
   has_a_neighbor(tile, side)
-  prove other.sides()[back] == tile.sides()[side].across()
   has_one_neighbor(other, back, tile)
 }
 
@@ -59,7 +58,6 @@ proof fn one_tile_across(tile: Tile, side: SideNumber) {
   require is_floor(tile)
   claim tiles_on(tile.sides()[side].across()) == 1
 
-  diamonds_have_the_side(tile, tile.sides()[side])
   banks_match(tile.sides()[side])
 }
 

@@ -55,6 +55,7 @@ pub proof fn copies_agree(ours: [Pour], theirs: [Pour], motion: Motion, back: Mo
       moves_back(motion, back, pour.tile)
     }
 
+    // What was poured matches, as seen from either floor.
     copies_start_alike(ours, theirs, motion, back)
     copies_start_alike(theirs, ours, back, motion)
   } else {
@@ -63,6 +64,6 @@ pub proof fn copies_agree(ours: [Pour], theirs: [Pour], motion: Motion, back: Mo
     prove pair.ours.next() == played(ours, frame) and pair.theirs.next() == played(theirs, frame)
     prove pair.is_in_step() and pair.swapped().is_in_step()
     next_frames_agree(pair)
-    next_frames_agree(pair.swapped())
+    next_frames_agree(pair.swapped())  // The same goes from their side.
   }
 }

@@ -9,16 +9,7 @@ proof fn copies_start_alike(ours: [Pour], theirs: [Pour], motion: Motion, back: 
   if ours.size == 0 { return }
   last = ours.size - 1
   copies_start_alike(ours[..last], theirs[..last], motion, back)
-  history.pouring_changes_one_tile(played(ours[..last], 0), ours[last])
-  history.pouring_changes_one_tile(played(theirs[..last], 0), theirs[last])
   moves_back(motion, back, ours[last].tile)
-  prove every tile: Tile {
-    if tile.corner.is_in_reach() and motion.image(tile) == theirs[last].tile {
-      tile == ours[last].tile
-    }
-  } by {
-    moves_back(motion, back, tile)
-  }
 }
 
 spec data Pair { ours: History, theirs: History, motion: Motion, back: Motion }
@@ -47,10 +38,6 @@ proof fn look_at(pair: Pair, tile: Tile) {
   claim pair.theirs.on(pair.motion.image(tile)) == pair.ours.on(tile)
   claim pair.ours.on(tile).is_clean() or is_surrounded(tile)
   claim pair.ours.next().on(tile).is_clean() or has_tile(pair.motion.image(tile))
-
-  unfold pair.keeps_our_half()
-  unfold pair.ours.is_in_reach()
-  unfold keeps_to_matches(pair.ours.next(), pair.motion)
 }
 
 // Across a side of a tile that has something on it, either both see the same, or ours sees a clean
@@ -68,7 +55,6 @@ proof fn our_side_is_alike_or_idle(pair: Pair, tile: Tile, side: SideNumber) {
   }
 
   look_at(pair, tile)
-  prove is_floor(other)
   look_at(pair, other)
   if has_tile(pair.motion.image(other)) {
     neighbors_stay_neighbors(pair.motion, tile, side)
@@ -76,7 +62,6 @@ proof fn our_side_is_alike_or_idle(pair: Pair, tile: Tile, side: SideNumber) {
     history.only_a_crossing_marks_a_tile(pair.ours, other)
     neighbors_are_mutual(tile, side)
     prove pair.ours.flow_onto(other, facing(tile, side)).is_empty()
-    unfold pair.ours.flow_onto(other, facing(tile, side))
   }
 }
 
@@ -96,7 +81,6 @@ proof fn both_sides_are_alike_or_idle(pair: Pair, tile: Tile, side: SideNumber) 
 
   look_at(pair, tile)
   moves_back(pair.motion, pair.back, tile)
-  prove pair.back.move_side(pair.motion.move_side(side)) == side
   our_side_is_alike_or_idle(pair, tile, side)
   our_side_is_alike_or_idle(pair.swapped(), pair.motion.image(tile), pair.motion.move_side(side))
 }
@@ -119,7 +103,6 @@ proof fn outflows_agree(pair: Pair, tile: Tile) {
   both_sides_are_alike_or_idle(pair, tile, 1)
   both_sides_are_alike_or_idle(pair, tile, 2)
   both_sides_are_alike_or_idle(pair, tile, 3)
-  unfold pair.ours.outflow_of(tile)
   unfold pair.theirs.outflow_of(twin)
   here = pair.ours.spot(tile)
   [a, b, c, d] = pair.theirs.around(twin)
@@ -147,16 +130,12 @@ proof fn our_crossings_are_theirs(pair: Pair, tile: Tile, side: SideNumber) {
   (from, over) = (beside(tile, side), facing(tile, side))
   unfold pair.ours.flow_onto(tile, side)
   clean_tiles_send_nothing(pair.ours, from)
-  prove not pair.ours.on(from).is_clean()
   neighbors_are_mutual(tile, side)
   our_side_is_alike_or_idle(pair, from, over)
   look_at(pair, from)
-  look_at(pair.swapped(), pair.motion.image(from))
   neighbors_stay_neighbors(pair.motion, from, over)
-  prove is_floor(twin)
   neighbors_stay_neighbors(pair.motion, tile, side)
   outflows_agree(pair, from)
-  unfold pair.theirs.flow_onto(twin, pair.motion.move_side(side))
 }
 
 proof fn inflows_agree(pair: Pair, tile: Tile) {
@@ -170,14 +149,11 @@ proof fn inflows_agree(pair: Pair, tile: Tile) {
   prove every side in 0..4 {
     pair.theirs.flow_onto(twin, pair.motion.move_side(side)) == pair.ours.flow_onto(tile, side)
   } by {
-    prove pair.back.move_side(pair.motion.move_side(side)) == side
     our_crossings_are_theirs(pair, tile, side)
     our_crossings_are_theirs(pair.swapped(), twin, pair.motion.move_side(side))
   }
 
   unfold pair.ours.inflow_of(tile)
-  unfold pair.theirs.inflow_of(twin)
-  cases pair.motion.move_side(0) == 0
 }
 
 // Whatever is on one of our tiles after the frame is on its twin too.
@@ -198,8 +174,6 @@ proof fn our_next_stuff_is_theirs(pair: Pair, tile: Tile) {
 
   outflows_agree(pair, tile)
   inflows_agree(pair, tile)
-  unfold pair.ours.next().on(tile)
-  unfold pair.theirs.next().on(twin)
 }
 
 proof fn next_frames_agree(pair: Pair) {

@@ -64,10 +64,10 @@ pub proof fn twins_agree_until_the_pin(replay: Replay, number: Int, frame: Int, 
   histories_agree(home, twin, max(min(frame, home.length), 0))
   image_is_moved_tile(twin.motion, tile)
   image_is_moved_tile(back, tile)
+
+  // The histories agree, and each film shows its own.
   shows_its_history(home, tile, frame)
-  shows_its_history(home, back.image(tile), frame)
   shows_its_history(twin.film, tile, frame)
-  shows_its_history(twin.film, twin.motion.image(tile), frame)
 }
 
 // No pin goes in early. In its very frame, something comes onto the pinned tile, which the other
@@ -91,13 +91,9 @@ pub proof fn twins_part_at_the_pin(replay: Replay, number: Int, frame: Int, part
     if film.contents_at(near) returns _ {
       film.shown_on(tile, near).is_clean() == (near < parting.frame)
     }
-  } by {
-    shows_its_history(film, tile, near)
   }
 
-  unfold twin.is_twin_of(replay.home)
   prove parting.is_seen_in(film, to_other)
-  unfold strays_onto(film, to_other, tile, parting.frame, parting.flow)
   image_is_moved_tile(to_other, tile)
   last_frame_is_held(film, parting.frame - 1)
   last_frame_is_held(film, parting.frame)
@@ -121,6 +117,7 @@ pub fn Replay.with_mess(self, mess: Mess, last_frame: Int = max_frames) -> Repla
   filmed(mess, @elastic, @twins.map(twin => twin.motion), last_frame)
 }
 
+// It plays what the elastic holds of this mess, in these places, for this long.
 pub spec fn Replay.plays(
   self,
   mess: Mess,
@@ -177,7 +174,6 @@ fn filmed(mess: Mess, elastic: Elastic, motions: [Motion], last_frame: Int) -> R
   var twins = List<Twin>()
   for count, motion in motions {
     invariant twins.map(twin => twin.motion) == motions[..count]
-    invariant every twin in twins { twin.is_twin_of(home) }
 
     film = Film(copied(pours, motion), last_frame)
     distance = search.distance_to_twin(elastic, motion)
@@ -191,9 +187,7 @@ fn filmed(mess: Mess, elastic: Elastic, motions: [Motion], last_frame: Int) -> R
 fn copied(pours: [Pour], motion: Motion) -> List<Pour> {
   proved require every pour in pours { is_floor(pour.tile) }
   claim result.size == pours.size
-  claim every i, pour in pours { result[i] == Pour { ..pour, tile: motion.image(pour.tile) } } by {
-    image_is_moved_tile(motion, pour.tile)
-  }
+  claim every i, pour in pours { result[i] == Pour { ..pour, tile: motion.image(pour.tile) } }
 
   pours.map(pour => Pour { ..pour, tile: motion.move_tile(pour.tile) })
 }
@@ -249,7 +243,6 @@ fn first_stray(film: Film, to_other: Motion) -> Arrival? {
     }
   }
 
-  proof matching_arrivals_are_enough(film, to_other, film.length + 1)
   none
 }
 

@@ -54,11 +54,9 @@ proof fn arrival_may_stray(film: Film, to_other: Motion, number: Int) {
 
   before = played(film.pours, arrival.frame - 1)
   prove arrival.follows(before)
-  unfold arrival.follows(before)
   image_is_moved_tile(to_other, arrival.onto)
   history.only_a_crossing_marks_a_tile(before, arrival.onto)
   prove film.at(arrival.frame - 1) == before and film.at(arrival.frame) == before.next()
-  unfold strays_onto(film, to_other, arrival.onto, arrival.frame, arrival.flow)
 }
 
 proof fn matching_arrivals_are_enough(film: Film, to_other: Motion, end: Int) {
@@ -72,8 +70,6 @@ proof fn matching_arrivals_are_enough(film: Film, to_other: Motion, end: Int) {
 
   prove every frame in 1..end { keeps_to_matches(played(film.pours, frame), to_other) } by {
     covers_its_whole_length(film, frame)
-    unfold account_for(film.arrivals, film.pours, frame)
-    unfold keeps_to_matches(played(film.pours, frame), to_other)
   }
 }
 
@@ -87,12 +83,10 @@ proof fn histories_agree(home: Film, twin: Twin, frame: Int) {
   claim is_echoed(played(home.pours, frame), played(twin.film.pours, frame), twin.motion)
   claim is_echoed(played(twin.film.pours, frame), played(home.pours, frame), back)
 
-  unfold twin.is_twin_of(home)
   prove every earlier in 0..frame {
     played(home.pours, earlier).is_in_reach() and played(twin.film.pours, earlier).is_in_reach()
   } by {
     covers_its_whole_length(home, earlier)
-    covers_its_whole_length(twin.film, earlier)
   }
 
   agreement.copies_agree(home.pours, twin.film.pours, twin.motion, back, frame)
@@ -104,10 +98,6 @@ pub proof fn short_replays_miss_no_pin(short: Replay, long: Replay) {
   require short.twins.map(twin => twin.motion) == long.twins.map(twin => twin.motion)
   claim every number, twin in long.twins { twin.parting_by(short.home.length) is none } by {
     other = short.twins[number]
-    prove other.motion == twin.motion and other.parting is none
-    unfold twin.is_twin_of(long.home)
-    unfold other.is_twin_of(short.home)
-    prove other.film.pours == twin.film.pours
     if twin.parting is some(parting) {
       strays_show(short.home, long.home, twin.motion, parting)
       strays_show(other.film, twin.film, twin.motion.reversed(), parting)
@@ -118,7 +108,4 @@ pub proof fn short_replays_miss_no_pin(short: Replay, long: Replay) {
 proof fn strays_show(short: Film, long: Film, to_other: Motion, parting: Parting) {
   require short.pours == long.pours and matches_before(short, to_other, short.length + 1)
   claim if parting.is_seen_in(long, to_other) { parting.frame > short.length }
-
-  unfold strays_onto(long, to_other, parting.crossed_tile(), parting.frame, parting.flow)
-  unfold keeps_to_matches(played(short.pours, parting.frame), to_other)
 }

@@ -81,12 +81,10 @@ fn nearest_apart(copies: [Motion], elastic: Elastic) -> List<Motion> {
   queue = copies.sorted_by(motion => distance_to_twin(elastic, motion))
   for count, motion in queue {
     invariant taken.size == twins.size + 1 and identical(taken[0], elastic.center())
-    invariant every i in 1..taken.size { identical(taken[i], twins[i - 1].move(elastic.center())) }
     invariant every i, twin in twins { identical(taken[i + 1], twin.move(elastic.center())) }
     invariant twins.size <= twin_count
       and are_apart(twins, elastic)
       and are_in_order(twins, elastic)
-    invariant every twin in twins { copies.has(twin) }
     invariant every i in 0..count { is_fairly_treated(queue[i], twins, elastic) }
     invariant every twin in twins {
       every i in count..queue.size { not is_nearer(queue[i], twin, elastic) }
