@@ -1,4 +1,4 @@
-import ../spills/mess { Pour }
+import ../spills/mess { Item, Pour }
 import ../tiling/survey { tile_at }
 import ../vector { Vector }
 
@@ -24,6 +24,39 @@ test "each widening finds twins that are no nearer and agree for longer, until t
   }
 
   expect shown.elastic != tight
+}
+
+fn one_pour(item: Item, at: Vector) -> Mess {
+  var made = Mess()
+  made.add(Pour { tile: tile_at(at), item })
+  made
+}
+
+test "twins that never part aren't traded for ones that do" {
+  made = one_pour(:tap, Vector { x: 14.0 })
+  shown = Replay(made, Elastic { x: 137, y: 5, stretch: 75 })
+  expect shown.first_parting() is none
+  expect Replay(made, shown.elastic.widened()).first_parting() == 95
+  expect Replay(made, wider(shown, made)).first_parting() is none
+}
+
+test "twins that never part are still traded for farther ones" {
+  made = one_pour(:duck, Vector {})
+  var shown = Replay(made, Elastic { x: 0, y: 0, stretch: 15 })
+  loop {
+    next = Replay(made, wider(shown, made))
+    if not can_widen(next.elastic) { break }
+    expect next.twins.sum(twin => twin.distance) > shown.twins.sum(twin => twin.distance)
+    shown = next
+  }
+}
+
+test "the last notch doesn't bring the pin forward" {
+  made = one_pour(:tap, Vector { x: 108.0 })
+  shown = Replay(made, Elastic { x: 990, y: 0, stretch: 110 })
+  expect Replay(made, shown.elastic.widened()).first_parting() == 49
+  expect shown.first_parting() == 116
+  expect Replay(made, wider(shown, made)).first_parting() == 116
 }
 
 test "the elastic stops tightening when it's snug" {
