@@ -3,6 +3,7 @@
 import ../spills/mess { Mess }
 import ./elastic { Elastic, Stretch }
 import ./replay { Replay, max_frames }
+import ./search
 
 // The next wider loop whose twins all agree for longer than these did, or else the widest.
 pub fn wider(shown: Replay, made: Mess) -> Elastic {
@@ -12,6 +13,20 @@ pub fn wider(shown: Replay, made: Mess) -> Elastic {
       and shown.first_parting() is some(before)
       and Replay(made, result) returns next {
     every twin in next.twins { twin.parting_by(before) is none }
+  }
+
+  claim if result != shown.elastic and can_widen(result) and Replay(made, result) returns next {
+    total_distance(next) > total_distance(shown)
+  }
+
+  // No pin comes sooner than the first one did, or comes at all if none did. Only the widest loop
+  // is let off, and only if it has more of the mess to play.
+  claim if result != shown.elastic
+      and (can_widen(result) or result.held_part(made) == shown.elastic.held_part(made))
+      and Replay(made, result) returns next {
+    every twin in next.twins {
+      twin.parting_by((shown.first_parting() else max_frames + 1) - 1) is none
+    }
   }
 
   var tried = shown.elastic.widened()
@@ -25,6 +40,10 @@ pub fn wider(shown: Replay, made: Mess) -> Elastic {
   }
 
   tried
+}
+
+fn total_distance(shown: Replay) -> F64 {
+  shown.twins.map(twin => twin.motion).sum(motion => search.distance_to_twin(shown.elastic, motion))
 }
 
 // The next tighter loop that has a twin who parts sooner, or else the tightest.
