@@ -1,7 +1,10 @@
 // Helpers for the page tests, which name places by their positions on the floor.
 import test_tabs { BrowserTab, TestColor, css, open_tab, wait }
 import ./camera { Camera }
+import ./link
 import ./samples { Sample }
+import ./scene { Scene }
+import ./spills/mess { Item, Pour }
 import ./tiling/survey
 import ./twins/elastic { Elastic }
 import ./vector { Vector }
@@ -13,6 +16,13 @@ pub fn open_slowly(address: Str) -> BrowserTab {
   tab = open_tab(address)
   tab.set_frame_rate(5)
   tab
+}
+
+// Opens the link to a scene that has these things poured at these positions.
+pub fn open_scene(pours: [(Item, Vector)], placed: Elastic? = none) -> BrowserTab {
+  var made = Scene { elastic: placed }
+  for (item, position) in pours { made.mess.add(Pour { tile: survey.tile_at(position), item }) }
+  open_slowly("/#{link.write(made)}")
 }
 
 // The page opens on a sample. This mops that up, and drags the origin to the middle of the pane.

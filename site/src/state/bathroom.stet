@@ -89,7 +89,13 @@ fn stage(last_frame: Int = replay.max_frames) {
 }
 
 pub fn widen() {
-  if projector.showing is some(shown) { set_elastic(stretching.wider(shown, @made.mess)) }
+  shown = projector.showing else return
+  wider = stretching.wider(shown, @made.mess)
+  if wider == shown.elastic {
+    return toasts.show("These twins agree for longer than the widest loop's would.")
+  }
+
+  set_elastic(wider)
 }
 
 pub fn tighten() {

@@ -7,7 +7,7 @@ import ../vector { Vector }
 // Its measurements are in tenths of a tile's side, so that a link can give them exactly.
 const farthest = 100_000
 const tightest = 15
-const widest = 120
+pub const widest = 120
 const notch = 10
 
 pub type Coordinate = Int where -farthest <= it <= farthest

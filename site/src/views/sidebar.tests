@@ -1,5 +1,6 @@
 import test_tabs { css }
-import ../trying { open_slowly }
+import ../trying { open_scene, open_slowly }
+import ../vector { Vector }
 
 with test_tabs
 
@@ -17,4 +18,12 @@ test "each width gets one row, and a new mess starts a new table" {
   tab.click("Ready-made messes")
   tab.click("The paper fuse")
   expect tab.count(css(".trials tbody tr")) == 1
+}
+
+test "Widen says why, when it leaves the loop as it is" {
+  set_time_limit(120s)
+  tab = open_scene([(:tap, Vector { x: 108.0 })], Elastic { x: 990, y: 0, stretch: 110 })
+  tab.click("Widen")
+  expect tab.has_text(css(".toast"), "These twins agree for longer than the widest loop's would.")
+  expect tab.count(css(".trials tbody tr")) == 1 and tab.is_disabled("Undo")
 }
