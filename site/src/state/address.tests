@@ -1,4 +1,5 @@
-import test_tabs { css, wait }
+import test_tabs { BrowserTab, css, wait }
+import ../spills/mess { Item }
 import ../trying { open_slowly }
 
 with test_tabs
@@ -23,5 +24,43 @@ test "a damaged link says so, and shows the welcome" {
   set_time_limit(120s)
   tab = open_slowly("/#mess_1.2")
   expect tab.has_text(css(".toast"), "That link is damaged")
+  expect tab.is_visible("Loop this one")
+}
+
+// Presses on the floor, this many pixels from its left edge, and leaves the button down.
+fn press_floor(tab: BrowserTab, x: Int) {
+  tab.point_at(css("[aria-label='Your spot']"), F64(x), 140.0)
+  tab.pointer_down()
+}
+
+// The scene that a reload would open.
+fn kept_by(tab: BrowserTab) -> Scene? {
+  link.parse(tab.address().cut('#').1 else return first_scene)
+}
+
+test "a reload straight after a quick run of clicks loses none of them" {
+  set_time_limit(120s)
+  tab = open_slowly("/#mess_off")
+  tab.click("Duck")
+  for i in 1..=5 {
+    wait(200ms)
+    press_floor(tab, 100 * i)
+    tab.pointer_up()
+  }
+
+  tab.reload()
+  expect kept_by(tab) is some(kept)
+    and kept.mess.pours.map(pour => pour.item) == List.filled(5, Item.duck)
+}
+
+test "a first stroke that's taken back doesn't return with a reload" {
+  set_time_limit(120s)
+  tab = open_slowly("/")
+  press_floor(tab, 700)
+  wait(400ms)
+  tab.press("escape")
+  tab.pointer_up()
+  wait(400ms)
+  tab.reload()
   expect tab.is_visible("Loop this one")
 }
