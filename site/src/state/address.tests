@@ -1,3 +1,4 @@
+import random
 import test_tabs { BrowserTab, css, wait }
 import ../spills/mess { Item }
 import ../trying { open_slowly }
@@ -63,4 +64,41 @@ test "a first stroke that's taken back doesn't return with a reload" {
   wait(400ms)
   tab.reload()
   expect tab.is_visible("Loop this one")
+}
+
+type Step = pour | canceled_pour | undo | redo | loop_or_unloop | mop_up
+
+fn take_step(tab: BrowserTab, step: Step, x: Int) {
+  match step {
+    :pour | :canceled_pour => {
+      tab.click("Paper")
+      press_floor(tab, x)
+      if step == :canceled_pour {
+        wait(400ms)
+        tab.press("escape")
+      }
+
+      tab.pointer_up()
+    }
+    :undo => tab.press("ctrl+z")
+    :redo => tab.press("ctrl+shift+z")
+    :loop_or_unloop => tab.press("f")
+    :mop_up => if tab.is_enabled("Mop up") { tab.click("Mop up") }
+  }
+}
+
+test "as soon as any step is over, the address opens the scene that's on the page" {
+  set_time_limit(120s)
+  tab = open_slowly("/")
+  var rng = random.new(each(1, 2, 3))
+  for _ in 0..15 {
+    take_step(tab, Step.all[rng.below(Step.all.size)], 150 + rng.below(100))
+    kept = kept_by(tab) else panic("the page wrote a damaged link")
+    if tab.is_enabled("Copy link") {
+      tab.click("Copy link")
+      expect tab.copied() is some(copied) and copied.ends_with("#{link.write(kept)}")
+    } else {
+      expect kept.mess.is_empty()
+    }
+  }
 }
