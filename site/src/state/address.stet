@@ -33,15 +33,31 @@ task follow_address {
   bathroom.open(linked else first_scene, is_first: is_first)
 }
 
-task keep_address {
-  restart on bathroom.made
+// Safari lets the address change 100 times in 30 seconds, which a key that's held down could
+// exceed.
+const most_spare_writes = 20
+const time_to_earn_a_write = 400ms
 
-  // Browsers limit how often the address may change, so this waits for a lull.
-  await sleep(300ms)
-  if @is_untouched { return }
-  fragment = link.write(bathroom.made)
+var spare_writes = most_spare_writes
+
+task keep_address {
+  run while @spare_writes > 0
+  restart on bathroom.finished
+
+  fragment = link.write(bathroom.finished)
+  if @is_untouched or @known == fragment { return }
   @known = fragment
   router.replace("#{fragment}")
+  @spare_writes -= 1
+}
+
+task earn_writes {
+  run while @spare_writes < most_spare_writes
+
+  loop {
+    await sleep(time_to_earn_a_write)
+    @spare_writes += 1
+  }
 }
 
 pub action copy_link() {

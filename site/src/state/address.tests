@@ -102,3 +102,34 @@ test "as soon as any step is over, the address opens the scene that's on the pag
     }
   }
 }
+
+test "a flood of steps keeps within the browser's limit, and then the address catches up" {
+  set_time_limit(120s)
+  tab = open_slowly("/#mess_off_5.0.0.0.0")
+  tab.click("Mop up")
+  var changes = 0
+  for i in 0..41 {
+    before = tab.address()
+    tab.press(if i % 2 == 0 { "ctrl+z" } else { "ctrl+shift+z" })
+    if tab.address() != before { changes += 1 }
+  }
+
+  expect changes == 19
+  tab.click("Find its twins")
+  wait(400ms)
+  expect kept_by(tab)?.elastic is not none
+}
+
+test "Back returns to a mess that a pasted link replaced" {
+  set_time_limit(120s)
+  tab = open_slowly("/#mess_off")
+  press_floor(tab, 200)
+  tab.pointer_up()
+  mine = tab.address()
+  tab.visit(each("/#mess_off_5.0.0.0.0", "/#damaged"))
+  tab.back()
+  tab.click("Copy link")
+  expect mine.starts_with("/#mess_off_0.")
+    and tab.copied() is some(copied)
+    and copied.ends_with(mine)
+}

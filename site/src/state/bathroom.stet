@@ -26,6 +26,9 @@ pub var made = Scene {}
 pub var history = undo.History<Scene>.new(100)
 var stroke: Stroke? = none
 
+// The scene without any stroke that could still be canceled.
+pub live finished = @stroke?.scene_before else @made
+
 // Shows a scene that comes from elsewhere. The page's first scene isn't a step to undo.
 pub fn open(opened: Scene, is_first: Bool = false) {
   if is_first { @made = opened }
