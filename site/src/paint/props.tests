@@ -1,0 +1,33 @@
+import ../camera { Camera, Viewport }
+import ../link
+import ../twins/motion { Motion }
+import ../twins/replay { Replay }
+import ./shot { lay_out }
+
+// Where in its pane each duck is drawn, with the pane turned to face home's way.
+fn ducks_seen(shown: Replay, twin: Int?, frame: Int) -> List<Vector> {
+  camera = Camera { center: shown.elastic.center() }.moved(shown.twin(twin)?.motion else Motion {})
+  film = shown.film_of(twin)
+  (before, now) = (film.contents_at(frame - 1), film.contents_at(frame))
+  cells = lay_out(Viewport { camera, width: 400.0, height: 400.0 }, film.places, before, now)
+  moment = Shot { cells, blend: 1.0, seconds: 0.0, tile_pixels: 20.0 }
+  moment.cells.filter(cell => cell.now.all_ducks() > 0).map(cell => {
+    (from, progress) = last_stroke(moment, cell)
+    from.part_way_to(cell.at, progress)
+  })
+}
+
+fn check_ducks(shown: Replay) {
+  for number, twin in shown.twins {
+    for frame in 0..(twin.parting?.frame else shown.last_frame()) {
+      (ours, theirs) = (ducks_seen(shown, none, frame), ducks_seen(shown, number, frame))
+      expect ours.size == theirs.size
+      expect ours.all(at => theirs.any(other => other.distance_to(at) < 1e-6))
+    }
+  }
+}
+
+test "a duck that's between two equally fresh wakes is drawn alike in every pane" {
+  made = link.parse("mess_15.15.50_0.2.0.0.-1_5.1.1.1.-1_5.1.0.1.0") else panic("it's a whole link")
+  check_ducks(Replay(made.mess, made.elastic else panic("it's looped"), 20))
+}
