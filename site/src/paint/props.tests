@@ -1,5 +1,7 @@
 import ../camera { Camera, Viewport }
 import ../link
+import ../spills/mess { Mess, Pour }
+import ../twins/elastic { Coordinate, Elastic }
 import ../twins/motion { Motion }
 import ../twins/replay { Replay }
 import ./shot { lay_out }
@@ -30,4 +32,17 @@ fn check_ducks(shown: Replay) {
 test "a duck that's between two equally fresh wakes is drawn alike in every pane" {
   made = link.parse("mess_15.15.50_0.2.0.0.-1_5.1.1.1.-1_5.1.0.1.0") else panic("it's a whole link")
   check_ducks(Replay(made.mess, made.elastic else panic("it's looped"), 20))
+}
+
+test "any flock is drawn alike in every pane until the pin" (
+  x: Coordinate,
+  y: Coordinate,
+  ducks: [u8; 5],
+) {
+  set_time_limit(120s)
+  tiles = Elastic { x, y, stretch: 20 }.tiles()
+  var made = Mess()
+  made.add(Pour { tile: tiles[0], item: :water })
+  for n in ducks { made.add(Pour { tile: tiles[n % tiles.size], item: :duck }) }
+  check_ducks(Replay(made, Elastic { x, y, stretch: 50 }, 24))
 }
