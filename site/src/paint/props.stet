@@ -9,7 +9,7 @@ import ./puddles
 import ./shot { Cell, Shot }
 
 pub fn paint_flat_things(pen: Pen, shot: Shot) {
-  seen = shot.cells.filter(cell => cell.is_seen)
+  seen = back_to_front(shot)
   puddles.paint_soot(pen, shot)
   puddles.paint_water(pen, shot)
   puddles.paint_oil(pen, shot)
@@ -20,10 +20,17 @@ pub fn paint_flat_things(pen: Pen, shot: Shot) {
 }
 
 pub fn paint_standing_things(pen: Pen, shot: Shot) {
-  back_to_front = shot.cells.filter(cell => cell.is_seen).sorted_by(cell => cell.at.y)
-  for cell in back_to_front { paint_flame(pen, shot, cell) }
-  for cell in back_to_front { paint_fixture(pen, shot, cell) }
-  for cell in back_to_front { paint_ducks(pen, shot, cell) }
+  seen = back_to_front(shot)
+  for cell in seen { paint_flame(pen, shot, cell) }
+  for cell in seen { paint_fixture(pen, shot, cell) }
+  for cell in seen { paint_ducks(pen, shot, cell) }
+}
+
+// The cells that are in view. Those that are level go from left to right, so that
+// things overlap alike in every pane.
+fn back_to_front(shot: Shot) -> List<Cell> {
+  seen = shot.cells.filter(cell => cell.is_seen)
+  seen.sorted_by(cell => cell.at.y + cell.at.x / 1000.0)
 }
 
 // Puts a model down, leaning by `tilt` radians.
@@ -106,14 +113,16 @@ fn paint_burning_duck(pen: Pen, seconds: F64, bob: F64) {
   put(pen, :singed_duck, Vector {}, 1.9, bob)
 }
 
-// Where a duck has come from, and how far it has got. The freshest wake beside it tells both.
+// Where a duck has come from, and how far it has got. The freshest wake beside it tells both. In a
+// tie it comes from between them, since a turned twin lists its neighbors in another order.
 fn last_stroke(shot: Shot, cell: Cell) -> (Vector, F64) {
-  behind = shot.cells[
-    cell.neighbors.max_by(other => shot.cells[other].now.wake) else return (cell.at, 1.0)
-  ]
-  frames_ago = wake_lasts - 1 - behind.now.wake
-  if behind.now.wake == 0 or frames_ago < cell.now.paddling { return (cell.at, 1.0) }
-  (behind.at, min((F64(frames_ago) + shot.blend) / F64(crossing_takes), 1.0))
+  wake = cell.neighbors.map(other => shot.cells[other].now.wake).max() else 0
+  frames_ago = wake_lasts - 1 - wake
+  if wake == 0 or frames_ago < cell.now.paddling { return (cell.at, 1.0) }
+  behind = cell.neighbors.filter(other => shot.cells[other].now.wake == wake)
+  var from = Vector {}
+  for other in behind { from += shot.cells[other].at / F64(behind.size) }
+  (from, min((F64(frames_ago) + shot.blend) / F64(crossing_takes), 1.0))
 }
 
 fn paint_wake(pen: Pen, cell: Cell) {
