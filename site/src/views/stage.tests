@@ -241,3 +241,12 @@ test "once they've parted, a twin's duck is drawn where it swam, and not where y
 
   panic("the ducks never went separate ways")
 }
+
+test "a loop that's wider than the elastic can stretch still catches the mess inside it" {
+  set_time_limit(120s)
+  floor = clean_floor()
+  floor.use("Duck", [tile_near(12.8, 0.3)])
+  corners = [(-14.0, -5.0), (14.0, -5.0), (14.0, 5.0), (-14.0, 5.0)]
+  floor.use("Hair elastic", corners.map(((x, y)) => Vector { x, y }))
+  expect floor.tab.texts(css(".fate")) == List.filled(4, "Duck aground")
+}
