@@ -70,7 +70,7 @@ pub fn throw_elastic(path: [Vector]) {
   }
 
   is_click = path.all(position => position.distance_to(path[0]) < click_slack)
-  thrown = if is_click { Elastic.fitting(mess, path[0]) } else { Elastic.around(path) }
+  thrown = if is_click { Elastic.fitting(mess, path[0]) } else { Elastic.lassoing(mess, path) }
   if thrown is some(placed) and not placed.held_part(mess).is_empty() {
     @held = :hand
     bathroom.set_elastic(placed)

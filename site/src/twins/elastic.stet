@@ -33,6 +33,9 @@ pub fn Elastic.fitting(mess: Mess, spot: Vector) -> Elastic? {
   Elastic.around(centers.filter(center => center.distance_to(nearest) < 8.0), slack: 0.3)
 }
 
+// Snaps to a loop that has been drawn on the floor.
+pub fn Elastic.lassoing(mess: Mess, path: [Vector]) -> Elastic? { Elastic.around(path) }
+
 fn in_tenths(length: F64) -> Coordinate {
   (length * 10.0).round().to_int_clamped(-farthest, farthest)
 }
