@@ -1,4 +1,5 @@
 // The hair elastic is a circle. It holds the tiles whose centers are inside it.
+import math { pi }
 import ../spills/mess { Mess, Pour }
 import ../tiling/survey
 import ../tiling/tile { Tile }
@@ -25,16 +26,35 @@ pub fn Elastic.around(points: [Vector], slack: F64 = 0.0) -> Elastic? {
 }
 
 // Snaps round the whole of a mess. If that's too wide, it takes the part that's nearest to `spot`.
-pub fn Elastic.fitting(mess: Mess, spot: Vector) -> Elastic? {
-  centers = mess.pours.map(pour => pour.tile.center())
+pub fn Elastic.fitting(mess: Mess, spot: Vector) -> Elastic? { snug_round(mess.pours, spot) }
+
+// Snaps to a loop that has been drawn on the floor. If the loop is so wide that this would let go
+// of something inside it, it snaps round what's inside instead.
+pub fn Elastic.lassoing(mess: Mess, path: [Vector]) -> Elastic? {
+  drawn = try Elastic.around(path)
+  caught = mess.pours.filter(pour => winds_round(path, pour.tile.center()))
+  if caught.all(pour => drawn.holds(pour.tile)) { return drawn }
+  snug_round(caught, drawn.center())
+}
+
+fn snug_round(pours: [Pour], spot: Vector) -> Elastic? {
+  centers = pours.map(pour => pour.tile.center())
   whole = try Elastic.around(centers, slack: 0.3)
-  if mess.pours.all(pour => whole.holds(pour.tile)) { return whole }
+  if pours.all(pour => whole.holds(pour.tile)) { return whole }
   nearest = try centers.min_by(center => center.distance_to(spot))
   Elastic.around(centers.filter(center => center.distance_to(nearest) < 8.0), slack: 0.3)
 }
 
-// Snaps to a loop that has been drawn on the floor.
-pub fn Elastic.lassoing(mess: Mess, path: [Vector]) -> Elastic? { Elastic.around(path) }
+// The path is closed by a straight line. Seen from outside it, its turns then add up to nothing.
+fn winds_round(path: [Vector], spot: Vector) -> Bool {
+  var turned = 0.0
+  for i, position in path {
+    (from, to) = (position - spot, path[(i + 1) % path.size] - spot)
+    turned += (from.x * to.y - from.y * to.x).atan2(from.along(to))
+  }
+
+  turned.abs() > pi
+}
 
 fn in_tenths(length: F64) -> Coordinate {
   (length * 10.0).round().to_int_clamped(-farthest, farthest)
