@@ -1,5 +1,7 @@
 import test_tabs { BrowserTab, css }
-import ../trying { open_scene }
+import ../camera { Camera }
+import ../tool { shelf }
+import ../trying { Screen, open_scene }
 
 with test_tabs
 
@@ -24,4 +26,22 @@ test "the keys can loop just part of a mess" {
   aim(tab, "down", 7)
   tab.key_up("space")
   expect tab.texts(css(".note")) == ["This leaves out 1 dollop beyond the elastic."]
+}
+
+test "the keys make just what the pointer does, of a drag with anything on the shelf" {
+  set_time_limit(120s)
+  (by_pointer, by_keys) = (tap_and_duck(), tap_and_duck())
+  (opened, start) = (by_keys.address(), Vector { x: 0.1, y: -0.1 })
+  floor = Screen { tab: by_pointer, target: home, camera: Camera { center: start } }
+  for thing in shelf.filter(thing => thing is not :hand) {
+    floor.use(thing.label(), [start, start + Vector { x: 1.6 }, start + Vector { x: 1.6, y: 2.8 }])
+    by_keys.press_in(thing.label(), "enter")
+    by_keys.focus(home)
+    by_keys.key_down("space")
+    aim(by_keys, "right", 4)
+    aim(by_keys, "down", 7)
+    by_keys.key_up("space")
+    expect by_keys.address() == by_pointer.address() and by_keys.address() != opened
+    for tab in [by_pointer, by_keys] { tab.visit(opened) }
+  }
 }
