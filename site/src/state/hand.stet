@@ -9,6 +9,9 @@ import ./bathroom
 // A lasso that stays this close to where it began counts as a click.
 const click_slack = 0.6
 
+// The keys count as a pointer, with an id that no real one has.
+pub const keyboard = -1
+
 data Gesture { pointer: Int, path: List<Vector> }
 
 pub var held = Tool.pour(:water)
@@ -52,9 +55,13 @@ pub fn release() {
   if @held is :elastic { throw_elastic(ended.path) }
 }
 
+pub fn lift(pointer: Int) {
+  if is_using(pointer) { release() }
+}
+
 pub fn use_once(position: Vector) {
   release()
-  press(0, position)
+  press(keyboard, position)
   release()
 }
 

@@ -18,7 +18,8 @@ pub view Help() {
     <h3>"Getting about"</h3>
     <p>
       "Scroll or pinch to zoom. To slide the floor, pick up Move, hold Shift, or use the right button "
-      "or two fingers. With the keyboard, tab to the floor, aim with the arrows and pour with Enter."
+      "or two fingers. With the keyboard, tab to the floor, aim with the arrows and pour with Enter. "
+      "Hold Space as you aim, to lay a trail or draw a loop."
     </p>
     <shortcuts.Sheet commands={commands.as_shortcuts(Command.all)}/>
     <button class="clay main" on.click={commands.close_help()}>"Back to the mess"</button>

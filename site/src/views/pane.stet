@@ -24,6 +24,7 @@ pub view Pane(twin: Int?, label: Str) {
   // A second finger means a pinch, so it takes back whatever the first one has poured.
   fn press(event: PointerEvent) {
     @pointers.press(event)
+    hand.lift(hand.keyboard)
     hand.cancel()
     if @pointers.count() == 1 and event.button == 0 and not event.shift {
       hand.press(event.id, under(event))
@@ -40,12 +41,19 @@ pub view Pane(twin: Int?, label: Str) {
   }
 
   // The arrows slide the floor under a sight in the middle of the pane, and Enter pours there.
+  // Holding Space drags with the sight.
   fn hear(key: KeyEvent) {
     if key.key == "Enter" and not key.repeat {
       hand.use_once(lookout.home_camera.center)
+    } else if key.key == " " {
+      key.prevent_default()
+      if not key.repeat and not hand.is_busy() {
+        hand.press(hand.keyboard, lookout.home_camera.center)
+      }
     } else if gestures.key(key, key_span, key_span) is some(motion) {
       key.prevent_default()
       lookout.nudge(Vector { x: motion.dx, y: motion.dy }, motion.scale, twin)
+      if hand.is_using(hand.keyboard) { hand.drag(lookout.home_camera.center) }
     }
   }
 
@@ -61,7 +69,7 @@ pub view Pane(twin: Int?, label: Str) {
       on.pointermove={move(event)}
       on.pointerup={
         @pointers.lift(event)
-        if hand.is_using(event.id) { hand.release() }
+        hand.lift(event.id)
       }
       on.pointercancel={
         @pointers.cancel(event)
@@ -70,6 +78,8 @@ pub view Pane(twin: Int?, label: Str) {
       on.contextmenu={event.prevent_default()}
       on.wheel.prevent={lookout.follow(gestures.wheel(event, always_zooms: true), view_at(event))}
       on.keydown={hear(event)}
+      on.keyup={if event.key == " " { hand.lift(hand.keyboard) }}
+      on.blur={hand.lift(hand.keyboard)}
     ></canvas>
     if twin is none {
       <div class="zoom">

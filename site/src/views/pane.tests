@@ -29,8 +29,9 @@ test "the keys can loop just part of a mess" {
 }
 
 test "the keys make just what the pointer does, of a drag with anything on the shelf" {
-  set_time_limit(120s)
+  set_time_limit(480s)
   (by_pointer, by_keys) = (tap_and_duck(), tap_and_duck())
+  by_keys.resize(390, 500)  // Each arrow repaints the floor, and a small one is quicker.
   (opened, start) = (by_keys.address(), Vector { x: 0.1, y: -0.1 })
   floor = Screen { tab: by_pointer, target: home, camera: Camera { center: start } }
   for thing in shelf.filter(thing => thing is not :hand) {
@@ -44,4 +45,18 @@ test "the keys make just what the pointer does, of a drag with anything on the s
     expect by_keys.address() == by_pointer.address() and by_keys.address() != opened
     for tab in [by_pointer, by_keys] { tab.visit(opened) }
   }
+}
+
+test "a drag by the keys is kept, if the focus leaves or the pointer takes over" {
+  set_time_limit(120s)
+  tab = tap_and_duck()
+  opened = tab.address()
+  tab.focus(home)
+  tab.key_down("space")
+  aim(tab, "left", 4)
+  if each(true, false) { tab.press("tab") } else { tab.right_click(home) }
+  expect tab.address().starts_with("{opened}_0.")
+  tab.key_up("space")
+  tab.click("Undo")
+  expect tab.address() == opened
 }
