@@ -250,3 +250,12 @@ test "a loop that's wider than the elastic can stretch still catches the mess in
   floor.use("Hair elastic", corners.map(((x, y)) => Vector { x, y }))
   expect floor.tab.texts(css(".fate")) == List.filled(4, "Duck aground")
 }
+
+test "undoing a wipe doesn't start the replay under the sponge" {
+  set_time_limit(120s)
+  home = looped()[0]
+  home.use("Sponge", [duck])
+  home.tab.click("Undo")
+  wait(3s)
+  expect home.tab.value("Frame") == "0" and home.sees(duck) == :duck
+}
