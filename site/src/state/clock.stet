@@ -25,9 +25,10 @@ task tick {
 }
 
 fn move_spills(frames: F64) {
+  if hand.held.stops_time() { return }
   if projector.showing is not none {
     projector.pass_time(frames)
-  } else if not hand.held.stops_time() {
+  } else {
     live_floor.pass_time(frames)
   }
 }

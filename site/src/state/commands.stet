@@ -30,11 +30,8 @@ pub table Command | label: Str             | keys: Str     | icon: icons.Drawing
 
 pub live is_looped = bathroom.made.elastic is not none
 
-pub live is_playing = if @is_looped {
-  projector.is_playing
-} else {
-  not live_floor.is_paused and not hand.held.stops_time()
-}
+pub live is_playing = not hand.held.stops_time()
+  and if @is_looped { projector.is_playing } else { not live_floor.is_paused }
 
 pub var shows_help = false
 var listener = shortcuts.Listener()
@@ -100,6 +97,7 @@ pub fn open_sample(sample: Sample) {
 
 pub fn go_to_frame(frame: Int) {
   hand.release()
+  hand.let_time_pass()
   projector.stop_at(frame)
 }
 
