@@ -2,7 +2,7 @@ import test_tabs { css, wait }
 import ../camera { Camera }
 import ../paint/overview { map_camera }
 import ../spills/film { Film }
-import ../spills/mess { Mess, Pour }
+import ../spills/mess { Item, Mess, Pour }
 import ../tiling/survey { tile_at, tiles_within }
 import ../trying { Screen, clean_floor, tile_near }
 import ../twins/elastic { Elastic }
@@ -258,4 +258,16 @@ test "undoing a wipe doesn't start the replay under the sponge" {
   home.tab.click("Undo")
   wait(3s)
   expect home.tab.value("Frame") == "0" and home.sees(duck) == :duck
+}
+
+test "a twin that would part just after the replay runs out isn't in step to the end" {
+  set_time_limit(120s)
+  placed = Elastic { x: 290, y: 0, stretch: 100 }
+  taps = List.filled_by(4, i => (Item.tap, Vector { x: F64(29 + i) }))
+  var made = Mess()
+  for (item, position) in taps { made.add(Pour { tile: tile_at(position), item }) }
+  expect Replay(made, placed, 250).twins[1].parting?.frame == 241
+  tab = trying.open_scene(taps, placed)
+  tab.type("Frame", "240")
+  expect tab.texts(css(".verdict"))[1] == "Still in step when the replay runs out."
 }
