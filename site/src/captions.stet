@@ -24,6 +24,11 @@ pub fn what_happened(parting: Parting) -> Text {
   "{opening} a {theirs.name} tile, where yours is {ours.name}."
 }
 
+// For a twin that has no pin by the replay's last frame.
+pub fn ending_in_step(twin: Twin) -> Str {
+  "In step to the end. Nothing reached a tile that differs."
+}
+
 // Sparks need fuel and ducks need water, so neither can be the first onto a clean tile.
 fn culprit(crossed: Flow) -> Str {
   if crossed.water > 0 { "water" } else if crossed.oil > 0 { "oil" } else { "foam" }

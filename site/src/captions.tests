@@ -1,5 +1,8 @@
+import ./spills/mess { Item, Mess, Pour }
 import ./tiling/point { Point }
 import ./tiling/tile { Shape, Tile }
+import ./twins/elastic { Coordinate, Elastic }
+import ./twins/replay { Replay }
 import ./vector { Vector }
 
 fn told(crossed: Flow, is_at_twin: Bool, ours: Shape, theirs: Shape) -> Text {
@@ -24,6 +27,26 @@ test "a parting says what crossed, and whose tile is which" {
     == "Frame 7: oil crossed onto a fat tile that leans the other way."
   expect told(Flow { foam: 10 }, true, :thin, :fat)
     == "Frame 7: foam crossed onto a fat tile, where yours is thin."
+}
+
+test "a twin is in step to the end just when a longer replay would show nothing more" (
+  x: Coordinate,
+  y: Coordinate,
+  items: [Item; 3],
+  length: u8,
+) {
+  set_time_limit(120s)
+  placed = Elastic { x, y, stretch: 30 }
+  var made = Mess()
+  for i, item in items { made.add(Pour { tile: placed.tiles()[i], item }) }
+  shown = Replay(made, placed, length / 4)
+  longer = shown.with_mess(made, length / 4 + 8)
+  for number, twin in shown.twins {
+    if twin.parting is not none { continue }
+    later = longer.twins[number]
+    is_over = later.parting is none and later.film.last_frame < length / 4
+    expect ending_in_step(twin).contains("to the end") == is_over
+  }
 }
 
 test "each duck is counted under one fate" {

@@ -58,7 +58,7 @@ view TwinCaption(number: Int, twin: Twin) {
     } else if projector.frame < projector.last_frame {
       <p class="verdict">"In step with yours, drop for drop."</p>
     } else {
-      <p class="verdict">"In step to the end. Nothing reached a tile that differs."</p>
+      <p class="verdict">{captions.ending_in_step(twin)}</p>
     }
   </figcaption>
 }
