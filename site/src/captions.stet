@@ -26,6 +26,7 @@ pub fn what_happened(parting: Parting) -> Text {
 
 // For a twin that has no pin by the replay's last frame.
 pub fn ending_in_step(twin: Twin) -> Str {
+  if not twin.film.has_come_to_rest { return "Still in step when the replay runs out." }
   "In step to the end. Nothing reached a tile that differs."
 }
 

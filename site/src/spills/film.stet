@@ -18,6 +18,8 @@ pub type Film {
   pub readonly places: List<Place>,
   pub readonly arrivals: List<Arrival>,
   pub readonly last_frame: Int,
+  // It's false if the film ran out first.
+  pub readonly has_come_to_rest: Bool,
   key_frames: List<List<Stuff>>,
   // What was poured, and how many frames were asked for.
   pub readonly pours: ProofOnly<List<Pour>>,
@@ -28,6 +30,7 @@ pub type Film {
   // It only ends early if nothing more would happen.
   claim 0 <= @last_frame <= @length
   claim @last_frame == @length or played(@pours, @last_frame).is_still()
+  claim @has_come_to_rest == (@last_frame < @length)
   claim @key_frames.size == @last_frame / key_frame_gap + 1
   claim every i, kept in @key_frames {
     is_key_frame(@places, kept, played(@pours, i * key_frame_gap))
@@ -88,6 +91,7 @@ pub fn Film.new(pours: [Pour], max_frames: Int) -> Film {
     places: spill.layout.places,
     arrivals: spill.arrivals,
     last_frame,
+    has_come_to_rest: last_frame < max_frames,
     key_frames,
     pours: proof_only(pours),
     length: proof_only(max(max_frames, 0)),
