@@ -27,3 +27,14 @@ test "Widen says why, when it leaves the loop as it is" {
   expect tab.has_text(css(".toast"), "These twins agree for longer than the widest loop's would.")
   expect tab.count(css(".trials tbody tr")) == 1 and tab.is_disabled("Undo")
 }
+
+test "a place whose loop would hold one more tile than yours isn't a twin" {
+  set_time_limit(120s)
+  tab = open_slowly("/#mess_49.146.28_6.2.0.2.-5")
+  expect tab.texts(css("figcaption small"))
+    == ["10 tiles away, turned 324°", "10 tiles away, turned 36°", "12 tiles away, turned 36°"]
+  expect tab.texts(css(".trials tbody tr")) == ["29 10 tiles frame 35"]
+  tab.type("Frame", "99")
+  expect tab.texts(css(".verdict")).map(verdict => Text(verdict.cut(':').0))
+    == ["Frame 35", "Frame 35", "Frame 91"]
+}
