@@ -46,6 +46,7 @@ pub type Replay {
   pub readonly twins: List<Twin>,
 }
   claim every twin in @twins { twin.is_twin_of(@home) }
+  claim every twin in @twins { search.holds_the_same_tiles(@elastic, twin.motion) }
 
 // Until its pin goes in, a twin shows on every tile just what home shows on the matching one.
 pub proof fn twins_agree_until_the_pin(replay: Replay, number: Int, frame: Int, tile: Tile) {
@@ -97,6 +98,27 @@ pub proof fn twins_part_at_the_pin(replay: Replay, number: Int, frame: Int, part
   image_is_moved_tile(to_other, tile)
   last_frame_is_held(film, parting.frame - 1)
   last_frame_is_held(film, parting.frame)
+}
+
+// A pinned tile is never one that its loop holds.
+pub proof fn pins_are_outside_the_loops(replay: Replay, number: Int, parting: Parting) {
+  spec twin = replay.twins[number]
+
+  require 0 <= number < replay.twins.size and twin.parting == parting
+
+  claim if parting.is_at_twin and search.tiles_at_twin(replay.elastic, twin.motion) returns held {
+    not held.has(parting.twin_tile)
+  }
+
+  claim if not parting.is_at_twin and replay.elastic.tiles() returns held {
+    not held.has(parting.home_tile)
+  }
+
+  prove search.holds_the_same_tiles(replay.elastic, twin.motion)
+  to_other = if parting.is_at_twin { twin.motion.reversed() } else { twin.motion }
+  prove parting.is_seen_in(if parting.is_at_twin { twin.film } else { replay.home }, to_other)
+  image_is_moved_tile(to_other, parting.crossed_tile())
+  prove not has_tile(to_other.move_tile(parting.crossed_tile()))
 }
 
 pub spec fn Parting.crossed_tile(self) -> Tile {
@@ -167,6 +189,7 @@ pub fn Replay.last_frame(self) -> Int {
 }
 
 fn filmed(mess: Mess, elastic: Elastic, motions: [Motion], last_frame: Int) -> Replay {
+  proved require every motion in motions { search.holds_the_same_tiles(elastic, motion) }
   claim result.plays(mess, elastic, motions, last_frame)
 
   pours = elastic.held_part(mess)

@@ -30,6 +30,7 @@ fn check_twin(replay: Replay, twin: Twin) {
   expect picture(replay.home, parting.frame, twin.motion) != picture(twin.film, parting.frame)
   expect twin.motion.move_tile(parting.home_tile) != parting.twin_tile
   expect not replay.elastic.tiles().has(parting.home_tile)
+  expect not search.tiles_at_twin(replay.elastic, twin.motion).has(parting.twin_tile)
   expect picture(twin.film, parting.frame).has(parting.twin_tile) == parting.is_at_twin
   expect parting.is_at_twin or picture(replay.home, parting.frame).has(parting.home_tile)
 

@@ -1,4 +1,5 @@
 // Finds the nearest places that have exactly the arrangement of tiles that's inside the elastic.
+import ../tiling/floor { has_tile }
 import ../tiling/survey { tile_at, tiles_within }
 import ../tiling/tile { Tile }
 import ../vector { Vector }
@@ -15,10 +16,7 @@ const farthest_search = 500.0
 
 // The motions that take the loop to its twins, nearest first. None of the loops overlap.
 pub fn find_twins(elastic: Elastic) -> List<Motion> {
-  claim every motion in result {
-    every tile in elastic.tiles() { motion.matches(tile) }
-  }
-
+  claim every motion in result { holds_the_same_tiles(elastic, motion) }
   claim result.size <= twin_count and are_apart(result, elastic) and are_in_order(result, elastic)
 
   // They're the best that a search found, and there are three unless that went to its limit.
@@ -38,6 +36,14 @@ pub fn find_twins(elastic: Elastic) -> List<Motion> {
 
 pub fn distance_to_twin(elastic: Elastic, motion: Motion) -> F64 {
   motion.move(elastic.center()).distance_to(elastic.center())
+}
+
+// The tiles that a twin's loop holds. Each is measured as if it lay at home, so that rounding can't
+// put a tile that's right on the rim inside one loop and outside the other.
+pub fn tiles_at_twin(elastic: Elastic, motion: Motion) -> List<Tile> {
+  back = motion.reversed()
+  nearby = tiles_within(motion.move(elastic.center()), elastic.radius() + 0.1)
+  nearby.filter(tile => elastic.holds(back.move_tile(tile)))
 }
 
 // Tries laying the patch's middle tile on each tile of the same shape, both ways round.

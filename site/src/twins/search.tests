@@ -34,6 +34,28 @@ test "a twin's loop holds the same tiles, by measurement" (elastic: Elastic) {
   }
 }
 
+// Rounding can put a center that's right on the rim to either side of it, by less than this.
+const hair = 1e-7
+
+// Whether a motion takes the tiles within `radius` of a loop's center to just those that are there.
+fn measures_the_same(placed: Elastic, motion: Motion, radius: F64) -> Bool {
+  ours = tiles_within(placed.center(), radius).map(tile => motion.move_tile(tile))
+  theirs = Set.of(tiles_within(motion.move(placed.center()), radius))
+  ours.size == theirs.size and ours.all(tile => theirs.has(tile))
+}
+
+test "a twin's loop holds no other tiles, by measurement" (x: Coordinate, y: Coordinate) {
+  set_time_limit(120s)
+  for stretch in 15..40 by 2 {
+    placed = Elastic { x, y, stretch }
+    for motion in find_twins(placed) {
+      expect measures_the_same(placed, motion, placed.radius() - hair)
+      expect Set.of(tiles_at_twin(placed, motion))
+        == Set.of(placed.tiles().map(tile => motion.move_tile(tile)))
+    }
+  }
+}
+
 test "a wider loop's nearest twin is never nearer" (tight: Elastic) {
   set_time_limit(120s)
   wide = tight.widened()

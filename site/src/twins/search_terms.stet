@@ -1,6 +1,14 @@
 // The words that the search's claims are written in. None of this runs.
 part of search
 
+// Each tile in either loop is laid in the other place too.
+pub spec fn holds_the_same_tiles(elastic: Elastic, twin: Motion) -> Bool {
+  opaque
+
+  (every tile in elastic.tiles() { has_tile(twin.move_tile(tile)) })
+    and every tile in tiles_at_twin(elastic, twin) { has_tile(twin.reversed().move_tile(tile)) }
+}
+
 // No two loops overlap. So home is never its own twin, and no place is offered twice.
 spec fn are_apart(twins: [Motion], elastic: Elastic) -> Bool {
   every count, twin in twins { has_room(twin, twins[..count], elastic) }
