@@ -16,3 +16,14 @@ test "in each sample the pins are in view, and one duck ends up afloat while its
     expect films.any(film => duck_news(film.contents_at(shown.last_frame()), fate) is not none)
   }
 }
+
+test "each sample's twins lie where they did when it was made" {
+  (sample, distances) = each(
+    (Sample.running_tap, "7.80 9.49 9.65"),
+    (Sample.paper_fuse, "6.51 6.90 7.01"),
+    (Sample.foam_rescue, "7.81 8.13 8.90"),
+  )
+  made = sample.poured()
+  shown = Replay(made, Elastic.fitting(made, Vector {}) else panic("a sample isn't empty"), 0)
+  expect shown.twins.map(twin => twin.distance.to_fixed(2)).join(" ") == distances
+}

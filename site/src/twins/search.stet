@@ -21,14 +21,13 @@ pub fn find_twins(elastic: Elastic) -> List<Motion> {
 
   // They're the best that a search found, and there are three unless that went to its limit.
   claim any reach: F64 {
-    are_best_of(copies_within(elastic.tiles(), elastic.center(), reach), result, elastic)
+    are_best_of(exact_copies_within(elastic, reach), result, elastic)
       and (result.size == twin_count or reach > farthest_search)
   }
 
-  patch = elastic.tiles()
   var reach = elastic.radius() * 4.0
   loop {
-    twins = nearest_apart(copies_within(patch, elastic.center(), reach), elastic)
+    twins = nearest_apart(exact_copies_within(elastic, reach), elastic)
     if twins.size == twin_count or reach > farthest_search { return twins }
     reach *= 1.5
   }
@@ -46,11 +45,28 @@ pub fn tiles_at_twin(elastic: Elastic, motion: Motion) -> List<Tile> {
   nearby.filter(tile => elastic.holds(back.move_tile(tile)))
 }
 
+// A place can have every tile of the loop, and also one that differs just inside its rim.
+fn exact_copies_within(elastic: Elastic, reach: F64) -> List<Motion> {
+  claim every motion in result { holds_the_same_tiles(elastic, motion) }
+  claim every motion in copies_within(elastic.tiles(), elastic.center(), reach) {
+    if holds_the_same_tiles(elastic, motion) { result.has(motion) }
+  }
+
+  copies = copies_within(elastic.tiles(), elastic.center(), reach)
+  copies.filter(motion => all_match(tiles_at_twin(elastic, motion), motion.reversed()))
+}
+
+fn all_match(tiles: [Tile], motion: Motion) -> Bool {
+  claim result == every tile in tiles { has_tile(motion.move_tile(tile)) }
+
+  tiles.all(tile => motion.matches(tile))
+}
+
 // Tries laying the patch's middle tile on each tile of the same shape, both ways round.
 fn copies_within(patch: [Tile], center: Vector, reach: F64) -> List<Motion> {
   spec sweep = Sweep { patch, center, reach, middle: tile_at(center) }
   claim every motion in result {
-    every tile in patch { motion.matches(tile) }
+    every tile in patch { has_tile(motion.move_tile(tile)) }
   }
 
   claim sweep.has_tried(tiles_within(center, reach + 1.0), result)

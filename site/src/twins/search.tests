@@ -96,20 +96,42 @@ test "the tiles that are matched are all of those that the elastic holds" (place
   }
 }
 
-test "no place is nearer than the first twin, of all the ways to lay one tile on another" (
+test "a nearer match than the last twin is only passed over if its loop has no room" (
   x: Coordinate,
   y: Coordinate,
   stretch: SmallStretch,
 ) {
+  set_time_limit(120s)
   placed = Elastic { x, y, stretch }
-  patch = placed.tiles()
-  nearest = distance_to_twin(placed, find_twins(placed)[0])
-  for other in tiles_within(placed.center(), nearest + placed.radius()) {
+  (patch, twins) = (placed.tiles(), find_twins(placed))
+  farthest = distance_to_twin(placed, twins[2])
+
+  // These are all the ways to lay one tile on another.
+  for other in tiles_within(placed.center(), farthest + placed.radius()) {
     for tenths in 0..10 {
       tried = Motion.taking(patch[0], other, tenths)
-      if 2.0 * placed.radius() <= distance_to_twin(placed, tried) < nearest {
-        expect not patch.all(tile => tried.matches(tile))
-      }
+      distance = distance_to_twin(placed, tried)
+      if distance >= farthest or not patch.all(tile => tried.matches(tile)) { continue }
+      if not measures_the_same(placed, tried, placed.radius() + hair) { continue }
+      before = [Motion {}] + twins.filter(twin => distance_to_twin(placed, twin) <= distance)
+      centers = before.map(motion => motion.move(placed.center()))
+      expect centers.any(
+        center => center.distance_to(tried.move(placed.center())) < 2.0 * placed.radius()
+      )
     }
   }
+}
+
+test "a tile whose center is right on the rim is in every loop or in none" {
+  placed = Elastic { x: each(-20..=20) * 5, y: 0, stretch: each(15, 20, 25) }
+  for motion in find_twins(placed) {
+    expect Set.of(tiles_at_twin(placed, motion))
+      == Set.of(placed.tiles().map(tile => motion.move_tile(tile)))
+  }
+}
+
+test "the nearest places with all 29 tiles of a loop are passed over if they have a 30th" {
+  placed = Elastic { x: 49, y: 146, stretch: 28 }
+  expect find_twins(placed).map(motion => distance_to_twin(placed, motion).to_fixed(2))
+    == ["9.61", "9.63", "11.80"]
 }
