@@ -39,6 +39,15 @@ pub fn clean_floor() -> Screen {
   floor
 }
 
+// The scene that a reload would open. It's none if the address has no link, or a damaged one.
+pub fn scene_in(tab: BrowserTab) -> Scene? { link.parse(try tab.address().cut('#').1) }
+
+// What the mess in the address is made of, in the order that it was poured.
+pub fn Screen.items(self) -> List<Item> {
+  made = scene_in(@tab) else panic("the address has no mess")
+  made.mess.pours.map(pour => pour.item)
+}
+
 // The middle of the tile that covers a position.
 pub fn tile_near(x: F64, y: F64) -> Vector { survey.tile_at(Vector { x, y }).center() }
 
