@@ -26,6 +26,12 @@ pub data Pour { tile: Tile, item: Item }
 
 // A liquid adds to what's there, unless that's toothpaste. A solid takes another solid's place.
 pub fn with_item(stuff: Stuff, item: Item) -> Stuff {
+  // Paper takes nothing off a tile but other paper, not even a duck that's only paddling by.
+  claim if item == :paper {
+    result == stuff
+      or (stuff.fixture is :bare | :paper(_) and result == Stuff { ..stuff, fixture: :paper(0) })
+  }
+
   if item.is_liquid and stuff.fixture is :toothpaste { return stuff }
   match item {
     :water => Stuff { ..stuff, water: stuff.water + splash_of_water }
@@ -58,6 +64,13 @@ pub fn Mess.add(edit self, pour: Pour) -> ignorable Bool {
   // It changes no other tile, and it only comes to nothing if it's a liquid on toothpaste.
   claim every other: Pour {
     other.tile == pour.tile or @pours.count_of(other) == (old @pours).count_of(other)
+  }
+
+  // Laying paper takes nothing away but other paper.
+  claim if pour.item == :paper {
+    every earlier in old @pours {
+      earlier.item == :paper or @pours.count_of(earlier) == (old @pours).count_of(earlier)
+    }
   }
 
   claim if result
