@@ -24,7 +24,8 @@ pub table Item | label: Str   | is_liquid: Bool {
 
 pub data Pour { tile: Tile, item: Item }
 
-// A liquid adds to what's there, unless that's toothpaste. A solid takes another solid's place.
+// A liquid adds to what's there, unless that's toothpaste. Paper leaves other solids alone, and
+// slides under a duck. Any other solid takes another's place.
 pub fn with_item(stuff: Stuff, item: Item) -> Stuff {
   // Paper takes nothing off a tile but other paper, not even a duck that's only paddling by.
   claim if item == :paper {
@@ -37,7 +38,8 @@ pub fn with_item(stuff: Stuff, item: Item) -> Stuff {
     :water => Stuff { ..stuff, water: stuff.water + splash_of_water }
     :oil => Stuff { ..stuff, oil: stuff.oil + glug_of_oil }
     :toothpaste => Stuff { fixture: :toothpaste }
-    :paper => with_fixture(stuff, :paper(0))
+    :paper if stuff.fixture is :bare | :paper(_) => Stuff { ..stuff, fixture: :paper(0) }
+    :paper => stuff
     :candle => with_fixture(stuff, :candle)
     :tap => with_fixture(stuff, :tap(tapful))
     :bath_bomb => with_fixture(stuff, :bath_bomb(fizzes))
@@ -56,15 +58,17 @@ pub fn Mess.new() -> Mess { Mess { pours: [] } }
 
 pub fn Mess.is_empty(self) -> Bool { @pours.is_empty() }
 
-// Returns false if the mess is already as big as it can be.
-pub fn Mess.add(edit self, pour: Pour) -> ignorable Bool {
-  claim result == (old @pours.size < max_pours)
-  claim if not result { identical(self, old self) }
+pub type Outcome = poured | skipped | too_many
 
-  // It changes no other tile, and it only comes to nothing if it's a liquid on toothpaste.
-  claim every other: Pour {
-    other.tile == pour.tile or @pours.count_of(other) == (old @pours).count_of(other)
+pub fn Mess.add(edit self, pour: Pour) -> ignorable Outcome {
+  spec has_obstacle = any earlier in old @pours {
+    earlier.tile == pour.tile and earlier.item is :toothpaste | :candle | :duck | :tap | :bath_bomb
   }
+
+  // Paper skips an obstacle even in a mess that's full, since it needs no dollop for that.
+  claim (result == :skipped) == (pour.item == :paper and has_obstacle)
+  claim result == :skipped or (result == :poured) == (old @pours.size < max_pours)
+  claim if result != :poured { identical(self, old self) }
 
   // Laying paper takes nothing away but other paper.
   claim if pour.item == :paper {
@@ -73,16 +77,26 @@ pub fn Mess.add(edit self, pour: Pour) -> ignorable Bool {
     }
   }
 
-  claim if result
+  // It changes no other tile. What's poured only comes to nothing if it's a liquid on toothpaste.
+  claim every other: Pour {
+    other.tile == pour.tile or @pours.count_of(other) == (old @pours).count_of(other)
+  }
+
+  claim if result == :poured
       and not (pour.item.is_liquid and (old @pours).has(Pour { ..pour, item: :toothpaste })) {
     @pours.last() == pour
   }
 
-  if @pours.size == max_pours { return false }
-  if pour.item.is_liquid and @pours.has(Pour { ..pour, item: :toothpaste }) { return true }
+  if pour.item == :paper
+      and @pours.any(earlier => earlier.item != :paper and replaces(pour, earlier)) {
+    return :skipped
+  }
+
+  if @pours.size == max_pours { return :too_many }
+  if pour.item.is_liquid and @pours.has(Pour { ..pour, item: :toothpaste }) { return :poured }
   @pours.retain(earlier => not replaces(pour, earlier))
   @pours.push(pour)
-  true
+  :poured
 }
 
 fn replaces(later: Pour, earlier: Pour) -> Bool {

@@ -1,9 +1,13 @@
 import ../tiling/survey { tile_at }
 import ../vector { Vector }
 
+// Nothing has moved yet, so a duck is where it was put, and paper skips it.
 fn piled(items: [Item]) -> Stuff {
   var stuff = Stuff {}
-  for item in items { stuff = with_item(stuff, item) }
+  for item in items {
+    if item != :paper or stuff.ducks == 0 { stuff = with_item(stuff, item) }
+  }
+
   stuff
 }
 
@@ -19,4 +23,16 @@ test "liquids add up, solids take turns, and toothpaste keeps its tile to itself
   expect piled([:water, :candle, :water, :duck, :oil])
     == Stuff { water: 24_000, oil: 5000, ducks: 1 }
   expect piled([:water, :duck, :toothpaste, :oil]) == Stuff { fixture: :toothpaste }
+}
+
+test "paper lies in a puddle or on paper, and any other solid takes its place" {
+  expect piled([:water, :paper, :oil, :paper])
+    == Stuff { fixture: :paper(0), water: 12_000, oil: 5000 }
+  solid = each(Item.toothpaste, :candle, :duck, :tap, :bath_bomb)
+  expect piled([:paper, solid]) == piled([solid]) and piled([solid, :paper]) == piled([solid])
+}
+
+test "paper goes under ducks that are paddling by, even one that's on fire" {
+  pond = Stuff { water: 500, ducks: 2, burning_ducks: 1, paddling: 3 }
+  expect with_item(pond, :paper) == Stuff { ..pond, fixture: :paper(0) }
 }

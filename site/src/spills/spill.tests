@@ -1,7 +1,7 @@
-import ../tiling/survey { tile_at, tiles_within }
+import ../tiling/survey { tile_at, tiles_along, tiles_within }
 import ../vector { Vector }
 import ./film { Film }
-import ./mess { Item }
+import ./mess { Item, Mess }
 
 fn scattered(items: [(u8, Item)]) -> List<Pour> {
   tiles = tiles_within(Vector { x: 40.0, y: -7.0 }, 2.0)
@@ -70,4 +70,22 @@ test "a tap runs for 80 frames, as the shelf says" {
   var spill = Spill([Pour { tile: tile_at(Vector {}), item: :tap }])
   while spill.frame < 99 and spill.contents[0].fixture != :tap(0) { spill.advance() }
   expect spill.frame == 80
+}
+
+test "a fuse that's drawn across a dam burns up to it, and isn't lit through it" {
+  var made = Mess()
+  (candle, end) = (Vector { x: -3.0, y: 0.3 }, Vector { x: 3.0, y: 0.3 })
+  made.add(Pour { tile: tile_at(candle), item: :candle })
+  for tile in tiles_along(Vector { y: -2.0 }, Vector { y: 2.0 }) {
+    made.add(Pour { tile, item: :toothpaste })
+  }
+
+  for tile in tiles_along(candle, end) { made.add(Pour { tile, item: :paper }) }
+  fuse = made.pours.filter(pour => pour.item == :paper).map(pour => pour.tile)
+  expect fuse.any(tile => tile.center().x < 0.0) and fuse.any(tile => tile.center().x > 0.0)
+  filmed = Film(made.pours, 99)
+  for number, stuff in filmed.contents_at(99) {
+    place = filmed.places[number]
+    expect stuff.is_sooty == (fuse.has(place.tile) and place.center.x < 0.0)
+  }
 }

@@ -114,14 +114,15 @@ pub fn pour(item: Item, tile: Tile) {
   edit current = @stroke else return
   if not current.visited.add(tile) { return }
   if @made.elastic is some(placed) and not placed.holds(tile) {
-    complain("Pour inside the elastic, where all the floors match.")
-  } else if not @made.mess.add(Pour { tile, item }) {
-    complain("A mess can have {max_pours} dollops. Sponge some up to pour more.")
-  } else if @made.elastic is none {
-    live_floor.add(Pour { tile, item })
-  } else {
+    return complain("Pour inside the elastic, where all the floors match.")
+  }
+
+  match @made.mess.add(Pour { tile, item }) {
+    :poured if @made.elastic is none => live_floor.add(Pour { tile, item })
     // Filming takes a moment, so that waits for the stroke to end.
-    stage(last_frame: 0)
+    :poured => stage(last_frame: 0)
+    :skipped => {}
+    :too_many => complain("A mess can have {max_pours} dollops. Sponge some up to pour more.")
   }
 }
 
