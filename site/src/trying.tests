@@ -76,6 +76,16 @@ pub fn Screen.use(self, tool: Str, path: [Vector]) {
   @tab.pointer_up()
 }
 
+pub fn Screen.touch(self, position: Vector, finger: Int = 1) {
+  pixel = @pixel(position)
+  @tab.finger_down(@target, pixel.x, pixel.y, finger: finger)
+}
+
+pub fn Screen.slide_to(self, position: Vector, finger: Int = 1) {
+  pixel = @pixel(position)
+  @tab.finger_move(@target, pixel.x, pixel.y, finger: finger)
+}
+
 pub type Sight = fat | thin | faded | water | oil | toothpaste | duck | pin | elastic | other
 
 // Waits for a frame, and tells what's drawn at a position by its color.
