@@ -109,6 +109,16 @@ test "a touch that's interrupted, or becomes a pinch, spills nothing" {
   expect floor.is_bare(left) and floor.tab.is_disabled("Mop up")
 }
 
+test "water that has been dragged for half a tile side is still taken back by a second finger" {
+  set_time_limit(120s)
+  floor = clean_floor()
+  floor.touch(left)
+  floor.slide_to(left + Vector { x: 0.5 })
+  expect floor.sees(left) == :water
+  floor.touch(right, finger: 2)
+  expect floor.is_bare(left) and floor.is_bare(right) and floor.tab.is_disabled("Mop up")
+}
+
 test "a mess that has reached its limit says so, once" {
   set_time_limit(120s)
   floor = clean_floor()
