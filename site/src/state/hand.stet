@@ -9,10 +9,13 @@ import ./bathroom
 // A lasso that stays this close to where it began counts as a click.
 const click_slack = 0.6
 
+// A stroke that has never been farther than this from where it began may be the start of a pinch.
+const pinch_slack = 1.0
+
 // The keys count as a pointer, with an id that no real one has.
 pub const keyboard = -1
 
-data Gesture { pointer: Int, path: List<Vector> }
+data Gesture { pointer: Int, path: List<Vector>, has_gone_far: Bool = false }
 
 pub var held = Tool.pour(:water)
 var gesture: Gesture? = none
@@ -20,7 +23,7 @@ var gesture: Gesture? = none
 pub live lasso: List<Vector> = if @held is :elastic { @gesture?.path else [] } else { [] }
 
 pub fn pick_up(chosen: Tool) {
-  cancel()
+  interrupt()
   @held = chosen
   if chosen is :elastic { bathroom.set_elastic(none) }
   if chosen.stops_time() { bathroom.wind_back() }
@@ -39,6 +42,13 @@ pub fn press(pointer: Int, position: Vector) {
   @gesture = Gesture { pointer, path: [position] }
   bathroom.begin_stroke()
   sweep(position, position)
+}
+
+// This hears even the moves that are too few pixels to count as a drag, since from far off those
+// can span a tile.
+pub fn track(position: Vector) {
+  edit current = @gesture else return
+  if position.distance_to(current.path[0]) > pinch_slack { current.has_gone_far = true }
 }
 
 pub fn drag(position: Vector) {
@@ -63,6 +73,12 @@ pub fn use_once(position: Vector) {
   release()
   press(keyboard, position)
   release()
+}
+
+// Something has cut in before the pointer lifted. A stroke is kept if it has gone some way, but an
+// unfinished loop is dropped.
+pub fn interrupt() {
+  if @gesture?.has_gone_far == true and @held is not :elastic { release() } else { cancel() }
 }
 
 pub fn cancel() {

@@ -21,17 +21,19 @@ pub view Pane(twin: Int?, label: Str) {
 
   fn under(event: PointerEvent) -> Vector { view_at(event).under(event.x, event.y) }
 
-  // A second finger means a pinch, so it takes back whatever the first one has poured.
+  // A second finger ends the first one's stroke, even from another pane, and pours nothing itself.
   fn press(event: PointerEvent) {
     @pointers.press(event)
     hand.lift(hand.keyboard)
-    hand.cancel()
-    if @pointers.count() == 1 and event.button == 0 and not event.shift {
+    if hand.is_busy() {
+      hand.interrupt()
+    } else if @pointers.count() == 1 and event.button == 0 and not event.shift {
       hand.press(event.id, under(event))
     }
   }
 
   fn move(event: PointerEvent) {
+    if hand.is_using(event.id) { hand.track(under(event)) }
     motion = @pointers.move(event) else return
     if hand.is_using(event.id) {
       hand.drag(under(event))
@@ -73,7 +75,7 @@ pub view Pane(twin: Int?, label: Str) {
       }
       on.pointercancel={
         @pointers.cancel(event)
-        hand.cancel()
+        hand.interrupt()
       }
       on.contextmenu={event.prevent_default()}
       on.wheel.prevent={lookout.follow(gestures.wheel(event, always_zooms: true), view_at(event))}
