@@ -133,3 +133,17 @@ test "Back returns to a mess that a pasted link replaced" {
     and tab.copied() is some(copied)
     and copied.ends_with(mine)
 }
+
+test "a link to a dollop that's over 9,000 tile sides out is damaged" {
+  set_time_limit(120s)
+  tab = open_slowly(each("/#mess_off_0.0.1.10000.10000", "/#mess_off_0.1.1.1114.-2916"))
+  expect tab.has_text(css(".toast"), "That link is damaged, so here's another mess.")
+  expect tab.is_visible("Loop this one")
+}
+
+test "a link to a dollop that's just within 9,000 tile sides opens, and has three twins" {
+  set_time_limit(120s)
+  tab = open_slowly("/#mess_off_0.2.0.-2909.-2909")
+  tab.click("Find its twins")
+  expect tab.count(css(".toast")) == 0 and tab.count(css("canvas.floor")) == 4
+}
