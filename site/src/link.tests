@@ -1,3 +1,25 @@
+import ./camera { Camera, Viewport }
+import ./twins/search { find_twins }
+import ./vector { Vector }
+
+test "a link opens just if its dollop is within 9,000 each way, and that can be reached and looped" (
+  first: Direction,
+  shape: Shape,
+  a: Line,
+  b: Line,
+) {
+  tile = survey.tile_on_lines(first, shape, a, b)
+  center = tile.center()
+  opened = parse("mess_off_0.{first}.{Int(shape)}.{a}.{b}")
+  expect (opened is not none) == (max(center.x.abs(), center.y.abs()) <= 9000.0)
+  made = opened else return
+  view = Viewport { camera: Camera { center }, width: 100.0, height: 100.0 }
+  expect view.dragged(Vector {}, Vector {}, 1.0).center.distance_to(center) < 1e-6
+  expect Elastic.fitting(made.mess, Vector {}) is some(placed)
+    and placed.holds(tile)
+    and find_twins(placed).size == 3
+}
+
 test "any scene reads back from its link" (
   pours: List<(Item, Direction, Shape, Line, Line)>,
   placed: Elastic?,

@@ -5,6 +5,9 @@ import ./stuff { Fixture, Stuff }
 // This keeps a replay quick to work out, and a link short enough to send.
 pub const max_pours = 250
 
+// No dollop's tile has its center more tile sides from the origin than this, along either axis.
+pub const farthest_pour = 9000
+
 const splash_of_water = 12_000
 const glug_of_oil = 5000
 const tapful = 120_000
@@ -53,6 +56,12 @@ fn with_fixture(stuff: Stuff, fixture: Fixture) -> Stuff {
 
 pub type Mess { pub readonly pours: List<Pour> }
   claim @pours.size <= max_pours
+  claim every pour in @pours { is_in_bounds(pour.tile) }
+
+fn is_in_bounds(tile: Tile) -> Bool {
+  center = tile.center()
+  center.x.abs() <= F64(farthest_pour) and center.y.abs() <= F64(farthest_pour)
+}
 
 pub fn Mess.new() -> Mess { Mess { pours: [] } }
 
