@@ -1,11 +1,13 @@
+import ./spills/mess { farthest_pour }
 import ./twins/motion { Motion }
 import ./vector { Vector }
 
 pub const nearest = 3.5
 pub const farthest = 20.0
 
-// The floor goes on forever, but the camera stops well short of the last `survey.Line`.
-const edge = 9000.0
+// The floor goes on forever, but the camera stops where pouring does, well short of the last
+// `survey.Line`.
+const edge = F64(farthest_pour)
 
 // Looks down on `center`, turned by `angle`. It shows at least `reach` tile sides each way.
 pub data Camera { center: Vector = Vector {}, reach: F64 = 9.0, angle: F64 = 0.0 }

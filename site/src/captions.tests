@@ -1,7 +1,7 @@
 import ./spills/mess { Item, Mess, Pour }
 import ./tiling/point { Point }
 import ./tiling/tile { Shape, Tile }
-import ./twins/elastic { Coordinate, Elastic }
+import ./twins/elastic { Elastic, Inland }
 import ./twins/replay { Replay }
 import ./vector { Vector }
 
@@ -30,8 +30,8 @@ test "a parting says what crossed, and whose tile is which" {
 }
 
 test "a twin is in step to the end just when a longer replay would show nothing more" (
-  x: Coordinate,
-  y: Coordinate,
+  x: Inland,
+  y: Inland,
   items: [Item; 3],
   length: u8,
 ) {

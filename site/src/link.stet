@@ -25,7 +25,7 @@ pub fn parse(text: Str) -> Scene? {
   var made = Scene {}
   if band != "off" { made.elastic = try parse_elastic(band) }
   for part in parts[2..] {
-    if made.mess.add(try parse_pour(part)) == :too_many { return none }
+    if made.mess.add(try parse_pour(part)) is :too_many | :too_far { return none }
   }
 
   made

@@ -32,6 +32,32 @@ test "any scene reads back from its link" (
   expect parse(write(made)) == made
 }
 
+// The steps all go to a few tiles, so that things pile up. Some of those may be out of bounds.
+type Step = pour(Item, u8) | wipe(u8) | fill_up
+type Spot = Int where -9002 <= it <= 9002
+
+test "a mess reads back from its link after each step, up to the very edge" (
+  x: Spot,
+  y: Spot,
+  steps: List<Step>,
+) {
+  set_time_limit(120s)
+  near = each(Vector { x: F64(x), y: F64(y) }, Vector { x: 9000.0, y: F64(y) })
+  tiles = survey.tiles_within(near, 1.2)
+  var made = Scene {}
+  for step in steps.first_items(20) {
+    match step {
+      :pour(item, n) => made.mess.add(Pour { tile: tiles[n % tiles.size], item })
+      :wipe(n) => made.mess.wipe([tiles[n % tiles.size]])
+      :fill_up => for i in 0..250 {
+        made.mess.add(Pour { tile: tiles[i % tiles.size], item: :oil })
+      }
+    }
+
+    expect parse(write(made)) == made
+  }
+}
+
 test "links that have been sent keep their meaning" {
   expect Item.all
     .map(item => item.name)

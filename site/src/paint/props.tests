@@ -1,7 +1,7 @@
 import ../camera { Camera, Viewport }
 import ../link
 import ../spills/mess { Mess, Pour }
-import ../twins/elastic { Coordinate, Elastic }
+import ../twins/elastic { Elastic, Inland }
 import ../twins/motion { Motion }
 import ../twins/replay { Replay }
 import ./shot { lay_out }
@@ -34,11 +34,7 @@ test "a duck that's between two equally fresh wakes is drawn alike in every pane
   check_ducks(Replay(made.mess, made.elastic else panic("it's looped"), 20))
 }
 
-test "any flock is drawn alike in every pane until the pin" (
-  x: Coordinate,
-  y: Coordinate,
-  ducks: [u8; 5],
-) {
+test "any flock is drawn alike in every pane until the pin" (x: Inland, y: Inland, ducks: [u8; 5]) {
   set_time_limit(120s)
   tiles = Elastic { x, y, stretch: 20 }.tiles()
   var made = Mess()

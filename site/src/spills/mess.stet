@@ -67,7 +67,7 @@ pub fn Mess.new() -> Mess { Mess { pours: [] } }
 
 pub fn Mess.is_empty(self) -> Bool { @pours.is_empty() }
 
-pub type Outcome = poured | skipped | too_many
+pub type Outcome = poured | skipped | too_many | too_far
 
 pub fn Mess.add(edit self, pour: Pour) -> ignorable Outcome {
   spec has_obstacle = any earlier in old @pours {
@@ -76,7 +76,8 @@ pub fn Mess.add(edit self, pour: Pour) -> ignorable Outcome {
 
   // Paper skips an obstacle even in a mess that's full, since it needs no dollop for that.
   claim (result == :skipped) == (pour.item == :paper and has_obstacle)
-  claim result == :skipped or (result == :poured) == (old @pours.size < max_pours)
+  claim (result == :too_far) == not is_in_bounds(pour.tile)
+  claim result is :skipped | :too_far or (result == :poured) == (old @pours.size < max_pours)
   claim if result != :poured { identical(self, old self) }
 
   // Laying paper takes nothing away but other paper.
@@ -96,6 +97,7 @@ pub fn Mess.add(edit self, pour: Pour) -> ignorable Outcome {
     @pours.last() == pour
   }
 
+  if not is_in_bounds(pour.tile) { return :too_far }
   if pour.item == :paper
       and @pours.any(earlier => earlier.item != :paper and replaces(pour, earlier)) {
     return :skipped

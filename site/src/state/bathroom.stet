@@ -3,7 +3,7 @@ import extra/undo
 import widgets/toasts
 import ../camera { Camera }
 import ../scene { Scene }
-import ../spills/mess { Item, Pour, max_pours }
+import ../spills/mess { Item, Pour, farthest_pour, max_pours }
 import ../spills/spill { Spill }
 import ../tiling/tile { Tile }
 import ../twins/elastic { Elastic }
@@ -123,6 +123,8 @@ pub fn pour(item: Item, tile: Tile) {
     :poured => stage(last_frame: 0)
     :skipped => {}
     :too_many => complain("A mess can have {max_pours} dollops. Sponge some up to pour more.")
+    :too_far =>
+      complain("That's too far out. A mess can reach {farthest_pour.with_commas()} tiles each way.")
   }
 }
 

@@ -102,3 +102,19 @@ test "paper that lays nothing among twins leaves the replay where it was" {
   tab.click(css("[aria-label='Your spot']"))
   expect tab.value("Frame") == "2" and tab.count(css(".toast")) == 0 and tab.is_disabled("Undo")
 }
+
+test "a stroke stops pouring at 9,000 tile sides out, says why, and leaves a link that opens" {
+  set_time_limit(120s)
+  outward = each(Vector { x: 1.0 }, Vector { y: -1.0 })
+  duck = survey.tile_at(outward * 8996.0).center()
+  tab = open_scene([(:duck, duck)])
+  floor = Screen { tab, target: css("[aria-label='Your spot']"), camera: Camera { center: duck } }
+  (from, to) = (duck + outward * 2.0, duck + outward * 7.0)
+  floor.use("Toothpaste", [from, to])
+  expect tab.count(css(".toast")) == 1
+  expect tab.has_text(css(".toast"), "That's too far out. A mess can reach 9,000 tiles each way.")
+  tab.reload()
+  within = tiles_along(from, to).filter(tile => tile.center().along(outward) <= 9000.0)
+  expect floor.items() == [Item.duck] + List.filled(within.size, Item.toothpaste)
+  expect within.size > 0 and tab.count(css(".toast")) == 0
+}

@@ -1,5 +1,8 @@
 import math { tau }
 
+// A loop of any width that's centered here has only tiles that can be poured on.
+pub type Inland = Int where -89_880 <= it <= 89_880
+
 // A position that's up to 3 tile sides from the origin each way.
 fn nearby(offset: (i8, i8)) -> Vector { Vector { x: F64(offset.0), y: F64(offset.1) } / 43.0 }
 

@@ -2,6 +2,7 @@ import ../samples { Sample }
 import ../spills/mess { Item }
 import ../spills/stuff { Stuff }
 import ../tiling/floor { neighbors }
+import ./elastic { Inland, Stretch }
 
 fn mess_in(elastic: Elastic, items: [(u16, Item)]) -> Mess {
   tiles = elastic.tiles()
@@ -45,11 +46,14 @@ fn check_twin(replay: Replay, twin: Twin) {
 }
 
 test "twins agree drop for drop until the pin's frame, and then differ on the pinned tile" (
-  elastic: Elastic,
+  x: Inland,
+  y: Inland,
+  stretch: Stretch,
   is_heaped: Bool,
   items: List<(u16, Item)>,
 ) {
   set_time_limit(120s)
+  elastic = Elastic { x, y, stretch }
 
   // Things that are scattered over a wide loop seldom meet.
   poured_in = if is_heaped { Elastic { ..elastic, stretch: 15 } } else { elastic }
@@ -68,7 +72,7 @@ test "each sample's twins agree until their pins, as it opens and in the widest 
 
 test "the largest mess's twins agree until their pins" {
   set_time_limit(120s)
-  placed = Elastic { x: 99_000, y: -99_000, stretch: 120 }
+  placed = Elastic { x: 89_900, y: -89_900, stretch: 120 }
   items = List.filled_by(mess.max_pours, i => (u16(i), Item.all[i % Item.all.size]))
   made = mess_in(Elastic { ..placed, stretch: 85 }, items)
   expect made.pours.size == mess.max_pours
