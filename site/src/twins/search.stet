@@ -52,14 +52,10 @@ fn exact_copies_within(elastic: Elastic, reach: F64) -> List<Motion> {
     if holds_the_same_tiles(elastic, motion) { result.has(motion) }
   }
 
-  copies = copies_within(elastic.tiles(), elastic.center(), reach)
-  copies.filter(motion => all_match(tiles_at_twin(elastic, motion), motion.reversed()))
-}
-
-fn all_match(tiles: [Tile], motion: Motion) -> Bool {
-  claim result == every tile in tiles { has_tile(motion.move_tile(tile)) }
-
-  tiles.all(tile => motion.matches(tile))
+  copies_within(elastic.tiles(), elastic.center(), reach).filter(motion => {
+    back = motion.reversed()
+    tiles_at_twin(elastic, motion).all(tile => back.matches(tile))
+  })
 }
 
 // Tries laying the patch's middle tile on each tile of the same shape, both ways round.

@@ -5,8 +5,14 @@ part of search
 pub spec fn holds_the_same_tiles(elastic: Elastic, twin: Motion) -> Bool {
   opaque
 
-  (every tile in elastic.tiles() { has_tile(twin.move_tile(tile)) })
-    and every tile in tiles_at_twin(elastic, twin) { has_tile(twin.reversed().move_tile(tile)) }
+  (if elastic.tiles() returns ours { are_laid_after(twin, ours) })
+    and if tiles_at_twin(elastic, twin) returns theirs { are_laid_after(twin.reversed(), theirs) }
+}
+
+spec fn are_laid_after(motion: Motion, tiles: [Tile]) -> Bool {
+  every tile in tiles {
+    if motion.move_tile(tile) returns moved { has_tile(moved) }
+  }
 }
 
 // No two loops overlap. So home is never its own twin, and no place is offered twice.
