@@ -118,7 +118,6 @@ pub proof fn pins_are_outside_the_loops(replay: Replay, number: Int, parting: Pa
   to_other = if parting.is_at_twin { twin.motion.reversed() } else { twin.motion }
   prove parting.is_seen_in(if parting.is_at_twin { twin.film } else { replay.home }, to_other)
   image_is_moved_tile(to_other, parting.crossed_tile())
-  prove not has_tile(to_other.move_tile(parting.crossed_tile()))
 }
 
 pub spec fn Parting.crossed_tile(self) -> Tile {
