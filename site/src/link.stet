@@ -1,8 +1,8 @@
 // Writes a scene for the end of an address, as "mess_X.Y.STRETCH_POUR_POUR…". A pour is five
-// numbers, which name its tile by two lines. Any two lines cross at a tile, so no link can name a
-// false one.
+// numbers, which name its tile by two lines, and then its frame unless that's 0. Any two lines
+// cross at a tile, so no link can name a false one.
 import ./scene { Scene }
-import ./spills/mess { Item, Pour }
+import ./spills/mess { Frame, Item, Pour }
 import ./tiling/point { Direction }
 import ./tiling/survey { Line }
 import ./tiling/tile { Shape }
@@ -16,7 +16,8 @@ pub fn write(made: Scene) -> Text {
 fn write_pour(pour: Pour) -> Text {
   (corner, first, second) = (pour.tile.corner, pour.tile.first, pour.tile.second())
   lines = "{corner.seen_from(first).a}.{corner.seen_from(second).a}"
-  "_{Int(pour.item)}.{first}.{Int(pour.tile.shape)}.{lines}"
+  moment = if pour.frame == 0 { "" } else { ".{pour.frame}" }
+  "_{Int(pour.item)}.{first}.{Int(pour.tile.shape)}.{lines}{moment}"
 }
 
 pub fn parse(text: Str) -> Scene? {
@@ -37,7 +38,9 @@ fn parse_elastic(text: Str) -> Elastic? {
 }
 
 fn parse_pour(text: Str) -> Pour? {
-  some([item, first, shape, a, b]) = numbers_in(text) else return none
+  var numbers = try numbers_in(text)
+  if numbers.size == 5 { numbers.push(0) }
+  [item, first, shape, a, b, frame] = numbers else return none
   Pour {
     tile: survey.tile_on_lines(
       try Direction.of(first),
@@ -46,6 +49,7 @@ fn parse_pour(text: Str) -> Pour? {
       try Line.of(b),
     ),
     item: try Item.all.get(item),
+    frame: try Frame.of(frame),
   }
 }
 

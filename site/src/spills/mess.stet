@@ -1,4 +1,4 @@
-// A mess is what someone has poured, and where, before any of it has begun to move.
+// A mess is what someone has poured, and where and when each dollop lands.
 import ../tiling/tile { Tile }
 import ./stuff { Fixture, Stuff }
 
@@ -7,6 +7,11 @@ pub const max_pours = 250
 
 // No dollop's tile has its center more tile sides from the origin than this, along either axis.
 pub const farthest_pour = 9000
+
+// No dollop lands later than this.
+pub const last_landing = 360
+
+pub type Frame = Int where 0 <= it <= last_landing
 
 const splash_of_water = 12_000
 const glug_of_oil = 5000
@@ -25,7 +30,10 @@ pub table Item | label: Str   | is_liquid: Bool {
   bath_bomb    | "Bath bomb"  | false
 }
 
-pub data Pour { tile: Tile, item: Item }
+pub data Pour { tile: Tile, item: Item, frame: Frame = 0 }
+
+// The dollops that land in a frame, in the order that they do.
+pub fn due_in(pours: [Pour], frame: Int) -> List<Pour> { pours.filter(pour => pour.frame == frame) }
 
 // A liquid adds to what's there, unless that's toothpaste. Paper leaves other solids alone, and
 // slides under a duck. Any other solid takes another's place.
@@ -54,6 +62,7 @@ fn with_fixture(stuff: Stuff, fixture: Fixture) -> Stuff {
   Stuff { ..stuff, fixture, ducks: 0, burning_ducks: 0, paddling: 0 }
 }
 
+// Its dollops are in the order that they were poured, whatever their frames.
 pub type Mess { pub readonly pours: List<Pour> }
   claim @pours.size <= max_pours
   claim every pour in @pours { is_in_bounds(pour.tile) }
@@ -87,7 +96,12 @@ pub fn Mess.add(edit self, pour: Pour) -> ignorable Outcome {
     }
   }
 
-  // It changes no other tile. What's poured only comes to nothing if it's a liquid on toothpaste.
+  // It changes no other frame and no other tile. What's poured only comes to nothing if it's a
+  // liquid on toothpaste of the same frame.
+  claim every frame: Int {
+    frame == pour.frame or due_in(@pours, frame) == due_in(old @pours, frame)
+  }
+
   claim every other: Pour {
     other.tile == pour.tile or @pours.count_of(other) == (old @pours).count_of(other)
   }
@@ -105,7 +119,7 @@ pub fn Mess.add(edit self, pour: Pour) -> ignorable Outcome {
 
   if @pours.size == max_pours { return :too_many }
   if pour.item.is_liquid and @pours.has(Pour { ..pour, item: :toothpaste }) { return :poured }
-  @pours.retain(earlier => not replaces(pour, earlier))
+  @pours.retain(earlier => earlier.frame != pour.frame or not replaces(pour, earlier))
   @pours.push(pour)
   :poured
 }

@@ -36,3 +36,22 @@ test "paper goes under ducks that are paddling by, even one that's on fire" {
   pond = Stuff { water: 500, ducks: 2, burning_ducks: 1, paddling: 3 }
   expect with_item(pond, :paper) == Stuff { ..pond, fixture: :paper(0) }
 }
+
+// What a mess keeps of these dollops, when they're all poured on one tile.
+fn kept_of(dollops: [(Item, Frame)]) -> List<(Item, Frame)> {
+  var mess = Mess()
+  for (item, frame) in dollops { mess.add(Pour { tile: tile_at(Vector {}), item, frame }) }
+  mess.pours.map(pour => (pour.item, pour.frame))
+}
+
+test "a dollop only displaces dollops of its own frame" {
+  expect kept_of([(:water, 0), (:duck, 10), (:oil, 10), (:candle, 20), (:toothpaste, 10)])
+    == [(:water, 0), (:candle, 20), (:toothpaste, 10)]
+  expect kept_of([(:toothpaste, 10), (:water, 10), (:water, 0), (:water, 20)])
+    == [(:toothpaste, 10), (:water, 0), (:water, 20)]
+}
+
+test "paper skips a tile that has another solid, of any frame" {
+  expect kept_of([(:candle, 10), (:paper, each(0, 10, 20))]) == [(:candle, 10)]
+  expect kept_of([(:paper, 0), (:paper, 10), (:paper, 0)]) == [(:paper, 10), (:paper, 0)]
+}
