@@ -11,7 +11,7 @@ fn ducks_seen(shown: Replay, twin: Int?, frame: Int) -> List<Vector> {
   camera = Camera { center: shown.elastic.center() }.moved(shown.twin(twin)?.motion else Motion {})
   film = shown.film_of(twin)
   (before, now) = (film.contents_at(frame - 1), film.contents_at(frame))
-  cells = lay_out(Viewport { camera, width: 400.0, height: 400.0 }, film.places, before, now)
+  cells = lay_out(Viewport { camera, width: 400.0, height: 400.0 }, film.layout.places, before, now)
   moment = Shot { cells, blend: 1.0, seconds: 0.0, tile_pixels: 20.0 }
   moment.cells.filter(cell => cell.now.all_ducks() > 0).map(cell => {
     (from, progress) = last_stroke(moment, cell)

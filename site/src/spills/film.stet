@@ -1,8 +1,8 @@
 // A whole spill, to be played, paused and wound back.
-import ../tiling/floor { is_floor }
+import ../tiling/floor { is_floor, is_laid }
 import ../tiling/tile { Tile }
-import ./history { History, played }
-import ./layout { Place, has_grown, is_touched, is_true_to_the_floor }
+import ./history { History, is_over, landed, played }
+import ./layout { Layout, Place, has_grown, is_touched, is_true_to_the_floor }
 import ./mess { Pour }
 import ./spill {
   Arrival, Spill, has_contents, is_reached, new_places_are_clean, next_frame, shows, takes_in,
@@ -15,27 +15,26 @@ part film_proofs
 const key_frame_gap = 8
 
 pub type Film {
-  pub readonly places: List<Place>,
+  pub readonly pours: List<Pour>,
+  pub readonly layout: Layout,
   pub readonly arrivals: List<Arrival>,
   pub readonly last_frame: Int,
   // It's false if the film ran out first.
   pub readonly has_come_to_rest: Bool,
   key_frames: List<List<Stuff>>,
-  // What was poured, and how many frames were asked for.
-  pub readonly pours: ProofOnly<List<Pour>>,
+  // How many frames were asked for.
   pub readonly length: ProofOnly<Int>,
 }
-  claim is_true_to_the_floor(@places)
   claim every pour in @pours { is_floor(pour.tile) }
-  // It only ends early if nothing more would happen.
+  // It only ends early if every dollop has landed, and nothing more would happen.
   claim 0 <= @last_frame <= @length
-  claim @last_frame == @length or played(@pours, @last_frame).is_still()
+  claim @last_frame == @length or is_over(@pours, @last_frame)
   claim @has_come_to_rest == (@last_frame < @length)
   claim @key_frames.size == @last_frame / key_frame_gap + 1
   claim every i, kept in @key_frames {
-    is_key_frame(@places, kept, played(@pours, i * key_frame_gap))
+    is_key_frame(@layout.places, kept, played(@pours, i * key_frame_gap))
   }
-  claim every frame in 0..=@last_frame { takes_in(@places, played(@pours, frame)) }
+  claim every frame in 0..=@last_frame { takes_in(@layout.places, played(@pours, frame)) }
   // The arrivals are real and in order, and none is missing.
   claim are_real(@arrivals, @pours, @length)
   claim every frame in 0..=@last_frame { account_for(@arrivals, @pours, frame) }
@@ -60,10 +59,16 @@ pub spec fn account_for(arrivals: [Arrival], pours: [Pour], frame: Int) -> Bool 
   }
 }
 
-// Pours everything at once, and films it until it's still, or for `max_frames`.
+// Films from frame 0 until all is over, or to frame `max_frames`.
 pub fn Film.new(pours: [Pour], max_frames: Int) -> Film {
   claim result.pours == pours and result.length == max(max_frames, 0)
 
+  // Even a dollop that's too late for this film has to have a tile.
+  if not pours.all(pour => pour.tile.corner.is_in_reach() and is_laid(pour.tile)) {
+    panic("dollops land on the floor")
+  }
+
+  last_due = mess.last_due(pours)
   var spill = Spill(pours), last_frame = 0
   var key_frames: List<List<Stuff>> = [spill.contents]
   while last_frame < max_frames {
@@ -72,14 +77,10 @@ pub fn Film.new(pours: [Pour], max_frames: Int) -> Film {
     invariant is_filming(spill, pours, key_frames)
 
     spec earlier = spill
-    before = copy spill.contents
-    spill.advance()
-    proof filming_goes_on(earlier, spill, pours, key_frames)
-    if spill.contents == before {
-      proof same_contents_are_still(earlier, spill)
-      break
-    }
-
+    if not spill.advance(may_rest: last_frame >= last_due) { break }
+    spec moved = spill
+    spill.land(pours)
+    proof filming_goes_on(earlier, moved, spill, pours, key_frames)
     last_frame += 1
     if last_frame % key_frame_gap == 0 {
       proof key_frame_is_kept(spill)
@@ -88,12 +89,12 @@ pub fn Film.new(pours: [Pour], max_frames: Int) -> Film {
   }
 
   Film {
-    places: spill.layout.places,
+    pours,
+    layout: spill.layout,
     arrivals: spill.arrivals,
     last_frame,
     has_come_to_rest: last_frame < max_frames,
     key_frames,
-    pours: proof_only(pours),
     length: proof_only(max(max_frames, 0)),
   }
 }
@@ -103,25 +104,38 @@ pub spec fn Film.at(self, frame: Int) -> History { played(@pours, max(min(frame,
 
 // What's on each place. The first and last frames are held.
 pub fn Film.contents_at(self, frame: Int) -> List<Stuff> {
-  claim shows(@places, result, @at(frame))
+  claim shows(@layout.places, result, @at(frame))
 
   wanted = frame.clamp(0, @last_frame)
   var contents = @key_frames[wanted / key_frame_gap]
-  contents.grow_to(@places.size, Stuff {})
+  contents.grow_to(@layout.places.size, Stuff {})
   for reached in wanted - wanted % key_frame_gap..wanted {
     // Each pass takes the contents on by one frame of the history.
-    invariant has_contents(@places, contents, played(@pours, reached))
+    invariant has_contents(@layout.places, contents, played(@pours, reached))
 
-    contents = next_frame(@places, contents, reached + 1, proof_only(played(@pours, reached))).0
+    spec past = played(@pours, reached)
+    contents = next_frame(@layout.places, contents, reached + 1, proof_only(past)).0
+    @land_again(edit contents, reached + 1, proof_only(past.next()))
   }
 
   proof last_frame_is_held(self, frame)
   contents
 }
 
+fn Film.land_again(self, edit contents: List<Stuff>, frame: Int, past: ProofOnly<History>) {
+  proved require has_contents(@layout.places, contents, past)
+  claim has_contents(@layout.places, contents, landed(past, @pours, frame))
+
+  for pour in @pours {
+    if pour.frame != frame { continue }
+    number = @layout.find(pour.tile)
+    contents[number] = mess.with_item(contents[number], pour.item)
+  }
+}
+
 // What a frame has on any tile of the floor, read off the lists that the page paints from.
 pub spec fn Film.shown_on(self, tile: Tile, frame: Int) -> Stuff {
-  number = @places.find_where(place => place.tile == tile) else return Stuff {}
+  number = @layout.places.find_where(place => place.tile == tile) else return Stuff {}
   @contents_at(frame).get(number) else Stuff {}
 }
 
@@ -140,6 +154,6 @@ pub proof fn covers_its_whole_length(film: Film, frame: Int) {
 
   held = min(frame, film.last_frame)
   last_frame_is_held(film, frame)
-  touched_tiles_are_surrounded(film.places, past)
+  touched_tiles_are_surrounded(film.layout.places, past)
   unfold account_for(film.arrivals, film.pours, held)
 }

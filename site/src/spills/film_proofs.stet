@@ -42,8 +42,9 @@ proof fn key_frames_last(before: [Place], after: [Place], kept: [Stuff], past: H
   claim is_key_frame(after, kept, past)
 }
 
-proof fn filming_goes_on(earlier: Spill, later: Spill, pours: [Pour], key_frames: [List<Stuff>]) {
-  require is_filming(earlier, pours, key_frames) and later.is_a_frame_after(earlier)
+proof fn filming_goes_on(earlier: Spill, moved: Spill, later: Spill, pours: [Pour], key_frames: [List<Stuff>]) {
+  require is_filming(earlier, pours, key_frames) and moved.is_a_frame_after(earlier)
+  require later.has_landed(moved, pours)
   claim is_filming(later, pours, key_frames)
 
   (before, after) = (earlier.layout.places, later.layout.places)
@@ -57,11 +58,6 @@ proof fn filming_goes_on(earlier: Spill, later: Spill, pours: [Pour], key_frames
   prove every frame in 0..later.frame { account_for(later.arrivals, pours, frame) }
 
   prove account_for(later.arrivals, pours, later.frame)
-}
-
-proof fn same_contents_are_still(earlier: Spill, later: Spill) {
-  require later.is_a_frame_after(earlier) and later.contents == earlier.contents
-  claim earlier.past.is_still()
 }
 
 // A film that ends early would have looked the same in each later frame.

@@ -78,13 +78,29 @@ spec fn History.length(self) -> Int {
 
 pub spec fn History.next(self) -> History { :a_frame_after(self) }
 
-// Everything is poured at once, and then some frames pass.
-pub spec fn played(pours: [Pour], frames: Int) -> History {
-  decreases (max(frames, 0), pours.size)
+// In each frame the floor moves first, and then that frame's dollops land.
+pub spec fn played(pours: [Pour], frame: Int) -> History {
+  decreases (max(frame, 0), 1)
 
-  if frames > 0 { return played(pours, frames - 1).next() }
-  latest = pours.last() else return :clean
-  :poured(played(pours[..pours.size - 1], 0), latest)
+  landed(before_landing(pours, frame), pours, frame)
+}
+
+pub spec fn before_landing(pours: [Pour], frame: Int) -> History {
+  decreases (max(frame, 0), 0)
+
+  if frame > 0 { played(pours, frame - 1).next() } else { :clean }
+}
+
+// The dollops that have this frame land, in the order that they were poured.
+pub spec fn landed(before: History, pours: [Pour], frame: Int) -> History {
+  claim result == before or any pour in pours { pour.frame == frame }
+  claim every tile: Tile {
+    result.on(tile) == before.on(tile) or any pour in pours { pour.tile == tile }
+  }
+
+  latest = pours.last() else return before
+  so_far = landed(before, pours[..pours.size - 1], frame)
+  if latest.frame == frame { :poured(so_far, latest) } else { so_far }
 }
 
 pub spec fn History.looks_like(self, other: History) -> Bool {
@@ -195,9 +211,14 @@ pub spec fn is_clean_or_dam(stuff: Stuff) -> Bool {
   stuff.is_clean() or stuff == Stuff { fixture: :toothpaste }
 }
 
-// Once a frame has changed nothing, no later frame does.
+// Every dollop has landed by this frame, and the next one changes nothing.
+pub spec fn is_over(pours: [Pour], frame: Int) -> Bool {
+  played(pours, frame).is_still() and every pour in pours { pour.frame <= frame }
+}
+
+// No later frame changes anything either.
 pub proof fn stays_still(pours: [Pour], since: Int, frame: Int) {
-  require 0 <= since <= frame and played(pours, since).is_still()
+  require 0 <= since <= frame and is_over(pours, since)
   claim played(pours, frame).looks_like(played(pours, since))
   decreases frame
 

@@ -63,6 +63,13 @@ pub fn Layout.touch(edit self, tile: Tile) -> ignorable Size {
   number
 }
 
+// The number of a tile that has a place.
+pub fn Layout.find(self, tile: Tile) -> Size {
+  claim result < @places.size and @places[result].tile == tile
+
+  @numbers.get(tile) else panic("the tile has been taken in")
+}
+
 fn Layout.number_of(edit self, tile: Tile) -> Size {
   claim result < @places.size and @places[result].tile == tile
   claim old @places.size <= @places.size

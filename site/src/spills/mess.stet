@@ -35,6 +35,21 @@ pub data Pour { tile: Tile, item: Item, frame: Frame = 0 }
 // The dollops that land in a frame, in the order that they do.
 pub fn due_in(pours: [Pour], frame: Int) -> List<Pour> { pours.filter(pour => pour.frame == frame) }
 
+// The frames in which the first and the last of these land. Both are 0 if there are none.
+pub fn first_due(pours: [Pour]) -> Frame {
+  claim every pour in pours { result <= pour.frame }
+  claim if pours.is_empty() { result == 0 } else { any pour in pours { pour.frame == result } }
+
+  pours.map(pour => pour.frame).min() else 0
+}
+
+pub fn last_due(pours: [Pour]) -> Frame {
+  claim every pour in pours { pour.frame <= result }
+  claim if pours.is_empty() { result == 0 } else { any pour in pours { pour.frame == result } }
+
+  pours.map(pour => pour.frame).max() else 0
+}
+
 // A liquid adds to what's there, unless that's toothpaste. Paper leaves other solids alone, and
 // slides under a duck. Any other solid takes another's place.
 pub fn with_item(stuff: Stuff, item: Item) -> Stuff {

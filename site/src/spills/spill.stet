@@ -2,7 +2,7 @@
 import ../tiling/floor { beside, facing, is_floor }
 import ../tiling/tile { Side, SideNumber, Tile }
 import ./flow { Flow, Spot }
-import ./history { History, played, total }
+import ./history { History, landed, played, total }
 import ./layout { Layout, Place, has_grown, is_touched, is_true_to_the_floor }
 import ./mess { Pour }
 import ./stuff { Stuff, all_water }
@@ -50,9 +50,9 @@ pub spec fn is_reached(arrivals: [Arrival], tile: Tile) -> Bool {
   any arrival in arrivals { arrival.onto == tile }
 }
 
+// It's at frame 0, whose dollops have landed.
 pub fn Spill.new(pours: [Pour]) -> Spill {
   claim result.past == played(pours, 0)
-  claim every pour in pours { is_floor(pour.tile) }
   claim result.frame == 0 and result.arrivals.is_empty()
   claim every tile: Tile {
     if is_touched(result.layout.places, tile) {
@@ -61,13 +61,36 @@ pub fn Spill.new(pours: [Pour]) -> Spill {
   }
 
   var spill = Spill {}
-  for pour in pours { spill.pour(pour) }
+  spill.land(pours)
   spill
+}
+
+// This frame's dollops have landed, and nothing else has happened.
+pub spec fn Spill.has_landed(self, earlier: Spill, pours: [Pour]) -> Bool {
+  @past == landed(earlier.past, pours, @frame)
+    and @frame == earlier.frame
+    and @arrivals == earlier.arrivals
+    and has_grown(earlier.layout.places, @layout.places)
+    and every tile: Tile {
+      if is_touched(@layout.places, tile) {
+        is_touched(earlier.layout.places, tile) or any pour in pours { pour.tile == tile }
+      }
+    }
+}
+
+// Pours those of the dollops that are due in this frame.
+pub fn Spill.land(edit self, pours: [Pour]) {
+  claim @has_landed(old self, pours)
+
+  for pour in pours {
+    if pour.frame == @frame { @pour(pour) }
+  }
 }
 
 pub fn Spill.pour(edit self, pour: Pour) {
   claim @past == History.poured(old @past, pour) and is_floor(pour.tile)
   claim @frame == old @frame and @arrivals == old @arrivals
+  claim has_grown(old @layout.places, @layout.places)
   claim every tile: Tile {
     if is_touched(@layout.places, tile) {
       tile == pour.tile or is_touched(old @layout.places, tile)
@@ -99,20 +122,25 @@ pub spec fn Spill.is_a_frame_after(self, earlier: Spill) -> Bool {
     }
 }
 
-pub fn Spill.advance(edit self) {
-  claim @is_a_frame_after(old self)
+// Moves the floor on by a frame. If it `may_rest`, a frame that would change nothing isn't counted,
+// and it returns false.
+pub fn Spill.advance(edit self, may_rest: Bool = false) -> ignorable Bool {
+  claim result == not (may_rest and (old @past).is_still())
+  claim if result { @is_a_frame_after(old self) } else { identical(self, old self) }
 
   // No water and no duck is made or lost.
   claim water_on(@contents) == water_on(old @contents)
   claim ducks_on(@contents) == ducks_on(old @contents)
 
+  (next, new_arrivals) = next_frame(@layout.places, @contents, @frame + 1, @past)
+  if may_rest and next == @contents { return false }
   @frame += 1
-  (next, new_arrivals) = next_frame(@layout.places, @contents, @frame, @past)
   @contents = next
   @past = proof_only(@past.next())
   touch_all(edit @layout, new_arrivals)
   @contents.grow_to(@layout.places.size, Stuff {})
   @arrivals.append(new_arrivals)
+  true
 }
 
 spec fn water_on(contents: [Stuff]) -> Int { contents.sum(all_water) }

@@ -1,7 +1,7 @@
 import ../tiling/survey { tile_at, tiles_along, tiles_within }
 import ../vector { Vector }
 import ./film { Film }
-import ./mess { Item, Mess }
+import ./mess { Item, Mess, last_due }
 
 fn scattered(items: [(u8, Item)]) -> List<Pour> {
   tiles = tiles_within(Vector { x: 40.0, y: -7.0 }, 2.0)
@@ -66,6 +66,35 @@ test "a film shows just what the spill did, on and between its key frames" (
   }
 }
 
+test "each dollop lands after the floor has moved in its frame, in the order poured" (
+  items: List<(u8, Item)>,
+  frames: [u8; 12],
+) {
+  var pours = scattered(items), spill = Spill([])
+  for i, edit pour in pours { pour.frame = frames[i] % 20 }
+  filmed = Film(pours, 30)
+  expect filmed.last_frame >= last_due(pours)
+  for frame in 0..=30 {
+    for pour in pours {
+      if pour.frame == frame { spill.pour(pour) }
+    }
+
+    shown = filmed.contents_at(frame)
+    expect shown.starts_with(spill.contents)
+    expect shown[spill.contents.size..].all(stuff => stuff.is_clean())
+    spill.advance()
+  }
+}
+
+test "toothpaste that lands in a puddle replaces only what's left on its own tile" {
+  tile = survey.tile_on_lines(2, :fat, 0, 0)
+  water = Pour { tile, item: :water }
+  undammed = Film([water], 10).contents_at(10)
+  dammed = Film([water, Pour { tile, item: :toothpaste, frame: 10 }], 10).contents_at(10)
+  expect undammed[0].water > 0 and dammed[0] == Stuff { fixture: :toothpaste }
+  expect dammed[1..] == undammed[1..] and dammed.count(stuff => stuff.water > 0) == 61
+}
+
 test "a tap runs for 80 frames, as the shelf says" {
   var spill = Spill([Pour { tile: tile_at(Vector {}), item: :tap }])
   while spill.frame < 99 and spill.contents[0].fixture != :tap(0) { spill.advance() }
@@ -85,7 +114,7 @@ test "a fuse that's drawn across a dam burns up to it, and isn't lit through it"
   expect fuse.any(tile => tile.center().x < 0.0) and fuse.any(tile => tile.center().x > 0.0)
   filmed = Film(made.pours, 99)
   for number, stuff in filmed.contents_at(99) {
-    place = filmed.places[number]
+    place = filmed.layout.places[number]
     expect stuff.is_sooty == (fuse.has(place.tile) and place.center.x < 0.0)
   }
 }

@@ -70,11 +70,11 @@ pub fn look_at_mess() {
 
 pub fn wind_back() {
   live_floor.start_over(@made.mess)
-  projector.stop_at(0)
+  projector.stop_at(projector.top)
 }
 
 // Plays the scene from the top. Twins are only searched for when the elastic has changed.
-fn stage(last_frame: Int = replay.max_frames) {
+fn stage(last_frame: Int? = none) {
   live_floor.start_over(@made.mess)
   placed = @made.elastic else {
     if projector.showing is some(ending) { lookout.look_at(ending.elastic.center()) }
@@ -88,7 +88,7 @@ fn stage(last_frame: Int = replay.max_frames) {
     lookout.meet_twins()
   }
 
-  if last_frame > 0 and projector.showing is some(shown) { notebook.note(@made.mess, shown) }
+  if last_frame is none and projector.showing is some(shown) { notebook.note(@made.mess, shown) }
 }
 
 pub fn widen() {

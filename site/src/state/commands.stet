@@ -41,7 +41,7 @@ pub fn close_help() { @shows_help = false }
 pub fn is_possible(command: Command) -> Bool {
   has_mess = not bathroom.made.mess.is_empty()
   match command {
-    :play => not @is_playing and not (@is_looped and projector.last_frame == 0)
+    :play => not @is_playing and (projector.can_play or not @is_looped)
     :pause => @is_playing
     :undo => bathroom.history.can_undo()
     :redo => bathroom.history.can_redo()

@@ -11,7 +11,9 @@ pub var playhead = 0.0
 pub var is_playing = false
 
 pub live frame = @playhead.ceil().to_int_clamped(0, replay.max_frames)
+pub live top = @showing?.top() else 0
 pub live last_frame = @showing?.last_frame() else 0
+pub live can_play = min(@playhead, F64(@top)) < F64(@last_frame)
 
 // What's on each place in this frame and in the one before, at home and then at each twin.
 pub data Still { before: List<Stuff>, now: List<Stuff> }
@@ -38,30 +40,35 @@ fn still_of(filmed: Film, wanted: Int) -> Still {
 
 // The first frame is held for this long, while the eye finds its way round the panes.
 const lead_in = 8.0
+var lead_in_left = 0.0
 
 // How far the picture has got from the frame before to this one.
-pub fn blend() -> F64 { max(@playhead, 0.0) - F64(@frame - 1) }
+pub fn blend() -> F64 { @playhead - F64(@frame - 1) }
 
 pub fn motion_to(twin: Int?) -> Motion { @showing?.twin(twin)?.motion else Motion {} }
 
 pub fn load(take loaded: Replay?) {
   @showing = loaded
-  @playhead = -lead_in
-  @is_playing = @last_frame > 0
+  stop_at(@top)
+  @lead_in_left = lead_in
+  @is_playing = @can_play
 }
 
 pub fn play() {
-  if @playhead >= F64(@last_frame) { @playhead = 0.0 }
-  @is_playing = @last_frame > 0
+  if @playhead >= F64(@last_frame) { @playhead = F64(@top) }
+  @is_playing = @can_play
 }
 
 pub fn stop_at(wanted: Int) {
   @playhead = F64(wanted.clamp(0, @last_frame))
+  @lead_in_left = 0.0
   @is_playing = false
 }
 
 pub fn pass_time(frames: F64) {
   if not @is_playing { return }
-  @playhead += frames
+  held = min(frames, @lead_in_left)
+  @lead_in_left -= held
+  @playhead += frames - held
   if @playhead >= F64(@last_frame) { stop_at(@last_frame) }
 }

@@ -23,13 +23,14 @@ pub spec fn keeps_to_matches(ours: History, motion: Motion) -> Bool {
   every tile: Tile { ours.on(tile).is_clean() or has_tile(motion.image(tile)) }
 }
 
-// The same things are poured in the same order, on matching tiles.
+// The same things are poured in the same order and the same frames, on matching tiles.
 pub spec fn is_copied(ours: [Pour], theirs: [Pour], motion: Motion) -> Bool {
   ours.size == theirs.size and every i, pour in ours {
     is_floor(pour.tile)
       and is_floor(theirs[i].tile)
       and theirs[i].tile == motion.image(pour.tile)
       and theirs[i].item == pour.item
+      and theirs[i].frame == pour.frame
   }
 }
 

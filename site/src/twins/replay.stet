@@ -5,7 +5,7 @@ import ../spills/film {
 }
 import ../spills/flow { Flow }
 import ../spills/history { History, played }
-import ../spills/mess { Mess, Pour }
+import ../spills/mess { Mess, Pour, first_due, last_due, last_landing }
 import ../spills/spill { Arrival }
 import ../tiling/floor { has_tile, is_floor }
 import ../tiling/survey { tile_at }
@@ -18,7 +18,10 @@ import ./search
 
 part replay_proofs
 
-pub const max_frames = 240
+// A replay runs for at most this many frames after its last dollop.
+pub const run_on = 240
+
+pub const max_frames = last_landing + run_on
 
 // The first time that anything crosses onto a tile that the other place hasn't got.
 pub data Parting {
@@ -124,15 +127,16 @@ pub spec fn Parting.crossed_tile(self) -> Tile {
   if @is_at_twin { @twin_tile } else { @home_tile }
 }
 
-// Only what's inside the elastic is played, even at home.
-pub fn Replay.new(mess: Mess, elastic: Elastic, last_frame: Int = max_frames) -> Replay {
+// Only what's inside the elastic is played, even at home. It has its whole length, unless it's
+// given a `last_frame`.
+pub fn Replay.new(mess: Mess, elastic: Elastic, last_frame: Int? = none) -> Replay {
   claim result.plays(mess, elastic, search.find_twins(elastic), last_frame)
 
   filmed(mess, elastic, search.find_twins(elastic), last_frame)
 }
 
 // Plays another mess in the same places.
-pub fn Replay.with_mess(self, mess: Mess, last_frame: Int = max_frames) -> Replay {
+pub fn Replay.with_mess(self, mess: Mess, last_frame: Int? = none) -> Replay {
   claim result.plays(mess, @elastic, @twins.map(twin => twin.motion), last_frame)
 
   filmed(mess, @elastic, @twins.map(twin => twin.motion), last_frame)
@@ -144,12 +148,12 @@ pub spec fn Replay.plays(
   mess: Mess,
   elastic: Elastic,
   motions: [Motion],
-  last_frame: Int,
+  last_frame: Int?,
 ) -> Bool {
   @elastic == elastic
     and @twins.map(twin => twin.motion) == motions
     and @home.pours == elastic.held_part(mess)
-    and @home.length == max(last_frame, 0)
+    and @home.length == max(last_frame else last_due(@home.pours) + run_on, 0)
 }
 
 // Wherever a twin's number is optional, none stands for home.
@@ -180,6 +184,9 @@ pub fn Replay.first_parting(self) -> Int? {
   @twins.filter_map(twin => twin.parting?.frame).min()
 }
 
+// Playing from the top begins with the first dollop.
+pub fn Replay.top(self) -> Int { first_due(@home.pours) }
+
 pub fn Replay.last_frame(self) -> Int {
   claim result >= @home.last_frame and every twin in @twins { result >= twin.film.last_frame }
   claim result == @home.last_frame or any twin in @twins { result == twin.film.last_frame }
@@ -187,17 +194,18 @@ pub fn Replay.last_frame(self) -> Int {
   max(@home.last_frame, @twins.map(twin => twin.film.last_frame).max() else 0)
 }
 
-fn filmed(mess: Mess, elastic: Elastic, motions: [Motion], last_frame: Int) -> Replay {
+fn filmed(mess: Mess, elastic: Elastic, motions: [Motion], last_frame: Int?) -> Replay {
   proved require every motion in motions { search.holds_the_same_tiles(elastic, motion) }
   claim result.plays(mess, elastic, motions, last_frame)
 
   pours = elastic.held_part(mess)
-  home = Film(pours, last_frame)
+  length = last_frame else last_due(pours) + run_on
+  home = Film(pours, length)
   var twins = List<Twin>()
   for count, motion in motions {
     invariant twins.map(twin => twin.motion) == motions[..count]
 
-    film = Film(copied(pours, motion), last_frame)
+    film = Film(copied(pours, motion), length)
     distance = search.distance_to_twin(elastic, motion)
     parting = find_parting(home, film, motion)
     twins.push(Twin { motion, distance, film, parting })

@@ -1,5 +1,6 @@
+import ../link
 import ../samples { Sample }
-import ../spills/mess { Item }
+import ../spills/mess { Frame, Item }
 import ../spills/stuff { Stuff }
 import ../tiling/floor { neighbors }
 import ./elastic { Inland, Stretch }
@@ -15,7 +16,9 @@ fn mess_in(elastic: Elastic, items: [(u16, Item)]) -> Mess {
 fn picture(film: Film, frame: Int, motion: Motion = Motion {}) -> Map<Tile, Stuff> {
   var tiles = Map<Tile, Stuff>()
   for number, stuff in film.contents_at(frame) {
-    if not stuff.is_clean() { tiles[motion.move_tile(film.places[number].tile)] = stuff }
+    if not stuff.is_clean() {
+      tiles[motion.move_tile(film.layout.places[number].tile)] = stuff
+    }
   }
 
   tiles
@@ -59,6 +62,77 @@ test "twins agree drop for drop until the pin's frame, and then differ on the pi
   poured_in = if is_heaped { Elastic { ..elastic, stretch: 15 } } else { elastic }
   replay = Replay(mess_in(poured_in, items.first_items(13)), elastic)
   for twin in replay.twins { check_twin(replay, twin) }
+}
+
+test "twins agree until the pin whenever their dollops land, and get every one" (
+  x: Inland,
+  y: Inland,
+  stretch: Stretch,
+  is_hurried: Bool,
+  items: [(u16, Item, Frame); 6],
+) {
+  set_time_limit(120s)
+  tiles = Elastic { x, y, stretch: 15 }.tiles()
+  var made = Mess()
+  for (n, item, frame) in items {
+    made.add(Pour {
+      tile: tiles[n % tiles.size],
+      item,
+      frame: if is_hurried { frame % 30 } else { frame },
+    })
+  }
+
+  replay = Replay(made, Elastic { x, y, stretch })
+  expect last_due(made.pours) <= replay.last_frame() <= last_due(made.pours) + 240
+  for twin in replay.twins {
+    check_twin(replay, twin)
+    for pour in made.pours {
+      expect picture(twin.film, pour.frame).has(twin.motion.move_tile(pour.tile))
+    }
+  }
+}
+
+fn replay_of(fragment: Str) -> Replay {
+  made = link.parse(fragment) else panic("it's a whole link")
+  Replay(made.mess, made.elastic else panic("it's looped"))
+}
+
+// The first frame in which each pane has a duck on fire.
+fn ducks_lit(replay: Replay) -> List<Int?> {
+  films = [replay.home] + replay.twins.map(twin => twin.film)
+  films.map(
+    film => List
+      .filled_by(film.last_frame + 1, frame => frame)
+      .first_where(frame => film.contents_at(frame).any(stuff => stuff.burning_ducks > 0))
+  )
+}
+
+test "a candle that waits until frame 100 spares one duck, and one at frame 0 spares none" {
+  at_once = "mess_6.-6.31_6.4.0.0.-1_5.1.0.0.-1_3.1.0.1.0_3.0.1.0.-1_3.4.1.1.0_4.1.0.1.0"
+  timed = replay_of("{at_once}.100")
+  expect timed.twins.filter_map(twin => twin.parting?.frame) == [49, 33, 49]
+  expect ducks_lit(timed) == [none, 112, 108, 112] and timed.last_frame() == 340
+  expect ducks_lit(replay_of(at_once)) == [8, 8, 8, 8] and replay_of(at_once).last_frame() == 240
+}
+
+test "a replay lies still until a late dollop lands, and has the pins that follow" {
+  short = replay_of("mess_49.146.28_0.2.0.2.-5")
+  expect short.last_frame() == 34 and short.first_parting() is none
+  long = replay_of("mess_49.146.28_0.2.0.2.-5_6.2.0.2.-5.300")
+  expect long.home.contents_at(33) != long.home.contents_at(34)
+  expect long.home.contents_at(34) == long.home.contents_at(299)
+  expect long.twins.filter_map(twin => twin.parting?.frame) == [323, 323, 381]
+  expect long.last_frame() == 517
+}
+
+test "only the dollops inside the loop set a replay's top and its end" {
+  var made = Mess()
+  for (x, frame) in [(3.0, 10), (0.3, 50), (0.3, 70), (3.0, 200)] {
+    made.add(Pour { tile: tile_at(Vector { x }), item: :candle, frame })
+  }
+
+  replay = Replay(made, Elastic { x: 0, y: 0, stretch: 15 })
+  expect replay.top() == 50 and replay.last_frame() == 70
 }
 
 test "each sample's twins agree until their pins, as it opens and in the widest loop" {
@@ -121,7 +195,7 @@ test "everything on the shelf plays alike at each of the ten turns, for a whole 
     }
 
     dammed = opening.with_mess(made)
-    expect dammed.first_parting() is none and dammed.last_frame() == max_frames
+    expect dammed.first_parting() is none and dammed.last_frame() == run_on
     for number, twin in free.twins {
       if not turns_seen.add(twin.motion.tenths) { continue }
       check_twin(free, twin)
@@ -157,5 +231,5 @@ test "what's outside the elastic isn't played" {
   var mess = Mess()
   mess.add(Pour { tile: tile_at(Vector { x: 3.0 }), item: :water })
   replay = Replay(mess, Elastic { x: 0, y: 0, stretch: 15 })
-  expect replay.home.places.is_empty() and replay.last_frame() == 0
+  expect replay.home.layout.places.is_empty() and replay.last_frame() == 0
 }

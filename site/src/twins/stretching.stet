@@ -2,7 +2,7 @@
 // elastic is stretched a notch at a time, until it makes the difference that was asked for.
 import ../spills/mess { Mess }
 import ./elastic { Elastic, Stretch, widest }
-import ./replay { Replay, max_frames, short_replays_miss_no_pin }
+import ./replay { Replay, max_frames, run_on, short_replays_miss_no_pin }
 import ./search
 
 // The next wider loop whose twins lie farther away and all agree for longer than these did, or else
@@ -32,7 +32,7 @@ pub fn wider(shown: Replay, made: Mess) -> Elastic {
 
   var tried = shown.elastic.widened()
   while can_widen(tried) {
-    if outdoes(tried, shown, made, shown.first_parting() else max_frames) { return tried }
+    if outdoes(tried, shown, made, shown.first_parting()) { return tried }
     tried = tried.widened()
   }
 
@@ -43,14 +43,16 @@ pub fn wider(shown: Replay, made: Mess) -> Elastic {
   tried
 }
 
-// Whether a loop's twins lie farther away than those that are shown, and have no pin by `frame`.
-fn outdoes(tried: Elastic, shown: Replay, made: Mess, frame: Int) -> Bool {
+// Whether a loop's twins lie farther away than those that are shown, and have no pin by `frame`, or
+// with none given, no pin at all.
+fn outdoes(tried: Elastic, shown: Replay, made: Mess, frame: Int?) -> Bool {
   claim if result and Replay(made, tried) returns next {
-    total_distance(next) > total_distance(shown) and has_no_pin_by(next, frame)
+    total_distance(next) > total_distance(shown) and has_no_pin_by(next, frame else max_frames)
   }
 
   // A large mess is slow to film but parts early, so its opening is tried first.
-  opening = Replay(made, tried, frame / 6)
+  top = shown.top()
+  opening = Replay(made, tried, top + ((frame else top + run_on) - top) / 6)
   is_farther = total_distance(opening) > total_distance(shown)
   if not is_farther or opening.first_parting() is not none { return false }
   trial = opening.with_mess(made, frame)
@@ -63,8 +65,8 @@ spec fn has_no_pin_by(shown: Replay, frame: Int) -> Bool {
   every twin in shown.twins { twin.parting_by(frame) is none }
 }
 
-// The last frame in which every twin agrees with home.
-fn last_in_step(shown: Replay) -> Int { (shown.first_parting() else max_frames + 1) - 1 }
+// The last frame in which every twin agrees with home. It's none if they agree throughout.
+fn last_in_step(shown: Replay) -> Int? { shown.first_parting().map(frame => frame - 1) }
 
 fn total_distance(shown: Replay) -> F64 {
   shown.twins.map(twin => twin.motion).sum(motion => search.distance_to_twin(shown.elastic, motion))

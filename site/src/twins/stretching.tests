@@ -66,3 +66,26 @@ test "the elastic stops tightening when it's snug" {
   expect snug.held_part(made) == made.pours
   expect snug.tightened().held_part(made).is_empty()
 }
+
+test "a mess that lands later is widened and tightened just as if it had landed at once" {
+  i = each(0..3)
+  tight = Elastic { x: i * 211, y: i * -89, stretch: 15 }
+  at_once = one_pour(:tap, tight.center())
+  var late = Mess()
+  late.add(Pour { ..at_once.pours[0], frame: 300 })
+  for placed in [tight, Elastic { ..tight, stretch: 75 }] {
+    expect wider(Replay(late, placed), late) == wider(Replay(at_once, placed), at_once)
+    expect tighter(Replay(late, placed), late) == tighter(Replay(at_once, placed), at_once)
+  }
+}
+
+test "a wider loop that takes in a late dollop is judged by its own, longer replay" {
+  var made = one_pour(:duck, Vector {})
+  made.add(Pour { tile: tile_at(Vector { x: 2.0 }), item: :tap, frame: 360 })
+  shown = Replay(made, Elastic { x: 0, y: 0, stretch: 15 })
+  expect shown.last_frame() == 0
+    and Replay(made, shown.elastic.widened()).first_parting() is some(pin)
+    and pin > 360
+  next = wider(shown, made)
+  expect Replay(made, next).first_parting() is none or not can_widen(next)
+}

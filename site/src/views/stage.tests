@@ -222,7 +222,7 @@ test "each lane of the timeline has its pin at that twin's frame" {
 fn duck_at_rest(filmed: Film, frame: Int) -> Vector? {
   number =
     try filmed.contents_at(frame).find_where(stuff => stuff.ducks > 0 and stuff.paddling == 3)
-  filmed.places[number].center
+  filmed.layout.places[number].center
 }
 
 test "once they've parted, a twin's duck is drawn where it swam, and not where yours did" {
