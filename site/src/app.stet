@@ -13,7 +13,7 @@ import ./views/help { Help }
 import ./views/shelf { Shelf }
 import ./views/sidebar { Sidebar }
 import ./views/stage { Stage }
-import ./views/timeline { Timeline }
+import ./views/timeline { LiveCounter, Timeline }
 import ./views/welcome { Welcome }
 
 view Page() {
@@ -44,6 +44,7 @@ view Page() {
       if projector.showing is some(shown) {
         <Timeline shown={shown}/>
       } else {
+        <LiveCounter/>
         <p class="advice"><b>"{hand.held.label()}. "</b>{tool.advice(hand.held)}</p>
       }
       <TextButton

@@ -48,6 +48,26 @@ pub fn Screen.items(self) -> List<Item> {
   made.mess.pours.map(pour => pour.item)
 }
 
+// What the counter says, such as "Frame 7" or "Frame 7 of 240".
+pub fn counter(tab: BrowserTab) -> Text { tab.texts(css(".counter")).join(", ") }
+
+// The frames of the dollops in the address, in the order that they were poured.
+pub fn frames_in(tab: BrowserTab) -> List<Int> {
+  made = scene_in(tab) else panic("the address has no mess")
+  made.mess.pours.map(pour => pour.frame)
+}
+
+// Opens a link that has no elastic, and so has the camera on the middle of its mess.
+pub fn open_floor(fragment: Str) -> Screen {
+  made = link.parse(fragment) else panic("it's a whole link")
+  snug = Elastic.fitting(made.mess, Vector {}) else panic("it isn't empty")
+  Screen {
+    tab: open_slowly("/#{fragment}"),
+    target: css("[aria-label='Your spot']"),
+    camera: Camera { center: snug.center() },
+  }
+}
+
 // The middle of the tile that covers a position.
 pub fn tile_near(x: F64, y: F64) -> Vector { survey.tile_at(Vector { x, y }).center() }
 

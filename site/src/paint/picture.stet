@@ -36,7 +36,7 @@ pub fn keep_painting(canvas: HTMLCanvasElement, twin: Int?) {
 }
 
 fn paint_live(pen: Pen, view: Viewport) {
-  spill = live_floor.running
+  spill = live_floor.running.spill
   cells = lay_out(view, spill.layout.places, live_floor.previous, spill.contents)
   moment = Shot {
     cells,
@@ -65,7 +65,11 @@ fn paint_replay(pen: Pen, view: Viewport, shown: Replay, twin: Int?) {
   to_home = projector.motion_to(twin).reversed()
   home_view = Viewport { ..view, camera: view.camera.moved(to_home) }
   props.paint_flat_things(pen, moment)
-  puddles.shade_differing(pen, moment, number => not to_home.matches(film.layout.places[number].tile))
+  puddles.shade_differing(
+    pen,
+    moment,
+    number => not to_home.matches(film.layout.places[number].tile),
+  )
   marks.paint_elastic(pen, home_view, shown.elastic)
   props.paint_standing_things(pen, moment)
   paint_partings(pen, home_view, shown, twin)

@@ -42,7 +42,13 @@ proof fn key_frames_last(before: [Place], after: [Place], kept: [Stuff], past: H
   claim is_key_frame(after, kept, past)
 }
 
-proof fn filming_goes_on(earlier: Spill, moved: Spill, later: Spill, pours: [Pour], key_frames: [List<Stuff>]) {
+proof fn filming_goes_on(
+  earlier: Spill,
+  moved: Spill,
+  later: Spill,
+  pours: [Pour],
+  key_frames: [List<Stuff>],
+) {
   require is_filming(earlier, pours, key_frames) and moved.is_a_frame_after(earlier)
   require later.has_landed(moved, pours)
   claim is_filming(later, pours, key_frames)

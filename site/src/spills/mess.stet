@@ -38,14 +38,22 @@ pub fn due_in(pours: [Pour], frame: Int) -> List<Pour> { pours.filter(pour => po
 // The frames in which the first and the last of these land. Both are 0 if there are none.
 pub fn first_due(pours: [Pour]) -> Frame {
   claim every pour in pours { result <= pour.frame }
-  claim if pours.is_empty() { result == 0 } else { any pour in pours { pour.frame == result } }
+  claim if pours.is_empty() {
+    result == 0
+  } else {
+    any pour in pours { pour.frame == result }
+  }
 
   pours.map(pour => pour.frame).min() else 0
 }
 
 pub fn last_due(pours: [Pour]) -> Frame {
   claim every pour in pours { pour.frame <= result }
-  claim if pours.is_empty() { result == 0 } else { any pour in pours { pour.frame == result } }
+  claim if pours.is_empty() {
+    result == 0
+  } else {
+    any pour in pours { pour.frame == result }
+  }
 
   pours.map(pour => pour.frame).max() else 0
 }

@@ -106,6 +106,15 @@ pub fn Spill.pour(edit self, pour: Pour) {
   proof history.pouring_changes_one_tile(old @past, pour)
 }
 
+// Puts back what was on each place earlier in this frame.
+pub fn Spill.go_back_to(edit self, take contents: List<Stuff>, past: ProofOnly<History>) {
+  proved require shows(@layout.places, contents, past)
+  claim @past == past and @frame == old @frame
+
+  @contents = contents
+  @past = past
+}
+
 // One frame has passed, and each tile that it touched for the first time has a real arrival.
 pub spec fn Spill.is_a_frame_after(self, earlier: Spill) -> Bool {
   @past == earlier.past.next()

@@ -3,8 +3,8 @@ import extra/undo
 import widgets/toasts
 import ../camera { Camera }
 import ../scene { Scene }
-import ../spills/mess { Item, Pour, farthest_pour, max_pours }
-import ../spills/spill { Spill }
+import ../spills/live_spill { LiveSpill }
+import ../spills/mess { Item, Pour, farthest_pour, last_landing, max_pours }
 import ../tiling/tile { Tile }
 import ../twins/elastic { Elastic }
 import ../twins/replay { Replay }
@@ -17,9 +17,10 @@ import ./projector
 // It remembers how things stood when it began, so that it can be taken back.
 data Stroke {
   scene_before: Scene,
-  spill_before: Spill,
+  spill_before: LiveSpill,
   visited: Set<Tile> = Set(),
   has_complained: Bool = false,
+  is_late: Bool = false,
 }
 
 pub var made = Scene {}
@@ -117,10 +118,14 @@ pub fn pour(item: Item, tile: Tile) {
     return complain("Pour inside the elastic, where all the floors match.")
   }
 
-  match @made.mess.add(Pour { tile, item }) {
-    :poured if @made.elastic is none => live_floor.add(Pour { tile, item })
-    // Filming takes a moment, so that waits for the stroke to end.
-    :poured => stage(last_frame: 0)
+  moment = if @made.elastic is none { live_floor.frame } else { 0 }
+  dollop = Pour { tile, item, frame: min(moment, last_landing) }
+  match @made.mess.add(dollop) {
+    :poured => {
+      // Filming takes a moment, so that waits for the stroke to end.
+      if @made.elastic is none { live_floor.add(dollop) } else { stage(last_frame: 0) }
+      if moment > last_landing { say_it_is_late() }
+    }
     :skipped => {}
     :too_many => complain("A mess can have {max_pours} dollops. Sponge some up to pour more.")
     :too_far =>
@@ -133,6 +138,13 @@ fn complain(message: Str) {
   if current.has_complained { return }
   current.has_complained = true
   toasts.show(message)
+}
+
+fn say_it_is_late() {
+  edit current = @stroke else return
+  if current.is_late { return }
+  current.is_late = true
+  toasts.show("That's recorded at frame {last_landing}, the latest that a dollop can land.")
 }
 
 pub fn wipe(tiles: [Tile]) {

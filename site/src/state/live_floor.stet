@@ -1,28 +1,29 @@
 // The floor while there's no elastic on it, where things run as soon as they're poured.
-import ../spills/mess { Mess, Pour }
-import ../spills/spill { Spill }
+import ../spills/live_spill { LiveSpill }
+import ../spills/mess { Mess, Pour, first_due }
 import ../spills/stuff { Stuff }
 
-pub var running = Spill([])
+pub var running = LiveSpill(Mess(), 0)
+pub live frame = @running.spill.frame
 
 // The picture is `blend` of the way from this frame to the current one.
 pub var previous: List<Stuff> = []
 pub var blend = 0.0
 pub var is_paused = false
 
-pub fn start_over(mess: Mess) { go_on_from(Spill(mess.pours)) }
+pub fn start_over(mess: Mess) { go_on_from(LiveSpill(mess, first_due(mess.pours))) }
 
-pub fn go_on_from(spill: Spill) {
+pub fn go_on_from(spill: LiveSpill) {
   @running = spill
-  @previous = @running.contents
+  @previous = @running.spill.contents
   @blend = 0.0
 }
 
 pub fn add(pour: Pour) {
-  @running.pour(pour)
+  @running.add(pour)
 
   // There's no next frame to ease it into the picture.
-  if @is_paused { @previous = @running.contents }
+  if @is_paused { @previous = @running.spill.contents }
 }
 
 pub fn set_paused(paused: Bool) { @is_paused = paused }
@@ -32,7 +33,7 @@ pub fn pass_time(frames: F64) {
   @blend += frames
   while @blend >= 1.0 {
     @blend -= 1.0
-    @previous = @running.contents
+    @previous = @running.spill.contents
     @running.advance()
   }
 }

@@ -76,6 +76,8 @@ input::-moz-range-thumb {
   white-space: nowrap;
 }
 
+.counter.live { flex: none; width: 5.6rem; white-space: nowrap }
+
 @media (max-width: 40rem) {
   .counter { width: 4rem; font-size: 0.75rem; line-height: 1.2; white-space: normal }
 }

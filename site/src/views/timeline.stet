@@ -1,4 +1,5 @@
 import ../state/commands
+import ../state/live_floor
 import ../state/projector
 import ../twins/replay { Replay }
 
@@ -23,4 +24,9 @@ pub view Timeline(shown: Replay) {
     />
   </div>
   <p class="counter">"Frame {projector.frame} of {projector.last_frame}"</p>
+}
+
+// The floor without the elastic has no timeline, and no last frame.
+pub view LiveCounter() {
+  <p class="counter live">"Frame {live_floor.frame}"</p>
 }
