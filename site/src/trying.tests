@@ -7,6 +7,7 @@ import ./scene { Scene }
 import ./spills/mess { Item, Pour }
 import ./tiling/survey
 import ./twins/elastic { Elastic }
+import ./twins/replay { Replay }
 import ./vector { Vector }
 
 // A canvas, and the camera that the test expects it to have.
@@ -68,6 +69,27 @@ pub fn open_floor(fragment: Str) -> Screen {
   }
 }
 
+// A mess that has a tap, a duck and some oil, and the candle that lights it in frame 100.
+pub const unlit_mess = "mess_6.-6.31_6.4.0.0.-1_5.1.0.0.-1_3.1.0.1.0_3.0.1.0.-1_3.4.1.1.0"
+pub const timed_mess = "{unlit_mess}_4.1.0.1.0.100"
+pub const candle_spot = Vector { x: 0.06, y: 1.72 }
+
+// Home's screen, and then each twin's, once the camera has settled on a frame of the replay that's
+// in the address.
+pub fn panes_at(tab: BrowserTab, frame: Int) -> List<Screen> {
+  wait(1s)
+  made = scene_in(tab) else panic("the address has no mess")
+  shown = Replay(made.mess, made.elastic else panic("it isn't looped"))
+  camera = Camera.framing(shown.sights(frame + 8))
+  [Screen { tab, target: css("[aria-label='Your spot']"), camera }]
+    + List.filled_by(3, i => Screen {
+      tab,
+      target: css("[aria-label='Twin {i + 1}']"),
+      // A position at home stands for the matching one.
+      camera,
+    })
+}
+
 // The middle of the tile that covers a position.
 pub fn tile_near(x: F64, y: F64) -> Vector { survey.tile_at(Vector { x, y }).center() }
 
@@ -106,7 +128,18 @@ pub fn Screen.slide_to(self, position: Vector, finger: Int = 1) {
   @tab.finger_move(@target, pixel.x, pixel.y, finger: finger)
 }
 
-pub type Sight = fat | thin | faded | water | oil | toothpaste | duck | pin | elastic | other
+pub type Sight =
+  | fat
+  | thin
+  | faded
+  | water
+  | oil
+  | toothpaste
+  | duck
+  | candle
+  | pin
+  | elastic
+  | other
 
 // Waits for a frame, and tells what's drawn at a position by its color.
 pub fn Screen.sees(self, position: Vector) -> Sight {
@@ -126,6 +159,7 @@ table sight_of(red: Int, green: Int, blue: Int) -> Sight {
   40..=150  | 190..=235 | 150..=210 => :toothpaste
   235..=255 | 175..=225 | 0..=90    => :duck
   200..=235 | 20..=60   | 35..=75   => :pin
+  200..=245 | 61..=95   | 60..=100  => :candle
   200..=255 | 55..=130  | 120..=175 => :elastic
   220..=255 | 200..=240 | 165..=215 => :fat
   205..=235 | 135..=180 | 110..=155 => :thin

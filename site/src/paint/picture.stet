@@ -51,9 +51,16 @@ fn paint_live(pen: Pen, view: Viewport) {
 }
 
 fn paint_replay(pen: Pen, view: Viewport, shown: Replay, twin: Int?) {
+  pane = twin.map(number => number + 1) else 0
   film = shown.film_of(twin)
-  still = projector.stills[twin.map(number => number + 1) else 0]
-  cells = lay_out(view, film.layout.places, still.before, still.now)
+  places = if projector.is_sketching {
+    projector.sketches[pane].layout.places
+  } else {
+    film.layout.places
+  }
+
+  still = projector.stills[pane]
+  cells = lay_out(view, places, still.before, still.now)
   moment = Shot {
     cells,
     blend: projector.blend(),
@@ -65,11 +72,7 @@ fn paint_replay(pen: Pen, view: Viewport, shown: Replay, twin: Int?) {
   to_home = projector.motion_to(twin).reversed()
   home_view = Viewport { ..view, camera: view.camera.moved(to_home) }
   props.paint_flat_things(pen, moment)
-  puddles.shade_differing(
-    pen,
-    moment,
-    number => not to_home.matches(film.layout.places[number].tile),
-  )
+  puddles.shade_differing(pen, moment, number => not to_home.matches(places[number].tile))
   marks.paint_elastic(pen, home_view, shown.elastic)
   props.paint_standing_things(pen, moment)
   paint_partings(pen, home_view, shown, twin)

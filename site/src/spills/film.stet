@@ -122,6 +122,13 @@ pub fn Film.contents_at(self, frame: Int) -> List<Stuff> {
   contents
 }
 
+// One frame, as a spill that more can be poured on.
+pub fn Film.spill_at(self, frame: Int) -> Spill {
+  claim result.past == @at(frame)
+
+  Spill.resumed(@layout, @contents_at(frame), frame, proof_only(@at(frame)))
+}
+
 fn Film.land_again(self, edit contents: List<Stuff>, frame: Int, past: ProofOnly<History>) {
   proved require has_contents(@layout.places, contents, past)
   claim has_contents(@layout.places, contents, landed(past, @pours, frame))

@@ -65,6 +65,19 @@ pub fn Spill.new(pours: [Pour]) -> Spill {
   spill
 }
 
+// Takes up a spill as it stood in some frame.
+pub fn Spill.resumed(
+  take layout: Layout,
+  take contents: List<Stuff>,
+  frame: Int,
+  past: ProofOnly<History>,
+) -> Spill {
+  proved require shows(layout.places, contents, past)
+  claim result.past == past
+
+  Spill { layout, contents, frame, past }
+}
+
 // This frame's dollops have landed, and nothing else has happened.
 pub spec fn Spill.has_landed(self, earlier: Spill, pours: [Pour]) -> Bool {
   @past == landed(earlier.past, pours, @frame)

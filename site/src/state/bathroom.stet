@@ -4,7 +4,7 @@ import widgets/toasts
 import ../camera { Camera }
 import ../scene { Scene }
 import ../spills/live_spill { LiveSpill }
-import ../spills/mess { Item, Pour, farthest_pour, last_landing, max_pours }
+import ../spills/mess { Item, Pour, farthest_pour, first_due, last_landing, max_pours }
 import ../tiling/tile { Tile }
 import ../twins/elastic { Elastic }
 import ../twins/replay { Replay }
@@ -18,6 +18,8 @@ import ./projector
 data Stroke {
   scene_before: Scene,
   spill_before: LiveSpill,
+  // The frame that the replay was showing.
+  began_at: Int,
   visited: Set<Tile> = Set(),
   has_complained: Bool = false,
   is_late: Bool = false,
@@ -74,9 +76,15 @@ pub fn wind_back() {
   projector.stop_at(projector.top)
 }
 
-// Plays the scene from the top. Twins are only searched for when the elastic has changed.
-fn stage(last_frame: Int? = none) {
+// Plays the scene from the top.
+fn stage() {
   live_floor.start_over(@made.mess)
+  film()
+  projector.start_at(projector.top)
+}
+
+// Twins are only searched for when the elastic has changed.
+fn film(last_frame: Int? = none) {
   placed = @made.elastic else {
     if projector.showing is some(ending) { lookout.look_at(ending.elastic.center()) }
     return projector.load(none)
@@ -107,7 +115,11 @@ pub fn tighten() {
 }
 
 pub fn begin_stroke() {
-  @stroke = Stroke { scene_before: @made, spill_before: live_floor.running }
+  @stroke = Stroke {
+    scene_before: @made,
+    spill_before: live_floor.running,
+    began_at: projector.frame,
+  }
 }
 
 // A stroke pours on each tile once, however often it passes over.
@@ -118,12 +130,11 @@ pub fn pour(item: Item, tile: Tile) {
     return complain("Pour inside the elastic, where all the floors match.")
   }
 
-  moment = if @made.elastic is none { live_floor.frame } else { 0 }
+  moment = if @made.elastic is none { live_floor.frame } else { current.began_at }
   dollop = Pour { tile, item, frame: min(moment, last_landing) }
   match @made.mess.add(dollop) {
     :poured => {
-      // Filming takes a moment, so that waits for the stroke to end.
-      if @made.elastic is none { live_floor.add(dollop) } else { stage(last_frame: 0) }
+      if @made.elastic is none { live_floor.add(dollop) } else { projector.sketch(dollop) }
       if moment > last_landing { say_it_is_late() }
     }
     :skipped => {}
@@ -152,22 +163,31 @@ pub fn wipe(tiles: [Tile]) {
   seen = tiles.filter(tile => @made.elastic?.holds(tile) else true)
   if not @made.mess.pours.any(poured => seen.has(poured.tile)) { return }
   @made.mess.wipe(seen)
-  stage(last_frame: 0)
+  live_floor.start_over(@made.mess)
+
+  // Filming takes a moment, so all that comes after the top waits for the stroke to end.
+  if @made.elastic is some(placed) { film(last_frame: first_due(placed.held_part(@made.mess))) }
 }
 
 pub fn end_stroke() {
   ended = @stroke.take() else return
-  if ended.scene_before != @made { @history.record(ended.scene_before) }
-  finish_filming()
+  has_poured = projector.is_sketching
+  if ended.scene_before != @made {
+    @history.record(ended.scene_before)
+    film()
+  }
+
+  if has_poured { projector.carry_on_from(min(ended.began_at, last_landing)) }
 }
 
 pub fn cancel_stroke() {
   canceled = @stroke.take() else return
+  has_changed = canceled.scene_before != @made
   @made = canceled.scene_before
   live_floor.go_on_from(canceled.spill_before)
-  finish_filming()
-}
-
-fn finish_filming() {
-  if @made.elastic is not none and projector.last_frame == 0 { stage() }
+  if projector.is_sketching {
+    projector.carry_on_from(canceled.began_at)
+  } else if has_changed {
+    film()
+  }
 }

@@ -62,7 +62,7 @@ pub fn run(command: Command) {
   match command {
     :play => play()
     :pause => if @is_looped {
-      projector.stop_at(projector.frame)
+      projector.pause_at(projector.frame)
     } else {
       live_floor.set_paused(true)
     }
@@ -98,7 +98,7 @@ pub fn open_sample(sample: Sample) {
 pub fn go_to_frame(frame: Int) {
   hand.release()
   hand.let_time_pass()
-  projector.stop_at(frame)
+  projector.pause_at(frame)
 }
 
 pub fn inspect(parting: Parting) {

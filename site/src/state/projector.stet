@@ -1,5 +1,7 @@
 // Plays the mess and its twins side by side, while the elastic is on.
 import ../spills/film { Film }
+import ../spills/mess { Pour }
+import ../spills/spill { Spill }
 import ../spills/stuff { Stuff }
 import ../twins/motion { Motion }
 import ../twins/replay { Replay }
@@ -10,6 +12,13 @@ pub var showing: Replay? = none
 pub var playhead = 0.0
 pub var is_playing = false
 
+// It has been paused or scrubbed. A replay that has only run to its end isn't paused.
+pub var is_paused = false
+
+// Filming takes a moment, so until a stroke ends it's poured on one held frame of each pane.
+pub var sketches: List<Spill> = []
+pub live is_sketching = not @sketches.is_empty()
+
 pub live frame = @playhead.ceil().to_int_clamped(0, replay.max_frames)
 pub live top = @showing?.top() else 0
 pub live last_frame = @showing?.last_frame() else 0
@@ -18,7 +27,11 @@ pub live can_play = min(@playhead, F64(@top)) < F64(@last_frame)
 // What's on each place in this frame and in the one before, at home and then at each twin.
 pub data Still { before: List<Stuff>, now: List<Stuff> }
 
-pub live stills = stills_at(@frame)
+pub live stills = if @is_sketching {
+  @sketches.map(held => Still { before: held.contents, now: held.contents })
+} else {
+  stills_at(@frame)
+}
 
 fn stills_at(wanted: Int) -> List<Still> {
   // Each pane gets its own film, and all get the same frame.
@@ -50,23 +63,51 @@ pub fn motion_to(twin: Int?) -> Motion { @showing?.twin(twin)?.motion else Motio
 pub fn load(take loaded: Replay?) {
   @showing = loaded
   stop_at(@top)
-  @lead_in_left = lead_in
-  @is_playing = @can_play
 }
 
+pub fn sketch(pour: Pour) {
+  shown = @showing else return
+  if not @is_sketching {
+    @playhead = F64(pour.frame)
+    @sketches =
+      [shown.home.spill_at(pour.frame)] + shown.twins.map(twin => twin.film.spill_at(pour.frame))
+  }
+
+  @sketches[0].pour(pour)
+  for number, twin in shown.twins {
+    @sketches[number + 1].pour(Pour { ..pour, tile: twin.motion.move_tile(pour.tile) })
+  }
+}
+
+pub fn start_at(wanted: Int, paused: Bool = false) {
+  @is_paused = paused
+  carry_on_from(wanted)
+  if @is_playing { @lead_in_left = lead_in }
+}
+
+// If it's paused, it waits there for Play.
+pub fn carry_on_from(wanted: Int) {
+  stop_at(wanted)
+  @is_playing = not @is_paused and @frame < @last_frame
+}
+
+pub fn pause_at(wanted: Int) { start_at(wanted, paused: true) }
+
 pub fn play() {
+  @is_paused = false
   if @playhead >= F64(@last_frame) { @playhead = F64(@top) }
   @is_playing = @can_play
 }
 
 pub fn stop_at(wanted: Int) {
   @playhead = F64(wanted.clamp(0, @last_frame))
+  @sketches = []
   @lead_in_left = 0.0
   @is_playing = false
 }
 
 pub fn pass_time(frames: F64) {
-  if not @is_playing { return }
+  if not @is_playing or @is_sketching { return }
   held = min(frames, @lead_in_left)
   @lead_in_left -= held
   @playhead += frames - held

@@ -107,6 +107,7 @@ test "pouring in a twin's pane pours in them all, but only inside the elastic" {
   screens[0].use("Toothpaste", [tile_near(0.3, 4.5)])
   expect screens[0].is_bare(tile_near(0.3, 4.5))
   expect screens[0].tab.has_text(css(".toast"), "Pour inside the elastic")
+  screens[0].tab.click("Play")
   wait(2s)
   expect screens[0].tab.texts(css(".fate")) == List.filled(4, "Duck afloat")
 }

@@ -1,0 +1,100 @@
+import test_tabs { BrowserTab, css, wait }
+import ../tiling/survey
+import ../trying {
+  Screen, candle_spot, counter, frames_in, open_slowly, panes_at, tile_near, timed_mess, unlit_mess,
+}
+import ../vector { Vector }
+
+with test_tabs
+
+const late_tap = "mess_49.146.28_0.2.0.2.-5_6.2.0.2.-5.300"
+const home = css("[aria-label='Your spot']")
+
+fn scrubbed_to(fragment: Str, frame: Int) -> List<Screen> {
+  tab = open_slowly("/#{fragment}")
+  tab.type("Frame", "{frame}")
+  panes_at(tab, frame)
+}
+
+fn frame_of(tab: BrowserTab) -> Int { tab.value("Frame").to_int() else panic("it's a number") }
+
+test "a candle that's put down in a scrubbed replay gets that frame, in each pane, and it waits" {
+  set_time_limit(120s)
+  panes = scrubbed_to(unlit_mess, 100)
+  tab = panes[0].tab
+  expect panes.all(pane => pane.sees(candle_spot) != :candle)
+  tab.click("Candle")
+  panes[0].begin_drag([candle_spot])
+  expect panes.all(pane => pane.sees(candle_spot) == :candle)
+  tab.pointer_up()
+  expect tab.address() == "/#{timed_mess}"
+  expect panes_at(tab, 100).all(pane => pane.sees(candle_spot) == :candle)
+  expect counter(tab) == "Frame 100 of 340" and tab.is_enabled("Play")
+}
+
+test "a whole stroke gets the frame in which it began, and the replay carries on from there" {
+  set_time_limit(120s)
+  panes = scrubbed_to(timed_mess, 10)
+  tab = panes[0].tab
+  tab.click("Bath oil")
+  tab.click("Play")
+  wait(400ms)
+  began_at = frame_of(tab)
+  panes[0].begin_drag([Vector { x: -1.0, y: -1.0 }])
+  wait(1s)
+  panes[0].point_at(Vector { x: 1.0, y: -1.0 })
+  tab.pointer_up()
+  expect began_at > 10 and frame_of(tab) == began_at
+  expect frames_in(tab)[..6] == [0, 0, 0, 0, 0, 100] and frames_in(tab).size > 7
+  expect frames_in(tab)[6..].all(frame => frame == began_at)
+  wait(600ms)
+  expect began_at < frame_of(tab) <= began_at + 7
+}
+
+test "a replay that has only run to its end carries on with what's poured there" {
+  set_time_limit(120s)
+  tab = open_slowly("/#mess_49.146.28_0.2.0.2.-5.30")
+  expect counter(tab) == "Frame 30 of 64"
+  tab.type("Frame", "60")
+  tab.click("Play")
+  wait(1s)
+  tab.click("Tap")
+  tab.click(home)
+  wait(1s)
+  expect frames_in(tab) == [30, 64] and frame_of(tab) > 64
+}
+
+test "a stroke after frame 360 takes the replay back there, unless it's canceled" {
+  set_time_limit(120s)
+  panes = scrubbed_to(late_tap, 400)
+  (tab, spot) = (panes[0].tab, tile_near(4.9, 13.0))
+  tab.click("Duck")
+  panes[0].begin_drag([spot])
+  expect counter(tab) == "Frame 360 of 517"
+  expect tab.texts(css(".fate")) == List.filled(4, "Duck afloat")
+  if each(true, false) {
+    tab.press("escape")
+    tab.pointer_up()
+    wait(1s)
+    expect counter(tab) == "Frame 400 of 517" and tab.count(css(".fate")) == 0
+    return
+  }
+
+  tab.pointer_up()
+  wait(1s)
+  expect frames_in(tab) == [0, 300, 360] and frame_of(tab) == 360
+  expect tab.count(css(".toast"), showing: "That's recorded at frame 360") == 1
+}
+
+test "the sponge winds a replay back to its first dollop, which moves when that's wiped" {
+  set_time_limit(120s)
+  panes = scrubbed_to("mess_6.-6.31_5.1.0.0.-1.20_4.1.0.1.0.100_5.0.0.5.5", 60)
+  tab = panes[0].tab
+  expect tab.has_text(css(".note"), "This leaves out 1 dollop")
+  tab.click("Sponge")
+  expect counter(tab) == "Frame 20 of 100"
+  panes[0].begin_drag([survey.tile_on_lines(1, :fat, 0, -1).center()])
+  expect frame_of(tab) == 100
+  tab.pointer_up()
+  expect counter(tab) == "Frame 100 of 100" and frames_in(tab) == [100, 0]
+}
