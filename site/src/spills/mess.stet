@@ -157,3 +157,18 @@ pub fn Mess.wipe(edit self, tiles: [Tile]) {
 
   @pours.retain(pour => not tiles.has(pour.tile))
 }
+
+// The earliest frame in which the two messes have different dollops, if there is one.
+pub fn Mess.first_change_from(self, other: Mess) -> Frame? {
+  claim every frame in 0..(result else last_landing + 1) {
+    due_in(@pours, frame) == due_in(other.pours, frame)
+  }
+
+  claim if result is some(frame) { due_in(@pours, frame) != due_in(other.pours, frame) }
+
+  for frame in 0..=last_landing {
+    if due_in(@pours, frame) != due_in(other.pours, frame) { return frame }
+  }
+
+  none
+}

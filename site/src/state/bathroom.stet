@@ -4,7 +4,7 @@ import widgets/toasts
 import ../camera { Camera }
 import ../scene { Scene }
 import ../spills/live_spill { LiveSpill }
-import ../spills/mess { Item, Pour, farthest_pour, first_due, last_landing, max_pours }
+import ../spills/mess { Item, Mess, Pour, farthest_pour, first_due, last_landing, max_pours }
 import ../tiling/tile { Tile }
 import ../twins/elastic { Elastic }
 import ../twins/replay { Replay }
@@ -49,16 +49,29 @@ pub fn change_to(next: Scene) {
 pub fn set_elastic(placed: Elastic?) { change_to(Scene { ..@made, elastic: placed }) }
 
 pub fn undo_step() {
-  if @history.undo(edit @made) { bring_back() }
+  replaced = copy @made.mess
+  if @history.undo(edit @made) { bring_back(replaced) }
 }
 
 pub fn redo_step() {
-  if @history.redo(edit @made) { bring_back() }
+  replaced = copy @made.mess
+  if @history.redo(edit @made) { bring_back(replaced) }
 }
 
-// The scene may have been made somewhere else on the floor.
-fn bring_back() {
+fn bring_back(replaced: Mess) {
+  // The step may put the elastic on or take it off, so this asks the floor that was showing.
+  was_paused = if projector.showing is none { live_floor.is_paused } else { projector.is_paused }
   stage()
+  if @made.mess.first_change_from(replaced) is some(frame) {
+    if @made.elastic is none {
+      live_floor.go_on_from(LiveSpill(@made.mess, frame))
+      live_floor.set_paused(was_paused)
+    } else {
+      projector.start_at(frame, paused: was_paused)
+    }
+  }
+
+  // The scene may have been made somewhere else on the floor.
   if @made.mess.pours.any(poured => lookout.is_near(poured.tile.center())) { return }
   look_at_mess()
 }
@@ -74,6 +87,11 @@ pub fn look_at_mess() {
 pub fn wind_back() {
   live_floor.start_over(@made.mess)
   projector.stop_at(projector.top)
+}
+
+pub fn is_past_the_top() -> Bool {
+  if @made.elastic is not none { return projector.frame > projector.top }
+  live_floor.frame > first_due(@made.mess.pours)
 }
 
 // Plays the scene from the top.

@@ -1,6 +1,8 @@
 import test_tabs { css, wait }
 import ../tiling/survey { tiles_along, tiles_within }
-import ../trying { Screen, clean_floor, open_scene, scene_in, tile_near }
+import ../trying {
+  Screen, clean_floor, counter, open_floor, open_scene, open_slowly, scene_in, tile_near,
+}
 import ../vector { Vector }
 
 with test_tabs
@@ -117,4 +119,59 @@ test "a stroke stops pouring at 9,000 tile sides out, says why, and leaves a lin
   within = tiles_along(from, to).filter(tile => tile.center().along(outward) <= 9000.0)
   expect floor.items() == [Item.duck] + List.filled(within.size, Item.toothpaste)
   expect within.size > 0 and tab.count(css(".toast")) == 0
+}
+
+test "Undo and Redo go to the frame whose dollops they change, and play on unless it was paused" {
+  set_time_limit(120s)
+  (floor, is_paused) = (open_floor("mess_off_6.2.0.0.0_4.2.0.3.3.200"), each(true, false))
+  wait(1s)
+  floor.use("Duck", [tile_near(0.3, 3.0)])
+  poured_in = counter(floor.tab)
+  for step in ["Undo", "Redo"] {
+    wait(1s)
+    expect counter(floor.tab) != poured_in
+    if is_paused { floor.tab.click("Pause") }
+    floor.tab.click(step)
+    expect counter(floor.tab) == poured_in and poured_in != "Frame 0"
+    wait(400ms)
+    expect (counter(floor.tab) == poured_in) == is_paused
+    if is_paused { floor.tab.click("Play") }
+  }
+}
+
+test "a floor stays paused through an Undo that brings back the elastic, or takes it off" {
+  set_time_limit(120s)
+  tab = open_slowly("/#mess_49.146.28_0.2.0.2.-5.30")
+  tab.click("Mop up")
+  tab.click("Pause")
+  tab.click("Undo")
+  wait(2s)
+  expect counter(tab) == "Frame 30 of 64"
+  tab.click("Play")
+  tab.click("Redo")
+  expect counter(tab) == "Frame 0" and tab.is_enabled("Pause")
+  tab.click("Undo")
+  tab.type("Frame", "40")
+  tab.click("Redo")
+  expect counter(tab) == "Frame 0" and tab.is_enabled("Play")
+}
+
+test "an Undo that changes no dollop plays from the top" {
+  set_time_limit(120s)
+  tab = open_slowly("/#mess_49.146.28_0.2.0.2.-5.30")
+  tab.click("Tighten")
+  tab.type("Frame", "40")
+  tab.click("Undo")
+  expect counter(tab) == "Frame 30 of 64" and tab.is_enabled("Pause")
+}
+
+test "undoing the wipe of a later dollop puts the sponge down, and waits at that dollop's frame" {
+  set_time_limit(120s)
+  floor = open_floor("mess_off_6.2.0.0.0_5.0.0.0.1.36")
+  floor.use("Sponge", [Vector { x: 0.96, y: 1.43 }])
+  expect floor.items() == [Item.tap] and counter(floor.tab) == "Frame 0"
+  floor.tab.click("Undo")
+  wait(1s)
+  expect counter(floor.tab) == "Frame 36"
+  expect floor.tab.texts(css(".shelf [aria-pressed=true]")) == ["Move"]
 }

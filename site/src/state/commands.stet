@@ -61,11 +61,7 @@ pub fn run(command: Command) {
   hand.release()
   match command {
     :play => play()
-    :pause => if @is_looped {
-      projector.pause_at(projector.frame)
-    } else {
-      live_floor.set_paused(true)
-    }
+    :pause => pause()
     :restart => {
       bathroom.wind_back()
       bathroom.look_at_mess()
@@ -84,6 +80,12 @@ pub fn run(command: Command) {
 
   // There's only one elastic, and Undo may have put it back on the floor.
   if @is_looped and hand.held is :elastic { hand.pick_up(:hand) }
+
+  // The sponge and the elastic only work at the top, and Undo may have gone to a later frame.
+  if hand.held.stops_time() and bathroom.is_past_the_top() {
+    pause()
+    hand.let_time_pass()
+  }
 }
 
 pub fn open_sample(sample: Sample) {
@@ -110,6 +112,10 @@ fn play() {
   lookout.leave_pin()
   hand.let_time_pass()
   if @is_looped { projector.play() } else { live_floor.set_paused(false) }
+}
+
+fn pause() {
+  if @is_looped { projector.pause_at(projector.frame) } else { live_floor.set_paused(true) }
 }
 
 fn mop_up() {

@@ -30,6 +30,10 @@ test "a candle that's put down in a scrubbed replay gets that frame, in each pan
   expect tab.address() == "/#{timed_mess}"
   expect panes_at(tab, 100).all(pane => pane.sees(candle_spot) == :candle)
   expect counter(tab) == "Frame 100 of 340" and tab.is_enabled("Play")
+  tab.click("Undo")
+  expect tab.address() == "/#{unlit_mess}"
+  expect panes_at(tab, 100).all(pane => pane.sees(candle_spot) != :candle)
+  expect counter(tab) == "Frame 100 of 240" and tab.is_enabled("Play")
 }
 
 test "a whole stroke gets the frame in which it began, and the replay carries on from there" {
