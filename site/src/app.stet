@@ -41,6 +41,7 @@ view Page() {
     <footer>
       <IconButton command={if commands.is_playing { :pause } else { :play }}/>
       <IconButton command={:restart}/>
+      <TextButton command={:all_at_once}/>
       if projector.showing is some(shown) {
         <Timeline shown={shown}/>
       } else {

@@ -172,3 +172,12 @@ pub fn Mess.first_change_from(self, other: Mess) -> Frame? {
 
   none
 }
+
+// The mess that comes of pouring these dollops again at frame 0, in the order that they land.
+pub fn Mess.all_at_once(self) -> Mess {
+  claim every pour in result.pours { pour.frame == 0 }
+
+  var hurried = Mess()
+  for pour in @pours.sorted_by(pour => pour.frame) { hurried.add(Pour { ..pour, frame: 0 }) }
+  hurried
+}

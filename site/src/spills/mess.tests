@@ -37,11 +37,14 @@ test "paper goes under ducks that are paddling by, even one that's on fire" {
   expect with_item(pond, :paper) == Stuff { ..pond, fixture: :paper(0) }
 }
 
-// What a mess keeps of these dollops, when they're all poured on one tile.
-fn kept_of(dollops: [(Item, Frame)]) -> List<(Item, Frame)> {
+fn on_one_tile(dollops: [(Item, Frame)]) -> Mess {
   var mess = Mess()
   for (item, frame) in dollops { mess.add(Pour { tile: tile_at(Vector {}), item, frame }) }
-  mess.pours.map(pour => (pour.item, pour.frame))
+  mess
+}
+
+fn kept_of(dollops: [(Item, Frame)]) -> List<(Item, Frame)> {
+  on_one_tile(dollops).pours.map(pour => (pour.item, pour.frame))
 }
 
 test "a dollop only displaces dollops of its own frame" {
@@ -54,4 +57,10 @@ test "a dollop only displaces dollops of its own frame" {
 test "paper skips a tile that has another solid, of any frame" {
   expect kept_of([(:candle, 10), (:paper, each(0, 10, 20))]) == [(:candle, 10)]
   expect kept_of([(:paper, 0), (:paper, 10), (:paper, 0)]) == [(:paper, 10), (:paper, 0)]
+}
+
+test "all at once, dollops are poured in the order that they'd have landed, and displace others" {
+  timed =
+    on_one_tile([(:paper, 40), (:duck, 30), (:oil, 20), (:water, 20), (:candle, 10), (:oil, 0)])
+  expect timed.all_at_once() == on_one_tile([(:oil, 0), (:oil, 0), (:water, 0), (:duck, 0)])
 }

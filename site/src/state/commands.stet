@@ -17,6 +17,7 @@ pub table Command | label: Str             | keys: Str     | icon: icons.Drawing
   play            | "Play"                 | "p"           | icons.play
   pause           | "Pause"                | "p"           | icons.pause
   restart         | "From the top"         | "r"           | icons.rotate_ccw
+  all_at_once     | "All at once"          | "a"           | icons.timer_off
   undo            | "Undo"                 | "mod+z"       | icons.undo_2
   redo            | "Redo"                 | "mod+shift+z" | icons.redo_2
   mop_up          | "Mop up"               | ""            | icons.brush_cleaning
@@ -46,6 +47,7 @@ pub fn is_possible(command: Command) -> Bool {
     :undo => bathroom.history.can_undo()
     :redo => bathroom.history.can_redo()
     :restart | :share => has_mess
+    :all_at_once => bathroom.made.mess.pours.any(pour => pour.frame > 0)
     :mop_up => has_mess or @is_looped
     :find_twins => has_mess and not @is_looped
     :take_off => @is_looped
@@ -67,6 +69,8 @@ pub fn run(command: Command) {
       bathroom.look_at_mess()
       play()
     }
+    :all_at_once =>
+      bathroom.change_to(Scene { ..bathroom.made, mess: bathroom.made.mess.all_at_once() })
     :undo => bathroom.undo_step()
     :redo => bathroom.redo_step()
     :mop_up => mop_up()

@@ -1,5 +1,5 @@
 import test_tabs { css, wait }
-import ../trying { open_scene }
+import ../trying { counter, open_scene, open_slowly, timed_mess }
 import ../vector { Vector }
 
 with test_tabs
@@ -17,4 +17,19 @@ test "whatever is asked for among twins, the sponge is put down or the mess stay
     expect is_held == (tab.value("Frame") == "0")
     expect not is_held or tab.is_enabled("Play")
   }
+}
+
+test "All at once lights every duck in frame 8, is then disabled, and is one step to undo" {
+  set_time_limit(120s)
+  tab = open_slowly("/#{timed_mess}")
+  tab.click("All at once")
+  expect "{tab.address()}.100" == "/#{timed_mess}" and tab.is_disabled("All at once")
+  tab.type("Frame", "7")
+  expect not tab.texts(css(".fate")).has("Duck on fire")
+  tab.type("Frame", "8")
+  expect tab.texts(css(".fate")) == List.filled(4, "Duck on fire")
+  expect counter(tab) == "Frame 8 of 240"
+  tab.click("Undo")
+  expect tab.address() == "/#{timed_mess}" and counter(tab) == "Frame 0 of 340"
+  expect tab.is_disabled("Undo") and tab.is_enabled("All at once")
 }
