@@ -1,7 +1,7 @@
 import test_tabs { css, wait }
 import ./camera { Camera }
 import ./tiling/survey
-import ./trying { Sight, clean_floor, open_slowly, tile_near }
+import ./trying { Sight, clean_floor, counter, open_slowly, tile_near, timed_mess }
 import ./vector { Vector }
 
 with test_tabs
@@ -137,6 +137,20 @@ test "the welcome leads to twins whose ducks begin alike and end differently" {
   expect tab.texts(css(".fate")) == List.filled(4, "Duck afloat")
   tab.type("Frame", "70")
   expect tab.texts(css(".fate")) == ["Duck afloat", "Duck afloat", "Duck on fire", "Duck on fire"]
+}
+
+test "in Wait for it, your duck ends up afloat and the other three on fire" {
+  set_time_limit(120s)
+  tab = open_slowly("/")
+  tab.click("Ready-made messes")
+  tab.click("Wait for it")
+  expect tab.address() == "/#{timed_mess}" and counter(tab) == "Frame 0 of 340"
+  expect tab.texts(css("figcaption small")).map(where_it_is => Text(where_it_is.cut(' ').0))
+    == ["6", "7", "8"]
+  tab.type("Frame", "340")
+  expect tab.texts(css(".verdict")).map(verdict => Text(verdict.cut(':').0))
+    == ["Frame 49", "Frame 33", "Frame 49"]
+  expect tab.texts(css(".fate")) == ["Duck afloat", "Duck on fire", "Duck on fire", "Duck on fire"]
 }
 
 test "opening a ready-made mess can be undone" {

@@ -1,13 +1,15 @@
 // Ready-made messes. In each, one duck ends up afloat while its twin is on fire.
-import ./spills/mess { Item, Mess, Pour }
+import ./spills/mess { Frame, Item, Mess, Pour }
 import ./tiling/survey
 import ./tiling/tile { Tile }
+import ./twins/elastic { Elastic }
 import ./vector { Vector }
 
 pub table Sample | title: Str {
   running_tap    | "Someone left the tap running"
   paper_fuse     | "The paper fuse"
   foam_rescue    | "Bath bomb to the rescue"
+  wait_for_it    | "Wait for it"
 }
 
 pub fn Sample.poured(self) -> Mess {
@@ -35,14 +37,25 @@ pub fn Sample.poured(self) -> Mess {
       trail(edit made, :tap, [(-1.1, -23.7)])
       trail(edit made, :duck, [(1.1, -23.8)])
     }
+    :wait_for_it => {
+      trail(edit made, :tap, [(-1.65, 0.48)])
+      trail(edit made, :duck, [(2.18, -1.72)])
+      for spot in [(0.06, 1.72), (0.71, -2.78), (1.62, -0.95)] { trail(edit made, :oil, [spot]) }
+      trail(edit made, :candle, [(0.06, 1.72)], frame: 100)
+    }
   }
 
   made
 }
 
-fn trail(edit made: Mess, item: Item, path: [(F64, F64)]) {
+pub fn Sample.elastic(self) -> Elastic {
+  if self == :wait_for_it { return Elastic { x: 6, y: -6, stretch: 31 } }
+  Elastic.fitting(@poured(), Vector {}) else panic("a sample isn't empty")
+}
+
+fn trail(edit made: Mess, item: Item, path: [(F64, F64)], frame: Frame = 0) {
   points = path.map(((x, y)) => Vector { x, y })
   var tiles = List<Tile>()
   for i, point in points { tiles += survey.tiles_along(points[max(i - 1, 0)], point) }
-  for tile in Set.of(tiles) { made.add(Pour { tile, item }) }
+  for tile in Set.of(tiles) { made.add(Pour { tile, item, frame }) }
 }

@@ -94,11 +94,7 @@ pub fn run(command: Command) {
 
 pub fn open_sample(sample: Sample) {
   hand.pick_up(:hand)
-  poured = sample.poured()
-  bathroom.open(Scene {
-    mess: poured,
-    elastic: Elastic.fitting(poured, lookout.home_camera.center),
-  })
+  bathroom.open(Scene { mess: sample.poured(), elastic: sample.elastic() })
 }
 
 pub fn go_to_frame(frame: Int) {

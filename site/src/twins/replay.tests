@@ -137,8 +137,8 @@ test "only the dollops inside the loop set a replay's top and its end" {
 
 test "each sample's twins agree until their pins, as it opens and in the widest loop" {
   set_time_limit(120s)
-  made = Sample.all[each(0..3)].poured()
-  fitted = Elastic.fitting(made, Vector {}) else panic("a sample isn't empty")
+  sample = Sample.all[each(0..Sample.all.size)]
+  (made, fitted) = (sample.poured(), sample.elastic())
   replay = Replay(made, each(fitted, Elastic { ..fitted, stretch: 120 }))
   expect replay.twins.size == 3
   for twin in replay.twins { check_twin(replay, twin) }
