@@ -18,6 +18,9 @@ pub type Model =
   | singed_duck
   | dry_paper
   | wet_paper
+  | puddle
+  | slick
+  | squeeze
   | curl
   | bubbles
   | bobbles
@@ -63,6 +66,9 @@ fn lumps_of(model: Model) -> List<Lump> {
       duck("#e3a326", "#6b4226") + [ball(white, 18.0, -22.0, 8.0), ball(ink, 19.0, -22.0, 2.6)]
     :dry_paper => paper(white)
     :wet_paper => paper("#b9cfdb")
+    :puddle => [oval(blue, 0.0, 0.0, 38.0, 32.0)]
+    :slick => [oval(purple, 0.0, 0.0, 38.0, 32.0)]
+    :squeeze => [rope(white, 50.0, "M-14 0 H14"), rope(mint, 24.0, "M-14 0 H14")]
     :curl => curl()
     :bubbles => bubbles()
     :bobbles => [ball(yellow, -20.0, 0.0, 22.0), ball(mint, 20.0, 0.0, 22.0)]

@@ -11,6 +11,7 @@ import ../twins/replay { Replay }
 import ./backdrop { Backdrop }
 import ./clay { Pen }
 import ./easel
+import ./ghosts
 import ./marks
 import ./props
 import ./puddles
@@ -46,6 +47,7 @@ fn paint_live(pen: Pen, view: Viewport) {
   }
 
   props.paint_flat_things(pen, moment)
+  ghosts.paint(pen, view, live_floor.running.mess.pours, spill.frame)
   props.paint_standing_things(pen, moment)
   marks.paint_lasso(pen, view, hand.lasso)
 }
@@ -74,6 +76,7 @@ fn paint_replay(pen: Pen, view: Viewport, shown: Replay, twin: Int?) {
   props.paint_flat_things(pen, moment)
   puddles.shade_differing(pen, moment, number => not to_home.matches(places[number].tile))
   marks.paint_elastic(pen, home_view, shown.elastic)
+  ghosts.paint(pen, view, film.pours, projector.frame)
   props.paint_standing_things(pen, moment)
   paint_partings(pen, home_view, shown, twin)
 }
