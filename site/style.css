@@ -77,13 +77,19 @@ h1 em { color: #ffc4a3; font-style: normal }
 .toasts { --toasts-inset: 4rem 1.5rem auto auto }
 .slab { border-radius: 1.1rem; background: var(--cream); box-shadow: var(--clay-edge) }
 
+/* Where the buttons would crowd it, the advice or the timeline has a row to itself. */
+@media (max-width: 68rem) {
+  .bathroom > footer { flex-wrap: wrap }
+  .advice { order: 1; flex-basis: 100% }
+}
+
 /* On a narrow screen the floor and its controls fill the window, and the sidebar is below them. */
 @media (max-width: 56rem) {
   .bathroom {
     grid-template:
       "header" 2.4rem
-      "stage" max(100dvh - 14.4rem, 22rem)
-      "footer" 2.8rem
+      "stage" max(100dvh - 18.7rem, 22rem)
+      "footer" 7.1rem
       "shelf" auto
       "sidebar" auto
       / minmax(0, 1fr);
@@ -98,15 +104,15 @@ h1 em { color: #ffc4a3; font-style: normal }
 
   .bathroom > header { flex-wrap: nowrap; gap: 0.25rem }
   .bathroom > footer { gap: 0.3rem }
-  .bathroom > footer:has(.advice) { flex-wrap: wrap }
-  .bathroom > footer .main { margin-left: auto }
-  .advice { order: 1; flex-basis: 100%; height: 2.3rem; font-size: 0.88rem }
+  .bathroom > footer .main { padding-inline: 0.6rem; font-size: 0.95rem }
+  .advice { height: 2.3rem; font-size: 0.88rem }
   h1 { font-size: clamp(0.8rem, 4.2vw, 1.1rem); line-height: 1.05; white-space: nowrap }
   h1 em { display: block }
 
   .bathroom > :is(header, footer) .clay:not(.main) {
-    flex: 0 1 2.4rem;
+    flex: 1 1 1.9rem;
     min-width: 1.9rem;
+    max-width: 2.4rem;
     padding: 0;
   }
 

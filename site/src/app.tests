@@ -193,6 +193,8 @@ test "the page fits a phone, with and without twins" {
   tab = open_slowly("/")
   tab.resize(each(320, 390), 740)
   expect not tab.overflows_horizontally(css("html"))
+  advice = tab.bounding_box(css(".advice"))
+  expect advice.y + advice.height <= tab.bounding_box(css(".shelf")).y
   tab.click("Loop this one")
   expect not tab.overflows_horizontally(css("html"))
 }

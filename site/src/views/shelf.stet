@@ -27,7 +27,7 @@ pub view Figurine(model: Model) {
   ></canvas>
 }
 
-table model_of(thing: Tool) -> Model {
+pub table model_of(thing: Tool) -> Model {
   :pour(:water)      => :tumbler
   :pour(:toothpaste) => :tube
   :pour(:paper)      => :paper_roll
