@@ -184,6 +184,7 @@ test "the help opens by its key, and closes" {
   tab = open_slowly("/")
   tab.press("?")
   expect tab.has_text(css("dialog"), "Penrose")
+  expect tab.has_text(css("dialog"), "Every dollop keeps the frame")
   tab.click("Back to the mess")
   expect tab.count(css("dialog")) == 0
 }

@@ -32,6 +32,9 @@ var stroke: Stroke? = none
 // The scene without any stroke that could still be canceled.
 pub live finished = @stroke?.scene_before else @made
 
+// Until the sponge lifts, the replay is only filmed as far as its top.
+pub live is_wiping = @finished != @made and not projector.is_sketching
+
 // Shows a scene that comes from elsewhere. The page's first scene isn't a step to undo.
 pub fn open(opened: Scene, is_first: Bool = false) {
   if is_first { @made = opened }

@@ -11,9 +11,19 @@ pub view Help() {
       "finds three of its nearest copies."
     </p>
     <p>
-      "Your mess is then poured in all four places, all at once. In each frame, a tile looks only at "
+      "Your mess is then played in all four places. In each frame, a tile looks only at "
       "its four neighbors, and nothing is random. So twins match drop for drop, until something "
       "crosses onto a tile that one has and the other hasn't. That's where the pin goes."
+    </p>
+    <h3>"Timing"</h3>
+    <p>
+      "Every dollop keeps the frame in which you poured it, up to frame 360, and lands then in every "
+      "twin. Until then it's a faint ghost, and a mark on the timeline takes you to its frame. So you "
+      "can let the ducks drift apart, and then light the oil: scrub to the moment, and pour."
+    </p>
+    <p>
+      "A replay begins with the first dollop, and runs for up to 240 frames after the last. The sponge "
+      "clears a tile of ghosts too, and All at once pours the whole mess again at frame 0."
     </p>
     <h3>"Getting about"</h3>
     <p>

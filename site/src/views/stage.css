@@ -31,7 +31,7 @@ figcaption {
 h2 { margin: 0; font-size: 0.95rem; font-weight: 800; letter-spacing: 0; line-height: 1.3 }
 h2 small { margin-left: 0.3rem; color: #6d574c; font-size: 0.8rem; font-weight: 400 }
 
-.note, .verdict {
+.note, .hint, .verdict {
   display: block;
   min-height: 0;
   margin: 0;
@@ -41,6 +41,13 @@ h2 small { margin-left: 0.3rem; color: #6d574c; font-size: 0.8rem; font-weight: 
   text-align: left;
   white-space: normal;
 }
+
+.hint { color: #a3205a; font-weight: 700 }
+
+/* With two things to say, the first runs on from the heading. */
+.crowded { line-height: 0.8rem }
+.crowded :is(h2, .hint) { display: inline; margin-right: 0.4rem; line-height: inherit }
+.crowded .note { line-height: inherit }
 
 .verdict { color: #14674f }
 
@@ -90,5 +97,5 @@ h2 small { margin-left: 0.3rem; color: #6d574c; font-size: 0.8rem; font-weight: 
   figcaption { height: 4.7rem; padding: 0.2rem 0.5rem 0 }
   h2 { font-size: 0.82rem; line-height: 1.15 }
   h2 small { display: block; margin: 0; font-size: 0.7rem }
-  .note, .verdict { font-size: 0.7rem }
+  .note, .hint, .verdict { font-size: 0.7rem }
 }

@@ -31,16 +31,27 @@ pub view Stage() {
 
 view HomeCaption(shown: Replay) {
   live left_out = bathroom.made.mess.pours.count(pour => not shown.elastic.holds(pour.tile))
+  live has_no_pin = shown.first_parting() is none and not bathroom.is_wiping
 
-  <figcaption>
+  <figcaption class.crowded={@has_no_pin and @left_out > 0}>
     <h2>"Your spot"</h2>
-    <p class="note">
-      if @left_out > 0 {
+    if @has_no_pin {
+      <p class="hint">
+        if commands.is_possible(:tighten) {
+          "No pin. Pour more water, or Tighten."
+        } else {
+          "No pin. Pour more water."
+        }
+      </p>
+    }
+
+    if @left_out > 0 {
+      <p class="note">
         "This leaves out {@left_out.with_noun("dollop", "dollops")} beyond the elastic."
-      } else {
-        "In the twins, gray tiles are the ones that differ from yours."
-      }
-    </p>
+      </p>
+    } else if not @has_no_pin {
+      <p class="note">"In the twins, gray tiles are the ones that differ from yours."</p>
+    }
   </figcaption>
 }
 

@@ -196,7 +196,7 @@ test "a stroke that's canceled among twins leaves the whole replay as it was" {
   home = looped()[0]
   home.tab.click("Sponge")
   home.begin_drag([duck])
-  expect home.tab.count(css(".fate")) == 0
+  expect home.tab.count(css(".fate")) == 0 and home.tab.count(css(".hint")) == 0
   home.tab.press("escape")
   home.tab.pointer_up()
   expect home.tab.count(css(".fate")) == 4
@@ -271,4 +271,16 @@ test "a twin that would part just after the replay runs out isn't in step to the
   tab = trying.open_scene(taps, placed)
   tab.type("Frame", "240")
   expect tab.texts(css(".verdict"))[1] == "Still in step when the replay runs out."
+}
+
+test "when no twin has a pin, the page suggests more water, and Tighten if that's possible" {
+  set_time_limit(120s)
+  tab = trying.open_slowly("/#mess_49.146.28_0.2.0.2.-5")
+  expect trying.counter(tab) == "Frame 0 of 34"
+  expect tab.texts(css(".hint")) == ["No pin. Pour more water, or Tighten."]
+  tab.visit("/#mess_49.146.15_5.2.0.2.-5")
+  expect tab.texts(css(".hint")) == ["No pin. Pour more water."] and tab.is_disabled("Tighten")
+  tab.visit("/#mess_49.146.28_0.2.0.2.-5_6.2.0.2.-5.300")
+  expect trying.counter(tab) == "Frame 0 of 517" and tab.count(css(".hint")) == 0
+  expect tab.texts(css(".trials tbody tr")) == ["29 10 tiles frame 323"]
 }
