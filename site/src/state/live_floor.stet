@@ -16,7 +16,7 @@ pub fn start_over(mess: Mess) { go_on_from(LiveSpill(mess, first_due(mess.pours)
 pub fn go_on_from(spill: LiveSpill) {
   @running = spill
   @previous = @running.spill.contents
-  @blend = 0.0
+  @blend = if @is_paused { 1.0 } else { 0.0 }
 }
 
 pub fn add(pour: Pour) {
@@ -26,7 +26,12 @@ pub fn add(pour: Pour) {
   if @is_paused { @previous = @running.spill.contents }
 }
 
-pub fn set_paused(paused: Bool) { @is_paused = paused }
+pub fn set_paused(paused: Bool) {
+  @is_paused = paused
+
+  // As in a replay, a pause shows just the frame that it's counted as, and not the way there.
+  if paused { @blend = 1.0 }
+}
 
 pub fn pass_time(frames: F64) {
   if @is_paused { return }

@@ -1,6 +1,9 @@
 import test_tabs { css, wait }
 import ../spills/mess { Item }
-import ../trying { clean_floor, counter, frames_in, open_floor, open_slowly, tile_near }
+import ../tiling/survey { tiles_within }
+import ../trying {
+  Screen, Sight, clean_floor, counter, frames_in, open_floor, open_slowly, panes_at, tile_near,
+}
 import ../vector { Vector }
 
 with test_tabs
@@ -83,4 +86,57 @@ test "a stroke after frame 360 is recorded at 360, says so once, and lands at on
   expect floor.tab.has_text(css(".toast"), "That's recorded at frame 360")
   expect frames_in(floor.tab).size > 4 and frames_in(floor.tab).all(frame => frame == 360)
   expect floor.sees(tile_near(5.0, 2.0)) == :toothpaste and counter(floor.tab) != "Frame 360"
+}
+
+// What's drawn on the tiles along a line through the spill, leaving out the clay's own colors.
+fn things_seen(screen: Screen) -> List<Sight> {
+  tiles = tiles_within(Vector {}, 9.0).filter(tile => tile.center().y.abs() < 0.7)
+  tiles.map(tile => match screen.sees_now(tile.center()) {
+    :water => Sight.water
+    :oil => :oil
+    :duck => :duck
+    :toothpaste => :toothpaste
+    else => :other
+  })
+}
+
+test "a replay shows what was on the floor at a pause, even after a dam was taken back" {
+  set_time_limit(120s)
+  floor = clean_floor()
+  floor.tab.set_reduced_motion(true)
+  floor.use("Tap", [tile_near(0.3, 0.3)])
+  wait(400ms)
+  floor.tab.click("Toothpaste")
+  floor.begin_drag([Vector { x: 2.0, y: -3.0 }, Vector { x: 2.0, y: 3.0 }])
+  wait(1s)
+  floor.tab.press("escape")
+  floor.tab.pointer_up()
+  for (tool, x) in [("Bath oil", -2.0), ("Duck", 1.5)] {
+    wait(1s)
+    floor.use(tool, [tile_near(x, 0.3)])
+  }
+
+  wait(400ms)
+  floor.tab.click("Pause")
+  wait(200ms)
+  noted = counter(floor.tab).strip_prefix("Frame ")?.to_int() else panic("it shows the frame")
+  watched = things_seen(floor)
+  expect [Sight.water, :oil, :duck, :other].all(thing => watched.has(thing))
+  expect frames_in(floor.tab) == [0, noted - 14, noted - 4]
+
+  // A wide loop keeps the elastic itself out of the way.
+  floor.use("Hair elastic", [
+    Vector { x: -11.5 },
+    Vector { y: 5.0 },
+    Vector { x: 11.5 },
+    Vector { y: -5.0 },
+  ])
+  floor.tab.type("Frame", "{noted}")
+  home = panes_at(floor.tab, noted)[0]
+
+  // From far off a duck is drawn larger, and would cover other tiles.
+  floor.tab.resize(1400, 900)
+  floor.tab.click("Zoom in")
+  wait(200ms)
+  expect things_seen(Screen { ..home, camera: home.camera.zoomed(2.0) }) == watched
 }
