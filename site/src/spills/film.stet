@@ -133,10 +133,13 @@ fn Film.land_again(self, edit contents: List<Stuff>, frame: Int, past: ProofOnly
   proved require has_contents(@layout.places, contents, past)
   claim has_contents(@layout.places, contents, landed(past, @pours, frame))
 
-  for pour in @pours {
+  for count, pour in @pours {
+    invariant has_contents(@layout.places, contents, landed(past, @pours[..count], frame))
+
     if pour.frame != frame { continue }
     number = @layout.find(pour.tile)
     contents[number] = mess.with_item(contents[number], pour.item)
+    proof history.pouring_changes_one_tile(landed(past, @pours[..count], frame), pour)
   }
 }
 

@@ -4,7 +4,7 @@
 import ../tiling/floor { beside, facing, is_floor }
 import ../tiling/tile { SideNumber, Tile }
 import ./flow { Flow, Outflow, Spot }
-import ./mess { Item, Pour }
+import ./mess { Item, Pour, due_in }
 import ./stuff { Amount, Stuff }
 
 // All that has happened on a floor, with the latest event outermost.
@@ -209,6 +209,25 @@ pub proof fn dams_hold(history: History, tile: Tile) {
 
 pub spec fn is_clean_or_dam(stuff: Stuff) -> Bool {
   stuff.is_clean() or stuff == Stuff { fixture: :toothpaste }
+}
+
+// What lands in this frame, or later, makes no difference to the floor that it lands on.
+pub proof fn later_dollops_change_nothing(a: [Pour], b: [Pour], frame: Int) {
+  require every earlier in 0..frame { due_in(a, earlier) == due_in(b, earlier) }
+  claim before_landing(a, frame) == before_landing(b, frame)
+  decreases max(frame, 0)
+
+  if frame <= 0 { return }
+  later_dollops_change_nothing(a, b, frame - 1)
+  only_the_due_land(before_landing(a, frame - 1), a, frame - 1)
+  only_the_due_land(before_landing(a, frame - 1), b, frame - 1)
+}
+
+proof fn only_the_due_land(before: History, pours: [Pour], frame: Int) {
+  claim landed(before, pours, frame) == landed(before, due_in(pours, frame), frame)
+  decreases pours.size
+
+  if pours.size > 0 { only_the_due_land(before, pours[..pours.size - 1], frame) }
 }
 
 // Every dollop has landed by this frame, and the next one changes nothing.

@@ -1,9 +1,9 @@
 // A mess that's added to while it runs, as it is on the floor without the elastic.
 import ../tiling/tile { Tile }
 import ./film { Film, shows_its_history }
-import ./history { before_landing, is_over, landed, played }
+import ./history { History, before_landing, played }
 import ./mess { Frame, Mess, Pour, last_landing }
-import ./spill { Spill, new_places_are_clean, shows }
+import ./spill { Spill, shows }
 import ./stuff { Stuff }
 
 pub type LiveSpill {
@@ -48,11 +48,15 @@ fn LiveSpill.step(edit self, may_rest: Bool) {
 pub fn LiveSpill.add(edit self, pour: Pour) {
   require pour.frame == min(@spill.frame, last_landing)
   claim @spill.frame == old @spill.frame
+  claim if @spill.frame > last_landing and @mess != old @mess {
+    @spill.past == History.poured(old @spill.past, pour)
+  }
 
   if @mess.add(pour) != :poured { return }
   if @spill.frame > last_landing { return @spill.pour(pour) }
 
   // It may have displaced toothpaste, which then never cleared its tile. So they all land afresh.
+  proof history.later_dollops_change_nothing(old @mess.pours, @mess.pours, @spill.frame)
   @spill.go_back_to(@unlanded, proof_only(before_landing(@mess.pours, @spill.frame)))
   @unlanded = land(edit @spill, @mess.pours)
 }

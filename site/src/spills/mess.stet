@@ -144,7 +144,26 @@ pub fn Mess.add(edit self, pour: Pour) -> ignorable Outcome {
   if pour.item.is_liquid and @pours.has(Pour { ..pour, item: :toothpaste }) { return :poured }
   @pours.retain(earlier => earlier.frame != pour.frame or not replaces(pour, earlier))
   @pours.push(pour)
+  prove every frame: Int {
+    frame == pour.frame or due_in(@pours, frame) == due_in(old @pours, frame)
+  } by {
+    other_frames_are_spared(old @pours, pour, frame)
+  }
+
   :poured
+}
+
+proof fn other_frames_are_spared(pours: [Pour], pour: Pour, frame: Int) {
+  spec kept = pours.filter(earlier => earlier.frame != pour.frame or not replaces(pour, earlier))
+
+  claim frame == pour.frame
+    or kept.filter(other => other.frame == frame) == pours.filter(other => other.frame == frame)
+
+  decreases pours.size
+
+  if pours.size > 0 {
+    other_frames_are_spared(pours[..pours.size - 1], pour, frame)
+  }
 }
 
 fn replaces(later: Pour, earlier: Pour) -> Bool {

@@ -1,7 +1,9 @@
 // The brief's central rule, for any mess, any turn and slide, and any number of frames.
 // None of this runs.
 import ../spills/flow { Flow, Spot }
-import ../spills/history { History, clean_tiles_send_nothing, is_surrounded, played }
+import ../spills/history {
+  History, before_landing, clean_tiles_send_nothing, is_surrounded, landed, played,
+}
 import ../spills/mess { Pour }
 import ../tiling/floor { beside, facing, has_tile, is_floor, neighbors_are_mutual }
 import ../tiling/tile { SideNumber, Tile }
@@ -51,20 +53,29 @@ pub proof fn copies_agree(ours: [Pour], theirs: [Pour], motion: Motion, back: Mo
   decreases frame
 
   undoing_is_mutual(motion, back)
-  if frame == 0 {
-    prove every i, pour in ours { back.image(theirs[i].tile) == pour.tile } by {
-      moves_back(motion, back, pour.tile)
-    }
+  prove every i, pour in ours { back.image(theirs[i].tile) == pour.tile } by {
+    moves_back(motion, back, pour.tile)
+  }
 
-    // What was poured matches, as seen from either floor.
-    copies_start_alike(ours, theirs, motion, back)
-    copies_start_alike(theirs, ours, back, motion)
-  } else {
+  // First the floors move alike.
+  if frame > 0 {
     copies_agree(ours, theirs, motion, back, frame - 1)
     pair = Pair { ours: played(ours, frame - 1), theirs: played(theirs, frame - 1), motion, back }
-    prove pair.ours.next() == played(ours, frame) and pair.theirs.next() == played(theirs, frame)
+    dollops_hide_no_stray(ours, theirs, motion, frame)
+    dollops_hide_no_stray(theirs, ours, back, frame)
     prove pair.is_in_step() and pair.swapped().is_in_step()
     next_frames_agree(pair)
     next_frames_agree(pair.swapped())  // The same goes from their side.
   }
+
+  // Then what lands matches, as seen from either floor.
+  moved = Pair {
+    ours: before_landing(ours, frame),
+    theirs: before_landing(theirs, frame),
+    motion,
+    back,
+  }
+
+  copies_land_alike(moved, ours, theirs, frame)
+  copies_land_alike(moved.swapped(), theirs, ours, frame)
 }

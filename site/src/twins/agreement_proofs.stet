@@ -1,15 +1,22 @@
 // The lemmas behind `copies_agree`. Each is proved from our side, and then used from both.
 part of agreement
 
-proof fn copies_start_alike(ours: [Pour], theirs: [Pour], motion: Motion, back: Motion) {
-  require back.undoes(motion) and is_copied(ours, theirs, motion)
-  claim is_echoed(played(ours, 0), played(theirs, 0), motion)
+proof fn copies_land_alike(pair: Pair, ours: [Pour], theirs: [Pour], frame: Int) {
+  require pair.back.undoes(pair.motion) and is_copied(ours, theirs, pair.motion)
+  require is_echoed(pair.ours, pair.theirs, pair.motion)
+  claim is_echoed(landed(pair.ours, ours, frame), landed(pair.theirs, theirs, frame), pair.motion)
   decreases ours.size
 
   if ours.size == 0 { return }
   last = ours.size - 1
-  copies_start_alike(ours[..last], theirs[..last], motion, back)
-  moves_back(motion, back, ours[last].tile)
+  copies_land_alike(pair, ours[..last], theirs[..last], frame)
+  moves_back(pair.motion, pair.back, ours[last].tile)
+}
+
+// Dollops only land on tiles that match, so they can't cover up what got onto one that differs.
+proof fn dollops_hide_no_stray(ours: [Pour], theirs: [Pour], motion: Motion, frame: Int) {
+  require is_copied(ours, theirs, motion) and keeps_to_matches(played(ours, frame), motion)
+  claim keeps_to_matches(before_landing(ours, frame), motion)
 }
 
 spec data Pair { ours: History, theirs: History, motion: Motion, back: Motion }

@@ -4,7 +4,7 @@ import ../spills/film {
   Film, account_for, covers_its_whole_length, last_frame_is_held, shows_its_history,
 }
 import ../spills/flow { Flow }
-import ../spills/history { History, played }
+import ../spills/history { History, landed, played }
 import ../spills/mess { Mess, Pour, first_due, last_due, last_landing }
 import ../spills/spill { Arrival }
 import ../tiling/floor { has_tile, is_floor }
@@ -101,6 +101,19 @@ pub proof fn twins_part_at_the_pin(replay: Replay, number: Int, frame: Int, part
   image_is_moved_tile(to_other, tile)
   last_frame_is_held(film, parting.frame - 1)
   last_frame_is_held(film, parting.frame)
+}
+
+// No dollop is cut off: a whole replay goes on, in every pane, at least until the last has landed.
+pub proof fn every_dollop_lands(replay: Replay) {
+  require replay.home.length == last_due(replay.home.pours) + run_on
+
+  claim every pour in replay.home.pours { pour.frame <= replay.home.last_frame }
+  claim every twin in replay.twins {
+    every i, pour in replay.home.pours {
+      twin.film.pours.get(i) == Pour { ..pour, tile: twin.motion.image(pour.tile) }
+        and pour.frame <= twin.film.last_frame
+    }
+  }
 }
 
 // A pinned tile is never one that its loop holds.

@@ -47,6 +47,7 @@ proof fn arrival_may_stray(film: Film, to_other: Motion, number: Int) {
   spec arrival = film.arrivals[number]
 
   require 0 <= number < film.arrivals.size
+  require every pour in film.pours { has_tile(to_other.image(pour.tile)) }
 
   claim to_other.image(arrival.onto) == to_other.move_tile(arrival.onto)
   claim has_tile(to_other.image(arrival.onto))
@@ -56,7 +57,8 @@ proof fn arrival_may_stray(film: Film, to_other: Motion, number: Int) {
   prove arrival.follows(before)
   image_is_moved_tile(to_other, arrival.onto)
   history.only_a_crossing_marks_a_tile(before, arrival.onto)
-  prove film.at(arrival.frame - 1) == before and film.at(arrival.frame) == before.next()
+  prove film.at(arrival.frame - 1) == before
+  prove film.at(arrival.frame) == landed(before.next(), film.pours, arrival.frame)
 }
 
 proof fn matching_arrivals_are_enough(film: Film, to_other: Motion, end: Int) {
