@@ -74,7 +74,7 @@ pub fn Film.new(pours: [Pour], max_frames: Int) -> Film {
   while last_frame < max_frames {
     invariant 0 <= last_frame <= max(max_frames, 0) and spill.frame == last_frame
     invariant key_frames.size == last_frame / key_frame_gap + 1
-    invariant is_filming(spill, pours, key_frames)
+    invariant is_filming(spill, pours, key_frames)  // The film is true so far.
 
     spec earlier = spill
     if not spill.advance(may_rest: last_frame >= last_due) { break }

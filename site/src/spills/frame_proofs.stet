@@ -285,7 +285,6 @@ proof fn spreads_only_to_places(round: Round, tile: Tile) {
       and (is_touched(round.places, tile) or not round.past.inflow_of(tile).is_empty())
   }
 
-  unfold round.is_sound()
   if round.past.next().on(tile).is_clean() or not round.past.on(tile).is_clean() { return }
   history.clean_tiles_send_nothing(round.past, tile)
   prove every side in 0..4 {

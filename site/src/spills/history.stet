@@ -219,6 +219,8 @@ pub proof fn later_dollops_change_nothing(a: [Pour], b: [Pour], frame: Int) {
 
   if frame <= 0 { return }
   later_dollops_change_nothing(a, b, frame - 1)
+
+  // In the frame before, each lands just its due dollops, and those are the same.
   only_the_due_land(before_landing(a, frame - 1), a, frame - 1)
   only_the_due_land(before_landing(a, frame - 1), b, frame - 1)
 }

@@ -67,7 +67,7 @@ pub proof fn twins_agree_until_the_pin(replay: Replay, number: Int, frame: Int, 
   back = twin.motion.reversed()
   histories_agree(home, twin, max(min(frame, home.length), 0))
   image_is_moved_tile(twin.motion, tile)
-  image_is_moved_tile(back, tile)
+  image_is_moved_tile(back, tile)  // The second claim looks the other way.
 
   // The histories agree, and each film shows its own.
   shows_its_history(home, tile, frame)

@@ -57,7 +57,6 @@ proof fn arrival_may_stray(film: Film, to_other: Motion, number: Int) {
   prove arrival.follows(before)
   image_is_moved_tile(to_other, arrival.onto)
   history.only_a_crossing_marks_a_tile(before, arrival.onto)
-  prove film.at(arrival.frame - 1) == before
   prove film.at(arrival.frame) == landed(before.next(), film.pours, arrival.frame)
 }
 
