@@ -1,5 +1,30 @@
-import ./spills/mess { Mess }
-import ./twins/elastic { Elastic }
+import ./spills/mess { Mess, Outcome, Pour }
+import ./twins/elastic { Elastic, widest }
 
 // All that a person has made. Everything else on the page can be worked out from it.
 pub data Scene { mess: Mess = Mess(), elastic: Elastic? = none }
+
+// Adds a dollop to the mess, and stretches the elastic to hold it. It's none if that can't reach.
+pub fn Scene.pour(edit self, dollop: Pour) -> Outcome? {
+  claim (result is none)
+    == (old @elastic is some(before)
+      and not Elastic { ..before, stretch: widest }.holds(dollop.tile))
+  claim if old @elastic is none { @elastic is none }
+
+  // Whatever pours nothing stretches nothing.
+  claim if result != :poured or (old @mess).sheds(dollop) { identical(self, old self) }
+
+  // What's poured is played, and the elastic gives no more than that takes.
+  claim if result == :poured and old @elastic is some(before) {
+    @elastic is some(after)
+      and after.is_just_enough_for(dollop.tile, before)
+      and ((old @mess).sheds(dollop) or after.held_part(@mess).has(dollop))
+  }
+
+  placed = @elastic else return @mess.add(dollop)
+  stretched = try placed.stretched_to(dollop.tile)
+  if stretched != placed and @mess.sheds(dollop) { return :skipped }
+  outcome = @mess.add(dollop)
+  if outcome == :poured { @elastic = stretched }
+  outcome
+}

@@ -141,7 +141,7 @@ pub fn Mess.add(edit self, pour: Pour) -> ignorable Outcome {
   }
 
   if @pours.size == max_pours { return :too_many }
-  if pour.item.is_liquid and @pours.has(Pour { ..pour, item: :toothpaste }) { return :poured }
+  if @sheds(pour) { return :poured }
   @pours.retain(earlier => earlier.frame != pour.frame or not replaces(pour, earlier))
   @pours.push(pour)
   prove every frame: Int {
@@ -151,6 +151,11 @@ pub fn Mess.add(edit self, pour: Pour) -> ignorable Outcome {
   }
 
   :poured
+}
+
+// A liquid leaves no trace on toothpaste of its own frame.
+pub fn Mess.sheds(self, pour: Pour) -> Bool {
+  pour.item.is_liquid and @pours.has(Pour { ..pour, item: :toothpaste })
 }
 
 proof fn other_frames_are_spared(pours: [Pour], pour: Pour, frame: Int) {

@@ -70,6 +70,25 @@ pub fn Elastic.held_part(self, mess: Mess) -> List<Pour> {
   mess.pours.filter(pour => @holds(pour.tile))
 }
 
+// Stretches just enough to hold a tile. It's none if even the widest loop wouldn't.
+pub fn Elastic.stretched_to(self, tile: Tile) -> Elastic? {
+  claim (result is none) == not Elastic { ..self, stretch: widest }.holds(tile)
+  claim if result is some(stretched) { stretched.is_just_enough_for(tile, self) }
+
+  if not Elastic { ..self, stretch: widest }.holds(tile) { return none }
+
+  // Rounding the distance up could disagree with `holds`, about a tile that's right on the rim.
+  var stretched = self
+  while not stretched.holds(tile) { stretched.stretch += 1 }
+  stretched
+}
+
+// It holds the tile, and is the tightest that does, of `before` and the wider loops round its center.
+pub spec fn Elastic.is_just_enough_for(self, tile: Tile, before: Elastic) -> Bool {
+  @x == before.x and @y == before.y and @stretch >= before.stretch and @holds(tile)
+    and every stretch in before.stretch..@stretch { not Elastic { ..before, stretch }.holds(tile) }
+}
+
 pub fn Elastic.widened(self) -> Elastic {
   Elastic { ..self, stretch: min(@stretch + notch, widest) }
 }
