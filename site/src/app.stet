@@ -37,7 +37,7 @@ view Page() {
     <Shelf/>
     <Stage/>
     if address.is_untouched { <Welcome/> }
-    if projector.showing is some(shown) { <Sidebar shown={shown}/> }
+    if projector.pictured is some(shown) { <Sidebar shown={shown}/> }
     <footer>
       <IconButton command={if commands.is_playing { :pause } else { :play }}/>
       <IconButton command={:restart}/>

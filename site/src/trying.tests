@@ -90,6 +90,12 @@ pub fn panes_at(tab: BrowserTab, frame: Int) -> List<Screen> {
     })
 }
 
+pub fn scrubbed_to(fragment: Str, frame: Int) -> List<Screen> {
+  tab = open_slowly("/#{fragment}")
+  tab.type("Frame", "{frame}")
+  panes_at(tab, frame)
+}
+
 // The middle of the tile that covers a position.
 pub fn tile_near(x: F64, y: F64) -> Vector { survey.tile_at(Vector { x, y }).center() }
 
@@ -151,6 +157,14 @@ pub fn Screen.sees_now(self, position: Vector) -> Sight {
   pixel = @pixel(position)
   TestColor { r, g, b, .. } = @tab.color_at(@target, pixel.x, pixel.y)
   sight_of(r, g, b)
+}
+
+// The elastic is drawn over the middle of a tile that it has stretched to, so this looks round
+// that.
+pub fn Screen.shows_beside(self, position: Vector, sight: Sight) -> Bool {
+  List
+    .filled_by(12, i => Vector.toward(F64(i) / 2.0) * 0.2)
+    .any(offset => @sees_now(position + offset) == sight)
 }
 
 table sight_of(red: Int, green: Int, blue: Int) -> Sight {

@@ -28,7 +28,7 @@ pub fn keep_painting(canvas: HTMLCanvasElement, twin: Int?) {
     view = easel.viewport_of(canvas, lookout.camera_for(twin))
     easel.set_up(pen, view)
     floor.show(pen, view, projector.motion_to(twin).reversed())
-    if projector.showing is some(shown) {
+    if projector.pictured is some(shown) {
       paint_replay(pen, view, shown, twin)
     } else {
       paint_live(pen, view)

@@ -14,6 +14,9 @@ import ./lookout
 import ./notebook
 import ./projector
 
+// A stroke gives each kind of notice once.
+type Notice = refusal | overreach | lateness
+
 // It remembers how things stood when it began, so that it can be taken back.
 data Stroke {
   scene_before: Scene,
@@ -21,8 +24,7 @@ data Stroke {
   // The frame that the replay was showing.
   began_at: Int,
   visited: Set<Tile> = Set(),
-  has_complained: Bool = false,
-  is_late: Bool = false,
+  given: Set<Notice> = Set(),
 }
 
 pub var made = Scene {}
@@ -111,7 +113,7 @@ fn film(last_frame: Int? = none) {
     return projector.load(none)
   }
 
-  if projector.showing is some(shown) and shown.elastic == placed {
+  if projector.pictured is some(shown) and shown.elastic == placed {
     projector.load(shown.with_mess(@made.mess, last_frame))
   } else {
     projector.load(Replay(@made.mess, placed, last_frame))
@@ -143,40 +145,53 @@ pub fn begin_stroke() {
   }
 }
 
-// A stroke pours on each tile once, however often it passes over.
-pub fn pour(item: Item, tile: Tile) {
-  edit current = @stroke else return
-  if not current.visited.add(tile) { return }
-  if @made.elastic is some(placed) and not placed.holds(tile) {
-    return complain("Pour inside the elastic, where all the floors match.")
+// The panes get the dollops together, since each stretch of the elastic has twins to find.
+pub fn pour(item: Item, tiles: [Tile]) {
+  var dollops = List<Pour>()
+  for tile in tiles {
+    if pour_on(tile, item) is some(dollop) { dollops.push(dollop) }
   }
 
+  if @made.elastic is some(placed) {
+    projector.sketch(dollops, @made.mess, placed)
+  } else {
+    for dollop in dollops { live_floor.add(dollop) }
+  }
+}
+
+// Returns what was poured. A stroke pours on each tile once, however often it passes over.
+fn pour_on(tile: Tile, item: Item) -> Pour? {
+  edit current = try @stroke
+  if not current.visited.add(tile) { return none }
   moment = if @made.elastic is none { live_floor.frame } else { current.began_at }
   dollop = Pour { tile, item, frame: min(moment, last_landing) }
-  match @made.mess.add(dollop) {
-    :poured => {
-      if @made.elastic is none { live_floor.add(dollop) } else { projector.sketch(dollop) }
-      if moment > last_landing { say_it_is_late() }
+  match @made.pour(dollop) {
+    some(:poured) => {
+      if moment > last_landing {
+        say(
+          :lateness,
+          "That's recorded at frame {last_landing}, the latest that a dollop can land.",
+        )
+      }
+
+      return dollop
     }
-    :skipped => {}
-    :too_many => complain("A mess can have {max_pours} dollops. Sponge some up to pour more.")
-    :too_far =>
-      complain("That's too far out. A mess can reach {farthest_pour.with_commas()} tiles each way.")
+    some(:skipped) => {}
+    some(:too_many) =>
+      say(:refusal, "A mess can have {max_pours} dollops. Sponge some up to pour more.")
+    some(:too_far) => say(
+      :refusal,
+      "That's too far out. A mess can reach {farthest_pour.with_commas()} tiles each way.",
+    )
+    none => say(:overreach, "The elastic won't stretch that far.")
   }
+
+  none
 }
 
-fn complain(message: Str) {
+fn say(notice: Notice, message: Str) {
   edit current = @stroke else return
-  if current.has_complained { return }
-  current.has_complained = true
-  toasts.show(message)
-}
-
-fn say_it_is_late() {
-  edit current = @stroke else return
-  if current.is_late { return }
-  current.is_late = true
-  toasts.show("That's recorded at frame {last_landing}, the latest that a dollop can land.")
+  if current.given.add(notice) { toasts.show(message) }
 }
 
 pub fn wipe(tiles: [Tile]) {

@@ -105,7 +105,7 @@ pub fn throw_elastic(path: [Vector]) {
 fn sweep(from: Vector, to: Vector) {
   tiles = survey.tiles_along(from, to)
   match @held {
-    :pour(item) => for tile in tiles { bathroom.pour(item, tile) }
+    :pour(item) => bathroom.pour(item, tiles)
     :sponge => bathroom.wipe(tiles)
     :hand | :elastic => {}
   }

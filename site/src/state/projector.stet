@@ -1,8 +1,9 @@
 // Plays the mess and its twins side by side, while the elastic is on.
 import ../spills/film { Film }
-import ../spills/mess { Pour }
+import ../spills/mess { Mess, Pour }
 import ../spills/spill { Spill }
 import ../spills/stuff { Stuff }
+import ../twins/elastic { Elastic }
 import ../twins/motion { Motion }
 import ../twins/replay { Replay }
 
@@ -18,6 +19,13 @@ pub var is_paused = false
 // Filming takes a moment, so until a stroke ends it's poured on one held frame of each pane.
 pub var sketches: List<Spill> = []
 pub live is_sketching = not @sketches.is_empty()
+
+// A stroke that has stretched the elastic has new twins, which are only filmed as far as its frame.
+// Until it ends they're in the panes, while the timeline and the table keep to what was showing.
+pub var draft: Replay? = none
+
+// The replay that's in the panes.
+pub live pictured = if @draft is none { @showing } else { @draft }
 
 pub live frame = @playhead.ceil().to_int_clamped(0, replay.max_frames)
 pub live top = @showing?.top() else 0
@@ -35,7 +43,7 @@ pub live stills = if @is_sketching {
 
 fn stills_at(wanted: Int) -> List<Still> {
   // Each pane gets its own film, and all get the same frame.
-  claim if @showing is some(loaded) {
+  claim if @pictured is some(loaded) {
     result.size == loaded.twins.size + 1
       and result[0].now == loaded.home.contents_at(wanted)
       and every number, twin in loaded.twins {
@@ -43,7 +51,7 @@ fn stills_at(wanted: Int) -> List<Still> {
       }
   }
 
-  shown = @showing else return []
+  shown = @pictured else return []
   [still_of(shown.home, wanted)] + shown.twins.map(twin => still_of(twin.film, wanted))
 }
 
@@ -58,25 +66,34 @@ var lead_in_left = 0.0
 // How far the picture has got from the frame before to this one.
 pub fn blend() -> F64 { @playhead - F64(@frame - 1) }
 
-pub fn motion_to(twin: Int?) -> Motion { @showing?.twin(twin)?.motion else Motion {} }
+pub fn motion_to(twin: Int?) -> Motion { @pictured?.twin(twin)?.motion else Motion {} }
 
 pub fn load(take loaded: Replay?) {
   @showing = loaded
   stop_at(@top)
 }
 
-pub fn sketch(pour: Pour) {
-  shown = @showing else return
-  if not @is_sketching {
-    @playhead = F64(pour.frame)
-    @sketches =
-      [shown.home.spill_at(pour.frame)] + shown.twins.map(twin => twin.film.spill_at(pour.frame))
+// Shows some dollops of one frame, which have just been added to `made` and lie inside `placed`.
+pub fn sketch(dollops: [Pour], made: Mess, placed: Elastic) {
+  moment = dollops.first()?.frame else return
+  if @pictured?.elastic != placed {
+    @draft = Replay(made, placed, moment)
+    return hold(moment)
   }
 
-  @sketches[0].pour(pour)
-  for number, twin in shown.twins {
-    @sketches[number + 1].pour(Pour { ..pour, tile: twin.motion.move_tile(pour.tile) })
+  if not @is_sketching { hold(moment) }
+  for pour in dollops {
+    @sketches[0].pour(pour)
+    for number in 0..@sketches.size - 1 {
+      @sketches[number + 1].pour(Pour { ..pour, tile: motion_to(number).move_tile(pour.tile) })
+    }
   }
+}
+
+fn hold(wanted: Int) {
+  shown = @pictured else return
+  @playhead = F64(wanted)
+  @sketches = [shown.home.spill_at(wanted)] + shown.twins.map(twin => twin.film.spill_at(wanted))
 }
 
 pub fn start_at(wanted: Int, paused: Bool = false) {
@@ -102,6 +119,7 @@ pub fn play() {
 pub fn stop_at(wanted: Int) {
   @playhead = F64(wanted.clamp(0, @last_frame))
   @sketches = []
+  @draft = none
   @lead_in_left = 0.0
   @is_playing = false
 }

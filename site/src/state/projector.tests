@@ -1,7 +1,8 @@
 import test_tabs { BrowserTab, css, wait }
 import ../tiling/survey
 import ../trying {
-  Screen, candle_spot, counter, frames_in, open_slowly, panes_at, tile_near, timed_mess, unlit_mess,
+  Screen, candle_spot, counter, frames_in, open_slowly, panes_at, scrubbed_to, tile_near,
+  timed_mess, unlit_mess,
 }
 import ../vector { Vector }
 
@@ -9,12 +10,6 @@ with test_tabs
 
 const late_tap = "mess_49.146.28_0.2.0.2.-5_6.2.0.2.-5.300"
 const home = css("[aria-label='Your spot']")
-
-fn scrubbed_to(fragment: Str, frame: Int) -> List<Screen> {
-  tab = open_slowly("/#{fragment}")
-  tab.type("Frame", "{frame}")
-  panes_at(tab, frame)
-}
 
 fn frame_of(tab: BrowserTab) -> Int { tab.value("Frame").to_int() else panic("it's a number") }
 

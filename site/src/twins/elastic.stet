@@ -83,9 +83,13 @@ pub fn Elastic.stretched_to(self, tile: Tile) -> Elastic? {
   stretched
 }
 
-// It holds the tile, and is the tightest that does, of `before` and the wider loops round its center.
+// It holds the tile, and is the tightest that does, of `before` and the wider loops round its
+// center.
 pub spec fn Elastic.is_just_enough_for(self, tile: Tile, before: Elastic) -> Bool {
-  @x == before.x and @y == before.y and @stretch >= before.stretch and @holds(tile)
+  @x == before.x
+    and @y == before.y
+    and @stretch >= before.stretch
+    and @holds(tile)
     and every stretch in before.stretch..@stretch { not Elastic { ..before, stretch }.holds(tile) }
 }
 

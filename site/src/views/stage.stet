@@ -12,12 +12,12 @@ pub view Stage() {
   <div class="stage" class.four={projector.showing is not none}>
     <figure>
       <Pane twin={none} label="Your spot"/>
-      if projector.showing is some(shown) {
+      if projector.pictured is some(shown) {
         <DuckNews contents={projector.stills[0].now}/>
         <HomeCaption shown={shown}/>
       }
     </figure>
-    if projector.showing is some(shown) {
+    if projector.pictured is some(shown) {
       for number, twin in shown.twins key number {
         <figure>
           <Pane twin={number} label="Twin {number + 1}"/>
@@ -31,7 +31,8 @@ pub view Stage() {
 
 view HomeCaption(shown: Replay) {
   live left_out = bathroom.made.mess.pours.count(pour => not shown.elastic.holds(pour.tile))
-  live has_no_pin = shown.first_parting() is none and not bathroom.is_wiping
+  live has_no_pin =
+    shown.first_parting() is none and not bathroom.is_wiping and projector.draft is none
 
   <figcaption class.crowded={@has_no_pin and @left_out > 0}>
     <h2>"Your spot"</h2>
@@ -66,7 +67,7 @@ view TwinCaption(number: Int, twin: Twin) {
       >
         {captions.what_happened(parting)}
       </button>
-    } else if projector.frame < projector.last_frame {
+    } else if projector.frame < projector.last_frame or projector.draft is not none {
       <p class="verdict">"In step with yours, drop for drop."</p>
     } else {
       <p class="verdict">{captions.ending_in_step(twin)}</p>

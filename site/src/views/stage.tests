@@ -97,7 +97,7 @@ test "a twin's pane has the mess, the elastic and its own tiles, faded where the
   expect faded > 0
 }
 
-test "pouring in a twin's pane pours in them all, but only inside the elastic" {
+test "pouring in a twin's pane pours in them all, and so does pouring outside the elastic" {
   set_time_limit(120s)
   (screens, shown) = (looped(), expected())
   spot = tile_near(0.3, 1.3)
@@ -105,8 +105,9 @@ test "pouring in a twin's pane pours in them all, but only inside the elastic" {
   expect screens[0].sees(spot) == :oil
   expect screens[3].sees(shown.twins[2].motion.move(spot)) == :oil
   screens[0].use("Toothpaste", [tile_near(0.3, 4.5)])
-  expect screens[0].is_bare(tile_near(0.3, 4.5))
-  expect screens[0].tab.has_text(css(".toast"), "Pour inside the elastic")
+  expect trying.panes_at(screens[0].tab, 0)
+    .all(pane => pane.shows_beside(tile_near(0.3, 4.5), :toothpaste))
+  expect screens[0].tab.count(css(".toast")) == 0
   screens[0].tab.click("Play")
   wait(2s)
   expect screens[0].tab.texts(css(".fate")) == List.filled(4, "Duck afloat")
