@@ -170,3 +170,57 @@ test "nothing is poured where the elastic can't reach, and the page says so once
   expect home.tab.address() == "/#{the_tap}" and home.tab.is_disabled("Undo")
   expect counter(home.tab) == "Frame 60 of 201"
 }
+
+test "a twin that's shown as it lies doesn't turn under the stroke that replaces it" {
+  set_time_limit(120s)
+  panes = scrubbed_to(the_tap, 60)
+  tab = panes[0].tab
+  tab.click("Turn twins to face my way")
+  wait(1s)
+  expect tab.texts(css("figcaption small"))[0].ends_with("turned 324°")
+  turned = Screen {
+    ..panes[1],
+    camera: Camera { ..panes[1].camera, angle: F64(-324).to_radians() },
+  }
+
+  (from, to) = (tile_near(10.6, 14.6), tile_near(10.6, 16.6))
+  tab.click("Toothpaste")
+  turned.begin_drag([from, to])
+  expect not tab.texts(css("figcaption small"))[0].ends_with("turned 324°")
+  expect turned.sees(from) == :toothpaste
+  tab.pointer_up()
+  made = scene_in(tab) else panic("the address has a mess")
+  expect made.mess.pours[1..].map(pour => pour.tile) == tiles_along(from, to)
+}
+
+test "the keys stretch the elastic from any pane, and keep their aim" {
+  set_time_limit(120s)
+  tab = open_slowly("/#mess_49.146.15_5.2.0.2.-5")
+  tab.resize(390, 700)
+  pane = panes_at(tab, 0)[each(0, 2)]
+  tab.click("Bath oil")
+  tab.focus(pane.target)
+  for _ in 0..15 { tab.press("right") }
+  tab.press("enter")
+  tab.key_down("space")
+  for _ in 0..3 { tab.press("right") }
+  tab.key_up("space")
+  (from, to) = (center + Vector { x: 6.0 }, center + Vector { x: 7.2 })
+  made = scene_in(tab) else panic("the address has a mess")
+  trail = tiles_along(from, to)
+  expect made.mess.pours[1..].map(pour => pour.tile) == [trail[0]] + trail
+  expect elastic_in(tab).held_part(made.mess) == made.mess.pours
+}
+
+test "a pinch that begins outside the elastic stretches nothing, even after frame 360" {
+  set_time_limit(120s)
+  fragment = "mess_49.146.28_0.2.0.2.-5_6.2.0.2.-5.300"
+  home = scrubbed_to(fragment, 400)[0]
+  home.tab.click("Duck")
+  home.touch(just_outside)
+  expect counter(home.tab) == "Frame 360 of 517" and home.tab.count(css(".fate")) == 4
+  home.touch(center, finger: 2)
+  expect counter(home.tab) == "Frame 400 of 517" and home.tab.count(css(".fate")) == 0
+  expect home.tab.address() == "/#{fragment}" and home.tab.is_disabled("Undo")
+  expect home.tab.texts(css(".current")) == ["29"]
+}

@@ -21,9 +21,13 @@ var alignment = 1.0
 
 pub fn camera_for(twin: Int?) -> Camera {
   there = @home_camera.moved(projector.motion_to(twin))
-  shorter_way = if there.angle > pi { there.angle - tau } else { there.angle }
+
+  // A stroke that stretches the elastic may change the twin, but mustn't turn the pane under
+  // itself.
+  turn = @home_camera.angle + (projector.showing?.twin(twin)?.motion.angle() else 0.0)
+  shorter_way = if turn > pi { turn - tau } else { turn }
   eased = @alignment * @alignment * (3.0 - 2.0 * @alignment)
-  Camera { ..there, angle: shorter_way * eased }
+  Camera { ..there, angle: there.angle - turn + shorter_way * eased }
 }
 
 pub fn set_aligning(is_on: Bool) { @is_aligning = is_on }
