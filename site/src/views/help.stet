@@ -15,6 +15,10 @@ pub view Help() {
       "its four neighbors, and nothing is random. So twins match drop for drop, until something "
       "crosses onto a tile that one has and the other hasn't. That's where the pin goes."
     </p>
+    <p>
+      "You can go on pouring, in any pane. If you pour outside the elastic, it stretches just enough "
+      "to hold that tile, up to 12 tile sides from its center, and the floor finds twins to match."
+    </p>
     <h3>"Timing"</h3>
     <p>
       "Every dollop keeps the frame in which you poured it, up to frame 360, and lands then in every "

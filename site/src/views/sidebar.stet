@@ -34,7 +34,10 @@ pub view Sidebar(shown: Replay) {
       <Figurine model={:pin}/>
       "A pin's tile is outlined in red, with the other floor's tile dotted over it. Click its caption to look closer."
     </p>
-    <p class="legend"><Figurine model={:tumbler}/>"Pour inside the elastic to add to all four."</p>
+    <p class="legend">
+      <Figurine model={:tumbler}/>
+      "Pour in any pane to add to all four. The elastic stretches to hold it."
+    </p>
   </aside>
 }
 

@@ -38,3 +38,12 @@ test "a place whose loop would hold one more tile than yours isn't a twin" {
   expect tab.texts(css(".verdict")).map(verdict => Text(verdict.cut(':').0))
     == ["Frame 35", "Frame 35", "Frame 91"]
 }
+
+test "the sidebar and How it works say that the elastic stretches for what's poured" {
+  set_time_limit(120s)
+  tab = open_slowly("/#mess_49.146.28_0.2.0.2.-5")
+  expect tab.texts(css(".legend"))[1]
+    == "Pour in any pane to add to all four. The elastic stretches to hold it."
+  tab.click("How it works")
+  expect tab.has_text(css("dialog"), "If you pour outside the elastic, it stretches just enough")
+}
