@@ -1,4 +1,5 @@
 import ./spills/mess { Mess, Outcome, Pour }
+import ./tiling/tile { Tile }
 import ./twins/elastic { Elastic, widest }
 
 // All that a person has made. Everything else on the page can be worked out from it.
@@ -21,10 +22,28 @@ pub fn Scene.pour(edit self, dollop: Pour) -> Outcome? {
       and ((old @mess).sheds(dollop) or after.held_part(@mess).has(dollop))
   }
 
+  // The elastic never lets go of a tile that it held.
+  claim if old @elastic is some(before) {
+    @elastic is some(after) and every tile: Tile {
+      if before.holds(tile) returns true { after.holds(tile) }
+    }
+  }
+
+  // Within reach, it fares just as it would with no elastic.
+  claim if result is some(outcome) and not (old @mess).sheds(dollop) {
+    (outcome, @mess) == added_to(old @mess, dollop)
+  }
+
   placed = @elastic else return @mess.add(dollop)
   stretched = try placed.stretched_to(dollop.tile)
   if stretched != placed and @mess.sheds(dollop) { return :skipped }
   outcome = @mess.add(dollop)
   if outcome == :poured { @elastic = stretched }
   outcome
+}
+
+spec fn added_to(before: Mess, dollop: Pour) -> (Outcome, Mess) {
+  var after = before
+  outcome = after.add(dollop)
+  (outcome, after)
 }
