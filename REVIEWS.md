@@ -53,3 +53,64 @@ Each of these follows from README.md's rules, or isn't covered by them.
   before the pin. Widen, tried on up to half of them, never brought the first pin sooner.
 - Damaged links, an empty loop at the floor's far corner, a loop that misses its mess, shortcuts
   while the slider has the focus, help opened in mid-stroke, and a phone's screen.
+
+## 2027-01-08, second review, at b7e727c
+
+The code is the same as for the review above, so its findings stand. This one ran the release build
+in headless Chromium, in real time, with mouse, key and touch events. The window was 1400 by 900,
+with scroll bars that take up room, unless another is named.
+
+### Bugs
+
+**1. In a timed mess, the floor jumps under the sponge, which then wipes a dollop that it wasn't
+aimed at.**
+- Input: open `#mess_49.146.28_1.4.0.-4.2_1.2.1.1.-4_4.4.1.-5.6.100`, which has two dollops of
+  toothpaste, and a candle at frame 100. Pick up the sponge. In twin 1's pane, press on the left
+  toothpaste at (6.15, 14.1), rub 12 pixels to the left and back, and lift.
+- Right answer: only that dollop goes. The other, at (6.91, 13.81), is to the right of where the
+  rub began. With the candle at frame 0, the very same rub leaves it.
+- What it did: it wiped both, each time that it was tried, with no message. Undo is the only way back.
+  As soon as the first dollop goes, the page gets two scroll bars, and the twin's floor moves 11
+  pixels to the left, which is over a third of a tile side, until you lift.
+- Sponging the duck in "Wait for it" does the same to the page. It becomes 65,657 pixels wide, the
+  candle's mark leaves the timeline, and a scroll bar cuts into the third lane. On a phone's screen
+  the page widened too, but the floor stayed put.
+
+**2. While the sponge is down, the captions say that twins who part never do.**
+- Input: open "Wait for it", pick up the sponge, and press on the duck without lifting.
+- Right answer: "In step with yours, drop for drop.", as during a pour, or else the real outcome.
+  These twins part at frames 49, 33 and 49, with or without the duck.
+- What it did: all three said "Still in step when the replay runs out.", the timeline showed three
+  lanes with no pin, and the counter said "Frame 0 of 0", while the table said "frame 33". A mess
+  with no late dollop gets the same captions. It's right again when you lift.
+
+### For the owner to decide
+
+1. **All at once drops dollops without a word.** Solids that shared a tile at different frames
+   displace each other. `#mess_49.146.28_6.2.0.2.-5_5.2.0.2.-5.100` runs the tap dry, and then
+   floats a duck on its tile. All at once leaves a duck on a dry floor, and no tap. Three ducks that
+   were put on one tile in frames 0, 40 and 80 become one. The rule follows from README.md, but
+   neither it nor How it works warns of this.
+2. **A stroke goes on beyond its pane's edge, where it can't be seen.** Open
+   `#mess_49.146.38_5.2.0.2.-5_5.3.0.-6.-6`, and zoom in until the lower duck is out of sight. A rub
+   of the sponge that runs off the bottom of the pane wipes that duck. In the tap, toothpaste that's
+   dragged from home on into twin 1's pane stretches the elastic from 2.8 to 11.6.
+3. **One press of Widen can hold the page up for a minute.** The loop, `49.146.28`, held one dollop
+   of water and had no pin. It left out 248 taps at frame 60 and a duck at frame 360, on the nearest
+   tiles over 2.9 from its center. Widen took 61 seconds, with no sign of progress, though the link
+   that it led to opens in 12. With just 100 dollops of water left out, it took 10 seconds.
+
+### What else was tried, with nothing found
+
+- 37 random sessions of 40 steps in a window of 1000 by 640, with every tool, and with keys pressed
+  in mid-stroke. None raised an error. At the end of each, undoing and redoing everything, and then
+  opening the address afresh, gave the same twins, pins, marks and current row of the table.
+- 120 generated messes, each widened until it could go no wider, with a Tighten tried from every
+  step. In 825 steps, there were always three twins, the nearest never came nearer, and the first
+  pin never came sooner. Twice, the last step, to the widest loop, changed neither twins nor pins.
+- Shortcuts in an open menu, behind How it works, with a capital letter, and after the focused
+  button was disabled. Dragging the slider during play, a click that closes a menu, and a link
+  pasted in mid-stroke, followed by Back and Undo.
+- Windows from 320 by 568 to 2560 by 560, dark mode, reduced motion, and a phone's menu of 58
+  frames. Putting the elastic on and off 60 times, and running 249 taps without it for 1,100 frames,
+  didn't make memory keep growing.
