@@ -1,0 +1,95 @@
+// Pouring after frame 360, through the page.
+import test_tabs { BrowserTab, css, wait }
+import ./spills/mess { Item }
+import ./tiling/survey { tile_at, tiles_along, tiles_within }
+import ./trying { Screen, counter, open_floor, scene_in, scrubbed_to }
+import ./vector { Vector }
+
+with test_tabs
+
+const late_tap = "mess_off_6.2.0.2.-5.360"
+const with_duck = "{late_tap}_5.0.0.2.7.360"
+const tap_spot = Vector { x: 4.55, y: 14.58 }
+const duck_spot = Vector { x: 6.2, y: 15.0 }
+
+const refusal =
+  "After frame 360, nothing can take another dollop's place. Try another tile, or sponge that one."
+
+fn times_said(tab: BrowserTab, words: Str) -> Int { tab.count(css(".toast"), showing: words) }
+
+// The tap's floor, once a duck has been put on it in about frame 380.
+fn floor_with_duck() -> Screen {
+  floor = open_floor(late_tap)
+  wait(2s)
+  floor.use("Duck", [duck_spot])
+  expect floor.tab.address() == "/#{with_duck}"
+  expect times_said(floor.tab, "That's recorded at frame 360") == 1
+  floor
+}
+
+test "after frame 360, a duck on a duck's tile, or toothpaste on the tap's, is refused" {
+  set_time_limit(120s)
+  floor = floor_with_duck()
+  tab = floor.tab
+  wait(3s)
+  for (tool, spot) in [("Duck", duck_spot), ("Toothpaste", tap_spot)] {
+    tab.click("Pause")
+    wait(6s)  // The last toast goes.
+    centers = tiles_within(tap_spot, 5.0).map(tile => tile.center())
+    before = centers.map(center => floor.sees_now(center))
+    floor.use(tool, [spot])
+    expect tab.address() == "/#{with_duck}"
+    expect times_said(tab, refusal) == 1 and tab.count(css(".toast")) == 1
+    expect floor.sees(duck_spot) == :water and floor.sees(tap_spot) != :toothpaste
+    expect centers.map(center => floor.sees_now(center)) == before and before.has(:duck)
+    tab.click("Play")
+  }
+
+  tab.click("Undo")
+  expect tab.address() == "/#{late_tap}" and tab.is_disabled("Undo")
+}
+
+test "after frame 360, water on a duck's tile and a duck on another both land" {
+  set_time_limit(120s)
+  floor = floor_with_duck()
+  floor.use("Water", [duck_spot])
+  floor.use("Duck", [Vector { x: 7.72, y: 15.35 }])
+  expect floor.tab.address() == "/#{with_duck}_0.0.0.2.7.360_5.1.0.7.1.360"
+  expect times_said(floor.tab, refusal) == 0
+}
+
+test "a candle on the tap's tile is refused in frame 400 of a replay, and replaces it in frame 360" {
+  set_time_limit(120s)
+  fragment = "mess_49.146.28_6.2.0.2.-5.360"
+  home = scrubbed_to(fragment, 400)[0]
+  tab = home.tab
+  home.use("Candle", [tap_spot])
+  wait(1s)
+  expect tab.address() == "/#{fragment}" and tab.is_disabled("Undo")
+  expect counter(tab) == "Frame 400 of 561"
+  expect times_said(tab, refusal) == 1 and tab.count(css(".toast")) == 1
+
+  tab.type("Frame", "360")
+  trying.panes_at(tab, 360)[0].use("Candle", [tap_spot])
+  expect tab.address() == "/#mess_49.146.28_4.2.0.2.-5.360"
+}
+
+test "a late dam goes on beyond the dollops in its way, and says why it skipped them, once" {
+  set_time_limit(120s)
+  floor = if each(true, false) {
+    open_floor(with_duck)
+  } else {
+    scrubbed_to(with_duck.replace("off", "49.146.28"), 400)[0]
+  }
+
+  wait(1s)
+  (from, to) = (Vector { x: 3.0, y: 14.2 }, Vector { x: 7.4, y: 15.3 })
+  floor.use("Toothpaste", [from, to])
+  path = tiles_along(from, to)
+  free = path.filter(tile => tile != tile_at(tap_spot) and tile != tile_at(duck_spot))
+  made = scene_in(floor.tab) else panic("the address has a mess")
+  expect floor.items() == [Item.tap, Item.duck] + List.filled(path.size - 2, Item.toothpaste)
+  expect made.mess.pours[2..].map(pour => pour.tile) == free
+  expect times_said(floor.tab, refusal) == 1
+  expect times_said(floor.tab, "That's recorded at frame 360") == 1
+}
