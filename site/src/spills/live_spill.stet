@@ -48,6 +48,9 @@ fn LiveSpill.step(edit self, may_rest: Bool) {
 pub fn LiveSpill.add(edit self, pour: Pour) {
   require pour.frame == min(@spill.frame, last_landing)
   claim @spill.frame == old @spill.frame
+
+  // After frame 360, pouring never takes a dollop out of the mess.
+  claim if @spill.frame > last_landing { (old @mess.pours).is_prefix_of(@mess.pours) }
   claim if @spill.frame > last_landing and @mess != old @mess {
     @spill.past == History.poured(old @spill.past, pour)
   }

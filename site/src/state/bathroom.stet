@@ -165,9 +165,10 @@ fn pour_on(tile: Tile, item: Item) -> Pour? {
   if not current.visited.add(tile) { return none }
   moment = if @made.elastic is none { live_floor.frame } else { current.began_at }
   dollop = Pour { tile, item, frame: min(moment, last_landing) }
-  match @made.pour(dollop) {
+  is_late = moment > last_landing
+  match @made.pour(dollop, is_late: is_late) {
     some(:poured) => {
-      if moment > last_landing {
+      if is_late {
         say(
           :lateness,
           "That's recorded at frame {last_landing}, the latest that a dollop can land.",
