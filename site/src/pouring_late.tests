@@ -31,6 +31,7 @@ test "after frame 360, a duck on a duck's tile, or toothpaste on the tap's, is r
   set_time_limit(120s)
   floor = floor_with_duck()
   tab = floor.tab
+  tab.set_reduced_motion(true)  // Otherwise a duck bobs, even in a pause.
   wait(3s)
   for (tool, spot) in [("Duck", duck_spot), ("Toothpaste", tap_spot)] {
     tab.click("Pause")

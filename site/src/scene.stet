@@ -35,19 +35,19 @@ pub fn Scene.pour(edit self, dollop: Pour, is_late: Bool = false) -> Outcome? {
 
   // Within reach, it fares just as it would with no elastic.
   claim if result is some(outcome) and not (old @mess).sheds(dollop) {
-    (outcome, @mess) == added_to(old @mess, dollop)
+    (outcome, @mess) == added_to(old @mess, dollop, is_late)
   }
 
-  placed = @elastic else return @mess.add(dollop)
+  placed = @elastic else return @mess.add(dollop, is_late: is_late)
   stretched = try placed.stretched_to(dollop.tile)
   if stretched != placed and @mess.sheds(dollop) { return :skipped }
-  outcome = @mess.add(dollop)
+  outcome = @mess.add(dollop, is_late: is_late)
   if outcome == :poured { @elastic = stretched }
   outcome
 }
 
-spec fn added_to(before: Mess, dollop: Pour) -> (Outcome, Mess) {
+spec fn added_to(before: Mess, dollop: Pour, is_late: Bool) -> (Outcome, Mess) {
   var after = before
-  outcome = after.add(dollop)
+  outcome = after.add(dollop, is_late: is_late)
   (outcome, after)
 }

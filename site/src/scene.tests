@@ -70,3 +70,10 @@ test "the radius is the farthest dollop's distance rounded up, and every pane pl
       == reached.map(pour => Pour { ..pour, tile: twin.motion.move_tile(pour.tile) })
   }
 }
+
+test "a late dollop that would displace one that was left out stretches nothing" {
+  fragment = "{the_tap}_5.0.0.3.7.360"
+  var made = opened(fragment)
+  dollop = Pour { tile: just_outside, item: :candle, frame: 360 }
+  expect made.pour(dollop, is_late: true) == :would_displace and made == opened(fragment)
+}

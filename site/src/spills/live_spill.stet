@@ -55,8 +55,9 @@ pub fn LiveSpill.add(edit self, pour: Pour) {
     @spill.past == History.poured(old @spill.past, pour)
   }
 
-  if @mess.add(pour) != :poured { return }
-  if @spill.frame > last_landing { return @spill.pour(pour) }
+  is_late = @spill.frame > last_landing
+  if @mess.add(pour, is_late: is_late) != :poured { return }
+  if is_late { return @spill.pour(pour) }
 
   // It may have displaced toothpaste, which then never cleared its tile. So they all land afresh.
   proof history.later_dollops_change_nothing(old @mess.pours, @mess.pours, @spill.frame)

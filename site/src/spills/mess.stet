@@ -99,9 +99,11 @@ pub fn Mess.new() -> Mess { Mess { pours: [] } }
 
 pub fn Mess.is_empty(self) -> Bool { @pours.is_empty() }
 
-pub type Outcome = poured | skipped | too_many | too_far
+pub type Outcome = poured | skipped | too_many | too_far | would_displace
 
-pub fn Mess.add(edit self, pour: Pour) -> ignorable Outcome {
+// Dollops that are poured after the last landing all share its frame, however far apart they were
+// poured. So one that `is_late` may not take another's place.
+pub fn Mess.add(edit self, pour: Pour, is_late: Bool = false) -> ignorable Outcome {
   spec has_obstacle = any earlier in old @pours {
     earlier.tile == pour.tile and earlier.item is :toothpaste | :candle | :duck | :tap | :bath_bomb
   }
@@ -109,8 +111,19 @@ pub fn Mess.add(edit self, pour: Pour) -> ignorable Outcome {
   // Paper skips an obstacle even in a mess that's full, since it needs no dollop for that.
   claim (result == :skipped) == (pour.item == :paper and has_obstacle)
   claim (result == :too_far) == not is_in_bounds(pour.tile)
-  claim result is :skipped | :too_far or (result == :poured) == (old @pours.size < max_pours)
+  claim result is :skipped | :too_far or (result == :too_many) == (old @pours.size == max_pours)
   claim if result != :poured { identical(self, old self) }
+
+  // A late dollop takes nothing away. It's only refused for that if it shares its tile and frame
+  // with another, and is toothpaste or both are solid.
+  claim if is_late { (old @pours).is_prefix_of(@pours) }
+  claim if result == :would_displace {
+    is_late and any earlier in old @pours {
+      earlier.tile == pour.tile
+        and earlier.frame == pour.frame
+        and (pour.item == :toothpaste or not (pour.item.is_liquid or earlier.item.is_liquid))
+    }
+  }
 
   // Laying paper takes nothing away but other paper.
   claim if pour.item == :paper {
@@ -142,6 +155,10 @@ pub fn Mess.add(edit self, pour: Pour) -> ignorable Outcome {
 
   if @pours.size == max_pours { return :too_many }
   if @sheds(pour) { return :poured }
+  if is_late and @pours.any(earlier => earlier.frame == pour.frame and replaces(pour, earlier)) {
+    return :would_displace
+  }
+
   @pours.retain(earlier => earlier.frame != pour.frame or not replaces(pour, earlier))
   @pours.push(pour)
   prove every frame: Int {

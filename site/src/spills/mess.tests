@@ -64,3 +64,21 @@ test "all at once, dollops are poured in the order that they'd have landed, and 
     on_one_tile([(:paper, 40), (:duck, 30), (:oil, 20), (:water, 20), (:candle, 10), (:oil, 0)])
   expect timed.all_at_once() == on_one_tile([(:oil, 0), (:oil, 0), (:water, 0), (:duck, 0)])
 }
+
+test "a late dollop fares as any other would, unless that would lose a dollop" (
+  dollops: List<(Item, Bool)>,
+  item: Item,
+) {
+  before = on_one_tile(
+    dollops.first_items(4)
+      .map(((poured, is_last)) => (poured, if is_last { last_landing } else { 359 }))
+  )
+  dollop = Pour { tile: tile_at(Vector {}), item, frame: last_landing }
+  var late = copy before, on_time = copy before
+  (outcome, usual) = (late.add(dollop, is_late: true), on_time.add(dollop))
+  if usual == :poured and not before.sheds(dollop) and on_time.pours != before.pours + [dollop] {
+    expect outcome == :would_displace and late == before
+  } else {
+    expect outcome == usual and late == on_time
+  }
+}

@@ -15,7 +15,7 @@ import ./notebook
 import ./projector
 
 // A stroke gives each kind of notice once.
-type Notice = refusal | overreach | lateness
+type Notice = refusal | overreach | lateness | displacement
 
 // It remembers how things stood when it began, so that it can be taken back.
 data Stroke {
@@ -183,6 +183,10 @@ fn pour_on(tile: Tile, item: Item) -> Pour? {
     some(:too_far) => say(
       :refusal,
       "That's too far out. A mess can reach {farthest_pour.with_commas()} tiles each way.",
+    )
+    some(:would_displace) => say(
+      :displacement,
+      "After frame {last_landing}, nothing can take another dollop's place. Try another tile, or sponge that one.",
     )
     none => say(:overreach, "The elastic won't stretch that far.")
   }

@@ -23,7 +23,8 @@ pub view Help() {
     <p>
       "Every dollop keeps the frame in which you poured it, up to frame 360, and lands then in every "
       "twin. Until then it's a faint ghost, and a mark on the timeline takes you to its frame. So you "
-      "can let the ducks drift apart, and then light the oil: scrub to the moment, and pour."
+      "can let the ducks drift apart, and then light the oil: scrub to the moment, and pour. What you "
+      "pour later is recorded at frame 360, unless it would take another dollop's place there."
     </p>
     <p>
       "A replay begins with the first dollop, and runs for up to 240 frames after the last. The sponge "
