@@ -4,7 +4,7 @@ import ./camera { Camera }
 import ./spills/mess { Item, max_pours }
 import ./tiling/survey { tiles_along }
 import ./trying {
-  Screen, counter, frames_in, open_slowly, panes_at, scene_in, scrubbed_to, tile_near,
+  Screen, counter, frames_in, open_slowly, panes_at, pin_frames, scene_in, scrubbed_to, tile_near,
 }
 import ./twins/elastic { Elastic }
 import ./vector { Vector }
@@ -18,13 +18,6 @@ const just_outside = Vector { x: 8.63, y: 15.05 }
 const out_of_reach = Vector { x: 17.75, y: 14.58 }
 
 fn elastic_in(tab: BrowserTab) -> Elastic { scene_in(tab)?.elastic else panic("it's looped") }
-
-// The frame of each twin's pin, as the timeline places it.
-fn pin_frames(tab: BrowserTab) -> List<F64> {
-  last = tab.attribute("Frame", "max")?.to_float() else panic("the slider has an end")
-  (lanes, pins) = (tab.bounding_boxes(css(".lane")), tab.bounding_boxes(css(".lane .parted")))
-  pins.map(pin => ((pin.x - lanes[0].x) / lanes[0].width * last).round())
-}
 
 // Whether each pane draws the elastic with this radius. It's looked for where no pin stands.
 fn show_elastic(panes: [Screen], radius: F64) -> Bool {

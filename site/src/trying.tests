@@ -52,6 +52,13 @@ pub fn Screen.items(self) -> List<Item> {
 // What the counter says, such as "Frame 7" or "Frame 7 of 240".
 pub fn counter(tab: BrowserTab) -> Text { tab.texts(css(".counter")).join(", ") }
 
+// The frame of each twin's pin, as the timeline places it.
+pub fn pin_frames(tab: BrowserTab) -> List<F64> {
+  last = tab.attribute("Frame", "max")?.to_float() else panic("the slider has an end")
+  (lanes, pins) = (tab.bounding_boxes(css(".lane")), tab.bounding_boxes(css(".lane .parted")))
+  pins.map(pin => ((pin.x - lanes[0].x) / lanes[0].width * last).round())
+}
+
 // The frames of the dollops in the address, in the order that they were poured.
 pub fn frames_in(tab: BrowserTab) -> List<Int> {
   made = scene_in(tab) else panic("the address has no mess")
