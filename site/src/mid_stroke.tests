@@ -1,6 +1,15 @@
 // What the page shows among twins, while a stroke is still going on.
+import random
 import test_tabs { BoundingBox, BrowserTab, css }
-import ./trying { counter, open_slowly, panes_at, pin_frames, scrubbed_to, tile_near, timed_mess }
+import ./captions
+import ./link
+import ./scene { Scene }
+import ./spills/mess { Item, Pour }
+import ./tiling/survey { tiles_within }
+import ./tool { Tool }
+import ./twins/elastic { Elastic }
+import ./twins/replay { Replay }
+import ./trying { counter, open_slowly, panes_at, pin_frames, scene_in, tile_near, timed_mess }
 import ./vector { Vector }
 
 with test_tabs
@@ -41,4 +50,59 @@ test "while the sponge is down, the twins are in step and the timeline keeps its
   expect counter(tab) == if is_kept { "Frame 0 of 205" } else { "Frame 0 of 340" }
   expect pin_frames(tab) == [49.0, 33.0, 49.0]
   expect panes.all(pane => (pane.sees(duck) == :duck) != is_kept)
+}
+
+// A few dollops in a small loop, some of which land later.
+fn drawn_scene(seed: Int) -> Scene {
+  placed = Elastic { x: 49, y: 146, stretch: 28 }
+  tiles = tiles_within(placed.center(), 2.0)
+  var rng = random.new(seed), made = Scene { elastic: placed }
+  for _ in 0..3 {
+    made.mess.add(Pour {
+      tile: tiles[rng.below(tiles.size)],
+      item: [Item.water, :toothpaste, :duck, :candle][rng.below(4)],
+      frame: [0, 20, 100][rng.below(3)],
+    })
+  }
+
+  made
+}
+
+test "no stroke moves the panes or the timeline, or says what's false of the mess that it makes" {
+  set_time_limit(240s)
+  opened = drawn_scene(each(0..4))
+  tab = open_slowly("/#{link.write(opened)}")
+  tab.resize(900, 640)
+  (start, outside) = (opened.mess.pours[0].tile.center(), Vector { x: 8.63, y: 15.05 })
+  strokes: List<(Tool, List<Vector>)> = [
+    (:sponge, [start]),
+    (:sponge, opened.mess.pours.map(pour => pour.tile.center())),
+    (:pour(:tap), [start]),
+    (:pour(:water), [start, outside]),
+  ]
+  for (thing, path) in strokes {
+    // The sponge winds this back, and anything else is poured in the replay's last frame.
+    tab.type("Frame", tab.attribute("Frame", "max") else panic("the slider has an end"))
+    tab.click(thing.label())
+    frame = tab.value("Frame").to_int() else panic("it's a number")
+    pane = panes_at(tab, frame)[1]
+    (layout, count) = (layout_of(tab), counter(tab))
+    pane.begin_drag(path)
+    expect layout_of(tab) == layout and counter(tab) == count
+    (verdicts, says_no_pin) = (tab.texts(css(".verdict")), tab.count(css(".hint")) > 0)
+    tab.pointer_up()
+
+    made = scene_in(tab) else panic("the address has a mess")
+    whole = Replay(made.mess, made.elastic else panic("it's looped"))
+    expect made != opened and (not says_no_pin or whole.first_parting() is none)
+    for number, twin in whole.twins {
+      if twin.parting_by(frame) is some(parting) {
+        expect verdicts[number] == captions.what_happened(parting)
+      } else if verdicts[number] != in_step {
+        expect twin.parting is none and verdicts[number] == captions.ending_in_step(twin)
+      }
+    }
+
+    tab.click("Undo")
+  }
 }

@@ -69,6 +69,9 @@ pub fn blend() -> F64 { @playhead - F64(@frame - 1) }
 pub fn motion_to(twin: Int?) -> Motion { @pictured?.twin(twin)?.motion else Motion {} }
 
 pub fn load(take loaded: Replay?) {
+  // The timeline, the counter and the captions take its last frame for the end of the story.
+  proved require if loaded is some(shown) { shown.is_whole() }
+
   @showing = loaded
   stop_at(@top)
 }

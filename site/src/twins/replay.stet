@@ -105,7 +105,7 @@ pub proof fn twins_part_at_the_pin(replay: Replay, number: Int, frame: Int, part
 
 // No dollop is cut off: a whole replay goes on, in every pane, at least until the last has landed.
 pub proof fn every_dollop_lands(replay: Replay) {
-  require replay.home.length == last_due(replay.home.pours) + run_on
+  require replay.is_whole()
 
   claim every pour in replay.home.pours { pour.frame <= replay.home.last_frame }
   claim every twin in replay.twins {
@@ -168,6 +168,8 @@ pub spec fn Replay.plays(
     and @home.pours == elastic.held_part(mess)
     and @home.length == max(last_frame else last_due(@home.pours) + run_on, 0)
 }
+
+pub spec fn Replay.is_whole(self) -> Bool { @home.length == last_due(@home.pours) + run_on }
 
 // Wherever a twin's number is optional, none stands for home.
 pub fn Replay.twin(self, number: Int?) -> read Twin? { @twins.get(try number) }
