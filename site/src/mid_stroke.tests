@@ -57,10 +57,10 @@ fn drawn_scene(seed: Int) -> Scene {
   placed = Elastic { x: 49, y: 146, stretch: 28 }
   tiles = tiles_within(placed.center(), 2.0)
   var rng = random.new(seed), made = Scene { elastic: placed }
-  for _ in 0..3 {
+  for i in 0..3 {
     made.mess.add(Pour {
       tile: tiles[rng.below(tiles.size)],
-      item: [Item.water, :toothpaste, :duck, :candle][rng.below(4)],
+      item: [Item.water, :toothpaste, :duck, :tap][(seed + i) % 4],
       frame: [0, 20, 100][rng.below(3)],
     })
   }
@@ -89,17 +89,18 @@ test "no stroke moves the panes or the timeline, or says what's false of the mes
     (layout, count) = (layout_of(tab), counter(tab))
     pane.begin_drag(path)
     expect layout_of(tab) == layout and counter(tab) == count
-    (verdicts, says_no_pin) = (tab.texts(css(".verdict")), tab.count(css(".hint")) > 0)
+    expect tab.count(css(".hint")) == 0
+    verdicts = tab.texts(css(".verdict"))
     tab.pointer_up()
 
     made = scene_in(tab) else panic("the address has a mess")
     whole = Replay(made.mess, made.elastic else panic("it's looped"))
-    expect made != opened and (not says_no_pin or whole.first_parting() is none)
+    expect made != opened
     for number, twin in whole.twins {
       if twin.parting_by(frame) is some(parting) {
         expect verdicts[number] == captions.what_happened(parting)
-      } else if verdicts[number] != in_step {
-        expect twin.parting is none and verdicts[number] == captions.ending_in_step(twin)
+      } else {
+        expect verdicts[number] == in_step
       }
     }
 

@@ -34,9 +34,6 @@ var stroke: Stroke? = none
 // The scene without any stroke that could still be canceled.
 pub live finished = @stroke?.scene_before else @made
 
-// Until the sponge lifts, the replay is only filmed as far as its top.
-pub live is_wiping = @finished != @made and not projector.is_sketching
-
 // Shows a scene that comes from elsewhere. The page's first scene isn't a step to undo.
 pub fn open(opened: Scene, is_first: Bool = false) {
   if is_first { @made = opened }
@@ -107,20 +104,20 @@ fn stage() {
 }
 
 // Twins are only searched for when the elastic has changed.
-fn film(last_frame: Int? = none) {
+fn film() {
   placed = @made.elastic else {
     if projector.showing is some(ending) { lookout.look_at(ending.elastic.center()) }
     return projector.load(none)
   }
 
   if projector.pictured is some(shown) and shown.elastic == placed {
-    projector.load(shown.with_mess(@made.mess, last_frame))
+    projector.load(shown.with_mess(@made.mess))
   } else {
-    projector.load(Replay(@made.mess, placed, last_frame))
+    projector.load(Replay(@made.mess, placed))
     lookout.meet_twins()
   }
 
-  if last_frame is none and projector.showing is some(shown) { notebook.note(@made.mess, shown) }
+  if projector.showing is some(shown) { notebook.note(@made.mess, shown) }
 }
 
 pub fn widen() {
@@ -205,9 +202,7 @@ pub fn wipe(tiles: [Tile]) {
   if not @made.mess.pours.any(poured => seen.has(poured.tile)) { return }
   @made.mess.wipe(seen)
   live_floor.start_over(@made.mess)
-
-  // Filming takes a moment, so all that comes after the top waits for the stroke to end.
-  if @made.elastic is some(placed) { film(last_frame: first_due(placed.held_part(@made.mess))) }
+  projector.draft_wiped(@made.mess)
 }
 
 pub fn end_stroke() {
@@ -223,12 +218,11 @@ pub fn end_stroke() {
 
 pub fn cancel_stroke() {
   canceled = @stroke.take() else return
-  has_changed = canceled.scene_before != @made
   @made = canceled.scene_before
   live_floor.go_on_from(canceled.spill_before)
   if projector.is_sketching {
     projector.carry_on_from(canceled.began_at)
-  } else if has_changed {
-    film()
+  } else if projector.is_provisional {
+    projector.stop_at(projector.top)
   }
 }

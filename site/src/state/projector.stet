@@ -20,9 +20,12 @@ pub var is_paused = false
 pub var sketches: List<Spill> = []
 pub live is_sketching = not @sketches.is_empty()
 
-// A stroke that has stretched the elastic has new twins, which are only filmed as far as its frame.
-// Until it ends they're in the panes, while the timeline and the table keep to what was showing.
-pub var draft: Replay? = none
+// A stroke that has stretched the elastic, or wiped something, is only filmed as far as its frame.
+// Until it ends that's in the panes, while the timeline and the table keep to what was showing.
+var draft: Replay? = none
+
+// A stroke has changed what's in the panes, so how it all ends isn't known yet.
+pub live is_provisional = @is_sketching or @draft is not none
 
 // The replay that's in the panes.
 pub live pictured = if @draft is none { @showing } else { @draft }
@@ -92,6 +95,9 @@ pub fn sketch(dollops: [Pour], made: Mess, placed: Elastic) {
     }
   }
 }
+
+// Shows what the sponge has left of the mess.
+pub fn draft_wiped(made: Mess) { @draft = @showing?.with_mess(made, @frame) }
 
 fn hold(wanted: Int) {
   shown = @pictured else return

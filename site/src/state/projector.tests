@@ -93,7 +93,7 @@ test "the sponge winds a replay back to its first dollop, which moves when that'
   tab.click("Sponge")
   expect counter(tab) == "Frame 20 of 100"
   panes[0].begin_drag([survey.tile_on_lines(1, :fat, 0, -1).center()])
-  expect frame_of(tab) == 100
+  expect counter(tab) == "Frame 20 of 100"
   tab.pointer_up()
   expect counter(tab) == "Frame 100 of 100" and frames_in(tab) == [100, 0]
 }

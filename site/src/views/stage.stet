@@ -31,8 +31,7 @@ pub view Stage() {
 
 view HomeCaption(shown: Replay) {
   live left_out = bathroom.made.mess.pours.count(pour => not shown.elastic.holds(pour.tile))
-  live has_no_pin =
-    shown.first_parting() is none and not bathroom.is_wiping and projector.draft is none
+  live has_no_pin = shown.first_parting() is none and not projector.is_provisional
 
   <figcaption class.crowded={@has_no_pin and @left_out > 0}>
     <h2>"Your spot"</h2>
@@ -67,7 +66,7 @@ view TwinCaption(number: Int, twin: Twin) {
       >
         {captions.what_happened(parting)}
       </button>
-    } else if projector.frame < projector.last_frame or projector.draft is not none {
+    } else if projector.frame < projector.last_frame or projector.is_provisional {
       <p class="verdict">"In step with yours, drop for drop."</p>
     } else {
       <p class="verdict">{captions.ending_in_step(twin)}</p>
