@@ -285,3 +285,39 @@ test "when no twin has a pin, the page suggests more water, and Tighten if that'
   expect trying.counter(tab) == "Frame 0 of 517" and tab.count(css(".hint")) == 0
   expect tab.texts(css(".trials tbody tr")) == ["29 10 tiles frame 323"]
 }
+
+test "a wide mess that the elastic held is held whole again, however it's looped" {
+  set_time_limit(120s)
+  tab = trying.open_slowly(
+    "/#mess_49.146.118_6.2.0.2.-5_5.2.0.-2.-9.60_5.2.1.6.-9.60_5.1.1.2.-1.60"
+  )
+  tab.click("Take the elastic off")
+  for _ in 0..2 { tab.click("Zoom out") }
+  floor = Screen {
+    tab,
+    target: css("[aria-label='Your spot']"),
+    camera: Camera { center: Vector { x: 4.9, y: 14.6 }, reach: camera.farthest },
+  }
+
+  circle = List.filled_by(25, i => Vector { x: 3.9, y: 14.6 } + Vector.toward(F64(i) / 4.0) * 14.5)
+  match each(0, 1, 25) {
+    0 => tab.click("Find its twins")
+    points => floor.use("Hair elastic", circle[..points])
+  }
+
+  tab.type("Frame", "60")
+  expect tab.texts(css(".note"))
+    == ["In the twins, gray tiles are the ones that differ from yours."]
+  expect tab.texts(css(".fate")) == List.filled(4, "3 ducks aground")
+}
+
+test "a mess that only just fits is held whole, and one that's too wide says what's left out" {
+  set_time_limit(120s)
+  tab = trying.open_slowly("/#mess_off_6.2.0.2.-5_5.0.1.-2.3_5.4.0.-9.-1_5.2.1.-3.-1")
+  tab.click("Find its twins")
+  expect ["49.146.120", "50.147.120"].any(band => tab.address().starts_with("/#mess_{band}_"))
+  tab.visit("/#mess_off_6.2.0.2.-5_5.2.0.-6.-13")
+  tab.click("Find its twins")
+  expect tab.address().starts_with("/#mess_45.146.15_")
+  expect tab.is_visible("This leaves out 1 dollop beyond the elastic.")
+}
