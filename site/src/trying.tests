@@ -68,11 +68,11 @@ pub fn frames_in(tab: BrowserTab) -> List<Int> {
 // Opens a link that has no elastic, and so has the camera on the middle of its mess.
 pub fn open_floor(fragment: Str) -> Screen {
   made = link.parse(fragment) else panic("it's a whole link")
-  snug = Elastic.fitting(made.mess, Vector {}) else panic("it isn't empty")
+  heart = elastic.heart_of(made.mess, Vector {}) else panic("it isn't empty")
   Screen {
     tab: open_slowly("/#{fragment}"),
     target: css("[aria-label='Your spot']"),
-    camera: Camera { center: snug.center() },
+    camera: Camera { center: heart },
   }
 }
 

@@ -81,8 +81,8 @@ fn bring_back(replaced: Mess) {
 pub fn look_at_mess() {
   if @made.elastic is not none {
     lookout.watch(:spill)
-  } else if Elastic.fitting(@made.mess, lookout.home_camera.center) is some(fitted) {
-    lookout.look_at(fitted.center())
+  } else if elastic.heart_of(@made.mess, lookout.home_camera.center) is some(heart) {
+    lookout.look_at(heart)
   }
 }
 

@@ -11,6 +11,9 @@ const tightest = 15
 pub const widest = 120
 const notch = 10
 
+// A loop that snaps round a mess leaves this much room, in tile sides.
+const snug_slack = 0.3
+
 pub type Coordinate = Int where -farthest <= it <= farthest
 pub type Stretch = Int where tightest <= it <= widest
 
@@ -20,12 +23,20 @@ pub data Elastic { x: Coordinate, y: Coordinate, stretch: Stretch }
 pub fn Elastic.around(points: [Vector], slack: F64 = 0.0) -> Elastic? {
   (low, high) = try vector.bounds(points)
   middle = low.part_way_to(high, 0.5)
-  placed = Elastic { x: in_tenths(middle.x), y: in_tenths(middle.y), stretch: tightest }
-  radius = (try points.map(point => point.distance_to(placed.center())).max()) + slack
-  Elastic { ..placed, stretch: (radius * 10.0).ceil().to_int_clamped(tightest, widest) }
+  Elastic { x: in_tenths(middle.x), y: in_tenths(middle.y), stretch: widest }.snapped(points, slack)
 }
 
-// Snaps round the whole of a mess. If that's too wide, it takes the part that's nearest to `spot`.
+fn Elastic.snapped(self, points: [Vector], slack: F64) -> Elastic {
+  radius = @reach_to(points) + slack
+  Elastic { ..self, stretch: (radius * 10.0).ceil().to_int_clamped(tightest, widest) }
+}
+
+// How far the farthest of some points is from its center.
+fn Elastic.reach_to(self, points: [Vector]) -> F64 {
+  points.map(point => point.distance_to(@center())).max() else 0.0
+}
+
+// Snaps round the whole of a mess. If no loop can, it takes the part that's nearest to `spot`.
 pub fn Elastic.fitting(mess: Mess, spot: Vector) -> Elastic? { snug_round(mess.pours, spot) }
 
 // Snaps to a loop that has been drawn on the floor. If the loop is so wide that this would let go
@@ -33,16 +44,41 @@ pub fn Elastic.fitting(mess: Mess, spot: Vector) -> Elastic? { snug_round(mess.p
 pub fn Elastic.lassoing(mess: Mess, path: [Vector]) -> Elastic? {
   drawn = try Elastic.around(path)
   caught = mess.pours.filter(pour => winds_round(path, pour.tile.center()))
-  if caught.all(pour => drawn.holds(pour.tile)) { return drawn }
+  if drawn.holds_all(caught) { return drawn }
   snug_round(caught, drawn.center())
 }
 
+// The middle of a mess, or of the part that's nearest to `spot` if it's spread wide.
+pub fn heart_of(mess: Mess, spot: Vector) -> Vector? { round_the_heart(mess.pours, spot)?.center() }
+
 fn snug_round(pours: [Pour], spot: Vector) -> Elastic? {
+  first_try = try round_the_heart(pours, spot)
+  if first_try.holds_all(pours) { return first_try }
+  round_them_all(pours) else first_try
+}
+
+fn round_the_heart(pours: [Pour], spot: Vector) -> Elastic? {
   centers = pours.map(pour => pour.tile.center())
-  whole = try Elastic.around(centers, slack: 0.3)
-  if pours.all(pour => whole.holds(pour.tile)) { return whole }
+  whole = try Elastic.around(centers, slack: snug_slack)
+  if whole.holds_all(pours) { return whole }
   nearest = try centers.min_by(center => center.distance_to(spot))
-  Elastic.around(centers.filter(center => center.distance_to(nearest) < 8.0), slack: 0.3)
+  Elastic.around(centers.filter(center => center.distance_to(nearest) < 8.0), slack: snug_slack)
+}
+
+// The middle of a mess needn't be the best place for its loop, so this tries every center from
+// which the widest loop could reach all four sides of it. It's none if no loop holds them all.
+fn round_them_all(pours: [Pour]) -> Elastic? {
+  centers = pours.map(pour => pour.tile.center())
+  (low, high) = try vector.bounds(centers)
+  var loops = List<Elastic>()
+  for x in in_tenths(high.x) - widest..=in_tenths(low.x) + widest {
+    for y in in_tenths(high.y) - widest..=in_tenths(low.y) + widest {
+      loops.push(Elastic { x, y, stretch: widest })
+    }
+  }
+
+  best = (try loops.min_by(placed => placed.reach_to(centers))).snapped(centers, snug_slack)
+  if best.holds_all(pours) { best } else { none }
 }
 
 // The path is closed by a straight line. Seen from outside it, its turns then add up to nothing.
@@ -65,6 +101,8 @@ pub fn Elastic.radius(self) -> F64 { F64(@stretch) / 10.0 }
 pub fn Elastic.tiles(self) -> List<Tile> { survey.tiles_within(@center(), @radius()) }
 
 pub fn Elastic.holds(self, tile: Tile) -> Bool { tile.center().distance_to(@center()) <= @radius() }
+
+fn Elastic.holds_all(self, pours: [Pour]) -> Bool { pours.all(pour => @holds(pour.tile)) }
 
 pub fn Elastic.held_part(self, mess: Mess) -> List<Pour> {
   mess.pours.filter(pour => @holds(pour.tile))

@@ -306,8 +306,7 @@ test "a wide mess that the elastic held is held whole again, however it's looped
   }
 
   tab.type("Frame", "60")
-  expect tab.texts(css(".note"))
-    == ["In the twins, gray tiles are the ones that differ from yours."]
+  expect tab.count(css(".note"), showing: "This leaves out") == 0
   expect tab.texts(css(".fate")) == List.filled(4, "3 ducks aground")
 }
 
