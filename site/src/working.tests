@@ -3,8 +3,9 @@ import test_tabs { BrowserTab, css, wait }
 import ./link
 import ./samples { Sample }
 import ./spills/mess { Item, Pour }
+import ./state/commands { Command }
 import ./tiling/survey { tiles_within }
-import ./trying { open_slowly }
+import ./trying { open_slowly, panes_at }
 import ./vector { Vector }
 
 with test_tabs
@@ -24,15 +25,19 @@ fn ringed(fragment: Str, item: Item) -> Text {
 
 fn is_working(tab: BrowserTab) -> Bool { tab.is_visible("Working…") }
 
+// Each long wait changes the mess, the loop or the twins.
+fn outcome_in(tab: BrowserTab) -> (Text, List<Text>) {
+  (tab.address(), tab.texts(css("figcaption small")))
+}
+
 // The sign has to be up for a whole frame, which the browser then shows throughout the wait.
-// `outcome` reads something that the work changes.
-fn expect_sign(tab: BrowserTab, outcome: fn() -> Text) {
-  before = outcome()
+fn expect_sign(tab: BrowserTab) {
+  before = outcome_in(tab)
   expect is_working(tab)
   wait(200ms)
-  expect is_working(tab) and outcome() == before
+  expect is_working(tab) and outcome_in(tab) == before
   wait(200ms)
-  expect not is_working(tab) and outcome() != before
+  expect not is_working(tab) and outcome_in(tab) != before
 }
 
 test "Widen in a big mess shows the sign first, and then does what it always did" {
@@ -41,10 +46,10 @@ test "Widen in a big mess shows the sign first, and then does what it always did
   tab = open_slowly("/#{fragment}")
   wait(1s)
   tab.click("Widen")
-  expect_sign(tab, () => tab.address())
+  expect_sign(tab)
   expect tab.address() == "/#{fragment.replace("49.146.28", "49.146.120")}"
   tab.click("Undo")
-  expect_sign(tab, () => tab.address())
+  expect_sign(tab)
   expect tab.address() == "/#{fragment}" and tab.is_disabled("Undo")
 }
 
@@ -56,5 +61,98 @@ test "no ready-made mess shows the sign, when it's opened, widened or undone" {
     before = tab.address()
     tab.click(button)
     expect not is_working(tab) and tab.address() != before
+  }
+}
+
+// A big mess that's quick to film, since its water is dammed in. Its duck lands in frame 20.
+fn dammed(band: Str) -> Text { ringed("mess_{band}_0.2.0.2.-5_5.0.0.2.7.20", :toothpaste) }
+
+// Opens that mess on a small screen, and waits at its top.
+fn open_dammed(band: Str) -> BrowserTab {
+  tab = open_slowly("/#{dammed(band)}")
+  tab.resize(900, 640)
+  wait(400ms)
+  tab.click("Pause")
+  tab
+}
+
+const home = css("[aria-label='Your spot']")
+
+test "a link to a big mess shows the sign, whether it's opened or pasted" {
+  set_time_limit(120s)
+  address = "/#{dammed("49.146.28")}"
+  is_pasted = each(false, true)
+  tab = open_slowly(if is_pasted { "/" } else { address })
+  if is_pasted { tab.visit(address) }
+  expect_sign(tab)
+  expect tab.address() == address and tab.count(css("canvas.floor")) == 4
+}
+
+test "each button and key that plays a big mess afresh shows the sign" {
+  set_time_limit(240s)
+  tab = open_dammed("off")
+  by_key = each(false, true)
+  steps: List<(Command, Bool)> = [
+    (:all_at_once, false),
+    (:undo, true),
+    (:find_twins, true),
+    (:undo, true),
+    (:redo, true),
+    (:all_at_once, true),
+    (:widen, true),
+    (:tighten, true),
+    (:take_off, false),
+    (:undo, true),
+    (:mop_up, false),
+    (:undo, true),
+  ]
+  for (command, is_slow) in steps {
+    if by_key and not command.keys.is_empty() {
+      tab.press(command.keys.replace("mod", "ctrl"))
+    } else {
+      tab.click(command.label)
+    }
+
+    if is_slow { expect_sign(tab) } else { expect not is_working(tab) }
+  }
+}
+
+type Ending = lift | second_finger | incoming_call | shelf | scrub | shortcut
+
+test "a stroke in a big mess shows the sign when it stretches the elastic, and however it ends" {
+  set_time_limit(240s)
+  tab = open_dammed("49.146.28")
+  pane = panes_at(tab, 0)[0]
+  tab.click("Bath oil")
+  pane.touch(center)
+  pane.slide_to(center + Vector { x: 1.5 })
+  expect not is_working(tab)
+  pane.slide_to(center + Vector { x: 7.5 })
+  expect_sign(tab)
+  match Ending.all[each(0..Ending.all.size)] {
+    :lift => tab.finger_up()
+    :second_finger => pane.touch(center, finger: 2)
+    :incoming_call => tab.cancel_touch()
+    :shelf => tab.click("Move")
+    :scrub => tab.type("Frame", "5")
+    :shortcut => tab.press("p")
+  }
+
+  expect_sign(tab)
+}
+
+test "the elastic, the sponge and the keys show the sign in a big mess" {
+  set_time_limit(120s)
+  tab = open_dammed("off")
+  for thing in ["Hair elastic", "Sponge"] {
+    tab.click(thing)
+    tab.click(home)
+    expect_sign(tab)
+  }
+
+  tab.click("Bath oil")
+  for key in ["enter", "space"] {
+    tab.press_in(home, key)
+    expect_sign(tab)
   }
 }
