@@ -6,6 +6,7 @@ import ./samples { Sample }
 import ./state/address
 import ./state/commands
 import ./state/hand
+import ./state/inputs
 import ./state/projector
 import ./tool
 import ./views/buttons { IconButton, TextButton }
@@ -17,7 +18,7 @@ import ./views/timeline { LiveCounter, Timeline }
 import ./views/welcome { Welcome }
 
 view Page() {
-  <main class="bathroom light" on.keydown={commands.hear(event)}>
+  <main class="bathroom light" on.keydown={inputs.handle(:key(event))}>
     <header>
       <h1>"Same Spill, " <em>"Different Floor"</em></h1>
       <IconButton command={:undo}/>
@@ -28,7 +29,7 @@ view Page() {
           <Icon name={icons.sparkles}/><span>"Ready-made messes"</span>
         }
         for sample in Sample.all {
-          <menus.MenuItem on.click={commands.open_sample(sample)}>{sample.title}</menus.MenuItem>
+          <menus.MenuItem on.click={inputs.handle(:sample(sample))}>{sample.title}</menus.MenuItem>
         }
       </menus.Menu>
       <TextButton command={:share}/>

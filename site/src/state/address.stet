@@ -6,7 +6,7 @@ import ../link
 import ../samples { Sample }
 import ../scene { Scene }
 import ./bathroom
-import ./hand
+import ./inputs
 
 const first_scene = Scene { mess: Sample.running_tap.poured() }
 
@@ -29,8 +29,7 @@ task follow_address {
     toasts.show("That link is damaged, so here's another mess.", kind: :warning)
   }
 
-  hand.pick_up(if linked?.elastic is none { :pour(:water) } else { :hand })
-  bathroom.open(linked else first_scene, is_first: is_first)
+  inputs.handle(:link(linked else first_scene, is_first))
 }
 
 // Safari lets the address change 100 times in 30 seconds, which a key that's held down could

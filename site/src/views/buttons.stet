@@ -1,5 +1,6 @@
 import icons { Icon }
 import ../state/commands { Command }
+import ../state/inputs
 
 pub view IconButton(command: Command) {
   <button
@@ -7,7 +8,7 @@ pub view IconButton(command: Command) {
     aria-label={command.label}
     data-tip={command.label}
     disabled={not commands.is_possible(command)}
-    on.click={commands.run(command)}
+    on.click={inputs.handle(:command(command))}
   >
     <Icon name={command.icon}/>
   </button>
@@ -19,7 +20,7 @@ pub view TextButton(command: Command, is_main: Bool = false) {
     class.main={is_main}
     aria-label={command.label}
     disabled={not commands.is_possible(command)}
-    on.click={commands.run(command)}
+    on.click={inputs.handle(:command(command))}
   >
     <Icon name={command.icon}/>
     <span>{command.label}</span>

@@ -5,6 +5,7 @@ import ../camera { Viewport }
 import ../paint/picture
 import ../state/bathroom
 import ../state/hand
+import ../state/inputs
 import ../state/lookout
 import ../vector { Vector }
 
@@ -21,41 +22,29 @@ pub view Pane(twin: Int?, label: Str) {
 
   fn under(event: PointerEvent) -> Vector { view_at(event).under(event.x, event.y) }
 
-  // A second finger ends the first one's stroke, even from another pane, and pours nothing itself.
   fn press(event: PointerEvent) {
     @pointers.press(event)
-    hand.lift(hand.keyboard)
-    if hand.is_busy() {
-      hand.interrupt()
-    } else if @pointers.count() == 1 and event.button == 0 and not event.shift {
-      hand.press(event.id, under(event))
-    }
+    may_use = @pointers.count() == 1 and event.button == 0 and not event.shift
+    inputs.handle(:press(event.id, under(event), may_use))
   }
 
   fn move(event: PointerEvent) {
-    if hand.is_using(event.id) { hand.track(under(event)) }
-    motion = @pointers.move(event) else return
-    if hand.is_using(event.id) {
-      hand.drag(under(event))
-    } else {
-      lookout.follow(motion, view_at(event))
-    }
+    motion = @pointers.move(event)
+    inputs.handle(:move(event.id, under(event), motion, view_at(event)))
   }
 
   // The arrows slide the floor under a sight in the middle of the pane, and Enter pours there.
   // Holding Space drags with the sight.
   fn hear(key: KeyEvent) {
     if key.key == "Enter" and not key.repeat {
-      hand.use_once(lookout.home_camera.center)
+      inputs.handle(:enter(lookout.home_camera.center))
     } else if key.key == " " {
       key.prevent_default()
-      if not key.repeat and not hand.is_busy() {
-        hand.press(hand.keyboard, lookout.home_camera.center)
-      }
+      if not key.repeat { inputs.handle(:space(lookout.home_camera.center)) }
     } else if gestures.key(key, key_span, key_span) is some(motion) {
       key.prevent_default()
       lookout.nudge(Vector { x: motion.dx, y: motion.dy }, motion.scale, twin)
-      if hand.is_using(hand.keyboard) { hand.drag(lookout.home_camera.center) }
+      inputs.handle(:aim(lookout.home_camera.center))
     }
   }
 
@@ -71,17 +60,17 @@ pub view Pane(twin: Int?, label: Str) {
       on.pointermove={move(event)}
       on.pointerup={
         @pointers.lift(event)
-        hand.lift(event.id)
+        inputs.handle(:lift(event.id))
       }
       on.pointercancel={
         @pointers.cancel(event)
-        hand.interrupt()
+        inputs.handle(:interrupt)
       }
       on.contextmenu={event.prevent_default()}
       on.wheel.prevent={lookout.follow(gestures.wheel(event, always_zooms: true), view_at(event))}
       on.keydown={hear(event)}
-      on.keyup={if event.key == " " { hand.lift(hand.keyboard) }}
-      on.blur={hand.lift(hand.keyboard)}
+      on.keyup={if event.key == " " { inputs.handle(:lift(hand.keyboard)) }}
+      on.blur={inputs.handle(:lift(hand.keyboard))}
     ></canvas>
     if twin is none {
       <div class="zoom">

@@ -2,12 +2,17 @@ import browser
 import ../paint/clay
 import ../paint/models { Model }
 import ../state/hand
+import ../state/inputs
 import ../tool { Tool, shelf }
 
 pub view Shelf() {
   <div class="shelf" role="group" aria-label="Shelf">
     for i, thing in shelf key i {
-      <button class="plain" aria-pressed={hand.held == thing} on.click={hand.pick_up(thing)}>
+      <button
+        class="plain"
+        aria-pressed={hand.held == thing}
+        on.click={inputs.handle(:pick_up(thing))}
+      >
         <Figurine model={model_of(thing)}/>
         <span>{thing.label()}</span>
       </button>

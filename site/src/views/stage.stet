@@ -3,6 +3,7 @@ import ../captions { Fate }
 import ../spills/stuff { Stuff }
 import ../state/bathroom
 import ../state/commands
+import ../state/inputs
 import ../state/projector
 import ../twins/replay { Replay, Twin }
 import ./pane { Pane }
@@ -62,7 +63,7 @@ view TwinCaption(number: Int, twin: Twin) {
       <button
         class="plain verdict parted"
         data-tip="Go to that frame, and look closer"
-        on.click={commands.inspect(parting)}
+        on.click={inputs.handle(:inspect(parting))}
       >
         {captions.what_happened(parting)}
       </button>

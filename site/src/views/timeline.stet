@@ -2,7 +2,7 @@ import browser
 import widgets/floating
 import widgets/menus
 import ../landings { Mark, marks_for }
-import ../state/commands
+import ../state/inputs
 import ../state/live_floor
 import ../state/projector
 import ../twins/replay { Replay }
@@ -30,7 +30,7 @@ pub view Timeline(shown: Replay) {
       min="0"
       max={projector.last_frame}
       value={projector.frame}
-      on.input={commands.go_to_frame(value)}
+      on.input={inputs.handle(:go_to_frame(value))}
     />
   </div>
   <p class="counter">"Frame {projector.frame} of {projector.last_frame}"</p>
@@ -67,7 +67,7 @@ view Marks(shown: Replay) {
           >
             view label() { <Figurines mark={mark}/> }
             for landing in frames key landing.first_frame() {
-              <menus.MenuItem on.click={commands.go_to_frame(landing.first_frame())}>
+              <menus.MenuItem on.click={inputs.handle(:go_to_frame(landing.first_frame()))}>
                 {landing.label()}
               </menus.MenuItem>
             }
@@ -77,7 +77,7 @@ view Marks(shown: Replay) {
             class="plain mark"
             aria-label={mark.label()}
             data-tip={mark.label()}
-            on.click={commands.go_to_frame(mark.first_frame())}
+            on.click={inputs.handle(:go_to_frame(mark.first_frame()))}
           >
             <Figurines mark={mark}/>
           </button>

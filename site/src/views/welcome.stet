@@ -1,4 +1,4 @@
-import ../state/commands
+import ../state/inputs
 import ./shelf { Figurine }
 
 pub view Welcome() {
@@ -16,8 +16,10 @@ pub view Welcome() {
       </li>
     </ol>
     <div class="row">
-      <button class="clay main" on.click={commands.run(:find_twins)}>"Loop this one"</button>
-      <button class="clay" on.click={commands.run(:mop_up)}>"Make my own"</button>
+      <button class="clay main" on.click={inputs.handle(:command(:find_twins))}>
+        "Loop this one"
+      </button>
+      <button class="clay" on.click={inputs.handle(:command(:mop_up))}>"Make my own"</button>
     </div>
   </section>
 }

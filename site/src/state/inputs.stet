@@ -1,0 +1,66 @@
+// All that a person can do to the mess or its replay comes through here.
+import extra/gestures
+import ../camera { Viewport }
+import ../samples { Sample }
+import ../scene { Scene }
+import ../tool { Tool }
+import ../twins/replay { Parting }
+import ../vector { Vector }
+import ./bathroom
+import ./commands { Command }
+import ./hand
+import ./lookout
+
+// Positions are at home, whichever pane they were in.
+pub type Input =
+  | link(Scene, is_first: Bool)
+  | sample(Sample)
+  | command(Command)
+  | key(KeyEvent)
+  | pick_up(Tool)
+  | go_to_frame(Int)
+  | inspect(Parting)
+  | press(pointer: Int, position: Vector, may_use: Bool)
+  | move(pointer: Int, position: Vector, motion: gestures.Motion?, view: Viewport)
+  | lift(pointer: Int)
+  | interrupt
+  | enter(position: Vector)
+  | space(position: Vector)
+  | aim(position: Vector)
+
+pub fn handle(input: Input) {
+  match input {
+    :link(linked, is_first) => {
+      hand.pick_up(if linked.elastic is none { :pour(:water) } else { :hand })
+      bathroom.open(linked, is_first: is_first)
+    }
+    :sample(sample) => commands.open_sample(sample)
+    :command(command) => commands.run(command)
+    :key(key) => commands.hear(key)
+    :pick_up(thing) => hand.pick_up(thing)
+    :go_to_frame(frame) => commands.go_to_frame(frame)
+    :inspect(parting) => commands.inspect(parting)
+    :press(pointer, position, may_use) => press(pointer, position, may_use)
+    :move(pointer, position, motion, view) => move(pointer, position, motion, view)
+    :lift(pointer) => hand.lift(pointer)
+    :interrupt => hand.interrupt()
+    :enter(position) => hand.use_once(position)
+    :space(position) => if not hand.is_busy() { hand.press(hand.keyboard, position) }
+    :aim(position) => if hand.is_using(hand.keyboard) { hand.drag(position) }
+  }
+}
+
+// A second finger ends the first one's stroke, even from another pane, and pours nothing itself.
+fn press(pointer: Int, position: Vector, may_use: Bool) {
+  hand.lift(hand.keyboard)
+  if hand.is_busy() { hand.interrupt() } else if may_use { hand.press(pointer, position) }
+}
+
+fn move(pointer: Int, position: Vector, motion: gestures.Motion?, view: Viewport) {
+  if hand.is_using(pointer) {
+    hand.track(position)
+    if motion is not none { hand.drag(position) }
+  } else if motion is some(slide) {
+    lookout.follow(slide, view)
+  }
+}
