@@ -4,11 +4,14 @@ import widgets/toasts
 import widgets/tooltips
 import ./samples { Sample }
 import ./state/address
+import ./state/bathroom
 import ./state/commands
 import ./state/hand
 import ./state/inputs
 import ./state/projector
+import ./state/work
 import ./tool
+import ./twins/replay { Replay }
 import ./views/buttons { IconButton, TextButton }
 import ./views/help { Help }
 import ./views/shelf { Shelf }
@@ -16,6 +19,12 @@ import ./views/sidebar { Sidebar }
 import ./views/stage { Stage }
 import ./views/timeline { LiveCounter, Timeline }
 import ./views/welcome { Welcome }
+import ./views/working { Working }
+
+// No link, button, key or stroke looks for twins, or films a whole replay, without first giving
+// the sign its chance.
+claim before Replay.new { work.announce returned _ }
+claim before bathroom.film { work.announce returned _ }
 
 view Page() {
   <main class="bathroom light" on.keydown={inputs.handle(:key(event))}>
@@ -55,6 +64,7 @@ view Page() {
       />
     </footer>
     if commands.shows_help { <Help/> }
+    <Working/>
     <toasts.ToastList/>
     <tooltips.Tooltips/>
   </main>

@@ -1,6 +1,6 @@
 // What the page shows among twins, while a stroke is still going on.
 import random
-import test_tabs { BoundingBox, BrowserTab, css }
+import test_tabs { BoundingBox, BrowserTab, css, wait }
 import ./captions
 import ./link
 import ./scene { Scene }
@@ -88,10 +88,13 @@ test "no stroke moves the panes or the timeline, or says what's false of the mes
     pane = panes_at(tab, frame)[1]
     (layout, count) = (layout_of(tab), counter(tab))
     pane.begin_drag(path)
+    expect layout_of(tab) == layout
+    wait(200ms)  // A big mess shows its sign first.
     expect layout_of(tab) == layout and counter(tab) == count
     expect tab.count(css(".hint")) == 0
     verdicts = tab.texts(css(".verdict"))
     tab.pointer_up()
+    wait(200ms)
 
     made = scene_in(tab) else panic("the address has a mess")
     whole = Replay(made.mess, made.elastic else panic("it's looped"))

@@ -1,11 +1,11 @@
 // The sign that's shown before a long wait.
-import test_tabs { BrowserTab, css, wait }
+import test_tabs { BrowserTab, becomes_true, css, wait }
 import ./link
 import ./samples { Sample }
 import ./spills/mess { Item, Pour }
 import ./state/commands { Command }
 import ./tiling/survey { tiles_within }
-import ./trying { open_slowly, panes_at }
+import ./trying { Screen, open_slowly, panes_at }
 import ./vector { Vector }
 
 with test_tabs
@@ -30,13 +30,11 @@ fn outcome_in(tab: BrowserTab) -> (Text, List<Text>) {
   (tab.address(), tab.texts(css("figcaption small")))
 }
 
-// The sign has to be up for a whole frame, which the browser then shows throughout the wait.
+// The sign is up while the work is still to do, and gone once that's done.
 fn expect_sign(tab: BrowserTab) {
   before = outcome_in(tab)
   expect is_working(tab)
-  wait(200ms)
-  expect is_working(tab) and outcome_in(tab) == before
-  wait(200ms)
+  wait(400ms)
   expect not is_working(tab) and outcome_in(tab) != before
 }
 
@@ -155,4 +153,49 @@ test "the elastic, the sponge and the keys show the sign in a big mess" {
     tab.press_in(home, key)
     expect_sign(tab)
   }
+}
+
+test "a big mess shows no sign for what's quick" {
+  set_time_limit(120s)
+  tab = open_dammed("off")
+  for target in ["Bath oil", home, "Play", "Sponge", home, "From the top"] {
+    tab.click(target)
+    expect not is_working(tab)
+  }
+}
+
+// A stretching drag, a click, a stroke that's taken back, and some keys.
+fn make_changes(pane: Screen, after_each: fn()) {
+  tab = pane.tab
+  for path in [[2.0, 4.0, 6.0], [-1.0, -1.0, -1.0], [0.0, -5.0, -7.0]] {
+    tab.click("Bath oil")
+    pane.begin_drag(path.map(x => center + Vector { x }))
+    after_each()
+    if path[0] == 0.0 { tab.press("escape") }
+    tab.pointer_up()
+    after_each()
+  }
+
+  for key in ["ctrl+z", "ctrl+shift+z", "f", "ctrl+z", "a"] {
+    tab.press(key)
+    after_each()
+  }
+}
+
+test "what's done while the sign goes up is done in order, just as if it had waited" {
+  set_time_limit(240s)
+  var outcomes = List<(Text, List<Text>)>()
+  for gap in [0s, 400ms] {
+    tab = open_dammed("49.146.28")
+    pane = panes_at(tab, 0)[0]
+
+    // The camera stays where it's put, so that both runs aim at the same tiles.
+    tab.scroll_by(home, 0.0, 0.0)
+    make_changes(pane, () => wait(gap))
+    expect becomes_true(10s, () => not is_working(tab))
+    outcomes.push(outcome_in(tab))
+    tab.close()
+  }
+
+  expect outcomes[0] == outcomes[1] and outcomes[0].0.contains("_3.")
 }

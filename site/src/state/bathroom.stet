@@ -13,6 +13,7 @@ import ./live_floor
 import ./lookout
 import ./notebook
 import ./projector
+import ./work
 
 // A stroke gives each kind of notice once.
 type Notice = refusal | overreach | lateness | displacement
@@ -37,30 +38,37 @@ pub live finished = @stroke?.scene_before else @made
 // Shows a scene that comes from elsewhere. The page's first scene isn't a step to undo.
 pub fn open(opened: Scene, is_first: Bool = false) {
   if is_first { @made = opened }
-  change_to(opened)
+  await change_to(opened)
   live_floor.set_paused(false)
   look_at_mess()
 }
 
 pub fn change_to(next: Scene) {
+  await announce_filming(next)
   if next != @made { @history.record(@made) }
   @made = next
   stage()
 }
 
-pub fn set_elastic(placed: Elastic?) { change_to(Scene { ..@made, elastic: placed }) }
+pub fn set_elastic(placed: Elastic?) { await change_to(Scene { ..@made, elastic: placed }) }
 
 pub fn undo_step() {
-  replaced = copy @made.mess
-  if @history.undo(edit @made) { bring_back(replaced) }
+  var earlier = @made, steps = copy @history
+  if steps.undo(edit earlier) { await bring_back(earlier, steps) }
 }
 
 pub fn redo_step() {
-  replaced = copy @made.mess
-  if @history.redo(edit @made) { bring_back(replaced) }
+  var later = @made, steps = copy @history
+  if steps.redo(edit later) { await bring_back(later, steps) }
 }
 
-fn bring_back(replaced: Mess) {
+fn bring_back(take brought: Scene, take steps: undo.History<Scene>) {
+  // Even without the elastic, the mess is played as far as the frame that changes.
+  await work.announce(brought.mess)
+  replaced = copy @made.mess
+  @made = brought
+  @history = steps
+
   // The step may put the elastic on or take it off, so this asks the floor that was showing.
   was_paused = if projector.showing is none { live_floor.is_paused } else { projector.is_paused }
   stage()
@@ -103,6 +111,11 @@ fn stage() {
   projector.start_at(projector.top)
 }
 
+// Nothing is filmed without the elastic.
+fn announce_filming(next: Scene) {
+  await work.announce(if next.elastic is none { Mess() } else { next.mess })
+}
+
 // Twins are only searched for when the elastic has changed.
 fn film() {
   placed = @made.elastic else {
@@ -121,17 +134,19 @@ fn film() {
 }
 
 pub fn widen() {
+  await announce_filming(@made)
   shown = projector.showing else return
   wider = stretching.wider(shown, @made.mess)
   if wider == shown.elastic {
     return toasts.show("These twins agree for longer than the widest loop's would.")
   }
 
-  set_elastic(wider)
+  await set_elastic(wider)
 }
 
 pub fn tighten() {
-  if projector.showing is some(shown) { set_elastic(stretching.tighter(shown, @made.mess)) }
+  await announce_filming(@made)
+  if projector.showing is some(shown) { await set_elastic(stretching.tighter(shown, @made.mess)) }
 }
 
 pub fn begin_stroke() {
@@ -150,7 +165,7 @@ pub fn pour(item: Item, tiles: [Tile]) {
   }
 
   if @made.elastic is some(placed) {
-    projector.sketch(dollops, @made.mess, placed)
+    await projector.sketch(dollops, @made.mess, placed)
   } else {
     for dollop in dollops { live_floor.add(dollop) }
   }
@@ -206,13 +221,15 @@ pub fn wipe(tiles: [Tile]) {
 }
 
 pub fn end_stroke() {
-  ended = @stroke.take() else return
+  ended = @stroke else return
   has_poured = projector.is_sketching
   if ended.scene_before != @made {
+    await announce_filming(@made)
     @history.record(ended.scene_before)
     film()
   }
 
+  @stroke = none
   if has_poured { projector.carry_on_from(min(ended.began_at, last_landing)) }
 }
 

@@ -3,6 +3,7 @@ import ./hand
 import ./live_floor
 import ./lookout
 import ./projector
+import ./work
 
 const frames_a_second = 10.0
 const swivel_seconds = 0.75
@@ -25,7 +26,7 @@ task tick {
 }
 
 fn move_spills(frames: F64) {
-  if hand.held.stops_time() { return }
+  if hand.held.stops_time() or work.is_announced { return }
   if projector.showing is not none {
     projector.pass_time(frames)
   } else {

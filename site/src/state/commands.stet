@@ -60,7 +60,7 @@ pub fn is_possible(command: Command) -> Bool {
 
 pub fn run(command: Command) {
   // A key may be pressed in the middle of a stroke, which ends it.
-  hand.release()
+  await hand.release()
   match command {
     :play => play()
     :pause => pause()
@@ -70,20 +70,20 @@ pub fn run(command: Command) {
       play()
     }
     :all_at_once =>
-      bathroom.change_to(Scene { ..bathroom.made, mess: bathroom.made.mess.all_at_once() })
-    :undo => bathroom.undo_step()
-    :redo => bathroom.redo_step()
-    :mop_up => mop_up()
-    :find_twins => hand.throw_elastic([lookout.home_camera.center])
-    :take_off => bathroom.set_elastic(none)
-    :widen => bathroom.widen()
-    :tighten => bathroom.tighten()
+      await bathroom.change_to(Scene { ..bathroom.made, mess: bathroom.made.mess.all_at_once() })
+    :undo => await bathroom.undo_step()
+    :redo => await bathroom.redo_step()
+    :mop_up => await mop_up()
+    :find_twins => await hand.throw_elastic([lookout.home_camera.center])
+    :take_off => await bathroom.set_elastic(none)
+    :widen => await bathroom.widen()
+    :tighten => await bathroom.tighten()
     :share => address.copy_link()
     :help => @shows_help = true
   }
 
   // There's only one elastic, and Undo may have put it back on the floor.
-  if @is_looped and hand.held is :elastic { hand.pick_up(:hand) }
+  if @is_looped and hand.held is :elastic { await hand.pick_up(:hand) }
 
   // The sponge and the elastic only work at the top, and Undo may have gone to a later frame.
   if hand.held.stops_time() and bathroom.is_past_the_top() {
@@ -93,18 +93,18 @@ pub fn run(command: Command) {
 }
 
 pub fn open_sample(sample: Sample) {
-  hand.pick_up(:hand)
-  bathroom.open(Scene { mess: sample.poured(), elastic: sample.elastic() })
+  await hand.pick_up(:hand)
+  await bathroom.open(Scene { mess: sample.poured(), elastic: sample.elastic() })
 }
 
 pub fn go_to_frame(frame: Int) {
-  hand.release()
+  await hand.release()
   hand.let_time_pass()
   projector.pause_at(frame)
 }
 
 pub fn inspect(parting: Parting) {
-  go_to_frame(parting.frame)
+  await go_to_frame(parting.frame)
   lookout.watch(:pin(parting.pin))
 }
 
@@ -119,8 +119,8 @@ fn pause() {
 }
 
 fn mop_up() {
-  bathroom.change_to(Scene {})
-  if hand.held is not :pour(_) { hand.pick_up(:pour(:water)) }
+  await bathroom.change_to(Scene {})
+  if hand.held is not :pour(_) { await hand.pick_up(:pour(:water)) }
 }
 
 pub fn as_shortcuts(commands: [Command]) -> List<shortcuts.Command<Command>> {
@@ -130,6 +130,6 @@ pub fn as_shortcuts(commands: [Command]) -> List<shortcuts.Command<Command>> {
 pub fn hear(key: KeyEvent) {
   if key.key == "Escape" { hand.cancel() }
   if @listener.press(key, as_shortcuts(Command.all.filter(is_possible))) is some(command) {
-    run(command)
+    await run(command)
   }
 }

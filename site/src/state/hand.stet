@@ -23,9 +23,9 @@ var gesture: Gesture? = none
 pub live lasso: List<Vector> = if @held is :elastic { @gesture?.path else [] } else { [] }
 
 pub fn pick_up(chosen: Tool) {
-  interrupt()
+  await interrupt()
   @held = chosen
-  if chosen is :elastic { bathroom.set_elastic(none) }
+  if chosen is :elastic { await bathroom.set_elastic(none) }
   if chosen.stops_time() { bathroom.wind_back() }
 }
 
@@ -41,7 +41,7 @@ pub fn press(pointer: Int, position: Vector) {
   if @held is :hand { return }
   @gesture = Gesture { pointer, path: [position] }
   bathroom.begin_stroke()
-  sweep(position, position)
+  await sweep(position, position)
 }
 
 // This hears even the moves that are too few pixels to count as a drag, since from far off those
@@ -55,30 +55,30 @@ pub fn drag(position: Vector) {
   edit current = @gesture else return
   from = current.path[current.path.size - 1]
   current.path.push(position)
-  if @held.leaves_a_trail() { sweep(from, position) }
+  if @held.leaves_a_trail() { await sweep(from, position) }
 }
 
 pub fn release() {
   ended = @gesture.take() else return
-  bathroom.end_stroke()
+  await bathroom.end_stroke()
   if @held is :sponge { bathroom.wind_back() }
-  if @held is :elastic { throw_elastic(ended.path) }
+  if @held is :elastic { await throw_elastic(ended.path) }
 }
 
 pub fn lift(pointer: Int) {
-  if is_using(pointer) { release() }
+  if is_using(pointer) { await release() }
 }
 
 pub fn use_once(position: Vector) {
-  release()
-  press(keyboard, position)
-  release()
+  await release()
+  await press(keyboard, position)
+  await release()
 }
 
 // Something has cut in before the pointer lifted. A stroke is kept if it has gone some way, but an
 // unfinished loop is dropped.
 pub fn interrupt() {
-  if @gesture?.has_gone_far == true and @held is not :elastic { release() } else { cancel() }
+  if @gesture?.has_gone_far == true and @held is not :elastic { await release() } else { cancel() }
 }
 
 pub fn cancel() {
@@ -96,7 +96,7 @@ pub fn throw_elastic(path: [Vector]) {
   thrown = if is_click { Elastic.fitting(mess, path[0]) } else { Elastic.lassoing(mess, path) }
   if thrown is some(placed) and not placed.held_part(mess).is_empty() {
     @held = :hand
-    bathroom.set_elastic(placed)
+    await bathroom.set_elastic(placed)
   } else {
     toasts.show("That loop missed your mess. Draw it round what you poured.")
   }
@@ -105,7 +105,7 @@ pub fn throw_elastic(path: [Vector]) {
 fn sweep(from: Vector, to: Vector) {
   tiles = survey.tiles_along(from, to)
   match @held {
-    :pour(item) => bathroom.pour(item, tiles)
+    :pour(item) => await bathroom.pour(item, tiles)
     :sponge => bathroom.wipe(tiles)
     :hand | :elastic => {}
   }

@@ -10,6 +10,7 @@ import ./bathroom
 import ./commands { Command }
 import ./hand
 import ./lookout
+import ./work
 
 // Positions are at home, whichever pane they were in.
 pub type Input =
@@ -28,38 +29,46 @@ pub type Input =
   | space(position: Vector)
   | aim(position: Vector)
 
-pub fn handle(input: Input) {
+// What comes while the sign is going up waits its turn.
+pub action handle(input: Input) {
+  queue if running
+
+  on_exit(() => work.finish())
   match input {
     :link(linked, is_first) => {
-      hand.pick_up(if linked.elastic is none { :pour(:water) } else { :hand })
-      bathroom.open(linked, is_first: is_first)
+      await hand.pick_up(if linked.elastic is none { :pour(:water) } else { :hand })
+      await bathroom.open(linked, is_first: is_first)
     }
-    :sample(sample) => commands.open_sample(sample)
-    :command(command) => commands.run(command)
-    :key(key) => commands.hear(key)
-    :pick_up(thing) => hand.pick_up(thing)
-    :go_to_frame(frame) => commands.go_to_frame(frame)
-    :inspect(parting) => commands.inspect(parting)
-    :press(pointer, position, may_use) => press(pointer, position, may_use)
-    :move(pointer, position, motion, view) => move(pointer, position, motion, view)
-    :lift(pointer) => hand.lift(pointer)
-    :interrupt => hand.interrupt()
-    :enter(position) => hand.use_once(position)
-    :space(position) => if not hand.is_busy() { hand.press(hand.keyboard, position) }
-    :aim(position) => if hand.is_using(hand.keyboard) { hand.drag(position) }
+    :sample(sample) => await commands.open_sample(sample)
+    :command(command) => if commands.is_possible(command) { await commands.run(command) }
+    :key(key) => await commands.hear(key)
+    :pick_up(thing) => await hand.pick_up(thing)
+    :go_to_frame(frame) => await commands.go_to_frame(frame)
+    :inspect(parting) => await commands.inspect(parting)
+    :press(pointer, position, may_use) => await press(pointer, position, may_use)
+    :move(pointer, position, motion, view) => await move(pointer, position, motion, view)
+    :lift(pointer) => await hand.lift(pointer)
+    :interrupt => await hand.interrupt()
+    :enter(position) => await hand.use_once(position)
+    :space(position) => if not hand.is_busy() { await hand.press(hand.keyboard, position) }
+    :aim(position) => if hand.is_using(hand.keyboard) { await hand.drag(position) }
   }
 }
 
 // A second finger ends the first one's stroke, even from another pane, and pours nothing itself.
 fn press(pointer: Int, position: Vector, may_use: Bool) {
-  hand.lift(hand.keyboard)
-  if hand.is_busy() { hand.interrupt() } else if may_use { hand.press(pointer, position) }
+  await hand.lift(hand.keyboard)
+  if hand.is_busy() {
+    await hand.interrupt()
+  } else if may_use {
+    await hand.press(pointer, position)
+  }
 }
 
 fn move(pointer: Int, position: Vector, motion: gestures.Motion?, view: Viewport) {
   if hand.is_using(pointer) {
     hand.track(position)
-    if motion is not none { hand.drag(position) }
+    if motion is not none { await hand.drag(position) }
   } else if motion is some(slide) {
     lookout.follow(slide, view)
   }

@@ -6,6 +6,7 @@ import ../spills/stuff { Stuff }
 import ../twins/elastic { Elastic }
 import ../twins/motion { Motion }
 import ../twins/replay { Replay }
+import ./work
 
 pub var showing: Replay? = none
 
@@ -83,6 +84,7 @@ pub fn load(take loaded: Replay?) {
 pub fn sketch(dollops: [Pour], made: Mess, placed: Elastic) {
   moment = dollops.first()?.frame else return
   if @pictured?.elastic != placed {
+    await work.announce(made)
     @draft = Replay(made, placed, moment)
     return hold(moment)
   }

@@ -31,7 +31,8 @@ pub view Stage() {
 }
 
 view HomeCaption(shown: Replay) {
-  live left_out = bathroom.made.mess.pours.count(pour => not shown.elastic.holds(pour.tile))
+  live left_out =
+    bathroom.made.mess.pours.count(pour => bathroom.made.elastic?.holds(pour.tile) == false)
   live has_no_pin = shown.first_parting() is none and not projector.is_provisional
 
   <figcaption class.crowded={@has_no_pin and @left_out > 0}>
