@@ -52,6 +52,7 @@ pub fn change_to(next: Scene) {
 
 pub fn set_elastic(placed: Elastic?) { await change_to(Scene { ..@made, elastic: placed }) }
 
+// These work on copies, so that nothing changes until any sign is up.
 pub fn undo_step() {
   var earlier = @made, steps = copy @history
   if steps.undo(edit earlier) { await bring_back(earlier, steps) }
