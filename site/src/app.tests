@@ -1,7 +1,8 @@
 import test_tabs { css, wait }
 import ./camera { Camera }
+import ./messes { timed_mess }
 import ./tiling/survey
-import ./trying { Sight, clean_floor, counter, open_slowly, tile_near, timed_mess }
+import ./trying { Screen, clean_floor, counter, open_slowly, tile_near, times_said }
 import ./vector { Vector }
 
 with test_tabs
@@ -124,7 +125,7 @@ test "a mess that has reached its limit says so, once" {
   floor = clean_floor()
   zigzag = List.filled_by(24, i => Vector { x: F64(i % 2) * 18.0 - 9.0, y: F64(i) * 0.48 - 5.5 })
   floor.use("Paper", zigzag)
-  expect floor.tab.count(css(".toast"), showing: "A mess can have 250 dollops.") == 1
+  expect times_said(floor.tab, "A mess can have 250 dollops.") == 1
 }
 
 test "the welcome leads to twins whose ducks begin alike and end differently" {
@@ -161,7 +162,7 @@ test "opening a ready-made mess can be undone" {
   floor.tab.click("The paper fuse")
   expect floor.tab.count(css("canvas.floor")) == 4
   floor.tab.click("Undo")
-  back = trying.Screen { ..floor, camera: Camera { center: right } }
+  back = Screen { ..floor, camera: Camera { center: right } }
   expect back.sees(right) == :oil
 }
 
@@ -172,7 +173,7 @@ test "the arrows and Enter pour without a pointer, and the zoom button keeps the
   for _ in 0..5 { floor.tab.press_in(floor.target, "right") }
   floor.tab.press("enter")
   floor.tab.click("Zoom in")
-  moved = trying.Screen { ..floor, camera: Camera { center: Vector { x: 2.0 }, reach: 4.5 } }
+  moved = Screen { ..floor, camera: Camera { center: Vector { x: 2.0 }, reach: 4.5 } }
   expect moved.sees(tile_near(2.0, 0.0)) == :toothpaste
   for tile in survey.tiles_within(Vector { x: 5.0, y: 2.0 }, 1.5) {
     expect moved.sees_now(tile.center()).name == tile.shape.name

@@ -1,9 +1,7 @@
-import ./link
+import ./messes { scene_of }
 import ./samples { Sample }
 
-fn is_big_link(dollops: Str) -> Bool {
-  is_big(link.parse("mess_off{dollops}")?.mess else panic("it's a whole link"))
-}
+fn is_big_link(dollops: Str) -> Bool { is_big(scene_of("mess_off{dollops}").mess) }
 
 const water = "_0.2.0.2.-5"
 const tap = "_6.2.0.2.-5"

@@ -3,18 +3,18 @@ import random
 import test_tabs { BoundingBox, BrowserTab, css, wait }
 import ./captions
 import ./link
+import ./messes { just_outside, replay_of, timed_mess }
 import ./scene { Scene }
 import ./spills/mess { Item, Pour }
 import ./tiling/survey { tiles_within }
 import ./tool { Tool }
 import ./twins/elastic { Elastic }
-import ./twins/replay { Replay }
-import ./trying { counter, open_slowly, panes_at, pin_frames, scene_in, tile_near, timed_mess }
+import ./trying {
+  counter, frame_of, in_step, open_slowly, panes_at, pin_frames, scene_in, tile_near,
+}
 import ./vector { Vector }
 
 with test_tabs
-
-const in_step = "In step with yours, drop for drop."
 
 // Where the page, the panes and all that's on the timeline are.
 fn layout_of(tab: BrowserTab) -> List<BoundingBox> {
@@ -73,18 +73,18 @@ test "no stroke moves the panes or the timeline, or says what's false of the mes
   opened = drawn_scene(each(0..4))
   tab = open_slowly("/#{link.write(opened)}")
   tab.resize(900, 640)
-  (start, outside) = (opened.mess.pours[0].tile.center(), Vector { x: 8.63, y: 15.05 })
+  start = opened.mess.pours[0].tile.center()
   strokes: List<(Tool, List<Vector>)> = [
     (:sponge, [start]),
     (:sponge, opened.mess.pours.map(pour => pour.tile.center())),
     (:pour(:tap), [start]),
-    (:pour(:water), [start, outside]),
+    (:pour(:water), [start, just_outside]),
   ]
   for (thing, path) in strokes {
     // The sponge winds this back, and anything else is poured in the replay's last frame.
     tab.type("Frame", tab.attribute("Frame", "max") else panic("the slider has an end"))
     tab.click(thing.label())
-    frame = tab.value("Frame").to_int() else panic("it's a number")
+    frame = frame_of(tab)
     pane = panes_at(tab, frame)[1]
     (layout, count) = (layout_of(tab), counter(tab))
     pane.begin_drag(path)
@@ -96,8 +96,8 @@ test "no stroke moves the panes or the timeline, or says what's false of the mes
     tab.pointer_up()
     wait(200ms)
 
-    made = scene_in(tab) else panic("the address has a mess")
-    whole = Replay(made.mess, made.elastic else panic("it's looped"))
+    made = scene_in(tab)
+    whole = replay_of(made)
     expect made != opened
     for number, twin in whole.twins {
       if twin.parting_by(frame) is some(parting) {

@@ -1,25 +1,23 @@
 // Pouring after frame 360, through the page.
-import test_tabs { BrowserTab, css, wait }
+import test_tabs { css, wait }
+import ./messes { tap_spot, the_tap }
 import ./spills/mess { Item }
 import ./tiling/survey { tile_at, tiles_along, tiles_within }
-import ./trying { Screen, counter, open_floor, scene_in, scrubbed_to }
+import ./trying { Screen, counter, open_floor, panes_at, scene_in, scrubbed_to, times_said }
 import ./vector { Vector }
 
 with test_tabs
 
-const late_tap = "mess_off_6.2.0.2.-5.360"
-const with_duck = "{late_tap}_5.0.0.2.7.360"
-const tap_spot = Vector { x: 4.55, y: 14.58 }
+const tap_at_360 = "mess_off_6.2.0.2.-5.360"
+const with_duck = "{tap_at_360}_5.0.0.2.7.360"
 const duck_spot = Vector { x: 6.2, y: 15.0 }
 
 const refusal =
   "After frame 360, nothing can take another dollop's place. Try another tile, or sponge that one."
 
-fn times_said(tab: BrowserTab, words: Str) -> Int { tab.count(css(".toast"), showing: words) }
-
 // The tap's floor, once a duck has been put on it in about frame 380.
 fn floor_with_duck() -> Screen {
-  floor = open_floor(late_tap)
+  floor = open_floor(tap_at_360)
   wait(2s)
   floor.use("Duck", [duck_spot])
   expect floor.tab.address() == "/#{with_duck}"
@@ -47,7 +45,7 @@ test "after frame 360, a duck on a duck's tile, or toothpaste on the tap's, is r
   }
 
   tab.click("Undo")
-  expect tab.address() == "/#{late_tap}" and tab.is_disabled("Undo")
+  expect tab.address() == "/#{tap_at_360}" and tab.is_disabled("Undo")
 }
 
 test "after frame 360, water on a duck's tile and a duck on another both land" {
@@ -61,7 +59,7 @@ test "after frame 360, water on a duck's tile and a duck on another both land" {
 
 test "a candle on the tap's tile is refused in frame 400 of a replay, and replaces it in frame 360" {
   set_time_limit(120s)
-  fragment = "mess_49.146.28_6.2.0.2.-5.360"
+  fragment = "{the_tap}.360"
   home = scrubbed_to(fragment, 400)[0]
   tab = home.tab
   home.use("Candle", [tap_spot])
@@ -71,7 +69,7 @@ test "a candle on the tap's tile is refused in frame 400 of a replay, and replac
   expect times_said(tab, refusal) == 1 and tab.count(css(".toast")) == 1
 
   tab.type("Frame", "360")
-  trying.panes_at(tab, 360)[0].use("Candle", [tap_spot])
+  panes_at(tab, 360)[0].use("Candle", [tap_spot])
   expect tab.address() == "/#mess_49.146.28_4.2.0.2.-5.360"
 }
 
@@ -88,7 +86,7 @@ test "a late dam goes on beyond the dollops in its way, and says why it skipped 
   floor.use("Toothpaste", [from, to])
   path = tiles_along(from, to)
   free = path.filter(tile => tile != tile_at(tap_spot) and tile != tile_at(duck_spot))
-  made = scene_in(floor.tab) else panic("the address has a mess")
+  made = scene_in(floor.tab)
   expect floor.items() == [Item.tap, Item.duck] + List.filled(path.size - 2, Item.toothpaste)
   expect made.mess.pours[2..].map(pour => pour.tile) == free
   expect times_said(floor.tab, refusal) == 1

@@ -1,27 +1,25 @@
 // Pouring outside the elastic, through the page.
 import test_tabs { BrowserTab, css, wait }
 import ./camera { Camera }
-import ./spills/mess { Item, max_pours }
+import ./messes { just_outside, loop_center, the_tap, water_then_tap }
 import ./tiling/survey { tiles_along }
 import ./trying {
-  Screen, counter, frames_in, open_slowly, panes_at, pin_frames, scene_in, scrubbed_to, tile_near,
+  Screen, counter, frames_in, in_step, open_slowly, panes_at, pin_frames, scene_in, scrubbed_to,
+  tile_near,
 }
 import ./twins/elastic { Elastic }
 import ./vector { Vector }
 
 with test_tabs
 
-const the_tap = "mess_49.146.28_6.2.0.2.-5"
 const with_oil = "mess_49.146.38_6.2.0.2.-5_3.0.0.3.7.60"
-const center = Vector { x: 4.9, y: 14.6 }
-const just_outside = Vector { x: 8.63, y: 15.05 }
 const out_of_reach = Vector { x: 17.75, y: 14.58 }
 
-fn elastic_in(tab: BrowserTab) -> Elastic { scene_in(tab)?.elastic else panic("it's looped") }
+fn elastic_in(tab: BrowserTab) -> Elastic { scene_in(tab).elastic else panic("it's looped") }
 
 // Whether each pane draws the elastic with this radius. It's looked for where no pin stands.
 fn show_elastic(panes: [Screen], radius: F64) -> Bool {
-  panes.all(pane => pane.sees(center + Vector.toward(2.6) * radius) == :elastic)
+  panes.all(pane => pane.sees(loop_center + Vector.toward(2.6) * radius) == :elastic)
 }
 
 test "oil outside the elastic stretches it, from any pane, as one step that waits at its frame" {
@@ -56,7 +54,7 @@ test "a drag goes on stretching the elastic, and Escape takes both back" {
   before = tab.screen()
   (moves, is_kept) = each((1, true), (6, false))
   panes[0].begin_drag(List.filled_by(moves + 1, i => from.part_way_to(to, F64(i) / F64(moves))))
-  expect dam.size == 5 and dam.all(spot => spot.distance_to(center) <= 3.7)
+  expect dam.size == 5 and dam.all(spot => spot.distance_to(loop_center) <= 3.7)
   expect show_elastic(panes, 3.7)
   expect panes.all(pane => dam.all(spot => pane.shows_beside(spot, :toothpaste)))
   if is_kept {
@@ -86,7 +84,7 @@ test "a replay that has run to its end plays on from there, with what's poured o
   home.begin_drag([just_outside])
 
   // How it ends isn't known until the pointer lifts.
-  expect tab.texts(css(".verdict")) == List.filled(3, "In step with yours, drop for drop.")
+  expect tab.texts(css(".verdict")) == List<Text>.filled(3, in_step)
   expect tab.count(css(".hint")) == 0
   tab.pointer_up()
   expect tab.address() == "/#mess_49.146.38_0.2.0.2.-5_0.0.0.3.7.34"
@@ -143,9 +141,9 @@ test "a drag to the elastic's limit takes each pane to new twins, which Escape p
   }
 
   tab.pointer_up()
-  made = scene_in(tab) else panic("the address has a mess")
+  made = scene_in(tab)
   path = tiles_along(just_outside, far) + tiles_along(far, out_of_reach)[1..]
-  reached = path.filter(tile => tile.center().distance_to(center) <= 12.0)
+  reached = path.filter(tile => tile.center().distance_to(loop_center) <= 12.0)
   expect reached.size < path.size and made.mess.pours[1..].map(pour => pour.tile) == reached
   expect elastic_in(tab).held_part(made.mess) == made.mess.pours
   expect tab.texts(css("figcaption small")) == far_twins
@@ -182,7 +180,7 @@ test "a twin that's shown as it lies doesn't turn under the stroke that replaces
   expect not tab.texts(css("figcaption small"))[0].ends_with("turned 324°")
   expect turned.sees(from) == :toothpaste
   tab.pointer_up()
-  made = scene_in(tab) else panic("the address has a mess")
+  made = scene_in(tab)
   expect made.mess.pours[1..].map(pour => pour.tile) == tiles_along(from, to)
 }
 
@@ -198,8 +196,8 @@ test "the keys stretch the elastic from any pane, and keep their aim" {
   tab.key_down("space")
   for _ in 0..3 { tab.press("right") }
   tab.key_up("space")
-  (from, to) = (center + Vector { x: 6.0 }, center + Vector { x: 7.2 })
-  made = scene_in(tab) else panic("the address has a mess")
+  (from, to) = (loop_center + Vector { x: 6.0 }, loop_center + Vector { x: 7.2 })
+  made = scene_in(tab)
   trail = tiles_along(from, to)
   expect made.mess.pours[1..].map(pour => pour.tile) == [trail[0]] + trail
   expect elastic_in(tab).held_part(made.mess) == made.mess.pours
@@ -207,13 +205,12 @@ test "the keys stretch the elastic from any pane, and keep their aim" {
 
 test "a pinch that begins outside the elastic stretches nothing, even after frame 360" {
   set_time_limit(120s)
-  fragment = "mess_49.146.28_0.2.0.2.-5_6.2.0.2.-5.300"
-  home = scrubbed_to(fragment, 400)[0]
+  home = scrubbed_to(water_then_tap, 400)[0]
   home.tab.click("Duck")
   home.touch(just_outside)
   expect counter(home.tab) == "Frame 360 of 517" and home.tab.count(css(".fate")) == 4
-  home.touch(center, finger: 2)
+  home.touch(loop_center, finger: 2)
   expect counter(home.tab) == "Frame 400 of 517" and home.tab.count(css(".fate")) == 0
-  expect home.tab.address() == "/#{fragment}" and home.tab.is_disabled("Undo")
+  expect home.tab.address() == "/#{water_then_tap}" and home.tab.is_disabled("Undo")
   expect home.tab.texts(css(".current")) == ["29"]
 }

@@ -1,19 +1,17 @@
 import ./link
+import ./messes { just_outside, scene_of, the_tap }
 import ./spills/mess { Item, max_pours }
 import ./tiling/survey { tile_at }
 import ./twins/elastic { Inland, Stretch }
 import ./twins/replay { Replay }
 import ./vector { Vector }
 
-const the_tap = "mess_49.146.28_6.2.0.2.-5"
-const just_outside = tile_at(Vector { x: 8.63, y: 15.05 })
-
-fn opened(fragment: Str) -> Scene { link.parse(fragment) else panic("it's a whole link") }
+const outer_tile = tile_at(just_outside)
 
 test "oil just outside the tap's loop stretches it from 29 tiles to 56" {
-  var made = opened(the_tap)
+  var made = scene_of(the_tap)
   expect made.elastic?.tiles().size == 29
-  expect made.pour(Pour { tile: just_outside, item: :oil, frame: 60 }) == :poured
+  expect made.pour(Pour { tile: outer_tile, item: :oil, frame: 60 }) == :poured
   expect link.write(made) == "mess_49.146.38_6.2.0.2.-5_3.0.0.3.7.60"
   expect made.elastic?.tiles().size == 56
 }
@@ -24,9 +22,9 @@ test "paper that skips, a liquid on its own frame's toothpaste and a full mess s
     ("{the_tap}_1.0.0.3.7.60", :water, :skipped),
     (the_tap + "_0.2.0.2.-5".repeat(max_pours - 1), :duck, :too_many),
   )
-  var made = opened(fragment)
-  expect made.pour(Pour { tile: just_outside, item, frame: 60 }) == outcome
-  expect made == opened(fragment)
+  var made = scene_of(fragment)
+  expect made.pour(Pour { tile: outer_tile, item, frame: 60 }) == outcome
+  expect made == scene_of(fragment)
 }
 
 test "a dollop that's too far out for any mess stretches nothing" {
@@ -37,8 +35,8 @@ test "a dollop that's too far out for any mess stretches nothing" {
 }
 
 test "toothpaste on the very same toothpaste, which was left out, has it played" {
-  var made = opened("{the_tap}_1.0.0.3.7.60")
-  expect made.pour(Pour { tile: just_outside, item: :toothpaste, frame: 60 }) == :poured
+  var made = scene_of("{the_tap}_1.0.0.3.7.60")
+  expect made.pour(Pour { tile: outer_tile, item: :toothpaste, frame: 60 }) == :poured
   expect link.write(made) == "mess_49.146.38_6.2.0.2.-5_1.0.0.3.7.60"
 }
 
@@ -73,7 +71,7 @@ test "the radius is the farthest dollop's distance rounded up, and every pane pl
 
 test "a late dollop that would displace one that was left out stretches nothing" {
   fragment = "{the_tap}_5.0.0.3.7.360"
-  var made = opened(fragment)
-  dollop = Pour { tile: just_outside, item: :candle, frame: 360 }
-  expect made.pour(dollop, is_late: true) == :would_displace and made == opened(fragment)
+  var made = scene_of(fragment)
+  dollop = Pour { tile: outer_tile, item: :candle, frame: 360 }
+  expect made.pour(dollop, is_late: true) == :would_displace and made == scene_of(fragment)
 }

@@ -2,16 +2,23 @@
 import test_tabs { BrowserTab, TestColor, css, open_tab, wait }
 import ./camera { Camera }
 import ./link
+import ./messes { replay_of, scene_of }
 import ./samples { Sample }
 import ./scene { Scene }
 import ./spills/mess { Item, Pour }
 import ./tiling/survey
 import ./twins/elastic { Elastic }
-import ./twins/replay { Replay }
 import ./vector { Vector }
 
 // A canvas, and the camera that the test expects it to have.
 pub data Screen { tab: BrowserTab, target: Text, camera: Camera }
+
+pub const home_pane = css("[aria-label='Your spot']")
+
+// Twins are numbered from 0, as they are in a replay.
+pub fn twin_pane(number: Int) -> Text { css("[aria-label='Twin {number + 1}']") }
+
+pub const in_step = "In step with yours, drop for drop."
 
 pub fn open_slowly(address: Str) -> BrowserTab {
   tab = open_tab(address)
@@ -30,7 +37,7 @@ pub fn open_scene(pours: [(Item, Vector)], placed: Elastic? = none) -> BrowserTa
 pub fn clean_floor() -> Screen {
   tab = open_slowly("/")
   tab.click("Make my own")
-  floor = Screen { tab, target: css("[aria-label='Your spot']"), camera: Camera {} }
+  floor = Screen { tab, target: home_pane, camera: Camera {} }
   start = Elastic.fitting(Sample.running_tap.poured(), Vector {}) else panic("it isn't empty")
   for _ in 0..4 {
     floor.use("Move", [start.center() / -8.0, start.center() / 8.0])
@@ -40,17 +47,22 @@ pub fn clean_floor() -> Screen {
   floor
 }
 
-// The scene that a reload would open. It's none if the address has no link, or a damaged one.
-pub fn scene_in(tab: BrowserTab) -> Scene? { link.parse(try tab.address().cut('#').1) }
+// The scene that a reload would open.
+pub fn scene_in(tab: BrowserTab) -> Scene {
+  scene_of(tab.address().cut('#').1 else panic("the address has a link"))
+}
 
 // What the mess in the address is made of, in the order that it was poured.
-pub fn Screen.items(self) -> List<Item> {
-  made = scene_in(@tab) else panic("the address has no mess")
-  made.mess.pours.map(pour => pour.item)
-}
+pub fn Screen.items(self) -> List<Item> { scene_in(@tab).mess.pours.map(pour => pour.item) }
 
 // What the counter says, such as "Frame 7" or "Frame 7 of 240".
 pub fn counter(tab: BrowserTab) -> Text { tab.texts(css(".counter")).join(", ") }
+
+// The frame that the timeline's slider is at.
+pub fn frame_of(tab: BrowserTab) -> Int { tab.value("Frame").to_int() else panic("it's a number") }
+
+// How many of the page's messages have these words.
+pub fn times_said(tab: BrowserTab, words: Str) -> Int { tab.count(css(".toast"), showing: words) }
 
 // The frame of each twin's pin, as the timeline places it.
 pub fn pin_frames(tab: BrowserTab) -> List<F64> {
@@ -60,41 +72,20 @@ pub fn pin_frames(tab: BrowserTab) -> List<F64> {
 }
 
 // The frames of the dollops in the address, in the order that they were poured.
-pub fn frames_in(tab: BrowserTab) -> List<Int> {
-  made = scene_in(tab) else panic("the address has no mess")
-  made.mess.pours.map(pour => pour.frame)
-}
+pub fn frames_in(tab: BrowserTab) -> List<Int> { scene_in(tab).mess.pours.map(pour => pour.frame) }
 
 // Opens a link that has no elastic, and so has the camera on the middle of its mess.
 pub fn open_floor(fragment: Str) -> Screen {
-  made = link.parse(fragment) else panic("it's a whole link")
-  heart = elastic.heart_of(made.mess, Vector {}) else panic("it isn't empty")
-  Screen {
-    tab: open_slowly("/#{fragment}"),
-    target: css("[aria-label='Your spot']"),
-    camera: Camera { center: heart },
-  }
+  heart = elastic.heart_of(scene_of(fragment).mess, Vector {}) else panic("it isn't empty")
+  Screen { tab: open_slowly("/#{fragment}"), target: home_pane, camera: Camera { center: heart } }
 }
 
-// A mess that has a tap, a duck and some oil, and the candle that lights it in frame 100.
-pub const unlit_mess = "mess_6.-6.31_6.4.0.0.-1_5.1.0.0.-1_3.1.0.1.0_3.0.1.0.-1_3.4.1.1.0"
-pub const timed_mess = "{unlit_mess}_4.1.0.1.0.100"
-pub const candle_spot = Vector { x: 0.06, y: 1.72 }
-
 // Home's screen, and then each twin's, once the camera has settled on a frame of the replay that's
-// in the address.
-pub fn panes_at(tab: BrowserTab, frame: Int) -> List<Screen> {
-  wait(1s)
-  made = scene_in(tab) else panic("the address has no mess")
-  shown = Replay(made.mess, made.elastic else panic("it isn't looped"))
-  camera = Camera.framing(shown.sights(frame + 8))
-  [Screen { tab, target: css("[aria-label='Your spot']"), camera }]
-    + List.filled_by(3, i => Screen {
-      tab,
-      target: css("[aria-label='Twin {i + 1}']"),
-      // A position at home stands for the matching one.
-      camera,
-    })
+// in the address. In each, a position at home stands for the matching one.
+pub fn panes_at(tab: BrowserTab, frame: Int, settling: Duration = 1s) -> List<Screen> {
+  wait(settling)
+  camera = Camera.framing(replay_of(scene_in(tab)).sights(frame + 8))
+  ([home_pane] + List.filled_by(3, twin_pane)).map(target => Screen { tab, target, camera })
 }
 
 pub fn scrubbed_to(fragment: Str, frame: Int) -> List<Screen> {

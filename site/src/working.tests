@@ -1,22 +1,22 @@
 // The sign that's shown before a long wait.
 import test_tabs { BrowserTab, becomes_true, css, wait }
 import ./link
+import ./messes { loop_center, scene_of }
 import ./samples { Sample }
 import ./spills/mess { Item, Pour }
 import ./state/commands { Command }
 import ./tiling/survey { tiles_within }
-import ./trying { Screen, open_slowly, panes_at }
+import ./trying { Screen, home_pane, open_slowly, panes_at }
 import ./vector { Vector }
 
 with test_tabs
 
-const center = Vector { x: 4.9, y: 14.6 }
-
 // Adds a dollop to a link on each of the 100 nearest tiles that are outside a loop of 2.8.
 fn ringed(fragment: Str, item: Item) -> Text {
-  var made = link.parse(fragment) else panic("it's a whole link")
-  outside = tiles_within(center, 9.0).filter(tile => tile.center().distance_to(center) > 2.9)
-  for tile in outside.sorted_by(tile => tile.center().distance_to(center))[..100] {
+  var made = scene_of(fragment)
+  outside =
+    tiles_within(loop_center, 9.0).filter(tile => tile.center().distance_to(loop_center) > 2.9)
+  for tile in outside.sorted_by(tile => tile.center().distance_to(loop_center))[..100] {
     made.mess.add(Pour { tile, item })
   }
 
@@ -74,8 +74,6 @@ fn open_dammed(band: Str) -> BrowserTab {
   tab
 }
 
-const home = css("[aria-label='Your spot']")
-
 test "a link to a big mess shows the sign, whether it's opened or pasted" {
   set_time_limit(120s)
   address = "/#{dammed("49.146.28")}"
@@ -122,14 +120,14 @@ test "a stroke in a big mess shows the sign when it stretches the elastic, and h
   tab = open_dammed("49.146.28")
   pane = panes_at(tab, 0)[0]
   tab.click("Bath oil")
-  pane.touch(center)
-  pane.slide_to(center + Vector { x: 1.5 })
+  pane.touch(loop_center)
+  pane.slide_to(loop_center + Vector { x: 1.5 })
   expect not is_working(tab)
-  pane.slide_to(center + Vector { x: 7.5 })
+  pane.slide_to(loop_center + Vector { x: 7.5 })
   expect_sign(tab)
   match Ending.all[each(0..Ending.all.size)] {
     :lift => tab.finger_up()
-    :second_finger => pane.touch(center, finger: 2)
+    :second_finger => pane.touch(loop_center, finger: 2)
     :incoming_call => tab.cancel_touch()
     :shelf => tab.click("Move")
     :scrub => tab.type("Frame", "5")
@@ -144,13 +142,13 @@ test "the elastic, the sponge and the keys show the sign in a big mess" {
   tab = open_dammed("off")
   for thing in ["Hair elastic", "Sponge"] {
     tab.click(thing)
-    tab.click(home)
+    tab.click(home_pane)
     expect_sign(tab)
   }
 
   tab.click("Bath oil")
   for key in ["enter", "space"] {
-    tab.press_in(home, key)
+    tab.press_in(home_pane, key)
     expect_sign(tab)
   }
 }
@@ -158,7 +156,7 @@ test "the elastic, the sponge and the keys show the sign in a big mess" {
 test "a big mess shows no sign for what's quick" {
   set_time_limit(120s)
   tab = open_dammed("off")
-  for target in ["Bath oil", home, "Play", "Sponge", home, "From the top"] {
+  for target in ["Bath oil", home_pane, "Play", "Sponge", home_pane, "From the top"] {
     tab.click(target)
     expect not is_working(tab)
   }
@@ -169,7 +167,7 @@ fn make_changes(pane: Screen, after_each: fn()) {
   tab = pane.tab
   for path in [[2.0, 4.0, 6.0], [-1.0, -1.0, -1.0], [0.0, -5.0, -7.0]] {
     tab.click("Bath oil")
-    pane.begin_drag(path.map(x => center + Vector { x }))
+    pane.begin_drag(path.map(x => loop_center + Vector { x }))
     after_each()
     if path[0] == 0.0 { tab.press("escape") }
     tab.pointer_up()
@@ -190,7 +188,7 @@ test "what's done while the sign goes up is done in order, just as if it had wai
     pane = panes_at(tab, 0)[0]
 
     // The camera stays where it's put, so that both runs aim at the same tiles.
-    tab.scroll_by(home, 0.0, 0.0)
+    tab.scroll_by(home_pane, 0.0, 0.0)
     make_changes(pane, () => wait(gap))
     expect becomes_true(10s, () => not is_working(tab))
     outcomes.push(outcome_in(tab))

@@ -1,5 +1,6 @@
 import test_tabs { TestColor, wait }
-import ../trying { Screen, candle_spot, open_floor, open_slowly, panes_at, timed_mess, unlit_mess }
+import ../messes { candle_spot, timed_mess, unlit_mess }
+import ../trying { Screen, open_floor, open_slowly, panes_at, tile_near }
 
 with test_tabs
 
@@ -27,7 +28,7 @@ test "the candle is a faint ghost in each pane in frame 99, and real in frame 10
 test "the floor without the elastic has ghosts too, and a heap of them is as faint as one" {
   set_time_limit(120s)
   floor = open_floor("mess_off_5.0.0.3.3" + "_3.2.0.0.0.20".repeat(each(1, 30)))
-  spot = trying.tile_near(-0.19, 0.0)
+  spot = tile_near(-0.19, 0.0)
   wait(200ms)
   expect floor.sees(spot) == :other and 140 < color_on(floor, spot).g < 185
   wait(2s)

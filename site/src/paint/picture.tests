@@ -2,7 +2,7 @@ import test_tabs { css, wait }
 import ../link
 import ../scene { Scene }
 import ../spills/mess { Item, Pour }
-import ../trying { open_slowly }
+import ../trying { home_pane, open_slowly, twin_pane }
 import ../twins/elastic { Elastic }
 
 with test_tabs
@@ -33,11 +33,10 @@ test "until its pin, a turned twin's pane looks like yours" {
   wait(5s)
   expect tab.texts(css("figcaption small"))[0].ends_with("turned 108°")
   expect tab.texts(css(".verdict"))[0].starts_with("In step")
-  (home, twin) = (css("[aria-label='Your spot']"), css("[aria-label='Twin 1']"))
-  box = tab.bounding_box(home)
+  box = tab.bounding_box(home_pane)
   for i in 0..400 {
     (x, y) = (box.width / 2.0 + F64(i % 20 - 10) * 5.0, box.height / 2.0 + F64(i / 20 - 10) * 5.0)
-    (ours, theirs) = (tab.color_at(home, x, y), tab.color_at(twin, x, y))
+    (ours, theirs) = (tab.color_at(home_pane, x, y), tab.color_at(twin_pane(0), x, y))
     expect max((ours.r - theirs.r).abs(), (ours.b - theirs.b).abs()) <= shades_of_clay
   }
 }

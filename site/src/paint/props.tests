@@ -1,5 +1,5 @@
 import ../camera { Camera, Viewport }
-import ../link
+import ../messes { replay_of, scene_of }
 import ../spills/mess { Mess, Pour }
 import ../twins/elastic { Elastic, Inland }
 import ../twins/motion { Motion }
@@ -30,8 +30,7 @@ fn check_ducks(shown: Replay) {
 }
 
 test "a duck that's between two equally fresh wakes is drawn alike in every pane" {
-  made = link.parse("mess_15.15.50_0.2.0.0.-1_5.1.1.1.-1_5.1.0.1.0") else panic("it's a whole link")
-  check_ducks(Replay(made.mess, made.elastic else panic("it's looped"), 20))
+  check_ducks(replay_of(scene_of("mess_15.15.50_0.2.0.0.-1_5.1.1.1.-1_5.1.0.1.0"), 20))
 }
 
 test "any flock is drawn alike in every pane until the pin" (x: Inland, y: Inland, ducks: [u8; 5]) {

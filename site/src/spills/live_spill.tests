@@ -1,19 +1,7 @@
+import ../messes { dirty_in_frame, dirty_tiles }
 import ../tiling/survey { tile_at, tile_on_lines, tiles_within }
 import ../vector { Vector }
-import ./layout { Place }
 import ./mess { Item }
-
-// Every tile that has something on it.
-fn picture(places: [Place], contents: [Stuff]) -> Map<Tile, Stuff> {
-  var tiles = Map<Tile, Stuff>()
-  for number, stuff in contents {
-    if not stuff.is_clean() { tiles[places[number].tile] = stuff }
-  }
-
-  tiles
-}
-
-fn LiveSpill.picture(self) -> Map<Tile, Stuff> { picture(@spill.layout.places, @spill.contents) }
 
 fn LiveSpill.add_now(edit self, item: Item, tile: Tile) {
   @add(Pour { tile, item, frame: min(@spill.frame, 360) })
@@ -44,13 +32,11 @@ test "each frame that was watched is that frame of the replay, with dollops stil
       :wait(frames) => running.wait(1 + frames % 3)
     }
 
-    watched[running.spill.frame] = running.picture()
+    watched[running.spill.frame] = dirty_tiles(running.spill.layout.places, running.spill.contents)
   }
 
   film = Film(running.mess.pours, running.spill.frame)
-  for frame, seen in watched {
-    expect picture(film.layout.places, film.contents_at(frame)) == seen
-  }
+  for frame, seen in watched { expect dirty_in_frame(film, frame) == seen }
 }
 
 test "toothpaste that's displaced in its own frame never cleared its tile" {

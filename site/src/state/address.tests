@@ -1,7 +1,7 @@
 import random
 import test_tabs { BrowserTab, css, wait }
 import ../spills/mess { Item }
-import ../trying { open_slowly }
+import ../trying { home_pane, open_slowly }
 
 with test_tabs
 
@@ -30,7 +30,7 @@ test "a damaged link says so, and shows the welcome" {
 
 // Presses on the floor, this many pixels from its left edge, and leaves the button down.
 fn press_floor(tab: BrowserTab, x: Int) {
-  tab.point_at(css("[aria-label='Your spot']"), F64(x), 140.0)
+  tab.point_at(home_pane, F64(x), 140.0)
   tab.pointer_down()
 }
 

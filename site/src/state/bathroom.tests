@@ -1,7 +1,7 @@
 import test_tabs { css, wait }
 import ../tiling/survey { tiles_along, tiles_within }
 import ../trying {
-  Screen, clean_floor, counter, open_floor, open_scene, open_slowly, scene_in, tile_near,
+  Screen, clean_floor, counter, home_pane, open_floor, open_scene, open_slowly, scene_in, tile_near,
 }
 import ../vector { Vector }
 
@@ -28,7 +28,7 @@ test "a fuse that starts on the candle's own tile burns to its far end" {
   floor.use("Paper", [candle, end])
   expect floor.items() == [Item.candle] + List.filled(tiles_along(candle, end).size - 1, Item.paper)
   floor.tab.click("From the top")
-  drawn = scene_in(floor.tab)?.mess else panic("there's a mess")
+  drawn = scene_in(floor.tab).mess
   snug = Elastic.fitting(drawn, candle) else panic("it isn't empty")
   pixel = Screen { ..floor, camera: Camera { center: snug.center() } }.pixel(end)
 
@@ -62,7 +62,7 @@ test "paper skips a candle without a word, even in a mess that's full" {
   set_time_limit(120s)
   spot = tile_near(0.3, 0.3)
   tab = open_scene([(Item.candle, spot)] + List.filled(max_pours - 1, (Item.oil, spot)))
-  floor = Screen { tab, target: css("[aria-label='Your spot']"), camera: Camera { center: spot } }
+  floor = Screen { tab, target: home_pane, camera: Camera { center: spot } }
   floor.tab.click("Pause")
   floor.use("Paper", [spot])
   expect floor.tab.count(css(".toast")) == 0 and floor.tab.is_disabled("Undo")
@@ -101,7 +101,7 @@ test "paper that lays nothing among twins leaves the replay where it was" {
   tab = open_scene([(:tap, spot)], placed)
   tab.click("Paper")
   tab.type("Frame", "2")
-  tab.click(css("[aria-label='Your spot']"))
+  tab.click(home_pane)
   expect tab.value("Frame") == "2" and tab.count(css(".toast")) == 0 and tab.is_disabled("Undo")
 }
 
@@ -110,7 +110,7 @@ test "a stroke stops pouring at 9,000 tile sides out, says why, and leaves a lin
   outward = each(Vector { x: 1.0 }, Vector { y: -1.0 })
   duck = survey.tile_at(outward * 8996.0).center()
   tab = open_scene([(:duck, duck)])
-  floor = Screen { tab, target: css("[aria-label='Your spot']"), camera: Camera { center: duck } }
+  floor = Screen { tab, target: home_pane, camera: Camera { center: duck } }
   (from, to) = (duck + outward * 2.0, duck + outward * 7.0)
   floor.use("Toothpaste", [from, to])
   expect tab.count(css(".toast")) == 1

@@ -1,5 +1,6 @@
 import test_tabs { css, wait }
-import ../trying { counter, open_scene, open_slowly, timed_mess }
+import ../messes { timed_mess }
+import ../trying { counter, open_scene, open_slowly }
 import ../vector { Vector }
 
 with test_tabs

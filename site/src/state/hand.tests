@@ -1,8 +1,8 @@
-import test_tabs { css, wait }
+import test_tabs { wait }
 import ../camera { Camera }
 import ../spills/mess { Item }
 import ../tiling/survey { tiles_along }
-import ../trying { Screen, clean_floor, open_scene, scene_in, tile_near }
+import ../trying { Screen, clean_floor, home_pane, open_scene, scene_in, tile_near, twin_pane }
 
 with test_tabs
 
@@ -31,7 +31,6 @@ test "a dam outlasts a second finger, as one step, and neither finger pours any 
   expect floor.tab.address() == kept
 }
 
-const home = css("[aria-label='Your spot']")
 const start = tile_near(0.3, 0.3)
 
 type Interruption = second_finger | incoming_call | click_on_the_shelf
@@ -60,7 +59,8 @@ test "an interrupted stroke leaves what lifting would have if it went far enough
   set_time_limit(300s)
   interruption = Interruption.all[each(0..3)]
   tab = open_scene([(:candle, start)])
-  (opened, floor) = (tab.address(), Screen { tab, target: home, camera: Camera { center: start } })
+  (opened, floor) =
+    (tab.address(), Screen { tab, target: home_pane, camera: Camera { center: start } })
   tab.resize(390, 700)
   strokes: List<(List<F64>, Bool)> = [
     ([0.95], false),
@@ -91,13 +91,13 @@ test "an interrupted stroke leaves what lifting would have if it went far enough
 test "a second finger on a twin's pane ends the stroke too, and pours nothing itself" {
   set_time_limit(120s)
   tab = open_scene([(:candle, start)], Elastic.around([start], slack: 4.0))
-  (twin, box) = (css("[aria-label='Twin 1']"), tab.bounding_box(home))
+  (twin, box) = (twin_pane(0), tab.bounding_box(home_pane))
   (x, y, is_far_enough) = (box.width / 2.0, box.height / 2.0, each(true, false))
   tab.click("Water")
-  tab.finger_down(home, x, y)
-  if is_far_enough { tab.finger_move(home, x + 50.0, y) }
+  tab.finger_down(home_pane, x, y)
+  if is_far_enough { tab.finger_move(home_pane, x + 50.0, y) }
   tab.finger_down(twin, x, y - 30.0, finger: 2)
-  kept = scene_in(tab) else panic("the address has a mess")
+  kept = scene_in(tab)
   expect kept.mess.pours.any(pour => pour.item == :water) == is_far_enough
   tab.finger_move(twin, x - 40.0, y - 30.0, finger: 2)
   tab.finger_up(finger: 2)
@@ -110,7 +110,12 @@ test "a stroke is measured in tile sides, even where one is only a few pixels lo
   tab = open_scene([(:candle, start)])
   for _ in 0..2 { tab.click("Zoom out") }
   tab.resize(320, 700)
-  floor = Screen { tab, target: home, camera: Camera { center: start, reach: camera.farthest } }
+  floor = Screen {
+    tab,
+    target: home_pane,
+    camera: Camera { center: start, reach: camera.farthest },
+  }
+
   expect floor.pixel(start + Vector { x: 1.1 }).distance_to(floor.pixel(start)) < 10.0
   distance = each(0.9, 1.1)
   begin_touch(floor, :pour(:duck), [distance])

@@ -1,17 +1,13 @@
-import test_tabs { BrowserTab, css, wait }
+import test_tabs { css, wait }
+import ../messes { candle_spot, timed_mess, unlit_mess, water_then_tap }
 import ../tiling/survey
 import ../trying {
-  Screen, candle_spot, counter, frames_in, open_slowly, panes_at, scrubbed_to, tile_near,
-  timed_mess, unlit_mess,
+  counter, frame_of, frames_in, home_pane, open_slowly, panes_at, scrubbed_to, tile_near,
+  times_said,
 }
 import ../vector { Vector }
 
 with test_tabs
-
-const late_tap = "mess_49.146.28_0.2.0.2.-5_6.2.0.2.-5.300"
-const home = css("[aria-label='Your spot']")
-
-fn frame_of(tab: BrowserTab) -> Int { tab.value("Frame").to_int() else panic("it's a number") }
 
 test "a candle that's put down in a scrubbed replay gets that frame, in each pane, and it waits" {
   set_time_limit(120s)
@@ -58,14 +54,14 @@ test "a replay that has only run to its end carries on with what's poured there"
   tab.click("Play")
   wait(1s)
   tab.click("Tap")
-  tab.click(home)
+  tab.click(home_pane)
   wait(1s)
   expect frames_in(tab) == [30, 64] and frame_of(tab) > 64
 }
 
 test "a stroke after frame 360 takes the replay back there, unless it's canceled" {
   set_time_limit(120s)
-  panes = scrubbed_to(late_tap, 400)
+  panes = scrubbed_to(water_then_tap, 400)
   (tab, spot) = (panes[0].tab, tile_near(4.9, 13.0))
   tab.click("Duck")
   panes[0].begin_drag([spot])
@@ -82,7 +78,7 @@ test "a stroke after frame 360 takes the replay back there, unless it's canceled
   tab.pointer_up()
   wait(1s)
   expect frames_in(tab) == [0, 300, 360] and frame_of(tab) == 360
-  expect tab.count(css(".toast"), showing: "That's recorded at frame 360") == 1
+  expect times_said(tab, "That's recorded at frame 360") == 1
 }
 
 test "the sponge winds a replay back to its first dollop, which moves when that's wiped" {

@@ -1,7 +1,6 @@
-import ../link
+import ../messes { dirty_in_frame, replay_of, scene_of, timed_mess, unlit_mess, water_then_tap }
 import ../samples { Sample }
 import ../spills/mess { Frame, Item }
-import ../spills/stuff { Stuff }
 import ../tiling/floor { neighbors }
 import ./elastic { Inland, Stretch }
 
@@ -12,37 +11,26 @@ fn mess_in(elastic: Elastic, items: [(u16, Item)]) -> Mess {
   mess
 }
 
-// Every tile that has something on it, moved by `motion`.
-fn picture(film: Film, frame: Int, motion: Motion = Motion {}) -> Map<Tile, Stuff> {
-  var tiles = Map<Tile, Stuff>()
-  for number, stuff in film.contents_at(frame) {
-    if not stuff.is_clean() {
-      tiles[motion.move_tile(film.layout.places[number].tile)] = stuff
-    }
-  }
-
-  tiles
-}
-
 // The twin agrees drop for drop until the pin's frame, and then differs on the pinned tile.
 fn check_twin(replay: Replay, twin: Twin) {
   for frame in 0..(twin.parting?.frame else replay.last_frame() + 2) {
-    expect picture(replay.home, frame, twin.motion) == picture(twin.film, frame)
+    expect dirty_in_frame(replay.home, frame, twin.motion) == dirty_in_frame(twin.film, frame)
   }
 
   parting = twin.parting else return
-  expect picture(replay.home, parting.frame, twin.motion) != picture(twin.film, parting.frame)
+  expect dirty_in_frame(replay.home, parting.frame, twin.motion)
+    != dirty_in_frame(twin.film, parting.frame)
   expect twin.motion.move_tile(parting.home_tile) != parting.twin_tile
   expect not replay.elastic.tiles().has(parting.home_tile)
   expect not search.tiles_at_twin(replay.elastic, twin.motion).has(parting.twin_tile)
-  expect picture(twin.film, parting.frame).has(parting.twin_tile) == parting.is_at_twin
-  expect parting.is_at_twin or picture(replay.home, parting.frame).has(parting.home_tile)
+  expect dirty_in_frame(twin.film, parting.frame).has(parting.twin_tile) == parting.is_at_twin
+  expect parting.is_at_twin or dirty_in_frame(replay.home, parting.frame).has(parting.home_tile)
 
   // The pin is in both tiles, and they lie across one side of a tile that the spill had reached.
   expect tile_at(parting.pin) == parting.home_tile
   expect tile_at(twin.motion.move(parting.pin)) == parting.twin_tile
   ghost = twin.motion.reversed().move_tile(parting.twin_tile)
-  before = picture(replay.home, parting.frame - 1)
+  before = dirty_in_frame(replay.home, parting.frame - 1)
   expect any i, side in parting.home_tile.sides() {
     ghost.sides().has(side) and before.has(neighbors(parting.home_tile)[i])
   }
@@ -87,14 +75,9 @@ test "twins agree until the pin whenever their dollops land, and get every one" 
   for twin in replay.twins {
     check_twin(replay, twin)
     for pour in made.pours {
-      expect picture(twin.film, pour.frame).has(twin.motion.move_tile(pour.tile))
+      expect dirty_in_frame(twin.film, pour.frame).has(twin.motion.move_tile(pour.tile))
     }
   }
-}
-
-fn replay_of(fragment: Str) -> Replay {
-  made = link.parse(fragment) else panic("it's a whole link")
-  Replay(made.mess, made.elastic else panic("it's looped"))
 }
 
 // The first frame in which each pane has a duck on fire.
@@ -108,17 +91,17 @@ fn ducks_lit(replay: Replay) -> List<Int?> {
 }
 
 test "a candle that waits until frame 100 spares one duck, and one at frame 0 spares none" {
-  at_once = "mess_6.-6.31_6.4.0.0.-1_5.1.0.0.-1_3.1.0.1.0_3.0.1.0.-1_3.4.1.1.0_4.1.0.1.0"
-  timed = replay_of("{at_once}.100")
+  timed = replay_of(scene_of(timed_mess))
   expect timed.twins.filter_map(twin => twin.parting?.frame) == [49, 33, 49]
   expect ducks_lit(timed) == [none, 112, 108, 112] and timed.last_frame() == 340
-  expect ducks_lit(replay_of(at_once)) == [8, 8, 8, 8] and replay_of(at_once).last_frame() == 240
+  at_once = replay_of(scene_of("{unlit_mess}_4.1.0.1.0"))
+  expect ducks_lit(at_once) == [8, 8, 8, 8] and at_once.last_frame() == 240
 }
 
 test "a replay lies still until a late dollop lands, and has the pins that follow" {
-  short = replay_of("mess_49.146.28_0.2.0.2.-5")
+  short = replay_of(scene_of("mess_49.146.28_0.2.0.2.-5"))
   expect short.last_frame() == 34 and short.first_parting() is none
-  long = replay_of("mess_49.146.28_0.2.0.2.-5_6.2.0.2.-5.300")
+  long = replay_of(scene_of(water_then_tap))
   expect long.home.contents_at(33) != long.home.contents_at(34)
   expect long.home.contents_at(34) == long.home.contents_at(299)
   expect long.twins.filter_map(twin => twin.parting?.frame) == [323, 323, 381]
@@ -181,7 +164,7 @@ test "everything on the shelf plays alike at each of the ten turns, for a whole 
     var made = mess_in(tight, items)
     opening = Replay(made, wide, 15)
     for twin in opening.twins {
-      expect picture(opening.home, 15, twin.motion) == picture(twin.film, 15)
+      expect dirty_in_frame(opening.home, 15, twin.motion) == dirty_in_frame(twin.film, 15)
     }
 
     if opening.twins.all(twin => turns_seen.has(twin.motion.tenths)) { continue }

@@ -1,14 +1,12 @@
 import test_tabs { BrowserTab, css }
 import ../camera { Camera }
 import ../tool { shelf }
-import ../trying { Screen, open_scene }
+import ../trying { Screen, home_pane, open_scene }
 
 with test_tabs
 
-const home = css("[aria-label='Your spot']")
-
-// The camera opens midway between them.
-fn tap_and_duck() -> BrowserTab {
+// The camera opens midway between the tap and the duck.
+fn open_diagonal_pair() -> BrowserTab {
   open_scene([(:tap, Vector { x: -1.5, y: -1.5 }), (:duck, Vector { x: 1.5, y: 1.5 })])
 }
 
@@ -18,9 +16,9 @@ fn aim(tab: BrowserTab, arrow: Str, presses: Int) {
 
 test "the keys can loop just part of a mess" {
   set_time_limit(120s)
-  tab = tap_and_duck()
+  tab = open_diagonal_pair()
   tab.press_in("Hair elastic", "enter")
-  tab.focus(home)
+  tab.focus(home_pane)
   tab.key_down("space")
   aim(tab, "right", 7)
   aim(tab, "down", 7)
@@ -30,14 +28,14 @@ test "the keys can loop just part of a mess" {
 
 test "the keys make just what the pointer does, of a drag with anything on the shelf" {
   set_time_limit(480s)
-  (by_pointer, by_keys) = (tap_and_duck(), tap_and_duck())
+  (by_pointer, by_keys) = (open_diagonal_pair(), open_diagonal_pair())
   by_keys.resize(390, 500)  // Each arrow repaints the floor, and a small one is quicker.
   (opened, start) = (by_keys.address(), Vector { x: 0.1, y: -0.1 })
-  floor = Screen { tab: by_pointer, target: home, camera: Camera { center: start } }
+  floor = Screen { tab: by_pointer, target: home_pane, camera: Camera { center: start } }
   for thing in shelf.filter(thing => thing is not :hand) {
     floor.use(thing.label(), [start, start + Vector { x: 1.6 }, start + Vector { x: 1.6, y: 2.8 }])
     by_keys.press_in(thing.label(), "enter")
-    by_keys.focus(home)
+    by_keys.focus(home_pane)
     by_keys.key_down("space")
     aim(by_keys, "right", 4)
     aim(by_keys, "down", 7)
@@ -49,12 +47,12 @@ test "the keys make just what the pointer does, of a drag with anything on the s
 
 test "a drag by the keys is kept, if the focus leaves or the pointer takes over" {
   set_time_limit(120s)
-  tab = tap_and_duck()
+  tab = open_diagonal_pair()
   opened = tab.address()
-  tab.focus(home)
+  tab.focus(home_pane)
   tab.key_down("space")
   aim(tab, "left", 4)
-  if each(true, false) { tab.press("tab") } else { tab.right_click(home) }
+  if each(true, false) { tab.press("tab") } else { tab.right_click(home_pane) }
   expect tab.address().starts_with("{opened}_0.")
   tab.key_up("space")
   tab.click("Undo")

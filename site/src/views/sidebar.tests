@@ -1,4 +1,5 @@
 import test_tabs { css }
+import ../messes { the_tap }
 import ../trying { open_scene, open_slowly }
 import ../vector { Vector }
 
@@ -30,7 +31,7 @@ test "Widen says why, when it leaves the loop as it is" {
 
 test "a place whose loop would hold one more tile than yours isn't a twin" {
   set_time_limit(120s)
-  tab = open_slowly("/#mess_49.146.28_6.2.0.2.-5")
+  tab = open_slowly("/#{the_tap}")
   expect tab.texts(css("figcaption small"))
     == ["10 tiles away, turned 324°", "10 tiles away, turned 36°", "12 tiles away, turned 36°"]
   expect tab.texts(css(".trials tbody tr")) == ["29 10 tiles frame 35"]

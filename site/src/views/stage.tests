@@ -1,10 +1,14 @@
 import test_tabs { css, wait }
 import ../camera { Camera }
+import ../messes { water_then_tap }
 import ../paint/overview { map_camera }
 import ../spills/film { Film }
 import ../spills/mess { Item, Mess, Pour }
 import ../tiling/survey { tile_at, tiles_within }
-import ../trying { Screen, clean_floor, tile_near }
+import ../trying {
+  Screen, clean_floor, counter, home_pane, in_step, open_scene, open_slowly, panes_at, tile_near,
+  twin_pane,
+}
 import ../twins/elastic { Elastic }
 import ../twins/replay { Replay }
 import ../vector { Vector }
@@ -39,7 +43,7 @@ fn looped() -> List<Screen> {
   home = Screen { ..floor, camera: Camera.framing(shown.sights(8)) }
   [home] + List.filled_by(3, i => Screen {
     tab: floor.tab,
-    target: css("[aria-label='Twin {i + 1}']"),
+    target: twin_pane(i),
     camera: home.camera.moved(shown.twins[i].motion),
   })
 }
@@ -105,7 +109,7 @@ test "pouring in a twin's pane pours in them all, and so does pouring outside th
   expect screens[0].sees(spot) == :oil
   expect screens[3].sees(shown.twins[2].motion.move(spot)) == :oil
   screens[0].use("Toothpaste", [tile_near(0.3, 4.5)])
-  expect trying.panes_at(screens[0].tab, 0)
+  expect panes_at(screens[0].tab, 0)
     .all(pane => pane.shows_beside(tile_near(0.3, 4.5), :toothpaste))
   expect screens[0].tab.count(css(".toast")) == 0
   screens[0].tab.click("Play")
@@ -120,7 +124,7 @@ test "a twin is in step until its parting's frame, when the pin goes in and the 
   corners = parting.twin_tile.outline()
   rim = corners.max_by(corner => corner.y) else panic("a tile has corners")
   tab.type("Frame", "{parting.frame - 1}")
-  expect tab.texts(css(".verdict"))[1] == "In step with yours, drop for drop."
+  expect tab.texts(css(".verdict"))[1] == in_step
   expect second_twin_at(screens, parting.frame - 1).sees(rim) != :pin
   tab.press_in("Frame", "right")
   expect tab.texts(css(".verdict"))[1] == captions.what_happened(parting)
@@ -213,7 +217,7 @@ test "a loop round part of a mess says what it leaves out" {
 
 test "each lane of the timeline has its pin at that twin's frame" {
   set_time_limit(120s)
-  tab = trying.open_slowly("/")
+  tab = open_slowly("/")
   tab.click("Loop this one")
   (lanes, pins) = (tab.bounding_boxes(css(".lane")), tab.bounding_boxes(css(".lane .parted")))
   frames = pins.map(pin => ((pin.x - lanes[0].x) / lanes[0].width * 240.0).round())
@@ -269,33 +273,31 @@ test "a twin that would part just after the replay runs out isn't in step to the
   var made = Mess()
   for (item, position) in taps { made.add(Pour { tile: tile_at(position), item }) }
   expect Replay(made, placed, 250).twins[1].parting?.frame == 241
-  tab = trying.open_scene(taps, placed)
+  tab = open_scene(taps, placed)
   tab.type("Frame", "240")
   expect tab.texts(css(".verdict"))[1] == "Still in step when the replay runs out."
 }
 
 test "when no twin has a pin, the page suggests more water, and Tighten if that's possible" {
   set_time_limit(120s)
-  tab = trying.open_slowly("/#mess_49.146.28_0.2.0.2.-5")
-  expect trying.counter(tab) == "Frame 0 of 34"
+  tab = open_slowly("/#mess_49.146.28_0.2.0.2.-5")
+  expect counter(tab) == "Frame 0 of 34"
   expect tab.texts(css(".hint")) == ["No pin. Pour more water, or Tighten."]
   tab.visit("/#mess_49.146.15_5.2.0.2.-5")
   expect tab.texts(css(".hint")) == ["No pin. Pour more water."] and tab.is_disabled("Tighten")
-  tab.visit("/#mess_49.146.28_0.2.0.2.-5_6.2.0.2.-5.300")
-  expect trying.counter(tab) == "Frame 0 of 517" and tab.count(css(".hint")) == 0
+  tab.visit("/#{water_then_tap}")
+  expect counter(tab) == "Frame 0 of 517" and tab.count(css(".hint")) == 0
   expect tab.texts(css(".trials tbody tr")) == ["29 10 tiles frame 323"]
 }
 
 test "a wide mess that the elastic held is held whole again, however it's looped" {
   set_time_limit(120s)
-  tab = trying.open_slowly(
-    "/#mess_49.146.118_6.2.0.2.-5_5.2.0.-2.-9.60_5.2.1.6.-9.60_5.1.1.2.-1.60"
-  )
+  tab = open_slowly("/#mess_49.146.118_6.2.0.2.-5_5.2.0.-2.-9.60_5.2.1.6.-9.60_5.1.1.2.-1.60")
   tab.click("Take the elastic off")
   for _ in 0..2 { tab.click("Zoom out") }
   floor = Screen {
     tab,
-    target: css("[aria-label='Your spot']"),
+    target: home_pane,
     camera: Camera { center: Vector { x: 4.9, y: 14.6 }, reach: camera.farthest },
   }
 
@@ -312,7 +314,7 @@ test "a wide mess that the elastic held is held whole again, however it's looped
 
 test "a mess that only just fits is held whole, and one that's too wide says what's left out" {
   set_time_limit(120s)
-  tab = trying.open_slowly("/#mess_off_6.2.0.2.-5_5.0.1.-2.3_5.4.0.-9.-1_5.2.1.-3.-1")
+  tab = open_slowly("/#mess_off_6.2.0.2.-5_5.0.1.-2.3_5.4.0.-9.-1_5.2.1.-3.-1")
   tab.click("Find its twins")
   expect ["49.146.120", "50.147.120"].any(band => tab.address().starts_with("/#mess_{band}_"))
   tab.visit("/#mess_off_6.2.0.2.-5_5.2.0.-6.-13")

@@ -1,5 +1,6 @@
 import test_tabs { css, wait }
-import ../trying { counter, open_slowly, timed_mess }
+import ../messes { timed_mess }
+import ../trying { counter, open_slowly }
 
 with test_tabs
 
