@@ -6,8 +6,8 @@ import ../spills/film { Film }
 import ../spills/mess { Item, Mess, Pour }
 import ../tiling/survey { tile_at, tiles_within }
 import ../trying {
-  Screen, clean_floor, counter, home_pane, in_step, open_scene, open_slowly, panes_at, tile_near,
-  twin_pane,
+  Screen, clean_floor, counter, home_pane, in_step, open_scene, open_slowly, panes_at, pin_frames,
+  scene_in, tile_near,
 }
 import ../twins/elastic { Elastic }
 import ../twins/replay { Replay }
@@ -33,28 +33,13 @@ fn expected() -> Replay {
   Replay(made, Elastic.fitting(made, tap) else panic("there's a mess"))
 }
 
-// Home's screen, and then each twin's, at frame 0, once they've swung round.
+// Home's screen, and then each twin's, at frame 0.
 fn looped() -> List<Screen> {
   floor = tap_and_duck()
   floor.tab.click("Find its twins")
   floor.tab.click("Pause")
-  wait(1s)
-  shown = expected()
-  home = Screen { ..floor, camera: Camera.framing(shown.sights(8)) }
-  [home] + List.filled_by(3, i => Screen {
-    tab: floor.tab,
-    target: twin_pane(i),
-    camera: home.camera.moved(shown.twins[i].motion),
-  })
-}
-
-// The second twin's screen, once the camera has drawn back for a later frame.
-fn second_twin_at(screens: [Screen], frame: Int) -> Screen {
-  shown = expected()
-  Screen {
-    ..screens[2],
-    camera: Camera.framing(shown.sights(frame + 8)).moved(shown.twins[1].motion),
-  }
+  expect scene_in(floor.tab).elastic == expected().elastic
+  panes_at(floor.tab, 0)
 }
 
 test "a click or a loop round the mess opens three twins, and picking up the elastic closes them" {
@@ -86,15 +71,14 @@ test "a twin's pane has the mess, the elastic and its own tiles, faded where the
   number = each(0..3)
   (screen, shown) = (looped()[number + 1], expected())
   motion = shown.twins[number].motion
-  expect screen.sees(motion.move(duck)) == :duck
-  expect screen.sees(motion.move(shown.elastic.center() + Vector { y: shown.elastic.radius() }))
-    == :elastic
+  expect screen.sees(duck) == :duck
+  expect screen.sees(shown.elastic.center() + Vector { y: shown.elastic.radius() }) == :elastic
   var faded = 0
-  for tile in tiles_within(screen.camera.center, 5.3) {
-    if tile.shape == :thin or tile.center().distance_to(screen.camera.center) < 4.0 { continue }
-    at_home = tile_at(motion.reversed().move(tile.center()))
-    differs = motion.move_tile(at_home) != tile
-    expect screen.sees_now(tile.center()) == if differs { :faded } else { :fat }
+  for tile in tiles_within(motion.move(screen.camera.center), 5.3) {
+    at_home = motion.reversed().move(tile.center())
+    if tile.shape == :thin or at_home.distance_to(screen.camera.center) < 4.0 { continue }
+    differs = motion.move_tile(tile_at(at_home)) != tile
+    expect screen.sees_now(at_home) == if differs { :faded } else { :fat }
     if differs { faded += 1 }
   }
 
@@ -103,11 +87,10 @@ test "a twin's pane has the mess, the elastic and its own tiles, faded where the
 
 test "pouring in a twin's pane pours in them all, and so does pouring outside the elastic" {
   set_time_limit(120s)
-  (screens, shown) = (looped(), expected())
-  spot = tile_near(0.3, 1.3)
-  screens[2].use("Bath oil", [shown.twins[1].motion.move(spot)])
+  (screens, spot) = (looped(), tile_near(0.3, 1.3))
+  screens[2].use("Bath oil", [spot])
   expect screens[0].sees(spot) == :oil
-  expect screens[3].sees(shown.twins[2].motion.move(spot)) == :oil
+  expect screens[3].sees(spot) == :oil
   screens[0].use("Toothpaste", [tile_near(0.3, 4.5)])
   expect panes_at(screens[0].tab, 0)
     .all(pane => pane.shows_beside(tile_near(0.3, 4.5), :toothpaste))
@@ -122,23 +105,20 @@ test "a twin is in step until its parting's frame, when the pin goes in and the 
   (screens, twin) = (looped(), expected().twins[1])
   (tab, parting) = (screens[0].tab, twin.parting else panic("a tapful gets out of any small loop"))
   corners = parting.twin_tile.outline()
-  rim = corners.max_by(corner => corner.y) else panic("a tile has corners")
+  lowest = corners.max_by(corner => corner.y) else panic("a tile has corners")
+  rim = twin.motion.reversed().move(lowest)
   tab.type("Frame", "{parting.frame - 1}")
   expect tab.texts(css(".verdict"))[1] == in_step
-  expect second_twin_at(screens, parting.frame - 1).sees(rim) != :pin
+  expect panes_at(tab, parting.frame - 1, settling: 0s)[2].sees(rim) != :pin
   tab.press_in("Frame", "right")
   expect tab.texts(css(".verdict"))[1] == captions.what_happened(parting)
-  expect second_twin_at(screens, parting.frame).sees(rim) == :pin
+  expect panes_at(tab, parting.frame, settling: 0s)[2].sees(rim) == :pin
 
   // The caption leads back to that frame, with the pin's own tile in the middle of the pane.
   tab.type("Frame", "200")
   tab.click(css("figure:nth-child(3) .parted"))
   expect tab.value("Frame") == "{parting.frame}"
-  close_up = Screen {
-    ..screens[2],
-    camera: Camera { center: parting.pin, reach: 3.5 }.moved(twin.motion),
-  }
-
+  close_up = Screen { ..screens[2], camera: Camera { center: parting.pin, reach: 3.5 } }
   expect close_up.sees(rim) == :pin
 }
 
@@ -168,9 +148,13 @@ test "a twin that's shown as it lies still pours on the tile under the pointer" 
   expect to_twin.tenths != 0
   screens[0].tab.click("Turn twins to face my way")
   wait(1s)
-  unturned = Screen { ..screens[1], camera: Camera { ..screens[1].camera, angle: 0.0 } }
-  expect unturned.sees(to_twin.move(duck)) == :duck
-  unturned.use("Bath oil", [to_twin.move(tile_near(0.3, 1.3))])
+  unturned = Screen {
+    ..screens[1],
+    camera: Camera { ..screens[1].camera, angle: -to_twin.angle() },
+  }
+
+  expect unturned.sees(duck) == :duck
+  unturned.use("Bath oil", [tile_near(0.3, 1.3)])
   wait(200ms)
   expect screens[0].sees(tile_near(0.3, 1.3)) == :oil
 }
@@ -219,9 +203,7 @@ test "each lane of the timeline has its pin at that twin's frame" {
   set_time_limit(120s)
   tab = open_slowly("/")
   tab.click("Loop this one")
-  (lanes, pins) = (tab.bounding_boxes(css(".lane")), tab.bounding_boxes(css(".lane .parted")))
-  frames = pins.map(pin => ((pin.x - lanes[0].x) / lanes[0].width * 240.0).round())
-  expect frames == [89.0, 34.0, 29.0]
+  expect tab.attribute("Frame", "max") == "240" and pin_frames(tab) == [89.0, 34.0, 29.0]
 }
 
 // Where the duck is, if it has just reached the middle of its tile.
@@ -236,11 +218,11 @@ test "once they've parted, a twin's duck is drawn where it swam, and not where y
   (screens, shown) = (looped(), expected())
   twin = shown.twins[1]
   for frame in 60..200 {
-    theirs = duck_at_rest(twin.film, frame) else continue
-    ours = twin.motion.move(duck_at_rest(shown.home, frame) else continue)
+    theirs = twin.motion.reversed().move(duck_at_rest(twin.film, frame) else continue)
+    ours = duck_at_rest(shown.home, frame) else continue
     if ours.distance_to(theirs) < 4.0 { continue }
     screens[0].tab.type("Frame", "{frame}")
-    screen = second_twin_at(screens, frame)
+    screen = panes_at(screens[0].tab, frame, settling: 0s)[2]
     expect screen.sees(theirs) == :duck and screen.sees(ours) != :duck
     return
   }
