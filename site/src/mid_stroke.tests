@@ -6,6 +6,7 @@ import ./link
 import ./messes { just_outside, replay_of, timed_mess }
 import ./scene { Scene }
 import ./spills/mess { Item, Pour }
+import ./tap_and_duck
 import ./tiling/survey { tiles_within }
 import ./tool { Tool }
 import ./twins/elastic { Elastic }
@@ -109,4 +110,16 @@ test "no stroke moves the panes or the timeline, or says what's false of the mes
 
     tab.click("Undo")
   }
+}
+
+test "a stroke that's canceled among twins leaves the whole replay as it was" {
+  set_time_limit(120s)
+  home = tap_and_duck.looped()[0]
+  home.tab.click("Sponge")
+  home.begin_drag([tap_and_duck.duck])
+  expect home.tab.count(css(".fate")) == 0 and home.tab.count(css(".hint")) == 0
+  home.tab.press("escape")
+  home.tab.pointer_up()
+  expect home.tab.count(css(".fate")) == 4
+  expect home.tab.texts(css(".counter")) == ["Frame 0 of {tap_and_duck.expected().last_frame()}"]
 }

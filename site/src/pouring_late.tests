@@ -1,9 +1,12 @@
 // Pouring after frame 360, through the page.
 import test_tabs { css, wait }
-import ./messes { tap_spot, the_tap }
+import ./messes { tap_spot, the_tap, water_then_tap }
 import ./spills/mess { Item }
 import ./tiling/survey { tile_at, tiles_along, tiles_within }
-import ./trying { Screen, counter, open_floor, panes_at, scene_in, scrubbed_to, times_said }
+import ./trying {
+  Screen, counter, frame_of, frames_in, open_floor, panes_at, scene_in, scrubbed_to, tile_near,
+  times_said,
+}
 import ./vector { Vector }
 
 with test_tabs
@@ -23,6 +26,41 @@ fn floor_with_duck() -> Screen {
   expect floor.tab.address() == "/#{with_duck}"
   expect times_said(floor.tab, "That's recorded at frame 360") == 1
   floor
+}
+
+test "a stroke after frame 360 is recorded at 360, says so once, and lands at once" {
+  set_time_limit(120s)
+  floor = open_floor("mess_off_6.2.0.0.0.360")
+  floor.use("Duck", [tile_near(0.3, 3.0)])
+  expect floor.tab.count(css(".toast")) == 0
+  wait(1s)
+  floor.use("Toothpaste", [tile_near(5.0, -2.0), tile_near(5.0, 2.0)])
+  expect floor.tab.count(css(".toast")) == 1
+  expect floor.tab.has_text(css(".toast"), "That's recorded at frame 360")
+  expect frames_in(floor.tab).size > 4 and frames_in(floor.tab).all(frame => frame == 360)
+  expect floor.sees(tile_near(5.0, 2.0)) == :toothpaste and counter(floor.tab) != "Frame 360"
+}
+
+test "a stroke after frame 360 takes the replay back there, unless it's canceled" {
+  set_time_limit(120s)
+  panes = scrubbed_to(water_then_tap, 400)
+  (tab, spot) = (panes[0].tab, tile_near(4.9, 13.0))
+  tab.click("Duck")
+  panes[0].begin_drag([spot])
+  expect counter(tab) == "Frame 360 of 517"
+  expect tab.texts(css(".fate")) == List.filled(4, "Duck afloat")
+  if each(true, false) {
+    tab.press("escape")
+    tab.pointer_up()
+    wait(1s)
+    expect counter(tab) == "Frame 400 of 517" and tab.count(css(".fate")) == 0
+    return
+  }
+
+  tab.pointer_up()
+  wait(1s)
+  expect frames_in(tab) == [0, 300, 360] and frame_of(tab) == 360
+  expect times_said(tab, "That's recorded at frame 360") == 1
 }
 
 test "after frame 360, a duck on a duck's tile, or toothpaste on the tap's, is refused" {

@@ -24,7 +24,7 @@ test "in each sample the pins are in view, and one duck ends up afloat while its
   }
 }
 
-test "each sample's twins lie where they did when it was made" {
+test "each sample that lands all at once has its twins at their own distances" {
   (sample, distances) = each(
     (Sample.running_tap, "7.80 9.49 9.65"),
     (Sample.paper_fuse, "6.51 6.90 7.01"),
@@ -35,7 +35,7 @@ test "each sample's twins lie where they did when it was made" {
   expect shown.twins.map(twin => twin.distance.to_fixed(2)).join(" ") == distances
 }
 
-test "the samples that were made before dollops had frames keep their links, pins and endings" {
+test "each sample that lands all at once has its own link, pins and endings" {
   (sample, fragment, pins, are_on_fire) = each(
     (
       Sample.running_tap,

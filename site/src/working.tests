@@ -38,7 +38,7 @@ fn expect_sign(tab: BrowserTab) {
   expect not is_working(tab) and outcome_in(tab) != before
 }
 
-test "Widen in a big mess shows the sign first, and then does what it always did" {
+test "Widen in a big mess shows the sign first, and then goes to the widest loop, as one step" {
   set_time_limit(240s)
   fragment = ringed("mess_49.146.28_0.2.0.2.-5", :water)
   tab = open_slowly("/#{fragment}")

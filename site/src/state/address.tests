@@ -134,6 +134,12 @@ test "Back returns to a mess that a pasted link replaced" {
     and copied.ends_with(mine)
 }
 
+test "a link whose frame is outside 0 to 360 is damaged" {
+  set_time_limit(120s)
+  tab = open_slowly("/#mess_off_0.2.0.0.0.{each(361, -1)}")
+  expect tab.has_text(css(".toast"), "That link is damaged")
+}
+
 test "a link to a dollop that's over 9,000 tile sides out is damaged" {
   set_time_limit(120s)
   tab = open_slowly(each("/#mess_off_0.0.1.10000.10000", "/#mess_off_0.1.1.1114.-2916"))

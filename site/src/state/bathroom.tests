@@ -1,4 +1,5 @@
 import test_tabs { css, wait }
+import ../tap_and_duck
 import ../tiling/survey { tiles_along, tiles_within }
 import ../trying {
   Screen, clean_floor, counter, home_pane, open_floor, open_scene, open_slowly, scene_in, tile_near,
@@ -174,4 +175,13 @@ test "undoing the wipe of a later dollop puts the sponge down, and waits at that
   wait(1s)
   expect counter(floor.tab) == "Frame 36"
   expect floor.tab.texts(css(".shelf [aria-pressed=true]")) == ["Move"]
+}
+
+test "undoing a wipe doesn't start the replay under the sponge" {
+  set_time_limit(120s)
+  (home, duck) = (tap_and_duck.looped()[0], tap_and_duck.duck)
+  home.use("Sponge", [duck])
+  home.tab.click("Undo")
+  wait(3s)
+  expect home.tab.value("Frame") == "0" and home.sees(duck) == :duck
 }

@@ -1,9 +1,7 @@
 import test_tabs { css, wait }
 import ../spills/mess { Item }
 import ../tiling/survey { tiles_within }
-import ../trying {
-  Screen, Sight, clean_floor, counter, frames_in, open_floor, open_slowly, panes_at, tile_near,
-}
+import ../trying { Screen, Sight, clean_floor, counter, frames_in, open_floor, panes_at, tile_near }
 import ../vector { Vector }
 
 with test_tabs
@@ -55,12 +53,6 @@ test "a link opens at its first dollop's frame, and From the top and the sponge 
   expect counter(floor.tab).starts_with("Frame 360 of ")
 }
 
-test "a link whose frame is outside 0 to 360 is damaged" {
-  set_time_limit(120s)
-  tab = open_slowly("/#mess_off_0.2.0.0.0.{each(361, -1)}")
-  expect tab.has_text(css(".toast"), "That link is damaged")
-}
-
 test "toothpaste lands when it's due, and one dab of the sponge clears its tile of every frame" {
   set_time_limit(120s)
   (floor, spot) = (open_floor("mess_off_0.2.0.0.0_1.2.0.0.0.10"), tile_near(-0.19, 0.0))
@@ -73,19 +65,6 @@ test "toothpaste lands when it's due, and one dab of the sponge clears its tile 
   floor.tab.click("Pause")
   for tool in ["Water", "Toothpaste"] { floor.use(tool, [spot]) }
   expect floor.tab.address() == "/#mess_off_1.2.0.0.0"
-}
-
-test "a stroke after frame 360 is recorded at 360, says so once, and lands at once" {
-  set_time_limit(120s)
-  floor = open_floor("mess_off_6.2.0.0.0.360")
-  floor.use("Duck", [tile_near(0.3, 3.0)])
-  expect floor.tab.count(css(".toast")) == 0
-  wait(1s)
-  floor.use("Toothpaste", [tile_near(5.0, -2.0), tile_near(5.0, 2.0)])
-  expect floor.tab.count(css(".toast")) == 1
-  expect floor.tab.has_text(css(".toast"), "That's recorded at frame 360")
-  expect frames_in(floor.tab).size > 4 and frames_in(floor.tab).all(frame => frame == 360)
-  expect floor.sees(tile_near(5.0, 2.0)) == :toothpaste and counter(floor.tab) != "Frame 360"
 }
 
 // What's drawn on the tiles along a line through the spill, leaving out the clay's own colors.

@@ -1,10 +1,8 @@
 import test_tabs { css, wait }
-import ../messes { candle_spot, timed_mess, unlit_mess, water_then_tap }
+import ../messes { candle_spot, timed_mess, unlit_mess }
+import ../tap_and_duck { expected, looped }
 import ../tiling/survey
-import ../trying {
-  counter, frame_of, frames_in, home_pane, open_slowly, panes_at, scrubbed_to, tile_near,
-  times_said,
-}
+import ../trying { counter, frame_of, frames_in, home_pane, open_slowly, panes_at, scrubbed_to }
 import ../vector { Vector }
 
 with test_tabs
@@ -59,28 +57,6 @@ test "a replay that has only run to its end carries on with what's poured there"
   expect frames_in(tab) == [30, 64] and frame_of(tab) > 64
 }
 
-test "a stroke after frame 360 takes the replay back there, unless it's canceled" {
-  set_time_limit(120s)
-  panes = scrubbed_to(water_then_tap, 400)
-  (tab, spot) = (panes[0].tab, tile_near(4.9, 13.0))
-  tab.click("Duck")
-  panes[0].begin_drag([spot])
-  expect counter(tab) == "Frame 360 of 517"
-  expect tab.texts(css(".fate")) == List.filled(4, "Duck afloat")
-  if each(true, false) {
-    tab.press("escape")
-    tab.pointer_up()
-    wait(1s)
-    expect counter(tab) == "Frame 400 of 517" and tab.count(css(".fate")) == 0
-    return
-  }
-
-  tab.pointer_up()
-  wait(1s)
-  expect frames_in(tab) == [0, 300, 360] and frame_of(tab) == 360
-  expect times_said(tab, "That's recorded at frame 360") == 1
-}
-
 test "the sponge winds a replay back to its first dollop, which moves when that's wiped" {
   set_time_limit(120s)
   panes = scrubbed_to("mess_6.-6.31_5.1.0.0.-1.20_4.1.0.1.0.100_5.0.0.5.5", 60)
@@ -92,4 +68,15 @@ test "the sponge winds a replay back to its first dollop, which moves when that'
   expect counter(tab) == "Frame 20 of 100"
   tab.pointer_up()
   expect counter(tab) == "Frame 100 of 100" and frames_in(tab) == [100, 0]
+}
+
+test "the replay stops at its end, and Play starts it again" {
+  set_time_limit(120s)
+  (tab, last) = (looped()[0].tab, expected().last_frame())
+  tab.type("Frame", "{last - 5}")
+  tab.click("Play")
+  wait(1s)
+  expect tab.texts(css(".counter")) == ["Frame {last} of {last}"]
+  tab.click("Play")
+  expect tab.texts(css(".counter")) == ["Frame 0 of {last}"]
 }

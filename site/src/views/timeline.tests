@@ -1,6 +1,6 @@
 import test_tabs { css, wait }
 import ../messes { timed_mess }
-import ../trying { counter, open_slowly }
+import ../trying { counter, open_slowly, pin_frames }
 
 with test_tabs
 
@@ -48,4 +48,11 @@ test "crowded marks are grouped, keep apart on any screen, and still lead to eac
   tab.press("down")
   tab.press("enter")
   expect counter(tab) == "Frame 6 of 360"
+}
+
+test "each lane of the timeline has its pin at that twin's frame" {
+  set_time_limit(120s)
+  tab = open_slowly("/")
+  tab.click("Loop this one")
+  expect tab.attribute("Frame", "max") == "240" and pin_frames(tab) == [89.0, 34.0, 29.0]
 }
