@@ -9,14 +9,16 @@ import ./twins/motion { Motion }
 import ./twins/replay { Replay }
 import ./vector { Vector }
 
-// One tap, in a loop of 2.8 tile sides, and a spot that a loop of 3.8 would hold.
+// One tap, in a loop of 2.8 tile sides. The last two spots need loops of 3.0 and 3.8.
 pub const the_tap = "mess_49.146.28_6.2.0.2.-5"
 pub const loop_center = Vector { x: 4.9, y: 14.6 }
 pub const tap_spot = Vector { x: 4.55, y: 14.58 }
+pub const on_the_rim = Vector { x: 7.72, y: 15.35 }
 pub const just_outside = Vector { x: 8.63, y: 15.05 }
 
 // The same loop has water, which soon lies still, and then a tap in frame 300.
-pub const water_then_tap = "mess_49.146.28_0.2.0.2.-5_6.2.0.2.-5.300"
+pub const the_puddle = "mess_49.146.28_0.2.0.2.-5"
+pub const water_then_tap = "{the_puddle}_6.2.0.2.-5.300"
 
 // A mess that has a tap, a duck and some oil, and the candle that lights it in frame 100.
 pub const unlit_mess = "mess_6.-6.31_6.4.0.0.-1_5.1.0.0.-1_3.1.0.1.0_3.0.1.0.-1_3.4.1.1.0"

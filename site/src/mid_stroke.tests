@@ -3,7 +3,7 @@ import random
 import test_tabs { BoundingBox, BrowserTab, css, wait }
 import ./captions
 import ./link
-import ./messes { just_outside, replay_of, timed_mess }
+import ./messes { just_outside, replay_of, tap_spot, the_tap, timed_mess }
 import ./scene { Scene }
 import ./spills/mess { Item, Pour }
 import ./tap_and_duck
@@ -122,4 +122,19 @@ test "a stroke that's canceled among twins leaves the whole replay as it was" {
   home.tab.pointer_up()
   expect home.tab.count(css(".fate")) == 4
   expect home.tab.texts(css(".counter")) == ["Frame 0 of {tap_and_duck.expected().last_frame()}"]
+}
+
+test "sponging up the only dollop from a twin's pane keeps the pins until the lift, and the twins" {
+  set_time_limit(120s)
+  tab = open_slowly("/#{the_tap}")
+  tab.click("Sponge")
+  panes_at(tab, 0)[3].begin_drag([tap_spot])
+  expect counter(tab) == "Frame 0 of 201" and pin_frames(tab) == [35.0, 35.0, 91.0]
+  tab.pointer_up()
+  expect tab.address() == "/#mess_49.146.28" and tab.count(css("canvas.floor")) == 4
+  expect counter(tab) == "Frame 0 of 0"
+  expect tab.texts(css(".verdict"))
+    == List.filled(3, "In step to the end. Nothing reached a tile that differs.")
+  tab.click("Undo")
+  expect tab.address() == "/#{the_tap}" and pin_frames(tab) == [35.0, 35.0, 91.0]
 }

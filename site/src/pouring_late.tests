@@ -1,6 +1,6 @@
 // Pouring after frame 360, through the page.
-import test_tabs { css, wait }
-import ./messes { tap_spot, the_tap, water_then_tap }
+import test_tabs { becomes_true, css, wait }
+import ./messes { on_the_rim, tap_spot, the_tap, water_then_tap }
 import ./spills/mess { Item }
 import ./tiling/survey { tile_at, tiles_along, tiles_within }
 import ./trying {
@@ -90,7 +90,7 @@ test "after frame 360, water on a duck's tile and a duck on another both land" {
   set_time_limit(120s)
   floor = floor_with_duck()
   floor.use("Water", [duck_spot])
-  floor.use("Duck", [Vector { x: 7.72, y: 15.35 }])
+  floor.use("Duck", [on_the_rim])
   expect floor.tab.address() == "/#{with_duck}_0.0.0.2.7.360_5.1.0.7.1.360"
   expect times_said(floor.tab, refusal) == 0
 }
@@ -129,4 +129,21 @@ test "a late dam goes on beyond the dollops in its way, and says why it skipped 
   expect made.mess.pours[2..].map(pour => pour.tile) == free
   expect times_said(floor.tab, refusal) == 1
   expect times_said(floor.tab, "That's recorded at frame 360") == 1
+}
+
+test "a stroke that's held past frame 360 keeps each dollop's frame, and says each thing once" {
+  set_time_limit(120s)
+  fragment = "mess_off_6.2.0.2.-5.355_5.0.0.2.7.360"
+  floor = open_floor(fragment)
+  tab = floor.tab
+  tab.click("Toothpaste")
+  expect counter(tab) == "Frame 355"
+  floor.begin_drag([on_the_rim])
+  expect becomes_true(3s, () => counter(tab) == "Frame 375")
+  floor.point_at(duck_spot)
+  tab.pointer_up()
+  expect tab.address() == "/#{fragment}_1.1.0.7.1.355_1.1.1.7.-6.360"
+  expect times_said(tab, "That's recorded at frame 360") == 1 and times_said(tab, refusal) == 1
+  tab.click("Undo")
+  expect tab.address() == "/#{fragment}"
 }

@@ -1,7 +1,7 @@
 // Pouring outside the elastic, through the page.
 import test_tabs { BrowserTab, css, wait }
 import ./camera { Camera }
-import ./messes { just_outside, loop_center, the_tap, water_then_tap }
+import ./messes { just_outside, loop_center, on_the_rim, the_puddle, the_tap, water_then_tap }
 import ./tiling/survey { tiles_along }
 import ./trying {
   Screen, counter, frames_in, in_step, open_slowly, panes_at, pin_frames, scene_in, scrubbed_to,
@@ -76,7 +76,7 @@ test "a drag goes on stretching the elastic, and Escape takes both back" {
 
 test "a replay that has run to its end plays on from there, with what's poured outside" {
   set_time_limit(120s)
-  tab = open_slowly("/#mess_49.146.28_0.2.0.2.-5")
+  tab = open_slowly("/#{the_puddle}")
   wait(5s)
   home = panes_at(tab, 34)[0]
   expect counter(tab) == "Frame 34 of 34" and tab.count(css(".hint")) == 1
@@ -108,7 +108,7 @@ test "a dollop that was left out is played once the elastic has stretched round 
     and tab.count(css(".toast")) == 0
 
   tab.type("Frame", "60")
-  panes_at(tab, 60)[0].use("Bath oil", [Vector { x: 7.72, y: 15.35 }])
+  panes_at(tab, 60)[0].use("Bath oil", [on_the_rim])
   expect elastic_in(tab).stretch == 30 and tab.is_visible(left_out) and tab.count(css(".fate")) == 0
   tab.click("Undo")
   panes_at(tab, 60)[0].begin_drag([just_outside])
@@ -213,4 +213,17 @@ test "a pinch that begins outside the elastic stretches nothing, even after fram
   expect counter(home.tab) == "Frame 400 of 517" and home.tab.count(css(".fate")) == 0
   expect home.tab.address() == "/#{water_then_tap}" and home.tab.is_disabled("Undo")
   expect home.tab.texts(css(".current")) == ["29"]
+}
+
+test "toothpaste displaces a duck that was left out, without a word, and Undo leaves it out again" {
+  set_time_limit(120s)
+  fragment = "{the_tap}_5.3.0.-6.-6"
+  tab = open_slowly("/#{fragment}")
+  tab.click("Pause")
+  panes_at(tab, 0)[0].use("Toothpaste", [Vector { x: 4.8, y: 17.84 }])
+  expect tab.address() == "/#mess_49.146.33_6.2.0.2.-5_1.3.0.-6.-6"
+  expect tab.count(css(".toast")) == 0 and tab.count(css(".note"), showing: "This leaves out") == 0
+  tab.click("Undo")
+  expect tab.address() == "/#{fragment}"
+  expect tab.is_visible("This leaves out 1 dollop beyond the elastic.")
 }

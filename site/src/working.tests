@@ -1,7 +1,7 @@
 // The sign that's shown before a long wait.
 import test_tabs { BrowserTab, becomes_true, css, wait }
 import ./link
-import ./messes { loop_center, scene_of }
+import ./messes { loop_center, scene_of, the_puddle }
 import ./samples { Sample }
 import ./spills/mess { Item, Pour }
 import ./state/commands { Command }
@@ -40,7 +40,7 @@ fn expect_sign(tab: BrowserTab) {
 
 test "Widen in a big mess shows the sign first, and then goes to the widest loop, as one step" {
   set_time_limit(240s)
-  fragment = ringed("mess_49.146.28_0.2.0.2.-5", :water)
+  fragment = ringed(the_puddle, :water)
   tab = open_slowly("/#{fragment}")
   wait(1s)
   tab.click("Widen")

@@ -1,4 +1,5 @@
-import test_tabs { css, wait }
+import test_tabs { becomes_true, css, wait }
+import ../messes { tap_spot, the_puddle, water_then_tap }
 import ../tap_and_duck
 import ../tiling/survey { tiles_along, tiles_within }
 import ../trying {
@@ -184,4 +185,37 @@ test "undoing a wipe doesn't start the replay under the sponge" {
   home.tab.click("Undo")
   wait(3s)
   expect home.tab.value("Frame") == "0" and home.sees(duck) == :duck
+}
+
+test "Undo goes to the replay's end if its frame is later, and Redo then waits at that frame" {
+  set_time_limit(120s)
+  tab = open_slowly("/#{the_puddle}")
+  tab.visit("/#{water_then_tap}")
+  tab.type("Frame", "400")
+  tab.click("Undo")
+  expect tab.address() == "/#{the_puddle}" and counter(tab) == "Frame 34 of 34"
+  tab.click("Redo")
+  wait(2s)
+  expect tab.address() == "/#{water_then_tap}"
+  expect counter(tab) == "Frame 300 of 517" and tab.is_enabled("Play")
+}
+
+test "Undo keeps the last 100 steps, and takes each key that's pressed while the sign is up" {
+  set_time_limit(240s)
+  floor = open_floor("mess_off_5.2.0.2.-5")
+  tab = floor.tab
+  tab.resize(390, 700)
+  tab.click("Pause")
+  floor.point_at(tap_spot)
+  for _ in 0..101 {
+    tab.pointer_down()
+    tab.pointer_up()
+  }
+
+  for _ in 0..100 { tab.press("ctrl+z") }
+  expect tab.is_visible("Working…")
+  expect becomes_true(60s, () => not tab.is_visible("Working…"))
+  wait(1s)
+  expect tab.address() == "/#mess_off_5.2.0.2.-5_0.2.0.2.-5"
+  expect tab.is_disabled("Undo") and not tab.is_visible("Working…")
 }

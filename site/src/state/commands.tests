@@ -1,5 +1,5 @@
 import test_tabs { css, wait }
-import ../messes { timed_mess }
+import ../messes { the_tap, timed_mess }
 import ../trying { counter, open_scene, open_slowly }
 import ../vector { Vector }
 
@@ -33,4 +33,16 @@ test "All at once lights every duck in frame 8, is then disabled, and is one ste
   tab.click("Undo")
   expect tab.address() == "/#{timed_mess}" and counter(tab) == "Frame 0 of 340"
   expect tab.is_disabled("Undo") and tab.is_enabled("All at once")
+}
+
+test "All at once lets a later duck displace the tap on its tile, without a word" {
+  set_time_limit(120s)
+  fragment = "{the_tap}_5.2.0.2.-5.100"
+  tab = open_slowly("/#{fragment}")
+  tab.click("All at once")
+  expect tab.address() == "/#mess_49.146.28_5.2.0.2.-5" and tab.count(css(".toast")) == 0
+  expect counter(tab) == "Frame 0 of 0"
+  expect tab.texts(css(".fate")) == List.filled(4, "Duck aground")
+  tab.click("Undo")
+  expect tab.address() == "/#{fragment}" and counter(tab) == "Frame 0 of 201"
 }

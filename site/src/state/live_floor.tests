@@ -1,4 +1,5 @@
-import test_tabs { css, wait }
+import test_tabs { becomes_true, css, wait }
+import ../messes { on_the_rim }
 import ../spills/mess { Item }
 import ../tiling/survey { tiles_within }
 import ../trying { Screen, Sight, clean_floor, counter, frames_in, open_floor, panes_at, tile_near }
@@ -118,4 +119,21 @@ test "a replay shows what was on the floor at a pause, even after a dam was take
   floor.tab.click("Zoom in")
   wait(200ms)
   expect things_seen(Screen { ..home, camera: home.camera.zoomed(2.0) }) == watched
+}
+
+test "Escape takes the floor back to the frame in which the stroke began, and it runs on" {
+  set_time_limit(120s)
+  fragment = "mess_off_6.2.0.2.-5"
+  floor = open_floor(fragment)
+  tab = floor.tab
+  tab.click("Bath oil")
+  expect becomes_true(3s, () => counter(tab) == "Frame 20")
+  floor.begin_drag([on_the_rim])
+  expect becomes_true(3s, () => counter(tab) == "Frame 40")
+  tab.press("escape")
+  expect counter(tab) == "Frame 20"
+  tab.pointer_up()
+  wait(1s)
+  expect counter(tab) == "Frame 30"
+  expect tab.address() == "/#{fragment}" and tab.is_disabled("Undo")
 }

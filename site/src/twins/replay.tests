@@ -1,4 +1,6 @@
-import ../messes { dirty_in_frame, replay_of, scene_of, timed_mess, unlit_mess, water_then_tap }
+import ../messes {
+  dirty_in_frame, replay_of, scene_of, the_puddle, timed_mess, unlit_mess, water_then_tap,
+}
 import ../samples { Sample }
 import ../spills/mess { Frame, Item }
 import ../tiling/floor { neighbors }
@@ -99,7 +101,7 @@ test "a candle that waits until frame 100 spares one duck, and one at frame 0 sp
 }
 
 test "a replay lies still until a late dollop lands, and has the pins that follow" {
-  short = replay_of(scene_of("mess_49.146.28_0.2.0.2.-5"))
+  short = replay_of(scene_of(the_puddle))
   expect short.last_frame() == 34 and short.first_parting() is none
   long = replay_of(scene_of(water_then_tap))
   expect long.home.contents_at(33) != long.home.contents_at(34)

@@ -1,7 +1,8 @@
 import test_tabs { BrowserTab, css }
 import ../camera { Camera }
+import ../messes { tap_spot }
 import ../tool { shelf }
-import ../trying { Screen, home_pane, open_scene }
+import ../trying { Screen, home_pane, open_floor, open_scene }
 
 with test_tabs
 
@@ -57,4 +58,18 @@ test "a drag by the keys is kept, if the focus leaves or the pointer takes over"
   tab.key_up("space")
   tab.click("Undo")
   expect tab.address() == opened
+}
+
+test "a drag with Shift held slides the floor, and pours nothing" {
+  set_time_limit(120s)
+  floor = open_floor("mess_off_5.2.0.2.-5")
+  (tab, slid_to) = (floor.tab, tap_spot + Vector { x: 3.0 })
+  expect floor.sees(tap_spot) == :duck and floor.is_bare(slid_to)
+  tab.click("Water")
+  tab.key_down("shift")
+  floor.begin_drag([tap_spot, slid_to])
+  tab.pointer_up()
+  tab.key_up("shift")
+  expect floor.sees(slid_to) == :duck and floor.is_bare(tap_spot)
+  expect tab.address() == "/#mess_off_5.2.0.2.-5" and tab.is_disabled("Undo")
 }

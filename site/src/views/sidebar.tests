@@ -1,5 +1,5 @@
 import test_tabs { css }
-import ../messes { the_tap }
+import ../messes { the_puddle, the_tap }
 import ../trying { open_scene, open_slowly }
 import ../vector { Vector }
 
@@ -42,7 +42,7 @@ test "a place whose loop would hold one more tile than yours isn't a twin" {
 
 test "the sidebar and How it works say that the elastic stretches for what's poured" {
   set_time_limit(120s)
-  tab = open_slowly("/#mess_49.146.28_0.2.0.2.-5")
+  tab = open_slowly("/#{the_puddle}")
   expect tab.texts(css(".legend"))[1]
     == "Pour in any pane to add to all four. The elastic stretches to hold it."
   tab.click("How it works")

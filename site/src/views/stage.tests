@@ -1,6 +1,6 @@
 import test_tabs { css, wait }
 import ../camera { Camera }
-import ../messes { water_then_tap }
+import ../messes { the_puddle, water_then_tap }
 import ../paint/overview { map_camera }
 import ../spills/film { Film }
 import ../spills/mess { Item, Mess, Pour }
@@ -156,7 +156,7 @@ test "a twin that would part just after the replay runs out isn't in step to the
 
 test "when no twin has a pin, the page suggests more water, and Tighten if that's possible" {
   set_time_limit(120s)
-  tab = open_slowly("/#mess_49.146.28_0.2.0.2.-5")
+  tab = open_slowly("/#{the_puddle}")
   expect counter(tab) == "Frame 0 of 34"
   expect tab.texts(css(".hint")) == ["No pin. Pour more water, or Tighten."]
   tab.visit("/#mess_49.146.15_5.2.0.2.-5")
