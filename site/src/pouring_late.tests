@@ -1,6 +1,6 @@
 // Pouring after frame 360, through the page.
 import test_tabs { becomes_true, css, wait }
-import ./messes { on_the_rim, tap_spot, the_tap, water_then_tap }
+import ./messes { just_outside, on_the_rim, tap_spot, the_tap, water_then_tap }
 import ./spills/mess { Item }
 import ./tiling/survey { tile_at, tiles_along, tiles_within }
 import ./trying {
@@ -146,4 +146,20 @@ test "a stroke that's held past frame 360 keeps each dollop's frame, and says ea
   expect times_said(tab, "That's recorded at frame 360") == 1 and times_said(tab, refusal) == 1
   tab.click("Undo")
   expect tab.address() == "/#{fragment}"
+}
+
+test "a late liquid on frame 360's toothpaste is said to be recorded, unless that's left out" {
+  set_time_limit(120s)
+  (band, is_said) = each(("off", true), ("49.146.38", true), ("49.146.28", false))
+  fragment = "mess_{band}_6.2.0.2.-5.360_1.0.0.3.7.360"
+  floor = if band == "off" { open_floor(fragment) } else { scrubbed_to(fragment, 400)[0] }
+  tab = floor.tab
+  wait(1s)
+  floor.use("Water", [just_outside])
+  expect tab.address() == "/#{fragment}" and tab.is_disabled("Undo")
+  expect tab.count(css(".toast")) == times_said(tab, "That's recorded at frame 360")
+  expect tab.count(css(".toast")) == if is_said { 1 } else { 0 }
+  if band != "off" {
+    expect frame_of(tab) == if is_said { 360 } else { 400 }
+  }
 }

@@ -2,10 +2,11 @@
 import test_tabs { BrowserTab, css, wait }
 import ./camera { Camera }
 import ./messes { just_outside, loop_center, on_the_rim, the_puddle, the_tap, water_then_tap }
+import ./spills/mess { max_pours }
 import ./tiling/survey { tiles_along }
 import ./trying {
   Screen, counter, frames_in, in_step, open_slowly, panes_at, pin_frames, scene_in, scrubbed_to,
-  tile_near,
+  tile_near, times_said,
 }
 import ./twins/elastic { Elastic }
 import ./vector { Vector }
@@ -226,4 +227,17 @@ test "toothpaste displaces a duck that was left out, without a word, and Undo le
   tab.click("Undo")
   expect tab.address() == "/#{fragment}"
   expect tab.is_visible("This leaves out 1 dollop beyond the elastic.")
+}
+
+test "a full mess refuses a liquid on toothpaste aloud, unless that toothpaste is left out" {
+  set_time_limit(120s)
+  (stretch, messages) = each((38, 1), (28, 0))
+  fragment = "mess_49.146.{stretch}_1.0.0.3.7" + "_3.2.0.2.-5.1".repeat(max_pours - 1)
+  tab = open_slowly("/#{fragment}")
+  wait(400ms)  // A big mess shows its sign first.
+  tab.click("Pause")
+  tab.type("Frame", "0")
+  panes_at(tab, 0)[0].use("Water", [just_outside])
+  expect tab.address() == "/#{fragment}" and tab.count(css(".toast")) == messages
+  expect times_said(tab, "A mess can have 250 dollops.") == messages
 }
