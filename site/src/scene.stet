@@ -5,6 +5,9 @@ import ./twins/elastic { Elastic, widest }
 // All that a person has made. Everything else on the page can be worked out from it.
 pub data Scene { mess: Mess = Mess(), elastic: Elastic? = none }
 
+// What's on a tile beyond the elastic isn't played, and so can't be seen.
+pub fn Scene.leaves_out(self, tile: Tile) -> Bool { @elastic?.holds(tile) == false }
+
 // Adds a dollop to the mess, and stretches the elastic to hold it. It's none if that can't reach.
 // The dollop `is_late` if it's poured after the last frame that a dollop can have.
 pub fn Scene.pour(edit self, dollop: Pour, is_late: Bool = false) -> Outcome? {
@@ -17,13 +20,13 @@ pub fn Scene.pour(edit self, dollop: Pour, is_late: Bool = false) -> Outcome? {
   claim if old @elastic is none { @elastic is none }
 
   // Whatever pours nothing stretches nothing.
-  claim if result != :poured or (old @mess).sheds(dollop) { identical(self, old self) }
+  claim if result != :poured { identical(self, old self) }
 
   // What's poured is played, and the elastic gives no more than that takes.
   claim if result == :poured and old @elastic is some(before) {
     @elastic is some(after)
       and after.is_just_enough_for(dollop.tile, before)
-      and ((old @mess).sheds(dollop) or after.held_part(@mess).has(dollop))
+      and after.held_part(@mess).has(dollop)
   }
 
   // The elastic never lets go of a tile that it held.
@@ -34,13 +37,10 @@ pub fn Scene.pour(edit self, dollop: Pour, is_late: Bool = false) -> Outcome? {
   }
 
   // Within reach, it fares just as it would with no elastic.
-  claim if result is some(outcome) and not (old @mess).sheds(dollop) {
-    (outcome, @mess) == added_to(old @mess, dollop, is_late)
-  }
+  claim if result is some(outcome) { (outcome, @mess) == added_to(old @mess, dollop, is_late) }
 
   placed = @elastic else return @mess.add(dollop, is_late: is_late)
   stretched = try placed.stretched_to(dollop.tile)
-  if stretched != placed and @mess.sheds(dollop) { return :skipped }
   outcome = @mess.add(dollop, is_late: is_late)
   if outcome == :poured { @elastic = stretched }
   outcome

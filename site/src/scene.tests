@@ -19,7 +19,7 @@ test "oil just outside the tap's loop stretches it from 29 tiles to 56" {
 test "paper that skips, a liquid on its own frame's toothpaste and a full mess stretch nothing" {
   (fragment, item, outcome): (Text, Item, Outcome) = each(
     ("{the_tap}_5.0.0.3.7", :paper, :skipped),
-    ("{the_tap}_1.0.0.3.7.60", :water, :skipped),
+    ("{the_tap}_1.0.0.3.7.60", :water, :shed),
     (the_tap + "_0.2.0.2.-5".repeat(max_pours - 1), :duck, :too_many),
   )
   var made = scene_of(fragment)

@@ -99,7 +99,9 @@ pub fn Mess.new() -> Mess { Mess { pours: [] } }
 
 pub fn Mess.is_empty(self) -> Bool { @pours.is_empty() }
 
-pub type Outcome = poured | skipped | too_many | too_far | would_displace
+// Only a dollop that's `poured` changes the mess. Paper is `skipped` where another solid stands,
+// and a liquid is `shed` by toothpaste of its own frame. The other three are refusals.
+pub type Outcome = poured | skipped | shed | too_many | too_far | would_displace
 
 // Dollops that are poured after the last landing all share its frame, however far apart they were
 // poured. So one that `is_late` may not take another's place.
@@ -112,7 +114,10 @@ pub fn Mess.add(edit self, pour: Pour, is_late: Bool = false) -> ignorable Outco
   claim (result == :skipped) == (pour.item == :paper and has_obstacle)
   claim (result == :too_far) == not is_in_bounds(pour.tile)
   claim result is :skipped | :too_far or (result == :too_many) == (old @pours.size == max_pours)
-  claim if result != :poured { identical(self, old self) }
+  claim result is :too_many | :too_far
+    or (result == :shed)
+      == (pour.item.is_liquid and (old @pours).has(Pour { ..pour, item: :toothpaste }))
+  claim if result == :poured { @pours.last() == pour } else { identical(self, old self) }
 
   // A late dollop takes nothing away. It's only refused for that if it shares its tile and frame
   // with another, and is toothpaste or both are solid.
@@ -132,19 +137,13 @@ pub fn Mess.add(edit self, pour: Pour, is_late: Bool = false) -> ignorable Outco
     }
   }
 
-  // It changes no other frame and no other tile. What's poured only comes to nothing if it's a
-  // liquid on toothpaste of the same frame.
+  // It changes no other frame and no other tile.
   claim every frame: Int {
     frame == pour.frame or due_in(@pours, frame) == due_in(old @pours, frame)
   }
 
   claim every other: Pour {
     other.tile == pour.tile or @pours.count_of(other) == (old @pours).count_of(other)
-  }
-
-  claim if result == :poured
-      and not (pour.item.is_liquid and (old @pours).has(Pour { ..pour, item: :toothpaste })) {
-    @pours.last() == pour
   }
 
   if not is_in_bounds(pour.tile) { return :too_far }
@@ -154,7 +153,7 @@ pub fn Mess.add(edit self, pour: Pour, is_late: Bool = false) -> ignorable Outco
   }
 
   if @pours.size == max_pours { return :too_many }
-  if @sheds(pour) { return :poured }
+  if @sheds(pour) { return :shed }
   if is_late and @pours.any(earlier => earlier.frame == pour.frame and replaces(pour, earlier)) {
     return :would_displace
   }

@@ -76,7 +76,7 @@ test "a late dollop fares as any other would, unless that would lose a dollop" (
   dollop = Pour { tile: tile_at(Vector {}), item, frame: last_landing }
   var late = copy before, on_time = copy before
   (outcome, usual) = (late.add(dollop, is_late: true), on_time.add(dollop))
-  if usual == :poured and not before.sheds(dollop) and on_time.pours != before.pours + [dollop] {
+  if usual == :poured and on_time.pours != before.pours + [dollop] {
     expect outcome == :would_displace and late == before
   } else {
     expect outcome == usual and late == on_time

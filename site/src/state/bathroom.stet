@@ -180,7 +180,9 @@ fn pour_on(tile: Tile, item: Item) -> Pour? {
   dollop = Pour { tile, item, frame: min(moment, last_landing) }
   is_late = moment > last_landing
   match @made.pour(dollop, is_late: is_late) {
-    some(:poured) => {
+    // Toothpaste that can't be seen sheds a liquid without a word, even in a full mess.
+    some(:shed | :too_many) if @made.leaves_out(tile) and @made.mess.sheds(dollop) => {}
+    some(:poured | :shed) => {
       if is_late {
         say(
           :lateness,
@@ -214,7 +216,7 @@ fn say(notice: Notice, message: Str) {
 
 pub fn wipe(tiles: [Tile]) {
   // What's outside the elastic isn't shown, so it mustn't be wiped by accident.
-  seen = tiles.filter(tile => @made.elastic?.holds(tile) else true)
+  seen = tiles.filter(tile => not @made.leaves_out(tile))
   if not @made.mess.pours.any(poured => seen.has(poured.tile)) { return }
   @made.mess.wipe(seen)
   live_floor.start_over(@made.mess)
