@@ -9,7 +9,6 @@ pub data Scene { mess: Mess = Mess(), elastic: Elastic? = none }
 pub fn Scene.leaves_out(self, tile: Tile) -> Bool { @elastic?.holds(tile) == false }
 
 // Adds a dollop to the mess, and stretches the elastic to hold it. It's none if that can't reach.
-// The dollop `is_late` if it's poured after the last frame that a dollop can have.
 pub fn Scene.pour(edit self, dollop: Pour, is_late: Bool = false) -> Outcome? {
   // Pouring late never takes a dollop out of the mess.
   claim if is_late { (old @mess.pours).is_prefix_of(@mess.pours) }

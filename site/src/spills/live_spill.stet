@@ -2,7 +2,7 @@
 import ../tiling/tile { Tile }
 import ./film { Film, shows_its_history }
 import ./history { History, before_landing, played }
-import ./mess { Frame, Mess, Pour, last_landing }
+import ./mess { Frame, Mess, Pour, Timing, last_landing }
 import ./spill { Spill, shows }
 import ./stuff { Stuff }
 
@@ -55,7 +55,7 @@ pub fn LiveSpill.add(edit self, pour: Pour) {
     @spill.past == History.poured(old @spill.past, pour)
   }
 
-  is_late = @spill.frame > last_landing
+  is_late = Timing(@spill.frame).is_late
   if @mess.add(pour, is_late: is_late) != :poured { return }
   if is_late { return @spill.pour(pour) }
 

@@ -13,6 +13,13 @@ pub const last_landing = 360
 
 pub type Frame = Int where 0 <= it <= last_landing
 
+// A dollop gets the frame in which it's poured. After the last landing it's late, and gets that.
+pub data Timing { frame: Frame, is_late: Bool }
+
+pub fn Timing.new(poured_in: Int) -> Timing {
+  Timing { frame: min(poured_in, last_landing), is_late: poured_in > last_landing }
+}
+
 const splash_of_water = 12_000
 const glug_of_oil = 5000
 const tapful = 120_000
@@ -103,8 +110,8 @@ pub fn Mess.is_empty(self) -> Bool { @pours.is_empty() }
 // and a liquid is `shed` by toothpaste of its own frame. The other three are refusals.
 pub type Outcome = poured | skipped | shed | too_many | too_far | would_displace
 
-// Dollops that are poured after the last landing all share its frame, however far apart they were
-// poured. So one that `is_late` may not take another's place.
+// Late dollops all share one frame, however far apart they were poured. So one that `is_late` may
+// not take another's place.
 pub fn Mess.add(edit self, pour: Pour, is_late: Bool = false) -> ignorable Outcome {
   spec has_obstacle = any earlier in old @pours {
     earlier.tile == pour.tile and earlier.item is :toothpaste | :candle | :duck | :tap | :bath_bomb

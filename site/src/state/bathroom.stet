@@ -4,7 +4,7 @@ import widgets/toasts
 import ../camera { Camera }
 import ../scene { Scene }
 import ../spills/live_spill { LiveSpill }
-import ../spills/mess { Item, Mess, Pour, farthest_pour, first_due, last_landing, max_pours }
+import ../spills/mess { Item, Mess, Pour, Timing, farthest_pour, first_due, last_landing, max_pours }
 import ../tiling/tile { Tile }
 import ../twins/elastic { Elastic }
 import ../twins/replay { Replay }
@@ -176,9 +176,9 @@ pub fn pour(item: Item, tiles: [Tile]) {
 fn pour_on(tile: Tile, item: Item) -> Pour? {
   edit current = try @stroke
   if not current.visited.add(tile) { return none }
-  moment = if @made.elastic is none { live_floor.frame } else { current.began_at }
-  dollop = Pour { tile, item, frame: min(moment, last_landing) }
-  is_late = moment > last_landing
+  Timing { frame, is_late } =
+    Timing(if @made.elastic is none { live_floor.frame } else { current.began_at })
+  dollop = Pour { tile, item, frame }
   match @made.pour(dollop, is_late: is_late) {
     // Toothpaste that can't be seen sheds a liquid without a word, even in a full mess.
     some(:shed | :too_many) if @made.leaves_out(tile) and @made.mess.sheds(dollop) => {}
@@ -233,7 +233,7 @@ pub fn end_stroke() {
   }
 
   @stroke = none
-  if has_poured { projector.carry_on_from(min(ended.began_at, last_landing)) }
+  if has_poured { projector.carry_on_from(Timing(ended.began_at).frame) }
 }
 
 pub fn cancel_stroke() {
