@@ -14,6 +14,10 @@ const notch = 10
 // A loop that snaps round a mess leaves this much room, in tile sides.
 const snug_slack = 0.3
 
+// If no loop can hold a whole mess, it holds the part that's within this many tile sides of one
+// dollop. However that part lies, a loop about its middle can stretch round it.
+const reach_of_a_part = 8.0
+
 pub type Coordinate = Int where -farthest <= it <= farthest
 pub type Stretch = Int where tightest <= it <= widest
 
@@ -37,7 +41,7 @@ fn Elastic.reach_to(self, points: [Vector]) -> F64 {
 }
 
 // Snaps round the whole of a mess. If no loop can, it takes the part that's nearest to `spot`.
-pub fn Elastic.fitting(mess: Mess, spot: Vector) -> Elastic? { snug_round(mess.pours, spot) }
+pub fn Elastic.fitting(mess: Mess, spot: Vector) -> Elastic? { best_loop(mess.pours, spot) }
 
 // Snaps to a loop that has been drawn on the floor. If the loop is so wide that this would let go
 // of something inside it, it snaps round what's inside instead.
@@ -45,29 +49,31 @@ pub fn Elastic.lassoing(mess: Mess, path: [Vector]) -> Elastic? {
   drawn = try Elastic.around(path)
   caught = mess.pours.filter(pour => winds_round(path, pour.tile.center()))
   if drawn.holds_all(caught) { return drawn }
-  snug_round(caught, drawn.center())
+  best_loop(caught, drawn.center())
 }
 
-// The middle of a mess, or of the part that's nearest to `spot` if it's spread wide.
-pub fn heart_of(mess: Mess, spot: Vector) -> Vector? { round_the_heart(mess.pours, spot)?.center() }
-
-fn snug_round(pours: [Pour], spot: Vector) -> Elastic? {
-  first_try = try round_the_heart(pours, spot)
-  if first_try.holds_all(pours) { return first_try }
-  round_them_all(pours) else first_try
+// The middle of a mess, or of the part that's nearest to `spot` if it's spread wide. This is where
+// the camera looks, so it skips the search: a center that's found so may be bare floor.
+pub fn heart_of(mess: Mess, spot: Vector) -> Vector? {
+  (centered_on_all(mess.pours) else try on_nearest_part(mess.pours, spot)).center()
 }
 
-fn round_the_heart(pours: [Pour], spot: Vector) -> Elastic? {
-  centers = pours.map(pour => pour.tile.center())
-  whole = try Elastic.around(centers, slack: snug_slack)
-  if whole.holds_all(pours) { return whole }
-  nearest = try centers.min_by(center => center.distance_to(spot))
-  Elastic.around(centers.filter(center => center.distance_to(nearest) < 8.0), slack: snug_slack)
+// The first of these three that there is. It's none if there are no dollops.
+fn best_loop(pours: [Pour], spot: Vector) -> Elastic? {
+  if centered_on_all(pours) is some(centered) { return centered }
+  if found_by_search(pours) is some(found) { return found }
+  on_nearest_part(pours, spot)
+}
+
+// The loop about the middle of the dollops, if that holds them all.
+fn centered_on_all(pours: [Pour]) -> Elastic? {
+  whole = try Elastic.around(pours.map(pour => pour.tile.center()), slack: snug_slack)
+  if whole.holds_all(pours) { whole } else { none }
 }
 
 // The middle of a mess needn't be the best place for its loop, so this tries every center from
 // which the widest loop could reach all four sides of it. It's none if no loop holds them all.
-fn round_them_all(pours: [Pour]) -> Elastic? {
+fn found_by_search(pours: [Pour]) -> Elastic? {
   centers = pours.map(pour => pour.tile.center())
   (low, high) = try vector.bounds(centers)
   var loops = List<Elastic>()
@@ -79,6 +85,14 @@ fn round_them_all(pours: [Pour]) -> Elastic? {
 
   best = (try loops.min_by(placed => placed.reach_to(centers))).snapped(centers, snug_slack)
   if best.holds_all(pours) { best } else { none }
+}
+
+// The loop round the dollop that's nearest to `spot`, and those that are within reach of it.
+fn on_nearest_part(pours: [Pour], spot: Vector) -> Elastic? {
+  centers = pours.map(pour => pour.tile.center())
+  nearest = try centers.min_by(center => center.distance_to(spot))
+  part = centers.filter(center => center.distance_to(nearest) < reach_of_a_part)
+  Elastic.around(part, slack: snug_slack)
 }
 
 // The path is closed by a straight line. Seen from outside it, its turns then add up to nothing.
