@@ -49,6 +49,8 @@ pub fn Sample.poured(self) -> Mess {
 }
 
 pub fn Sample.elastic(self) -> Elastic {
+  // This one was designed as a link, loop and all, and opens as just that link. A loop that snapped
+  // round it would be a little tighter.
   if self == :wait_for_it { return Elastic { x: 6, y: -6, stretch: 31 } }
   Elastic.fitting(@poured(), Vector {}) else panic("a sample isn't empty")
 }

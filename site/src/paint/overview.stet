@@ -7,7 +7,7 @@ import ../twins/motion { Motion }
 import ../vector
 import ./clay { Pen }
 import ./easel
-import ./marks
+import ./overlay
 
 const map_size = 240.0
 
@@ -36,7 +36,7 @@ fn paint_pattern(pen: Pen, view: Viewport) {
   if reach > farthest_with_tiles { return }
   for tile in survey.tiles_within(view.camera.center, view.corner().length() + 1.0) {
     if tile.shape == :thin and view.shows(view.place(tile.center())) {
-      clay.fill(pen, marks.path_through(view, tile.outline()), "#e09f86")
+      clay.fill(pen, overlay.path_through(view, tile.outline()), "#e09f86")
     }
   }
 }
@@ -51,8 +51,8 @@ fn paint_loop(pen: Pen, view: Viewport, placed: Elastic, moved: Motion, label: S
     if moved == (Motion {}) { "rgb(34 97 102 / 0.8)" } else { "rgb(200 30 100 / 0.75)" },
   )
   clay.stroke(pen, disc, "white", 2.0 * pixel)
-  marks.write(pen, label, at, 13.0 * pixel)
-  bobble = clay.circle(at + marks.to_bobbles.rotated(moved.angle()) * radius, 5.0 * pixel)
+  overlay.write(pen, label, at, 13.0 * pixel)
+  bobble = clay.circle(at + overlay.to_bobbles.rotated(moved.angle()) * radius, 5.0 * pixel)
   clay.fill(pen, bobble, "#ffd226")
   clay.stroke(pen, bobble, "#3a2622", pixel)
 }

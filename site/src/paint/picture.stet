@@ -12,7 +12,7 @@ import ./backdrop { Backdrop }
 import ./clay { Pen }
 import ./easel
 import ./ghosts
-import ./marks
+import ./overlay
 import ./props
 import ./puddles
 import ./shot { Shot, lay_out }
@@ -49,7 +49,7 @@ fn paint_live(pen: Pen, view: Viewport) {
   props.paint_flat_things(pen, moment)
   ghosts.paint(pen, view, live_floor.running.mess.pours, spill.frame)
   props.paint_standing_things(pen, moment)
-  marks.paint_lasso(pen, view, hand.lasso)
+  overlay.paint_lasso(pen, view, hand.lasso)
 }
 
 fn paint_replay(pen: Pen, view: Viewport, shown: Replay, twin: Int?) {
@@ -75,7 +75,7 @@ fn paint_replay(pen: Pen, view: Viewport, shown: Replay, twin: Int?) {
   home_view = Viewport { ..view, camera: view.camera.moved(to_home) }
   props.paint_flat_things(pen, moment)
   puddles.shade_differing(pen, moment, number => not to_home.matches(places[number].tile))
-  marks.paint_elastic(pen, home_view, shown.elastic)
+  overlay.paint_elastic(pen, home_view, shown.elastic)
   ghosts.paint(pen, view, film.pours, projector.frame)
   props.paint_standing_things(pen, moment)
   paint_partings(pen, home_view, shown, twin)
@@ -88,8 +88,9 @@ fn paint_partings(pen: Pen, home_view: Viewport, shown: Replay, only: Int?) {
     parting = twin.parting_by(projector.frame) else continue
     (ours, theirs) = (parting.home_tile, twin.motion.reversed().move_tile(parting.twin_tile))
     (real, ghost) = if only is none { (ours, theirs) } else { (theirs, ours) }
-    marks.paint_culprit(pen, home_view, real, ghost)
+    overlay.paint_culprit(pen, home_view, real, ghost)
     age = if projector.is_playing { projector.playhead - F64(parting.frame) } else { 0.0 }
-    marks.paint_pin(pen, home_view.place(parting.pin), number, age, pin_pixels / home_view.scale())
+    at = home_view.place(parting.pin)
+    overlay.paint_pin(pen, at, number, age, pin_pixels / home_view.scale())
   }
 }

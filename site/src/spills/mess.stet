@@ -2,7 +2,8 @@
 import ../tiling/tile { Tile }
 import ./stuff { Fixture, Stuff }
 
-// This keeps a replay quick to work out, and a link short enough to send.
+// This keeps a link short enough to send. It bounds a replay's work too, but that can still take a
+// minute.
 pub const max_pours = 250
 
 // No dollop's tile has its center more tile sides from the origin than this, along either axis.

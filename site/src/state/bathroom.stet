@@ -4,7 +4,9 @@ import widgets/toasts
 import ../camera { Camera }
 import ../scene { Scene }
 import ../spills/live_spill { LiveSpill }
-import ../spills/mess { Item, Mess, Pour, Timing, farthest_pour, first_due, last_landing, max_pours }
+import ../spills/mess {
+  Item, Mess, Pour, Timing, farthest_pour, first_due, last_landing, max_pours,
+}
 import ../tiling/tile { Tile }
 import ../twins/elastic { Elastic }
 import ../twins/replay { Replay }

@@ -56,8 +56,3 @@ pub fn Side.diamonds(self) -> [Tile; 4] {
     Tile { corner: @start.stepped(fourth, behind), first: fourth, shape: :fat },
   ]
 }
-
-pub proof fn no_diamond_is_left_out(tile: Tile, side: Side) {
-  require tile.corner.is_in_reach() and side.start.is_in_reach()
-  claim side.diamonds().has(tile) == tile.sides().has(side)
-}

@@ -32,8 +32,7 @@ pub view Stage() {
 
 view HomeCaption(shown: Replay) {
   // While the sign is up, a stroke may have stretched the elastic further than the panes show.
-  live left_out =
-    bathroom.made.mess.pours.count(pour => bathroom.made.leaves_out(pour.tile))
+  live left_out = bathroom.made.mess.pours.count(pour => bathroom.made.leaves_out(pour.tile))
   live has_no_pin = shown.first_parting() is none and not projector.is_provisional
 
   <figcaption class.crowded={@has_no_pin and @left_out > 0}>

@@ -1,4 +1,4 @@
-// Paints the elastic, and the pins.
+// Paints what lies over a mess: the elastic, and the pins.
 import browser
 import ../camera { Viewport }
 import ../tiling/tile { Tile }
