@@ -47,12 +47,12 @@ view Page() {
     <Shelf/>
     <Stage/>
     if address.is_untouched { <Welcome/> }
-    if projector.pictured is some(shown) { <Sidebar shown={shown}/> }
+    if projector.in_panes is some(shown) { <Sidebar shown={shown}/> }
     <footer>
       <IconButton command={if commands.is_playing { :pause } else { :play }}/>
       <IconButton command={:restart}/>
       <TextButton command={:all_at_once}/>
-      if projector.showing is some(shown) {
+      if projector.on_timeline is some(shown) {
         <Timeline shown={shown}/>
       } else {
         <LiveCounter/>

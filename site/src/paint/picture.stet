@@ -28,7 +28,7 @@ pub fn keep_painting(canvas: HTMLCanvasElement, twin: Int?) {
     view = easel.viewport_of(canvas, lookout.camera_for(twin))
     easel.set_up(pen, view)
     floor.show(pen, view, projector.motion_to(twin).reversed())
-    if projector.pictured is some(shown) {
+    if projector.in_panes is some(shown) {
       paint_replay(pen, view, shown, twin)
     } else {
       paint_live(pen, view)
@@ -53,15 +53,8 @@ fn paint_live(pen: Pen, view: Viewport) {
 }
 
 fn paint_replay(pen: Pen, view: Viewport, shown: Replay, twin: Int?) {
-  pane = twin.map(number => number + 1) else 0
-  film = shown.film_of(twin)
-  places = if projector.is_sketching {
-    projector.sketches[pane].layout.places
-  } else {
-    film.layout.places
-  }
-
-  still = projector.stills[pane]
+  places = projector.places_in(twin)
+  still = projector.stills[projector.pane_of(twin)]
   cells = lay_out(view, places, still.before, still.now)
   moment = Shot {
     cells,
@@ -76,7 +69,7 @@ fn paint_replay(pen: Pen, view: Viewport, shown: Replay, twin: Int?) {
   props.paint_flat_things(pen, moment)
   puddles.shade_differing(pen, moment, number => not to_home.matches(places[number].tile))
   overlay.paint_elastic(pen, home_view, shown.elastic)
-  ghosts.paint(pen, view, film.pours, projector.frame)
+  ghosts.paint(pen, view, shown.film_of(twin).pours, projector.frame)
   props.paint_standing_things(pen, moment)
   paint_partings(pen, home_view, shown, twin)
 }

@@ -28,6 +28,7 @@ data Stroke {
   began_at: Int,
   visited: Set<Tile> = Set(),
   given: Set<Notice> = Set(),
+  has_poured: Bool = false,
 }
 
 pub var made = Scene {}
@@ -73,14 +74,19 @@ fn bring_back(take brought: Scene, take steps: undo.History<Scene>) {
   @history = steps
 
   // The step may put the elastic on or take it off, so this asks the floor that was showing.
-  was_paused = if projector.showing is none { live_floor.is_paused } else { projector.is_paused }
+  was_paused = if projector.on_timeline is none {
+    live_floor.is_paused
+  } else {
+    projector.is_paused
+  }
+
   stage()
   if @made.mess.first_change_from(replaced) is some(frame) {
     if @made.elastic is none {
       live_floor.go_on_from(LiveSpill(@made.mess, frame))
       live_floor.set_paused(was_paused)
     } else {
-      projector.start_at(frame, paused: was_paused)
+      projector.cut_to(frame, then: if was_paused { :pause } else { :start })
     }
   }
 
@@ -99,7 +105,7 @@ pub fn look_at_mess() {
 
 pub fn wind_back() {
   live_floor.start_over(@made.mess)
-  projector.stop_at(projector.top)
+  projector.cut_to(projector.top, then: :stand_by)
 }
 
 pub fn is_past_the_top() -> Bool {
@@ -111,7 +117,7 @@ pub fn is_past_the_top() -> Bool {
 fn stage() {
   live_floor.start_over(@made.mess)
   film()
-  projector.start_at(projector.top)
+  projector.cut_to(projector.top, then: :start)
 }
 
 // Nothing is filmed without the elastic.
@@ -122,23 +128,23 @@ fn announce_filming(next: Scene) {
 // Twins are only searched for when the elastic has changed.
 fn film() {
   placed = @made.elastic else {
-    if projector.showing is some(ending) { lookout.look_at(ending.elastic.center()) }
+    if projector.on_timeline is some(ending) { lookout.look_at(ending.elastic.center()) }
     return projector.load(none)
   }
 
-  if projector.pictured is some(shown) and shown.elastic == placed {
+  if projector.in_panes is some(shown) and shown.elastic == placed {
     projector.load(shown.with_mess(@made.mess))
   } else {
     projector.load(Replay(@made.mess, placed))
     lookout.meet_twins()
   }
 
-  if projector.showing is some(shown) { notebook.note(@made.mess, shown) }
+  if projector.on_timeline is some(shown) { notebook.note(@made.mess, shown) }
 }
 
 pub fn widen() {
   await announce_filming(@made)
-  shown = projector.showing else return
+  shown = projector.on_timeline else return
   wider = stretching.wider(shown, @made.mess)
   if wider == shown.elastic {
     return toasts.show("These twins agree for longer than the widest loop's would.")
@@ -149,7 +155,9 @@ pub fn widen() {
 
 pub fn tighten() {
   await announce_filming(@made)
-  if projector.showing is some(shown) { await set_elastic(stretching.tighter(shown, @made.mess)) }
+  if projector.on_timeline is some(shown) {
+    await set_elastic(stretching.tighter(shown, @made.mess))
+  }
 }
 
 pub fn begin_stroke() {
@@ -168,7 +176,7 @@ pub fn pour(item: Item, tiles: [Tile]) {
   }
 
   if @made.elastic is some(placed) {
-    await projector.sketch(dollops, @made.mess, placed)
+    await projector.preview_poured(dollops, @made.mess, placed)
   } else {
     for dollop in dollops { live_floor.add(dollop) }
   }
@@ -185,6 +193,7 @@ fn pour_on(tile: Tile, item: Item) -> Pour? {
     // Toothpaste that can't be seen sheds a liquid without a word, even in a full mess.
     some(:shed | :too_many) if @made.leaves_out(tile) and @made.mess.sheds(dollop) => {}
     some(:poured | :shed) => {
+      current.has_poured = true
       if is_late {
         say(
           :lateness,
@@ -222,12 +231,11 @@ pub fn wipe(tiles: [Tile]) {
   if not @made.mess.pours.any(poured => seen.has(poured.tile)) { return }
   @made.mess.wipe(seen)
   live_floor.start_over(@made.mess)
-  projector.draft_wiped(@made.mess)
+  projector.preview_wiped(@made.mess)
 }
 
 pub fn end_stroke() {
   ended = @stroke else return
-  has_poured = projector.is_sketching
   if ended.scene_before != @made {
     await announce_filming(@made)
     @history.record(ended.scene_before)
@@ -235,16 +243,14 @@ pub fn end_stroke() {
   }
 
   @stroke = none
-  if has_poured { projector.carry_on_from(Timing(ended.began_at).frame) }
+  if ended.has_poured {
+    projector.cut_to(Timing(ended.began_at).frame, then: :carry_on)
+  }
 }
 
 pub fn cancel_stroke() {
   canceled = @stroke.take() else return
   @made = canceled.scene_before
   live_floor.go_on_from(canceled.spill_before)
-  if projector.is_sketching {
-    projector.carry_on_from(canceled.began_at)
-  } else if projector.is_provisional {
-    projector.stop_at(projector.top)
-  }
+  projector.take_back_preview(canceled.began_at)
 }

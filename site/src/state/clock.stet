@@ -27,7 +27,7 @@ task tick {
 
 fn move_spills(frames: F64) {
   if hand.held.stops_time() or work.is_announced { return }
-  if projector.showing is not none {
+  if projector.on_timeline is not none {
     projector.pass_time(frames)
   } else {
     live_floor.pass_time(frames)

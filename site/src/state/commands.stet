@@ -100,7 +100,7 @@ pub fn open_sample(sample: Sample) {
 pub fn go_to_frame(frame: Int) {
   await hand.release()
   hand.let_time_pass()
-  projector.pause_at(frame)
+  projector.cut_to(frame, then: :pause)
 }
 
 pub fn inspect(parting: Parting) {
@@ -115,7 +115,11 @@ fn play() {
 }
 
 fn pause() {
-  if @is_looped { projector.pause_at(projector.frame) } else { live_floor.set_paused(true) }
+  if @is_looped {
+    projector.cut_to(projector.frame, then: :pause)
+  } else {
+    live_floor.set_paused(true)
+  }
 }
 
 fn mop_up() {

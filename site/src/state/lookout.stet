@@ -24,7 +24,7 @@ pub fn camera_for(twin: Int?) -> Camera {
 
   // A stroke that stretches the elastic may change the twin, but mustn't turn the pane under
   // itself.
-  turn = @home_camera.angle + (projector.showing?.twin(twin)?.motion.angle() else 0.0)
+  turn = @home_camera.angle + (projector.on_timeline?.twin(twin)?.motion.angle() else 0.0)
   shorter_way = if turn > pi { turn - tau } else { turn }
   eased = @alignment * @alignment * (3.0 - 2.0 * @alignment)
   Camera { ..there, angle: there.angle - turn + shorter_way * eased }
@@ -76,7 +76,7 @@ pub fn leave_pin() {
 
 // Moves this share of the way to the subject.
 pub fn glide(share: F64) {
-  shown = projector.showing else return
+  shown = projector.on_timeline else return
   goal = match @subject {
     :spill => Camera.framing(shown.sights(projector.frame + frames_ahead))
     :pin(center) => Camera { center, reach: camera.nearest }

@@ -10,15 +10,15 @@ import ./pane { Pane }
 import ./shelf { Figurine }
 
 pub view Stage() {
-  <div class="stage" class.four={projector.showing is not none}>
+  <div class="stage" class.four={projector.on_timeline is not none}>
     <figure>
       <Pane twin={none} label="Your spot"/>
-      if projector.pictured is some(shown) {
+      if projector.in_panes is some(shown) {
         <DuckNews contents={projector.stills[0].now}/>
         <HomeCaption shown={shown}/>
       }
     </figure>
-    if projector.pictured is some(shown) {
+    if projector.in_panes is some(shown) {
       for number, twin in shown.twins key number {
         <figure>
           <Pane twin={number} label="Twin {number + 1}"/>
@@ -33,7 +33,7 @@ pub view Stage() {
 view HomeCaption(shown: Replay) {
   // While the sign is up, a stroke may have stretched the elastic further than the panes show.
   live left_out = bathroom.made.mess.pours.count(pour => bathroom.made.leaves_out(pour.tile))
-  live has_no_pin = shown.first_parting() is none and not projector.is_provisional
+  live has_no_pin = shown.first_parting() is none and not projector.is_previewing
 
   <figcaption class.crowded={@has_no_pin and @left_out > 0}>
     <h2>"Your spot"</h2>
@@ -68,7 +68,7 @@ view TwinCaption(number: Int, twin: Twin) {
       >
         {captions.what_happened(parting)}
       </button>
-    } else if projector.frame < projector.last_frame or projector.is_provisional {
+    } else if projector.frame < projector.last_frame or projector.is_previewing {
       <p class="verdict">"In step with yours, drop for drop."</p>
     } else {
       <p class="verdict">{captions.ending_in_step(twin)}</p>
