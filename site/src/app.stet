@@ -8,6 +8,7 @@ import ./state/bathroom
 import ./state/commands
 import ./state/hand
 import ./state/inputs
+import ./state/playback
 import ./state/projector
 import ./state/work
 import ./tool
@@ -59,8 +60,8 @@ view Page() {
         <p class="advice"><b>"{hand.held.label()}. "</b>{tool.advice(hand.held)}</p>
       }
       <TextButton
-        command={if commands.is_looped { :take_off } else { :find_twins }}
-        is_main={not commands.is_looped}
+        command={if playback.is_looped { :take_off } else { :find_twins }}
+        is_main={not playback.is_looped}
       />
     </footer>
     if commands.shows_help { <Help/> }

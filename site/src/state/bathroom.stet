@@ -11,9 +11,9 @@ import ../tiling/tile { Tile }
 import ../twins/elastic { Elastic }
 import ../twins/replay { Replay }
 import ../twins/stretching
-import ./live_floor
 import ./lookout
 import ./notebook
+import ./playback
 import ./projector
 import ./work
 
@@ -23,9 +23,7 @@ type Notice = refusal | overreach | lateness | displacement
 // It remembers how things stood when it began, so that it can be taken back.
 data Stroke {
   scene_before: Scene,
-  spill_before: LiveSpill,
-  // The frame that the replay was showing.
-  began_at: Int,
+  began: playback.Bookmark,
   visited: Set<Tile> = Set(),
   given: Set<Notice> = Set(),
   has_poured: Bool = false,
@@ -42,7 +40,7 @@ pub live finished = @stroke?.scene_before else @made
 pub fn open(opened: Scene, is_first: Bool = false) {
   if is_first { @made = opened }
   await change_to(opened)
-  live_floor.set_paused(false)
+  playback.forget_pause()
   look_at_mess()
 }
 
@@ -69,26 +67,11 @@ pub fn redo_step() {
 fn bring_back(take brought: Scene, take steps: undo.History<Scene>) {
   // Even without the elastic, the mess is played as far as the frame that changes.
   await work.announce(brought.mess)
-  replaced = copy @made.mess
+  (was_paused, first_change) = (playback.is_paused, brought.mess.first_change_from(@made.mess))
   @made = brought
   @history = steps
-
-  // The step may put the elastic on or take it off, so this asks the floor that was showing.
-  was_paused = if projector.on_timeline is none {
-    live_floor.is_paused
-  } else {
-    projector.is_paused
-  }
-
   stage()
-  if @made.mess.first_change_from(replaced) is some(frame) {
-    if @made.elastic is none {
-      live_floor.go_on_from(LiveSpill(@made.mess, frame))
-      live_floor.set_paused(was_paused)
-    } else {
-      projector.cut_to(frame, then: if was_paused { :pause } else { :start })
-    }
-  }
+  if first_change is some(frame) { playback.start_at(frame, paused: was_paused) }
 
   // The scene may have been made somewhere else on the floor.
   if @made.mess.pours.any(poured => lookout.is_near(poured.tile.center())) { return }
@@ -103,21 +86,10 @@ pub fn look_at_mess() {
   }
 }
 
-pub fn wind_back() {
-  live_floor.start_over(@made.mess)
-  projector.cut_to(projector.top, then: :stand_by)
-}
-
-pub fn is_past_the_top() -> Bool {
-  if @made.elastic is not none { return projector.frame > projector.top }
-  live_floor.frame > first_due(@made.mess.pours)
-}
-
 // Plays the scene from the top.
 fn stage() {
-  live_floor.start_over(@made.mess)
   film()
-  projector.cut_to(projector.top, then: :start)
+  playback.start_from_the_top()
 }
 
 // Nothing is filmed without the elastic.
@@ -161,11 +133,7 @@ pub fn tighten() {
 }
 
 pub fn begin_stroke() {
-  @stroke = Stroke {
-    scene_before: @made,
-    spill_before: live_floor.running,
-    began_at: projector.frame,
-  }
+  @stroke = Stroke { scene_before: @made, began: playback.bookmark() }
 }
 
 // The panes get the dollops together, since each stretch of the elastic has twins to find.
@@ -175,19 +143,14 @@ pub fn pour(item: Item, tiles: [Tile]) {
     if pour_on(tile, item) is some(dollop) { dollops.push(dollop) }
   }
 
-  if @made.elastic is some(placed) {
-    await projector.preview_poured(dollops, @made.mess, placed)
-  } else {
-    for dollop in dollops { live_floor.add(dollop) }
-  }
+  await playback.show_poured(dollops)
 }
 
 // Returns what was poured. A stroke pours on each tile once, however often it passes over.
 fn pour_on(tile: Tile, item: Item) -> Pour? {
   edit current = try @stroke
   if not current.visited.add(tile) { return none }
-  Timing { frame, is_late } =
-    Timing(if @made.elastic is none { live_floor.frame } else { current.began_at })
+  Timing { frame, is_late } = Timing(playback.pouring_frame(current.began))
   dollop = Pour { tile, item, frame }
   match @made.pour(dollop, is_late: is_late) {
     // Toothpaste that can't be seen sheds a liquid without a word, even in a full mess.
@@ -230,8 +193,7 @@ pub fn wipe(tiles: [Tile]) {
   seen = tiles.filter(tile => not @made.leaves_out(tile))
   if not @made.mess.pours.any(poured => seen.has(poured.tile)) { return }
   @made.mess.wipe(seen)
-  live_floor.start_over(@made.mess)
-  projector.preview_wiped(@made.mess)
+  playback.show_wiped()
 }
 
 pub fn end_stroke() {
@@ -243,14 +205,11 @@ pub fn end_stroke() {
   }
 
   @stroke = none
-  if ended.has_poured {
-    projector.cut_to(Timing(ended.began_at).frame, then: :carry_on)
-  }
+  if ended.has_poured { playback.carry_on_after_pouring(ended.began) }
 }
 
 pub fn cancel_stroke() {
   canceled = @stroke.take() else return
   @made = canceled.scene_before
-  live_floor.go_on_from(canceled.spill_before)
-  projector.take_back_preview(canceled.began_at)
+  playback.go_back_to(canceled.began)
 }

@@ -1,8 +1,7 @@
 // Everything that moves is moved from here, once for each picture that the browser draws.
 import ./hand
-import ./live_floor
 import ./lookout
-import ./projector
+import ./playback
 import ./work
 
 const frames_a_second = 10.0
@@ -27,11 +26,7 @@ task tick {
 
 fn move_spills(frames: F64) {
   if hand.held.stops_time() or work.is_announced { return }
-  if projector.on_timeline is not none {
-    projector.pass_time(frames)
-  } else {
-    live_floor.pass_time(frames)
-  }
+  playback.pass_time(frames)
 }
 
 fn move_scenery(passed: F64, is_calm: Bool) {

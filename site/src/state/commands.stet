@@ -9,8 +9,8 @@ import ../twins/stretching
 import ./address
 import ./bathroom
 import ./hand
-import ./live_floor
 import ./lookout
+import ./playback
 import ./projector
 
 pub table Command | label: Str             | keys: Str     | icon: icons.Drawing {
@@ -29,10 +29,7 @@ pub table Command | label: Str             | keys: Str     | icon: icons.Drawing
   help            | "How it works"         | "?"           | icons.circle_question_mark
 }
 
-pub live is_looped = bathroom.made.elastic is not none
-
-pub live is_playing = not hand.held.stops_time()
-  and if @is_looped { projector.is_playing } else { not live_floor.is_paused }
+pub live is_playing = playback.is_playing and not hand.held.stops_time()
 
 pub var shows_help = false
 var listener = shortcuts.Listener()
@@ -42,15 +39,15 @@ pub fn close_help() { @shows_help = false }
 pub fn is_possible(command: Command) -> Bool {
   has_mess = not bathroom.made.mess.is_empty()
   match command {
-    :play => not @is_playing and (projector.can_play or not @is_looped)
+    :play => not @is_playing and playback.can_play
     :pause => @is_playing
     :undo => bathroom.history.can_undo()
     :redo => bathroom.history.can_redo()
     :restart | :share => has_mess
     :all_at_once => bathroom.made.mess.pours.any(pour => pour.frame > 0)
-    :mop_up => has_mess or @is_looped
-    :find_twins => has_mess and not @is_looped
-    :take_off => @is_looped
+    :mop_up => has_mess or playback.is_looped
+    :find_twins => has_mess and not playback.is_looped
+    :take_off => playback.is_looped
     :help => true
     :widen => bathroom.made.elastic is some(placed) and stretching.can_widen(placed)
     :tighten =>
@@ -63,9 +60,9 @@ pub fn run(command: Command) {
   await hand.release()
   match command {
     :play => play()
-    :pause => pause()
+    :pause => playback.pause()
     :restart => {
-      bathroom.wind_back()
+      playback.wind_back()
       bathroom.look_at_mess()
       play()
     }
@@ -83,11 +80,11 @@ pub fn run(command: Command) {
   }
 
   // There's only one elastic, and Undo may have put it back on the floor.
-  if @is_looped and hand.held is :elastic { await hand.pick_up(:hand) }
+  if playback.is_looped and hand.held is :elastic { await hand.pick_up(:hand) }
 
   // The sponge and the elastic only work at the top, and Undo may have gone to a later frame.
-  if hand.held.stops_time() and bathroom.is_past_the_top() {
-    pause()
+  if hand.held.stops_time() and playback.is_past_the_top() {
+    playback.pause()
     hand.let_time_pass()
   }
 }
@@ -111,15 +108,7 @@ pub fn inspect(parting: Parting) {
 fn play() {
   lookout.leave_pin()
   hand.let_time_pass()
-  if @is_looped { projector.play() } else { live_floor.set_paused(false) }
-}
-
-fn pause() {
-  if @is_looped {
-    projector.cut_to(projector.frame, then: :pause)
-  } else {
-    live_floor.set_paused(true)
-  }
+  playback.play()
 }
 
 fn mop_up() {

@@ -5,6 +5,7 @@ import ../tool { Tool }
 import ../twins/elastic { Elastic }
 import ../vector { Vector }
 import ./bathroom
+import ./playback
 
 // A lasso that stays this close to where it began counts as a click.
 const click_slack = 0.6
@@ -26,7 +27,7 @@ pub fn pick_up(chosen: Tool) {
   await interrupt()
   @held = chosen
   if chosen is :elastic { await bathroom.set_elastic(none) }
-  if chosen.stops_time() { bathroom.wind_back() }
+  if chosen.stops_time() { playback.wind_back() }
 }
 
 // Puts down anything that would keep the mess from playing.
@@ -61,7 +62,7 @@ pub fn drag(position: Vector) {
 pub fn release() {
   ended = @gesture.take() else return
   await bathroom.end_stroke()
-  if @held is :sponge { bathroom.wind_back() }
+  if @held is :sponge { playback.wind_back() }
   if @held is :elastic { await throw_elastic(ended.path) }
 }
 
