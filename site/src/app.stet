@@ -4,8 +4,8 @@ import widgets/toasts
 import widgets/tooltips
 import ./samples { Sample }
 import ./state/address
-import ./state/bathroom
 import ./state/commands
+import ./state/filming
 import ./state/hand
 import ./state/inputs
 import ./state/playback
@@ -25,7 +25,7 @@ import ./views/working { Working }
 // No link, button, key or stroke looks for twins, or films a whole replay, without first giving
 // the sign its chance.
 claim before Replay.new { work.announce returned _ }
-claim before bathroom.film { work.announce returned _ }
+claim before filming.film { work.announce returned _ }
 
 view Page() {
   <main class="bathroom light" on.keydown={inputs.handle(:key(event))}>

@@ -1,20 +1,13 @@
 // The scene that the person is making, and its history. A stroke is one step of that.
 import extra/undo
 import widgets/toasts
-import ../camera { Camera }
 import ../scene { Scene }
-import ../spills/live_spill { LiveSpill }
-import ../spills/mess {
-  Item, Mess, Pour, Timing, farthest_pour, first_due, last_landing, max_pours,
-}
+import ../spills/mess { Item, Mess, Pour, Timing, farthest_pour, last_landing, max_pours }
 import ../tiling/tile { Tile }
 import ../twins/elastic { Elastic }
-import ../twins/replay { Replay }
-import ../twins/stretching
+import ./filming
 import ./lookout
-import ./notebook
 import ./playback
-import ./projector
 import ./work
 
 // A stroke gives each kind of notice once.
@@ -41,14 +34,14 @@ pub fn open(opened: Scene, is_first: Bool = false) {
   if is_first { @made = opened }
   await change_to(opened)
   playback.forget_pause()
-  look_at_mess()
+  lookout.look_at_mess()
 }
 
 pub fn change_to(next: Scene) {
-  await announce_filming(next)
+  await filming.load(next)
   if next != @made { @history.record(@made) }
   @made = next
-  stage()
+  playback.start_from_the_top()
 }
 
 pub fn set_elastic(placed: Elastic?) { await change_to(Scene { ..@made, elastic: placed }) }
@@ -68,68 +61,12 @@ fn bring_back(take brought: Scene, take steps: undo.History<Scene>) {
   // Even without the elastic, the mess is played as far as the frame that changes.
   await work.announce(brought.mess)
   (was_paused, first_change) = (playback.is_paused, brought.mess.first_change_from(@made.mess))
+  await filming.load(brought)
   @made = brought
   @history = steps
-  stage()
-  if first_change is some(frame) { playback.start_at(frame, paused: was_paused) }
-
-  // The scene may have been made somewhere else on the floor.
-  if @made.mess.pours.any(poured => lookout.is_near(poured.tile.center())) { return }
-  look_at_mess()
-}
-
-pub fn look_at_mess() {
-  if @made.elastic is not none {
-    lookout.watch(:spill)
-  } else if elastic.heart_of(@made.mess, lookout.home_camera.center) is some(heart) {
-    lookout.look_at(heart)
-  }
-}
-
-// Plays the scene from the top.
-fn stage() {
-  film()
   playback.start_from_the_top()
-}
-
-// Nothing is filmed without the elastic.
-fn announce_filming(next: Scene) {
-  await work.announce(if next.elastic is none { Mess() } else { next.mess })
-}
-
-// Twins are only searched for when the elastic has changed.
-fn film() {
-  placed = @made.elastic else {
-    if projector.on_timeline is some(ending) { lookout.look_at(ending.elastic.center()) }
-    return projector.load(none)
-  }
-
-  if projector.in_panes is some(shown) and shown.elastic == placed {
-    projector.load(shown.with_mess(@made.mess))
-  } else {
-    projector.load(Replay(@made.mess, placed))
-    lookout.meet_twins()
-  }
-
-  if projector.on_timeline is some(shown) { notebook.note(@made.mess, shown) }
-}
-
-pub fn widen() {
-  await announce_filming(@made)
-  shown = projector.on_timeline else return
-  wider = stretching.wider(shown, @made.mess)
-  if wider == shown.elastic {
-    return toasts.show("These twins agree for longer than the widest loop's would.")
-  }
-
-  await set_elastic(wider)
-}
-
-pub fn tighten() {
-  await announce_filming(@made)
-  if projector.on_timeline is some(shown) {
-    await set_elastic(stretching.tighter(shown, @made.mess))
-  }
+  if first_change is some(frame) { playback.start_at(frame, paused: was_paused) }
+  lookout.keep_mess_in_sight()
 }
 
 pub fn begin_stroke() {
@@ -199,9 +136,8 @@ pub fn wipe(tiles: [Tile]) {
 pub fn end_stroke() {
   ended = @stroke else return
   if ended.scene_before != @made {
-    await announce_filming(@made)
+    await filming.load(@made)
     @history.record(ended.scene_before)
-    film()
   }
 
   @stroke = none

@@ -6,6 +6,7 @@ import ../trying {
   Screen, clean_floor, counter, home_pane, open_floor, open_scene, open_slowly, scene_in, tile_near,
 }
 import ../vector { Vector }
+import ../camera { Camera }
 
 with test_tabs
 

@@ -1,6 +1,7 @@
 // Everything that a button or a key can ask for. Both go through here, so they can't disagree.
 import icons
 import widgets/shortcuts
+import widgets/toasts
 import ../samples { Sample }
 import ../scene { Scene }
 import ../twins/elastic { Elastic }
@@ -12,6 +13,7 @@ import ./hand
 import ./lookout
 import ./playback
 import ./projector
+import ./work
 
 pub table Command | label: Str             | keys: Str     | icon: icons.Drawing {
   play            | "Play"                 | "p"           | icons.play
@@ -63,7 +65,7 @@ pub fn run(command: Command) {
     :pause => playback.pause()
     :restart => {
       playback.wind_back()
-      bathroom.look_at_mess()
+      lookout.look_at_mess()
       play()
     }
     :all_at_once =>
@@ -73,8 +75,8 @@ pub fn run(command: Command) {
     :mop_up => await mop_up()
     :find_twins => await hand.throw_elastic([lookout.home_camera.center])
     :take_off => await bathroom.set_elastic(none)
-    :widen => await bathroom.widen()
-    :tighten => await bathroom.tighten()
+    :widen => await widen()
+    :tighten => await tighten()
     :share => address.copy_link()
     :help => @shows_help = true
   }
@@ -109,6 +111,24 @@ fn play() {
   lookout.leave_pin()
   hand.let_time_pass()
   playback.play()
+}
+
+// These two film the mess in each loop that they try.
+fn widen() {
+  await work.announce(bathroom.made.mess)
+  shown = projector.on_timeline else return
+  wider = stretching.wider(shown, bathroom.made.mess)
+  if wider == shown.elastic {
+    return toasts.show("These twins agree for longer than the widest loop's would.")
+  }
+
+  await bathroom.set_elastic(wider)
+}
+
+fn tighten() {
+  await work.announce(bathroom.made.mess)
+  shown = projector.on_timeline else return
+  await bathroom.set_elastic(stretching.tighter(shown, bathroom.made.mess))
 }
 
 fn mop_up() {

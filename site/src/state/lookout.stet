@@ -2,7 +2,10 @@
 import math { pi, tau }
 import extra/gestures
 import ../camera { Camera, Viewport }
+import ../twins/elastic
 import ../vector { Vector }
+import ./bathroom
+import ./playback
 import ./projector
 
 const frames_ahead = 8
@@ -48,10 +51,6 @@ pub fn view_from_home(twin: Int?, width: F64, height: F64) -> Viewport {
   Viewport { camera: camera_for(twin).moved(projector.motion_to(twin).reversed()), width, height }
 }
 
-pub fn is_near(position: Vector) -> Bool {
-  position.distance_to(@home_camera.center) < 2.0 * @home_camera.reach
-}
-
 pub fn follow(gesture: gestures.Motion, view: Viewport) {
   @subject = :anywhere
   to = Vector { x: gesture.x, y: gesture.y }
@@ -67,6 +66,20 @@ pub fn nudge(slide: Vector, zoom: F64, twin: Int?) {
 }
 
 pub fn look_at(center: Vector) { @home_camera = Camera { center } }
+
+pub fn look_at_mess() {
+  if playback.is_looped { return watch(:spill) }
+  if elastic.heart_of(bathroom.made.mess, @home_camera.center) is some(heart) { look_at(heart) }
+}
+
+// A scene that Undo brings back may have been made somewhere else on the floor.
+pub fn keep_mess_in_sight() {
+  if not bathroom.made.mess.pours.any(poured => is_near(poured.tile.center())) { look_at_mess() }
+}
+
+fn is_near(position: Vector) -> Bool {
+  position.distance_to(@home_camera.center) < 2.0 * @home_camera.reach
+}
 
 pub fn watch(chosen: Subject) { @subject = chosen }
 

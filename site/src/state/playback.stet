@@ -50,7 +50,10 @@ fn go_to_the_top(then: projector.Cue) {
 }
 
 pub fn start_at(frame: Frame, paused: Bool) {
-  if @is_looped { return projector.cut_to(frame, then: if paused { :pause } else { :start }) }
+  if @is_looped {
+    return projector.cut_to(frame, then: if paused { :pause } else { :start })
+  }
+
   live_floor.go_on_from(LiveSpill(bathroom.made.mess, frame))
   live_floor.set_paused(paused)
 }
@@ -83,7 +86,9 @@ pub fn show_wiped() {
 
 // A replay goes on from the frame that a stroke's dollops got. The live floor never stopped.
 pub fn carry_on_after_pouring(began: Bookmark) {
-  if @is_looped { projector.cut_to(Timing(began.replay_frame).frame, then: :carry_on) }
+  if @is_looped {
+    projector.cut_to(Timing(began.replay_frame).frame, then: :carry_on)
+  }
 }
 
 pub fn go_back_to(began: Bookmark) {

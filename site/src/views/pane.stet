@@ -3,7 +3,6 @@ import extra/gestures
 import extra/zoomable/buttons
 import ../camera { Viewport }
 import ../paint/picture
-import ../state/bathroom
 import ../state/hand
 import ../state/inputs
 import ../state/lookout
@@ -79,7 +78,7 @@ pub view Pane(twin: Int?, label: Str) {
           can_zoom_out={true}
           on.zoom={
             if value == 0.0 {
-              bathroom.look_at_mess()
+              lookout.look_at_mess()
             } else {
               lookout.nudge(Vector {}, value, none)
             }
