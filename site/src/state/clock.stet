@@ -2,6 +2,7 @@
 import ./hand
 import ./lookout
 import ./playback
+import ./stroke
 import ./work
 
 const frames_a_second = 10.0
@@ -33,7 +34,7 @@ fn move_scenery(passed: F64, is_calm: Bool) {
   if not is_calm { @seconds += passed }
 
   // The floor mustn't slide away from under a stroke.
-  if hand.is_busy() { return }
+  if stroke.is_under_way() { return }
   lookout.swivel(if is_calm { 1.0 } else { passed / swivel_seconds })
   lookout.glide(if is_calm { 1.0 } else { passed / glide_seconds })
 }

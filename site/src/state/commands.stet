@@ -13,6 +13,7 @@ import ./hand
 import ./lookout
 import ./playback
 import ./projector
+import ./stroke
 import ./work
 
 pub table Command | label: Str             | keys: Str     | icon: icons.Drawing {
@@ -141,7 +142,7 @@ pub fn as_shortcuts(commands: [Command]) -> List<shortcuts.Command<Command>> {
 }
 
 pub fn hear(key: KeyEvent) {
-  if key.key == "Escape" { hand.cancel() }
+  if key.key == "Escape" { stroke.take_back() }
   if @listener.press(key, as_shortcuts(Command.all.filter(is_possible))) is some(command) {
     await run(command)
   }

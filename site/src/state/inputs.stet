@@ -10,6 +10,7 @@ import ./bathroom
 import ./commands { Command }
 import ./hand
 import ./lookout
+import ./stroke
 import ./work
 
 // Positions are at home, whichever pane they were in.
@@ -50,15 +51,15 @@ pub action handle(input: Input) {
     :lift(pointer) => await hand.lift(pointer)
     :interrupt => await hand.interrupt()
     :enter(position) => await hand.use_once(position)
-    :space(position) => if not hand.is_busy() { await hand.press(hand.keyboard, position) }
-    :aim(position) => if hand.is_using(hand.keyboard) { await hand.drag(position) }
+    :space(position) => if not stroke.is_under_way() { await hand.press(hand.keyboard, position) }
+    :aim(position) => if stroke.is_by(hand.keyboard) { await hand.drag(position) }
   }
 }
 
 // A second finger ends the first one's stroke, even from another pane, and pours nothing itself.
 fn press(pointer: Int, position: Vector, may_use: Bool) {
   await hand.lift(hand.keyboard)
-  if hand.is_busy() {
+  if stroke.is_under_way() {
     await hand.interrupt()
   } else if may_use {
     await hand.press(pointer, position)
@@ -66,8 +67,8 @@ fn press(pointer: Int, position: Vector, may_use: Bool) {
 }
 
 fn move(pointer: Int, position: Vector, motion: gestures.Motion?, view: Viewport) {
-  if hand.is_using(pointer) {
-    hand.track(position)
+  if stroke.is_by(pointer) {
+    stroke.track(position)
     if motion is not none { await hand.drag(position) }
   } else if motion is some(slide) {
     lookout.follow(slide, view)
