@@ -7,12 +7,12 @@ import ../samples { Sample }
 import ../scene { Scene }
 import ./bathroom
 import ./inputs
+import ./steps
 
 const first_scene = Scene { mess: Sample.running_tap.poured() }
 
-pub live is_untouched = bathroom.made == first_scene
-  and not bathroom.history.can_undo()
-  and not bathroom.history.can_redo()
+pub live is_untouched =
+  bathroom.made == first_scene and not steps.history.can_undo() and not steps.history.can_redo()
 
 // The fragment that was last read or written, which needn't be opened again.
 var known: Text? = none

@@ -13,6 +13,7 @@ import ./hand
 import ./lookout
 import ./playback
 import ./projector
+import ./steps
 import ./stroke
 import ./work
 
@@ -44,8 +45,8 @@ pub fn is_possible(command: Command) -> Bool {
   match command {
     :play => not @is_playing and playback.can_play
     :pause => @is_playing
-    :undo => bathroom.history.can_undo()
-    :redo => bathroom.history.can_redo()
+    :undo => steps.history.can_undo()
+    :redo => steps.history.can_redo()
     :restart | :share => has_mess
     :all_at_once => bathroom.made.mess.pours.any(pour => pour.frame > 0)
     :mop_up => has_mess or playback.is_looped
@@ -70,12 +71,12 @@ pub fn run(command: Command) {
       play()
     }
     :all_at_once =>
-      await bathroom.change_to(Scene { ..bathroom.made, mess: bathroom.made.mess.all_at_once() })
-    :undo => await bathroom.undo_step()
-    :redo => await bathroom.redo_step()
+      await steps.change_to(Scene { ..bathroom.made, mess: bathroom.made.mess.all_at_once() })
+    :undo => await steps.undo_one()
+    :redo => await steps.redo_one()
     :mop_up => await mop_up()
     :find_twins => await hand.throw_elastic([lookout.home_camera.center])
-    :take_off => await bathroom.set_elastic(none)
+    :take_off => await steps.set_elastic(none)
     :widen => await widen()
     :tighten => await tighten()
     :share => address.copy_link()
@@ -94,7 +95,7 @@ pub fn run(command: Command) {
 
 pub fn open_sample(sample: Sample) {
   await hand.pick_up(:hand)
-  await bathroom.open(Scene { mess: sample.poured(), elastic: sample.elastic() })
+  await steps.open(Scene { mess: sample.poured(), elastic: sample.elastic() })
 }
 
 pub fn go_to_frame(frame: Int) {
@@ -123,17 +124,17 @@ fn widen() {
     return toasts.show("These twins agree for longer than the widest loop's would.")
   }
 
-  await bathroom.set_elastic(wider)
+  await steps.set_elastic(wider)
 }
 
 fn tighten() {
   await work.announce(bathroom.made.mess)
   shown = projector.on_timeline else return
-  await bathroom.set_elastic(stretching.tighter(shown, bathroom.made.mess))
+  await steps.set_elastic(stretching.tighter(shown, bathroom.made.mess))
 }
 
 fn mop_up() {
-  await bathroom.change_to(Scene {})
+  await steps.change_to(Scene {})
   if hand.held is not :pour(_) { await hand.pick_up(:pour(:water)) }
 }
 

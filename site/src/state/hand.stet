@@ -6,6 +6,7 @@ import ../twins/elastic { Elastic }
 import ../vector { Vector }
 import ./bathroom
 import ./playback
+import ./steps
 import ./stroke
 
 // A lasso that stays this close to where it began counts as a click.
@@ -21,7 +22,7 @@ pub live lasso: List<Vector> = if @held is :elastic { stroke.path() } else { [] 
 pub fn pick_up(chosen: Tool) {
   await interrupt()
   @held = chosen
-  if chosen is :elastic { await bathroom.set_elastic(none) }
+  if chosen is :elastic { await steps.set_elastic(none) }
   if chosen.stops_time() { playback.wind_back() }
 }
 
@@ -73,7 +74,7 @@ pub fn throw_elastic(path: [Vector]) {
   thrown = if is_click { Elastic.fitting(mess, path[0]) } else { Elastic.lassoing(mess, path) }
   if thrown is some(placed) and not placed.held_part(mess).is_empty() {
     @held = :hand
-    await bathroom.set_elastic(placed)
+    await steps.set_elastic(placed)
   } else {
     toasts.show("That loop missed your mess. Draw it round what you poured.")
   }

@@ -6,10 +6,10 @@ import ../scene { Scene }
 import ../tool { Tool }
 import ../twins/replay { Parting }
 import ../vector { Vector }
-import ./bathroom
 import ./commands { Command }
 import ./hand
 import ./lookout
+import ./steps
 import ./stroke
 import ./work
 
@@ -38,7 +38,7 @@ pub action handle(input: Input) {
   match input {
     :link(linked, is_first) => {
       await hand.pick_up(if linked.elastic is none { :pour(:water) } else { :hand })
-      await bathroom.open(linked, is_first: is_first)
+      await steps.open(linked, is_first: is_first)
     }
     :sample(sample) => await commands.open_sample(sample)
     :command(command) => if commands.is_possible(command) { await commands.run(command) }

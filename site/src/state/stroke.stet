@@ -5,6 +5,7 @@ import ../tiling/tile { Tile }
 import ../vector { Vector }
 import ./bathroom
 import ./playback { Bookmark }
+import ./steps
 
 // A stroke that has never been farther than this from where it began may be the start of a pinch.
 const pinch_slack = 1.0
@@ -51,14 +52,14 @@ pub fn extend_to(position: Vector) -> Vector? {
 // Ends it, and keeps what it did as one step for Undo. Returns its path, if one was under way.
 pub fn keep() -> List<Vector>? {
   ended = try @current.take()
-  await bathroom.keep_stroke()
+  await steps.keep_unfinished()
   if ended.has_poured { playback.carry_on_after_pouring(ended.began) }
   ended.path
 }
 
 pub fn take_back() {
   canceled = @current.take() else return
-  bathroom.take_back_stroke()
+  bathroom.drop_unfinished()
   playback.go_back_to(canceled.began)
 }
 
