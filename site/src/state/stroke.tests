@@ -1,10 +1,10 @@
 import test_tabs { css, wait }
+import ../camera { Camera }
 import ../spills/mess { Item, max_pours }
 import ../tiling/survey { tiles_along, tiles_within }
 import ../trying { Screen, clean_floor, home_pane, open_scene, scene_in, tile_near }
 import ../twins/elastic { Elastic }
 import ../vector { Vector }
-import ../camera { Camera }
 
 with test_tabs
 
